@@ -1,0 +1,39 @@
+// The color of some lemonade, as its shares of three dyes. The shares add up to 1.
+pub data Tint { yellow: F64 = 0.0, pink: F64 = 0.0, blue: F64 = 0.0 }
+pub Tint is vector
+
+pub const yellow = Tint { yellow: 1.0 }
+pub const pink = Tint { pink: 1.0 }
+pub const blue = Tint { blue: 1.0 }
+
+pub type Hue = yellow | pink | blue | orange | green | purple | brown
+
+// A dye with a smaller share than this doesn't change what a color is called.
+const noticeable_share = 0.2
+
+// The tint of `amount` drops of this one, once one more drop has been stirred in.
+pub fn Tint.stirred(self, amount: Int, added: Tint) -> Tint {
+  self + (added - self) / (F64(amount) + 1.0)
+}
+
+pub fn Tint.hue(self) -> Hue {
+  hue_of(@yellow >= noticeable_share, @pink >= noticeable_share, @blue >= noticeable_share)
+}
+
+table hue_of(has_yellow: Bool, has_pink: Bool, has_blue: Bool) -> Hue {
+  true  | false | false => :yellow
+  false | true  | false => :pink
+  false | false | true  => :blue
+  true  | true  | false => :orange
+  true  | false | true  => :green
+  false | true  | true  => :purple
+  _     | _     | _     => :brown
+}
+
+expect yellow.stirred(0, blue) == blue
+expect yellow.stirred(3, blue) == Tint { yellow: 0.75, blue: 0.25 }
+expect yellow.stirred(9, blue).hue() == :yellow
+expect yellow.stirred(1, blue).hue() == :green
+expect yellow.stirred(1, pink).hue() == :orange
+expect blue.stirred(1, pink).hue() == :purple
+expect blue.stirred(1, pink).stirred(2, yellow).hue() == :brown

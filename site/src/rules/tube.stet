@@ -1,0 +1,171 @@
+// The inside of the straw, as if it were pulled straight: slugs of lemonade, with pockets of air
+// between them. Places in it are whole numbers of marks, counted from the star end.
+import ./tint { Tint }
+
+pub const length_in_drops = 200
+pub const drop_length = 100_000
+pub const length = length_in_drops * drop_length
+
+// A slug may bulge this far out of an end. That lets it slide smoothly, though lemonade only comes
+// and goes in whole drops.
+const max_bulge = 2 * drop_length
+
+// A drop that comes in this close behind a slug traps no air.
+pub const wetting_distance = drop_length / 2
+
+pub table End | outward: F64 {
+  star        | -1.0
+  heart       | 1.0
+}
+
+// Its speed is in drops a second, toward the heart end.
+pub data Slug { from: Int, drops: List<Tint>, speed: F64 = 0.0 }
+
+pub fn Slug.to(self) -> Int { @from + @drops.size * drop_length }
+
+// Slug i lies between pockets i and i + 1. `air` has each pocket's length, in drops, when it's
+// neither squeezed nor stretched.
+pub type Tube { pub readonly slugs: List<Slug>, pub readonly air: List<F64> }
+  // No slug ever overlaps or passes the next one.
+  claim every i in 1..@slugs.size { @slugs[i - 1].to() <= @slugs[i].from }
+  claim every slug in @slugs {
+    slug.drops.size > 0 and -max_bulge <= slug.from and slug.to() <= length + max_bulge
+  }
+  claim @air.size == @slugs.size + 1
+
+pub fn Tube.new() -> Tube {
+  claim result.amount() == 0
+
+  Tube { slugs: [], air: [F64(length_in_drops)] }
+}
+
+pub fn Tube.amount(self) -> Int { @slugs.sum(slug => slug.drops.size) }
+
+// Every drop in the straw, in order from the star end.
+pub spec fn lined_up(slugs: [Slug]) -> [Tint] { slugs.flat_map(slug => slug.drops) }
+
+pub fn Tube.pocket_at(self, end: End) -> Int {
+  match end {
+    :star => 0
+    :heart => @slugs.size
+  }
+}
+
+// A pocket's length in marks. It's negative at an end that a slug bulges out of.
+pub fn Tube.gap(self, pocket: Int) -> Int {
+  from = if pocket == 0 { 0 } else { @slugs[pocket - 1].to() }
+  to = if pocket == @slugs.size { length } else { @slugs[pocket].from }
+  to - from
+}
+
+pub fn Tube.gap_at(self, end: End) -> Int { @gap(@pocket_at(end)) }
+
+pub fn Tube.set_air(edit self, pocket: Int, air: F64) {
+  claim identical(@slugs, old @slugs)
+
+  @air[pocket] = air
+}
+
+// Moves a slug by `distance`, or as far as it can go before it touches its neighbor.
+pub fn Tube.slide(edit self, index: Int, distance: Int, speed: F64) {
+  claim @amount() == old @amount()
+  claim @slugs.size == old @slugs.size
+  claim every i in 0..@slugs.size { identical(@slugs[i].drops, (old @slugs)[i].drops) }
+
+  behind = @gap(index) + (if index == 0 { max_bulge } else { 0 })
+  ahead = @gap(index + 1) + (if index == @slugs.size - 1 { max_bulge } else { 0 })
+  @slugs[index].from += distance.clamp(-behind, ahead)
+  @slugs[index].speed = speed
+}
+
+// Makes one slug of the two on either side of a pocket, if they touch.
+pub fn Tube.merge_across(edit self, pocket: Int) -> Bool {
+  require 0 < pocket < @slugs.size
+  claim result == (old @slugs[pocket - 1].to() == old @slugs[pocket].from)
+  claim if result { @slugs.size == old @slugs.size - 1 } else { identical(self, old self) }
+  claim identical(lined_up(@slugs), lined_up(old @slugs))
+  claim @amount() == old @amount()
+
+  if @gap(pocket) > 0 { return false }
+  @slugs[pocket - 1] = joined(@slugs[pocket - 1], @slugs[pocket])
+  _ = @slugs.remove(pocket)
+  _ = @air.remove(pocket)
+  true
+}
+
+fn joined(first: Slug, second: Slug) -> Slug {
+  drops = first.drops + second.drops
+  momentum = first.speed * F64(first.drops.size) + second.speed * F64(second.drops.size)
+  Slug { from: first.from, speed: momentum / F64(drops.size), drops }
+}
+
+// Puts a drop in the mouth of one end, as a slug of its own.
+pub fn Tube.take_in(edit self, end: End, drop: Tint) {
+  require @gap_at(end) >= 0
+  claim @amount() == old @amount() + 1
+  claim if end == :star { identical(lined_up(@slugs), [drop] + lined_up(old @slugs)) }
+  claim if end == :heart { identical(lined_up(@slugs), lined_up(old @slugs) + [drop]) }
+
+  gap = @gap_at(end)
+  reach = if gap <= wetting_distance { gap } else { 0 }
+  match end {
+    :star => {
+      @slugs.insert(0, Slug { from: reach - drop_length, drops: [drop] })
+      @air.insert(0, 0.0)
+    }
+    :heart => {
+      @slugs.push(Slug { from: length - reach, drops: [drop] })
+      @air.push(0.0)
+    }
+  }
+}
+
+// Takes away the drop at one end, if it has slid all the way out.
+pub fn Tube.let_out(edit self, end: End) -> Tint? {
+  claim (result is none) == (old @gap_at(end) > -drop_length)
+  claim if result is none { identical(self, old self) } else { @amount() == old @amount() - 1 }
+  claim if result is some(drop) and end == :star {
+    identical([drop] + lined_up(@slugs), lined_up(old @slugs))
+  }
+
+  claim if result is some(drop) and end == :heart {
+    identical(lined_up(@slugs) + [drop], lined_up(old @slugs))
+  }
+
+  if @gap_at(end) > -drop_length { return none }
+  pocket = @pocket_at(end)
+  drop = match end {
+    :star => remove_first_drop(edit @slugs)
+    :heart => remove_last_drop(edit @slugs)
+  }
+
+  if @air.size > @slugs.size + 1 { _ = @air.remove(pocket) }
+  drop
+}
+
+fn remove_first_drop(edit slugs: List<Slug>) -> Tint {
+  var slug = slugs.remove(0)
+  drop = slug.drops.remove(0)
+  slug.from += drop_length
+  if not slug.drops.is_empty() { slugs.insert(0, slug) }
+  drop
+}
+
+fn remove_last_drop(edit slugs: List<Slug>) -> Tint {
+  var slug = slugs.remove(slugs.size - 1)
+  drop = slug.drops.remove(slug.drops.size - 1)
+  if not slug.drops.is_empty() { slugs.push(slug) }
+  drop
+}
+
+// Adds a resting slug beyond all the others, to set a scene. `from` is counted in drops.
+pub fn Tube.load(edit self, from: Size, amount: Size, tint: Tint) {
+  require amount > 0 and from + amount <= length_in_drops
+  require length - @gap_at(:heart) <= from * drop_length
+
+  @air[@slugs.size] -= F64(length_in_drops - from)
+  @slugs.push(Slug { from: from * drop_length, drops: List.filled(amount, tint) })
+  @air.push(F64(length_in_drops - from - amount))
+}
+
+pub fn in_drops(marks: Int) -> F64 { F64(marks) / F64(drop_length) }

@@ -39,7 +39,7 @@ pub fn Tube.new() -> Tube {
   Tube { slugs: [], air: [F64(length_in_drops)] }
 }
 
-pub fn Tube.amount(self) -> Int { @slugs.sum(slug => slug.drops.size) }
+pub spec fn Tube.amount(self) -> Int { @slugs.sum(slug => slug.drops.size) }
 
 // Every drop in the straw, in order from the star end.
 pub spec fn lined_up(slugs: [Slug]) -> [Tint] { slugs.flat_map(slug => slug.drops) }

@@ -42,5 +42,5 @@ test "a drop leaves only once it's all the way out" {
   expect tube.let_out(:heart) is none
   tube.slide(1, 1, 0.0)
   expect tube.let_out(:heart) == blue
-  expect tube.amount() == 3 and tube.air == [10.0, 7.0]
+  expect tube.slugs.size == 1 and tube.air == [10.0, 7.0]
 }

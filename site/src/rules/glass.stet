@@ -1,0 +1,61 @@
+// A glass of lemonade, which is always stirred to one color.
+import ./room { Point, point }
+import ./tint { Tint }
+
+pub const capacity = 500
+
+// These are measured on the inside.
+pub const half_width = 58.0
+pub const height = 160.0
+
+// The first drop covers the floor this deep, so that a straw can get the very last one.
+pub const film_depth = 5.0
+const depth_of_a_drop = 0.3
+
+pub type Amount = Int where 0 <= it <= capacity
+
+// `floor` is the middle of the bottom, on the inside.
+pub data Glass { floor: Point, amount: Amount = 0, tint: Tint = tint.yellow }
+
+pub fn Glass.left(self) -> F64 { @floor.x - half_width }
+pub fn Glass.right(self) -> F64 { @floor.x + half_width }
+pub fn Glass.rim(self) -> F64 { @floor.y - height }
+
+pub fn Glass.surface(self) -> F64 {
+  if @amount == 0 { @floor.y } else { @floor.y - film_depth - F64(@amount) * depth_of_a_drop }
+}
+
+pub fn Glass.surrounds(self, place: Point) -> Bool {
+  @left() <= place.x <= @right() and @rim() <= place.y <= @floor.y
+}
+
+pub fn Glass.submerges(self, place: Point) -> Bool {
+  claim if result { @amount > 0 and place.y > @surface() }
+
+  @amount > 0 and @surrounds(place) and place.y > @surface()
+}
+
+// Returns false if the glass is already full.
+pub fn Glass.add(edit self, drop: Tint) -> Bool {
+  claim result == (old @amount < capacity)
+  claim @amount == old @amount + (if result { 1 } else { 0 })
+
+  if @amount == capacity { return false }
+  @tint = @tint.stirred(@amount, drop)
+  @amount += 1
+  true
+}
+
+test "only what's inside the glass and under its surface is submerged" {
+  glass = Glass { floor: point(100.0, 600.0), amount: 100 }
+  expect glass.surface() == 565.0
+  expect glass.submerges(point(100.0, 566.0))
+  expect not glass.submerges(point(100.0, 565.0))
+  expect not glass.submerges(point(159.0, 590.0))
+  expect not glass.submerges(point(100.0, 601.0))
+}
+
+test "a full glass's surface is under its rim" {
+  glass = Glass { floor: point(100.0, 600.0), amount: capacity }
+  expect glass.surface() > glass.rim()
+}

@@ -1,0 +1,86 @@
+// All the lemonade that there is. Only this file can move a drop from one place to another.
+import ./glass { Glass }
+import ./opening { Opening }
+import ./room { Point }
+import ./spills { Drop, Puddle, in_glasses, in_puddles }
+import ./tube { End, Tube }
+
+pub type Lemonade {
+  pub readonly tube: Tube,
+  pub readonly glasses: List<Glass>,
+  pub readonly falling: List<Drop> = [],
+  pub readonly puddles: List<Puddle> = [],
+  pub readonly total: Int,
+}
+  // Every drop is somewhere.
+  claim @total == @tube.amount() + in_glasses(@glasses) + @falling.size + in_puddles(@puddles)
+
+pub fn Lemonade.new(take tube: Tube, take glasses: List<Glass>) -> Lemonade {
+  total = tube.slugs.sum(slug => slug.drops.size) + glasses.sum(it => Int(it.amount))
+  Lemonade { tube, glasses, total }
+}
+
+// How many drops there are in each kind of place.
+pub data Tally { glasses: Int, straw: Int, falling: Int, puddles: Int }
+
+pub fn Lemonade.tally(self) -> Tally {
+  claim result.glasses + result.straw + result.falling + result.puddles == @total
+
+  Tally {
+    glasses: @glasses.sum(it => Int(it.amount)),
+    straw: @tube.slugs.sum(slug => slug.drops.size),
+    falling: @falling.size,
+    puddles: @puddles.sum(it => it.amount),
+  }
+}
+
+pub fn Lemonade.move_glass(edit self, index: Int, floor: Point) {
+  claim @total == old @total
+
+  @glasses[index].floor = floor
+}
+
+// Draws a drop in at one end, if the rules allow it and there's room.
+pub fn Lemonade.draw_in(edit self, end: End, opening: Opening) {
+  claim @total == old @total
+  spec is_allowed = opening.cover == :open and opening.dipped_in(old @glasses) is not none
+  claim if is_allowed and old @tube.gap_at(end) >= 0 {
+    @tube.amount() == old @tube.amount() + 1
+  } else {
+    identical(self, old self)
+  }
+
+  if opening.cover != :open or @tube.gap_at(end) < 0 { return }
+  source = opening.dipped_in(@glasses) else return
+  @tube.take_in(end, @glasses[source].tint)
+  @glasses[source].amount -= 1
+}
+
+// Lets go of the drop that has slid out of one end, if there is one. If that end is under a
+// surface, the drop lands at once.
+pub fn Lemonade.let_out(edit self, end: End, opening: Opening, speed: F64) {
+  claim @total == old @total
+  claim @tube.amount() <= old @tube.amount() and identical(@glasses, old @glasses)
+  claim if opening.cover != :open { identical(self, old self) }
+
+  if opening.cover != :open { return }
+  tint = @tube.let_out(end) else return
+  @falling.push(Drop { place: opening.tip, velocity: opening.outward * speed, tint })
+}
+
+// Moves the falling drops on by a tick.
+pub fn Lemonade.rain(edit self) {
+  claim @total == old @total and identical(@tube, old @tube)
+
+  @falling = spills.rain(@falling, edit @glasses, edit @puddles)
+}
+
+// Moves one drop from a puddle to a glass, unless the table is dry or that glass is full.
+pub fn Lemonade.mop_into(edit self, index: Int) -> Bool {
+  claim @total == old @total and identical(@tube, old @tube)
+  claim in_puddles(@puddles) == in_puddles(old @puddles) - (if result { 1 } else { 0 })
+
+  if @puddles.is_empty() or not @glasses[index].add(@puddles[0].tint) { return false }
+  spills.soak_up(edit @puddles)
+  true
+}

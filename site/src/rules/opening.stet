@@ -1,0 +1,17 @@
+// One end of the straw, as the lemonade meets it.
+import ./glass { Glass }
+import ./room { Point }
+
+// What the child is doing to an end.
+pub type Cover = open | thumb | blowing | sipping
+
+// `outward` is the way that the end points. `glass` is the one that it has come into over the rim.
+pub data Opening { tip: Point, outward: Point, cover: Cover = :open, glass: Int? = none }
+
+// The glass whose surface this end is under.
+pub fn Opening.dipped_in(self, glasses: [Glass]) -> Int? {
+  claim if result is some(index) { 0 <= index < glasses.size and glasses[index].submerges(@tip) }
+
+  index = try @glass
+  if glasses[index].submerges(@tip) { index } else { none }
+}

@@ -1,0 +1,115 @@
+// Lemonade on the loose: drops that are falling, and the puddles that they make.
+import ./glass { Glass }
+import ./room { Point, point, tick_seconds }
+import ./tint { Tint }
+
+pub data Drop { place: Point, velocity: Point, tint: Tint }
+pub data Puddle { x: F64, amount: Int, tint: Tint } where amount > 0
+
+// The share of its sideways speed that a drop keeps when it hits a wall.
+const bounciness = 0.15
+
+// An overflow runs down this far outside its glass.
+const overflow_reach = 8.0
+
+pub fn Puddle.half_width(self) -> F64 { 6.0 + 7.0 * F64(@amount).sqrt() }
+
+pub spec fn in_glasses(glasses: [Glass]) -> Int { glasses.sum(it => Int(it.amount)) }
+pub spec fn in_puddles(puddles: [Puddle]) -> Int { puddles.sum(it => it.amount) }
+
+// Lands the drops that have arrived, and returns the others, a tick further on.
+pub fn rain(drops: [Drop], edit glasses: List<Glass>, edit puddles: List<Puddle>) -> List<Drop> {
+  claim result.size + in_glasses(glasses) + in_puddles(puddles)
+    == drops.size + in_glasses(old glasses) + in_puddles(old puddles)
+
+  var still_falling = List<Drop>()
+  for at, before in drops {
+    invariant still_falling.size + in_glasses(glasses) + in_puddles(puddles)
+      == at + in_glasses(old glasses) + in_puddles(old puddles)
+
+    var drop = before
+    if drop.land(edit glasses, edit puddles) { continue }
+    drop.fall(glasses)
+    still_falling.push(drop)
+  }
+
+  still_falling
+}
+
+// Moves a drop on by a tick. It can get into a glass only through the top.
+fn Drop.fall(edit self, glasses: [Glass]) {
+  @velocity.y += room.gravity * tick_seconds
+  here = @place
+  beside = point(here.x + @velocity.x * tick_seconds, here.y)
+  hits_a_glass = glasses.any(it => it.surrounds(here) != it.surrounds(beside))
+  if hits_a_glass or not (0.0 <= beside.x <= room.width) {
+    @velocity.x *= -bounciness
+  } else {
+    @place.x = beside.x
+  }
+
+  floor = glasses.first_where(it => it.surrounds(here))?.floor.y else room.table_top
+  @place.y = min(here.y + @velocity.y * tick_seconds, floor)
+}
+
+// Adds the drop to the glass or the puddle that it has reached. Returns false if it's still
+// falling.
+fn Drop.land(edit self, edit glasses: List<Glass>, edit puddles: List<Puddle>) -> Bool {
+  claim in_glasses(glasses) + in_puddles(puddles)
+    == in_glasses(old glasses) + in_puddles(old puddles) + (if result { 1 } else { 0 })
+
+  here = @place
+  if glasses.find_where(it => it.surrounds(here)) is some(index) {
+    if here.y < glasses[index].surface() { return false }
+    if glasses[index].add(@tint) { return true }
+    @run_over(glasses[index])
+    return false
+  }
+
+  if here.y < room.table_top { return false }
+  add_puddle(edit puddles, Puddle { x: here.x, amount: 1, tint: @tint })
+  true
+}
+
+// Sends the drop over the nearer side of a glass that's full.
+fn Drop.run_over(edit self, full: Glass) {
+  side = if @place.x < full.floor.x { -1.0 } else { 1.0 }
+  @place = point(full.floor.x + side * (glass.half_width + overflow_reach), full.rim())
+  @velocity = point(side * 15.0, 0.0)
+}
+
+// The new puddle runs together with any that it touches.
+fn add_puddle(edit puddles: List<Puddle>, added: Puddle) {
+  claim in_puddles(puddles) == in_puddles(old puddles) + added.amount
+
+  var pool = added, apart = List<Puddle>()
+  for at, other in puddles {
+    invariant pool.amount + in_puddles(apart) == added.amount + in_puddles(puddles[..at])
+
+    if (pool.x - other.x).abs() <= pool.half_width() + other.half_width() {
+      pool = run_together(pool, other)
+    } else {
+      apart.push(other)
+    }
+  }
+
+  apart.push(pool)
+  puddles = apart
+}
+
+fn run_together(a: Puddle, b: Puddle) -> Puddle {
+  amount = a.amount + b.amount
+  share = F64(b.amount) / F64(amount)
+  Puddle { x: a.x + (b.x - a.x) * share, amount, tint: a.tint + (b.tint - a.tint) * share }
+}
+
+// Takes one drop from the first puddle.
+pub fn soak_up(edit puddles: List<Puddle>) {
+  require puddles.size > 0
+  claim in_puddles(puddles) == in_puddles(old puddles) - 1
+
+  first = puddles.remove(0)
+  if first.amount > 1 {
+    puddles.insert(0, Puddle { ..first, amount: first.amount - 1 })
+  }
+}

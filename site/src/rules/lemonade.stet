@@ -1,9 +1,10 @@
 // All the lemonade that there is. Only this file can move a drop from one place to another.
+import ./flow
 import ./glass { Glass }
 import ./opening { Opening }
 import ./room { Point }
 import ./spills { Drop, Puddle, in_glasses, in_puddles }
-import ./tube { End, Tube }
+import ./tube { Both, End, Tube }
 
 pub type Lemonade {
   pub readonly tube: Tube,
@@ -40,8 +41,51 @@ pub fn Lemonade.move_glass(edit self, index: Int, floor: Point) {
   @glasses[index].floor = floor
 }
 
+// What happened during a tick. `bubbled` is the air that left each end under a surface, in drops.
+pub data Events { merges: Int = 0, bubbled: Both<F64> = Both { star: 0.0, heart: 0.0 } }
+
+spec fn is_open_under_a_surface(opening: Opening, glasses: [Glass]) -> Bool {
+  opening.cover == :open and any it in glasses { it.submerges(opening.tip) }
+}
+
+pub fn Lemonade.tick(edit self, joints: [Point], openings: Both<Opening>) -> Events {
+  claim @total == old @total
+  claim if @tube.amount() > old @tube.amount() {
+    is_open_under_a_surface(openings.star, old @glasses)
+      or is_open_under_a_surface(openings.heart, old @glasses)
+  }
+
+  bubbled = Both { star: @exchange(:star, openings.star), heart: @exchange(:heart, openings.heart) }
+  flow.push_slugs(edit @tube, joints, openings)
+  merges = @tube.merge_touching()
+  flow.fizz(edit @tube)
+  flow.blend(edit @tube)
+  @rain()
+  Events { merges, bubbled }
+}
+
+// Lets lemonade and air through one end, and returns how much air bubbled out.
+fn Lemonade.exchange(edit self, end: End, opening: Opening) -> F64 {
+  claim @total == old @total
+  claim if not is_open_under_a_surface(opening, old @glasses) {
+    @tube.amount() <= old @tube.amount() and identical(@glasses, old @glasses)
+  }
+
+  @let_out(end, opening)
+  bubbled = flow.vent(edit @tube, end, opening, @glasses)
+  if bubbled == 0.0 {
+    @draw_in(end, opening)
+    _ = @tube.merge_touching()
+
+    // A drop that came in has a new pocket behind it, which takes the pressure outside.
+    _ = flow.vent(edit @tube, end, opening, @glasses)
+  }
+
+  bubbled
+}
+
 // Draws a drop in at one end, if the rules allow it and there's room.
-pub fn Lemonade.draw_in(edit self, end: End, opening: Opening) {
+fn Lemonade.draw_in(edit self, end: End, opening: Opening) {
   claim @total == old @total
   spec is_allowed = opening.cover == :open and opening.dipped_in(old @glasses) is not none
   claim if is_allowed and old @tube.gap_at(end) >= 0 {
@@ -58,18 +102,19 @@ pub fn Lemonade.draw_in(edit self, end: End, opening: Opening) {
 
 // Lets go of the drop that has slid out of one end, if there is one. If that end is under a
 // surface, the drop lands at once.
-pub fn Lemonade.let_out(edit self, end: End, opening: Opening, speed: F64) {
+fn Lemonade.let_out(edit self, end: End, opening: Opening) {
   claim @total == old @total
   claim @tube.amount() <= old @tube.amount() and identical(@glasses, old @glasses)
   claim if opening.cover != :open { identical(self, old self) }
 
   if opening.cover != :open { return }
+  speed = @tube.outflow_at(end) * tube.pixels_a_drop
   tint = @tube.let_out(end) else return
   @falling.push(Drop { place: opening.tip, velocity: opening.outward * speed, tint })
 }
 
 // Moves the falling drops on by a tick.
-pub fn Lemonade.rain(edit self) {
+fn Lemonade.rain(edit self) {
   claim @total == old @total and identical(@tube, old @tube)
 
   @falling = spills.rain(@falling, edit @glasses, edit @puddles)

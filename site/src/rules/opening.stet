@@ -15,3 +15,9 @@ pub fn Opening.dipped_in(self, glasses: [Glass]) -> Int? {
   index = try @glass
   if glasses[index].submerges(@tip) { index } else { none }
 }
+
+// How far under a surface this end is. That's 0 in the air.
+pub fn Opening.depth(self, glasses: [Glass]) -> F64 {
+  index = @dipped_in(glasses) else return 0.0
+  @tip.y - glasses[index].surface()
+}

@@ -16,6 +16,15 @@ pub fn Tint.stirred(self, amount: Int, added: Tint) -> Tint {
   self + (added - self) / (F64(amount) + 1.0)
 }
 
+// Has each tint trade a share of itself with the next.
+pub fn blend(edit tints: [Tint], share: F64) {
+  for i in 1..tints.size {
+    traded = (tints[i] - tints[i - 1]) * share
+    tints[i - 1] += traded
+    tints[i] -= traded
+  }
+}
+
 pub fn Tint.hue(self) -> Hue {
   hue_of(@yellow >= noticeable_share, @pink >= noticeable_share, @blue >= noticeable_share)
 }

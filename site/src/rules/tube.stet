@@ -3,6 +3,7 @@
 import ./tint { Tint }
 
 pub const length_in_drops = 200
+pub const pixels_a_drop = 12.0
 pub const drop_length = 100_000
 pub const length = length_in_drops * drop_length
 
@@ -16,6 +17,16 @@ pub const wetting_distance = drop_length / 2
 pub table End | outward: F64 {
   star        | -1.0
   heart       | 1.0
+}
+
+// One value for each end.
+pub data Both<T> { star: T, heart: T }
+
+pub fn Both.at(self, end: End) -> edit T {
+  match end {
+    :star => @star
+    :heart => @heart
+  }
 }
 
 // Its speed is in drops a second, toward the heart end.
@@ -60,6 +71,16 @@ pub fn Tube.gap(self, pocket: Int) -> Int {
 
 pub fn Tube.gap_at(self, end: End) -> Int { @gap(@pocket_at(end)) }
 
+// How fast the slug that's nearest an end is moving toward it, in drops a second.
+pub fn Tube.outflow_at(self, end: End) -> F64 {
+  speed = match end {
+    :star => @slugs.first()?.speed
+    :heart => @slugs.last()?.speed
+  }
+
+  (speed else 0.0) * end.outward
+}
+
 pub fn Tube.set_air(edit self, pocket: Int, air: F64) {
   claim identical(@slugs, old @slugs)
 
@@ -78,8 +99,23 @@ pub fn Tube.slide(edit self, index: Int, distance: Int, speed: F64) {
   @slugs[index].speed = speed
 }
 
+// Merges all the slugs that touch, and returns how many pockets that closed.
+pub fn Tube.merge_touching(edit self) -> Int {
+  claim identical(lined_up(@slugs), lined_up(old @slugs))
+  claim @amount() == old @amount()
+  claim every i in 1..@slugs.size { @slugs[i - 1].to() < @slugs[i].from }
+
+  count_before = @slugs.size
+  var pocket = 1
+  while pocket < @slugs.size {
+    if not @merge_across(pocket) { pocket += 1 }
+  }
+
+  count_before - @slugs.size
+}
+
 // Makes one slug of the two on either side of a pocket, if they touch.
-pub fn Tube.merge_across(edit self, pocket: Int) -> Bool {
+fn Tube.merge_across(edit self, pocket: Int) -> Bool {
   require 0 < pocket < @slugs.size
   claim result == (old @slugs[pocket - 1].to() == old @slugs[pocket].from)
   claim if result { @slugs.size == old @slugs.size - 1 } else { identical(self, old self) }
@@ -97,6 +133,13 @@ fn joined(first: Slug, second: Slug) -> Slug {
   drops = first.drops + second.drops
   momentum = first.speed * F64(first.drops.size) + second.speed * F64(second.drops.size)
   Slug { from: first.from, speed: momentum / F64(drops.size), drops }
+}
+
+// Each drop in a slug trades this share of its color with the next.
+pub fn Tube.blend(edit self, index: Int, share: F64) {
+  claim @amount() == old @amount()
+
+  tint.blend(edit @slugs[index].drops, share)
 }
 
 // Puts a drop in the mouth of one end, as a slug of its own.
@@ -159,12 +202,12 @@ fn remove_last_drop(edit slugs: List<Slug>) -> Tint {
 }
 
 // Adds a resting slug beyond all the others, to set a scene. `from` is counted in drops.
-pub fn Tube.load(edit self, from: Size, amount: Size, tint: Tint) {
+pub fn Tube.load(edit self, from: Size, amount: Size, color: Tint) {
   require amount > 0 and from + amount <= length_in_drops
   require length - @gap_at(:heart) <= from * drop_length
 
   @air[@slugs.size] -= F64(length_in_drops - from)
-  @slugs.push(Slug { from: from * drop_length, drops: List.filled(amount, tint) })
+  @slugs.push(Slug { from: from * drop_length, drops: List.filled(amount, color) })
   @air.push(F64(length_in_drops - from - amount))
 }
 

@@ -1,0 +1,119 @@
+// How slugs move. Nothing here adds or removes a drop.
+//
+// A pressure is given as the height of lemonade that it could hold up, in pixels, beyond what the
+// room's own air does.
+import ./curve
+import ./glass { Glass }
+import ./opening { Opening }
+import ./room { Point, tick_seconds }
+import ./tube { Both, End, Slug, Tube, in_drops }
+
+// Real air is four times as stiff. This is soft enough to see it bounce.
+const room_pressure = 2600.0
+const blowing_pressure = 760.0
+const sipping_pressure = -560.0
+
+// Each pocket acts as if it had this much more air, in drops, so a tiny one isn't endlessly stiff.
+const cushion = 1.0
+const air_damping = 12.0
+
+// How readily squeezed air fizzes out from between two slugs. Without this they could never touch.
+const fizz_rate = 0.2
+
+// Each slug is as hard to start or stop as if it had this many more drops.
+const added_mass = 3.0
+const wall_friction = 0.4
+const end_drag = 0.4
+
+// This is in drops a second. It keeps a slug from outrunning the drop that's drawn in behind it.
+const top_speed = 0.9 * in_drops(tube.wetting_distance) / tick_seconds
+
+// How fast the colors of neighboring drops run together.
+const blend_rate = 30.0
+
+// Moves every slug by a tick. `joints` is the straw's shape, with a link for each drop.
+pub fn push_slugs(edit inside: Tube, joints: [Point], openings: Both<Opening>) {
+  claim inside.amount() == old inside.amount()
+  claim inside.slugs.size == old inside.slugs.size
+  claim every i in 0..inside.slugs.size {
+    identical(inside.slugs[i].drops, (old inside.slugs)[i].drops)
+  }
+
+  pressures = List.filled_by(inside.air.size, pocket => pressure_in(inside, pocket))
+  for index in 0..inside.slugs.size {
+    push = pressures[index] - pressures[index + 1] + fall_along(inside.slugs[index], joints)
+    wanted = next_speed(inside.slugs[index], push)
+    speed = if is_stopped_by_cover(inside, index, wanted, openings) { 0.0 } else { wanted }
+    inside.slide(index, (speed * tick_seconds * F64(tube.drop_length)).to_int_clamped(), speed)
+  }
+}
+
+// However a slug winds, gravity pushes it only by how much lower one of its ends is than the other.
+fn fall_along(slug: Slug, joints: [Point]) -> F64 {
+  curve.point_at(joints, in_drops(slug.to())).y - curve.point_at(joints, in_drops(slug.from)).y
+}
+
+fn next_speed(slug: Slug, push: F64) -> F64 {
+  force = push * room.gravity / (tube.pixels_a_drop * tube.pixels_a_drop)
+  drag = end_drag * slug.speed * slug.speed.abs()
+  acceleration = (force - drag) / (F64(slug.drops.size) + added_mass) - wall_friction * slug.speed
+  (slug.speed + acceleration * tick_seconds).clamp(-top_speed, top_speed)
+}
+
+// Lemonade gets past neither a thumb nor her lips.
+fn is_stopped_by_cover(inside: Tube, index: Int, speed: F64, openings: Both<Opening>) -> Bool {
+  (end, ahead) = if speed < 0.0 { (End.star, index) } else { (End.heart, index + 1) }
+  ahead == inside.pocket_at(end) and inside.gap(ahead) <= 0 and openings.at(end).cover != :open
+}
+
+// This is Boyle's law, with some damping for a pocket that has a slug on each side.
+pub fn pressure_in(inside: Tube, pocket: Int) -> F64 {
+  closing_speed = if 0 < pocket < inside.slugs.size {
+    inside.slugs[pocket - 1].speed - inside.slugs[pocket].speed
+  } else {
+    0.0
+  }
+
+  springiness = room_pressure * (inside.air[pocket] + cushion) + air_damping * closing_speed
+  springiness / space_in(inside, pocket) - room_pressure
+}
+
+fn space_in(inside: Tube, pocket: Int) -> F64 { in_drops(max(inside.gap(pocket), 0)) + cushion }
+
+// Lets air in or out at one end, and returns how much of it bubbled out under a surface.
+pub fn vent(edit inside: Tube, end: End, opening: Opening, glasses: [Glass]) -> F64 {
+  claim identical(inside.slugs, old inside.slugs)
+
+  depth = opening.depth(glasses)
+  outside = match opening.cover {
+    :thumb => return 0.0
+    :open => depth
+    :blowing => blowing_pressure
+    :sipping => sipping_pressure
+  }
+
+  pocket = inside.pocket_at(end)
+  balanced = space_in(inside, pocket) * (1.0 + outside / room_pressure) - cushion
+  escaping = inside.air[pocket] - balanced
+  air_meets_lemonade = depth > 0.0 and inside.gap(pocket) > tube.wetting_distance
+
+  // Under a surface there's no air to be had, and a drop comes in instead.
+  if air_meets_lemonade and escaping <= 0.0 { return 0.0 }
+  inside.set_air(pocket, balanced)
+  if air_meets_lemonade { escaping } else { 0.0 }
+}
+
+pub fn fizz(edit inside: Tube) {
+  claim identical(inside.slugs, old inside.slugs)
+
+  for pocket in 1..inside.slugs.size {
+    squeeze = max(pressure_in(inside, pocket), 0.0)
+    inside.set_air(pocket, inside.air[pocket] - fizz_rate * squeeze.sqrt() * tick_seconds)
+  }
+}
+
+pub fn blend(edit inside: Tube) {
+  claim inside.amount() == old inside.amount()
+
+  for index in 0..inside.slugs.size { inside.blend(index, blend_rate * tick_seconds) }
+}

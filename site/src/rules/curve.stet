@@ -21,6 +21,17 @@ fn nearest_corner(points: [Point], place: F64) -> Int {
   place.round().to_int_clamped(1, points.size - 2)
 }
 
+// The angle that the line turns through at one point, in radians. Clockwise is positive.
+pub fn bend_at(points: [Point], i: Int) -> F64 {
+  (before, after) = (points[i] - points[i - 1], points[i + 1] - points[i])
+  before.cross(after).atan2(before.dot(after))
+}
+
+// The same move, cut short if it's longer than `longest`.
+pub fn limited(move: Point, longest: F64) -> Point {
+  if move.length() <= longest { move } else { move * (longest / move.length()) }
+}
+
 test "a line rounds its corners and runs on past its ends" {
   corner = [point(0.0, 0.0), point(8.0, 0.0), point(8.0, 8.0)]
   expect point_at(corner, 0.0) == point(0.0, 0.0)

@@ -16,3 +16,8 @@ pub const ticks_a_second = 240
 pub const tick_seconds = 1.0 / F64(ticks_a_second)
 
 pub fn point(x: F64, y: F64) -> Point { Point { x, y } }
+
+// The nearest place that the straw can be, which is in sight and above the table.
+pub fn within_reach(place: Point) -> Point {
+  point(place.x.clamp(16.0, width - 16.0), place.y.clamp(16.0, table_top - 10.0))
+}

@@ -1,0 +1,102 @@
+// The whole toy: the straw, the lemonade, and what the child's hands and lips are doing.
+import ./bending { Pull }
+import ./curve
+import ./glass { Glass }
+import ./lemonade { Events, Lemonade }
+import ./opening { Cover, Opening }
+import ./room { Point, point }
+import ./straw { Straw }
+import ./tube { Both, End }
+
+pub type Handle = joint(Int) | glass(Int)
+
+// After she lets go, what she held has `ticks_left` to finish getting to where she took it.
+pub data Grip { handle: Handle, toward: Point, ticks_left: Int? = none }
+
+pub type Kitchen {
+  pub readonly straw: Straw,
+  pub readonly lemonade: Lemonade,
+  pub readonly grip: Grip? = none,
+  pub covers: Both<Cover> = Both { star: :open, heart: :open },
+}
+
+const follow_through = room.ticks_a_second
+
+// This is in pixels a tick. It's slow enough for a seated end to keep up.
+const glass_speed = 6.0
+
+// Each glass needs this much of the table for the books that it stands on.
+pub const glass_spacing = 170.0
+pub const lowest_floor = room.table_top - 12.0
+pub const highest_floor = 260.0
+
+pub fn Kitchen.new(take straw: Straw, take lemonade: Lemonade) -> Kitchen {
+  Kitchen { straw, lemonade }
+}
+
+pub fn Kitchen.tick(edit self) -> Events {
+  claim @lemonade.total == old @lemonade.total
+
+  @follow_grip()
+  @lemonade.tick(@straw.joints, Both { star: @opening(:star), heart: @opening(:heart) })
+}
+
+// Her lips can't reach an end that's under lemonade, so that one is left open.
+pub fn Kitchen.opening(self, end: End) -> Opening {
+  wanted = @straw.opening(end, @covers.at(end), @lemonade.glasses)
+  is_drowned = wanted.cover != :thumb and wanted.dipped_in(@lemonade.glasses) is not none
+  if is_drowned { Opening { ..wanted, cover: :open } } else { wanted }
+}
+
+pub fn Kitchen.dipped_in(self, end: End) -> Int? { @opening(end).dipped_in(@lemonade.glasses) }
+
+pub fn Kitchen.place_of(self, handle: Handle) -> Point {
+  match handle {
+    :joint(index) => @straw.joints[index]
+    :glass(index) => @lemonade.glasses[index].floor
+  }
+}
+
+pub fn Kitchen.pull(edit self, handle: Handle, toward: Point) {
+  @grip = Grip { handle, toward: room.within_reach(toward) }
+}
+
+pub fn Kitchen.let_go(edit self) {
+  if edit @grip is some(grip) { grip.ticks_left = follow_through }
+}
+
+fn Kitchen.follow_grip(edit self) {
+  claim @lemonade.total == old @lemonade.total
+
+  grip = @grip else {
+    @straw.seat_ends(@lemonade.glasses)
+    if not @straw.is_resting { @straw.bend(@lemonade.glasses, none) }
+    return
+  }
+
+  match grip.handle {
+    :joint(joint) => {
+      @straw.bend(@lemonade.glasses, Pull {
+        joint,
+        toward: grip.toward,
+        strength: straw.hand_strength,
+      })
+    }
+    :glass(index) => {
+      @lemonade.move_glass(index, next_floor(@lemonade.glasses, index, grip.toward))
+      @straw.bend(@lemonade.glasses, none)
+    }
+  }
+
+  if grip.ticks_left is some(ticks) {
+    @grip = if ticks > 0 { Grip { ..grip, ticks_left: ticks - 1 } } else { none }
+  }
+}
+
+// The glasses are in order from the left, and can't get past each other.
+fn next_floor(glasses: [Glass], index: Int, toward: Point) -> Point {
+  left = (glasses.get(index - 1)?.floor.x else (-glass_spacing / 2.0)) + glass_spacing
+  right = (glasses.get(index + 1)?.floor.x else (room.width + glass_spacing / 2.0)) - glass_spacing
+  goal = point(min(max(toward.x, left), right), toward.y.clamp(highest_floor, lowest_floor))
+  glasses[index].floor + curve.limited(goal - glasses[index].floor, glass_speed)
+}

@@ -1,0 +1,101 @@
+import ./bending { expect_a_sound_straw, wavy }
+import ./straw { joint_of }
+import ./tube { Tube }
+
+const star = Handle.joint(joint_of(:star))
+const heart = Handle.joint(joint_of(:heart))
+
+fn two_glasses() -> Kitchen {
+  high = Glass { floor: point(200.0, 500.0), amount: 400 }
+  low = Glass { floor: point(900.0, lowest_floor) }
+  Kitchen(Straw(wavy()), Lemonade(Tube(), [high, low]))
+}
+
+pub fn run(edit toy: Kitchen, seconds: F64) {
+  for _ in 0..(seconds / room.tick_seconds).to_int_clamped() { _ = toy.tick() }
+}
+
+pub fn drag(edit toy: Kitchen, handle: Handle, x: F64, y: F64) {
+  toy.pull(handle, point(x, y))
+  toy.let_go()
+  run(edit toy, 1.5)
+}
+
+pub fn hold(edit toy: Kitchen, end: End, cover: Cover, seconds: F64) {
+  toy.covers.at(end) = cover
+  run(edit toy, seconds)
+  toy.covers.at(end) = :open
+}
+
+pub fn amounts(toy: Kitchen) -> List<Int> { toy.lemonade.glasses.map(it => Int(it.amount)) }
+
+test "an end that's dragged into a glass goes over its rim, from any side" {
+  var toy = two_glasses()
+  drag(edit toy, star, each(30.0, 200.0, 500.0), each(100.0, 450.0, 650.0))
+  drag(edit toy, star, 200.0, 480.0)
+  expect toy.dipped_in(:star) == 0
+  expect_a_sound_straw(toy.straw.joints)
+}
+
+test "a dipped end stays in its glass when the straw or the glass is moved" {
+  var toy = two_glasses()
+  drag(edit toy, star, 200.0, 480.0)
+  drag(edit toy, each(heart, :joint(40), :glass(0)), each(30.0, 700.0), each(30.0, 650.0))
+  expect toy.dipped_in(:star) == 0
+  expect_a_sound_straw(toy.straw.joints)
+}
+
+test "a glass stops at its neighbor, the wall and the table" {
+  var toy = two_glasses()
+  drag(edit toy, :glass(0), 1100.0, 900.0)
+  expect toy.place_of(:glass(0)) == point(730.0, lowest_floor)
+  drag(edit toy, :glass(1), 1300.0, 0.0)
+  expect toy.place_of(:glass(1)) == point(1115.0, highest_floor)
+}
+
+test "a sip starts a siphon that takes the very last drop" {
+  var toy = two_glasses()
+  drag(edit toy, star, 200.0, 520.0)
+  drag(edit toy, :glass(0), 200.0, 300.0)
+  drag(edit toy, heart, 900.0, 510.0)
+  hold(edit toy, :heart, :sipping, 5.0)
+  run(edit toy, 25.0)
+  expect amounts(toy)[0] == 0 and toy.lemonade.puddles.is_empty()
+}
+
+test "she can't blow into an end that's under lemonade" {
+  var toy = two_glasses()
+  drag(edit toy, star, 200.0, 480.0)
+  toy.covers = Both { star: :blowing, heart: :blowing }
+  expect toy.opening(:star).cover == :open and toy.opening(:heart).cover == :blowing
+}
+
+type Move = end(End, u8, u8) | middle(u8, u8, u8) | glass(Bool, u8, u8) | cover(End, Cover)
+
+fn Kitchen.make(edit self, move: Move) {
+  (handle, x, y) = match move {
+    :end(end, x, y) => (Handle.joint(joint_of(end)), x, y)
+    :middle(joint, x, y) => (Handle.joint(Int(joint) % 200), x, y)
+    :glass(is_first, x, y) => (Handle.glass(if is_first { 0 } else { 1 }), x, y)
+    :cover(end, cover) => {
+      @covers.at(end) = cover
+      return
+    }
+  }
+
+  @pull(handle, point(F64(x) * 5.0, F64(y) * 3.0))
+}
+
+test "however it's played with, the straw stays sound and comes to rest" (moves: [Move; 8]) {
+  var toy = two_glasses()
+  drag(edit toy, star, 200.0, 480.0)
+  for move in moves {
+    toy.make(move)
+    run(edit toy, 0.4)
+  }
+
+  toy.let_go()
+  run(edit toy, 10.0)
+  expect toy.straw.is_resting
+  expect_a_sound_straw(toy.straw.joints)
+}

@@ -1,0 +1,126 @@
+// The straw's shape, and which glasses its ends are standing in.
+import ./bending { Pull, last_joint, link_length }
+import ./curve
+import ./glass { Glass }
+import ./opening { Cover, Opening }
+import ./room { Point, point }
+import ./tube { Both, End }
+
+// An end that's put in a glass stands upright there, and goes wherever the glass goes. `offset` is
+// from the middle of that glass's floor to the tip.
+data Seat { glass: Int, offset: Point }
+
+pub type Straw {
+  pub readonly joints: List<Point>,
+  seats: Both<Seat?> = Both { star: none, heart: none },
+  pub readonly is_resting: Bool = false,
+}
+
+pub const hand_strength = 220.0
+const tip_strength = 2000.0
+const stem_strength = 250.0
+
+// Without these, a hard tug would fold the straw down through the side of its glass.
+const links_above_rim = 2
+
+// A tip that's dragged this far from its seat slips out of it.
+const slipping_distance = 45.0
+
+// A seated tip keeps this far from a glass's sides, and from its floor.
+const side_clearance = 14.0
+const floor_clearance = glass.film_depth / 2.0
+
+// An end that's pushed this far through a glass's floor is still meant to be in the glass.
+const floor_forgiveness = 50.0
+
+// The straw rests once no joint moves this far in a tick.
+const stillness = 0.01
+
+pub fn Straw.new(take joints: List<Point>) -> Straw {
+  require joints.size == last_joint + 1
+
+  Straw { joints }
+}
+
+// The joint that's `inset` links in from an end.
+pub fn joint_of(end: End, inset: Int = 0) -> Int {
+  match end {
+    :star => inset
+    :heart => last_joint - inset
+  }
+}
+
+pub fn Straw.tip(self, end: End) -> Point { @joints[joint_of(end)] }
+
+pub fn Straw.opening(self, end: End, cover: Cover, glasses: [Glass]) -> Opening {
+  outward = curve.direction_at(@joints, F64(joint_of(end))) * end.outward
+  Opening { tip: @tip(end), outward, cover, glass: glasses.find_where(it => @enters(end, it)) }
+}
+
+// An end is in a glass only if it came over the rim. Otherwise it's just passing in front.
+fn Straw.enters(self, end: End, into: Glass) -> Bool {
+  for inset in 0..=last_joint {
+    joint = @joints[joint_of(end, inset: inset)]
+    if not into.surrounds(joint) { return inset > 0 and joint.y < into.rim() }
+  }
+
+  false
+}
+
+// Bends the straw for a tick, toward its seats and toward the hand that's pulling it.
+pub fn Straw.bend(edit self, glasses: [Glass], hand: Pull?) {
+  var pulls = List<Pull>()
+  var free_hand = hand
+  for end in End.all {
+    if hand is some(pull) and pull.joint == joint_of(end) {
+      @seats.at(end) = seat_for(pull.toward, glasses)
+      if @seats.at(end) is not none { free_hand = none }
+    } else if @has_slipped(end, glasses) {
+      @seats.at(end) = none
+    }
+
+    if @seats.at(end) is some(seat) { pulls.append(seat.pulls(end, glasses)) }
+  }
+
+  if free_hand is some(pull) { pulls.push(pull) }
+  @is_resting = bending.step(edit @joints, pulls) < stillness
+}
+
+fn Straw.has_slipped(self, end: End, glasses: [Glass]) -> Bool {
+  seat = @seats.at(end) else return false
+  (seat.tip(glasses) - @tip(end)).length() > slipping_distance
+}
+
+// Seats any loose end that has been left within a glass's outline.
+pub fn Straw.seat_ends(edit self, glasses: [Glass]) {
+  for end in End.all {
+    tip = @tip(end)
+    if @seats.at(end) is none and glasses.any(it => it.surrounds(tip)) {
+      @seats.at(end) = seat_for(tip, glasses)
+      @is_resting = false
+    }
+  }
+}
+
+fn seat_for(place: Point, glasses: [Glass]) -> Seat? {
+  raised = place - point(0.0, floor_forgiveness)
+  index = try glasses.find_where(it => it.surrounds(place) or it.surrounds(raised))
+  offset = place - glasses[index].floor
+  reach = glass.half_width - side_clearance
+  Seat {
+    glass: index,
+    offset: point(offset.x.clamp(-reach, reach), min(offset.y, -floor_clearance)),
+  }
+}
+
+fn Seat.tip(self, glasses: [Glass]) -> Point { glasses[@glass].floor + @offset }
+
+// These hold the straw upright from its tip until it's clear of the rim.
+fn Seat.pulls(self, end: End, glasses: [Glass]) -> List<Pull> {
+  links_inside = ((glass.height + @offset.y) / link_length).ceil().to_int_clamped(0, last_joint / 2)
+  List.filled_by(links_inside + 1 + links_above_rim, inset => Pull {
+    joint: joint_of(end, inset: inset),
+    toward: @tip(glasses) - point(0.0, F64(inset) * link_length),
+    strength: if inset == 0 { tip_strength } else { stem_strength },
+  })
+}

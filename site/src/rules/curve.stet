@@ -2,6 +2,9 @@
 // points from the start, and may have a fraction.
 import ./room { Point, point }
 
+const rounding_spacing = 8.0
+const rounding_passes = 30
+
 // The line rounds off each corner, and runs straight on past its ends.
 pub fn point_at(points: [Point], place: F64) -> Point {
   corner = nearest_corner(points, place)
@@ -30,6 +33,50 @@ pub fn bend_at(points: [Point], i: Int) -> F64 {
 // The same move, cut short if it's longer than `longest`.
 pub fn limited(move: Point, longest: F64) -> Point {
   if move.length() <= longest { move } else { move * (longest / move.length()) }
+}
+
+pub fn length(points: [Point]) -> F64 {
+  var total = 0.0
+  for i in 1..points.size { total += (points[i] - points[i - 1]).length() }
+  total
+}
+
+// Divides the first `span` pixels of a line into equal links.
+pub fn spaced(points: [Point], links: Size, span: F64) -> List<Point> {
+  require points.size >= 2
+
+  var result = List<Point>(), next = 1, passed = 0.0
+  for link in 0..=links {
+    wanted = span * F64(link) / F64(links)
+    while next < points.size - 1 and passed + length(points[next - 1..=next]) < wanted {
+      passed += length(points[next - 1..=next])
+      next += 1
+    }
+
+    result.push(points[next - 1] + limited(points[next] - points[next - 1], wanted - passed))
+  }
+
+  result
+}
+
+pub fn respaced(points: [Point], links: Size) -> List<Point> {
+  spaced(points, links, length(points))
+}
+
+// The same line with its corners and jitters smoothed away. Its ends don't move.
+pub fn rounded(points: [Point]) -> List<Point> {
+  var line = respaced(points, (length(points) / rounding_spacing).to_int_clamped(2, 1000))
+  for _ in 0..rounding_passes {
+    before = copy line
+    for i in 1..line.size - 1 { line[i] = (before[i - 1] + before[i] + before[i + 1]) / 3.0 }
+  }
+
+  line
+}
+
+test "respacing follows a line round its corner" {
+  corner = [point(0.0, 0.0), point(0.0, 0.0), point(3.0, 0.0), point(3.0, 5.0)]
+  expect respaced(corner, 2) == [point(0.0, 0.0), point(3.0, 1.0), point(3.0, 5.0)]
 }
 
 test "a line rounds its corners and runs on past its ends" {

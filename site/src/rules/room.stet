@@ -7,6 +7,7 @@ pub type Point = Vec2<F64>
 pub const width = 1200.0
 pub const height = 720.0
 pub const table_top = 668.0
+pub const center = point(width / 2.0, table_top / 2.0)
 
 // This is in pixels a second squared. It's a fifth of the real thing, so that the eye can follow.
 pub const gravity = 1900.0

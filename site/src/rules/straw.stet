@@ -91,6 +91,15 @@ fn Straw.has_slipped(self, end: End, glasses: [Glass]) -> Bool {
   (seat.tip(glasses) - @tip(end)).length() > slipping_distance
 }
 
+// Skips ahead to the shape that the straw would come to rest in.
+pub fn Straw.settle(edit self, glasses: [Glass]) {
+  @seat_ends(glasses)
+  for _ in 0..room.ticks_a_second {
+    if @is_resting { return }
+    @bend(glasses, none)
+  }
+}
+
 // Seats any loose end that has been left within a glass's outline.
 pub fn Straw.seat_ends(edit self, glasses: [Glass]) {
   for end in End.all {

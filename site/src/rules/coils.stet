@@ -1,0 +1,70 @@
+// Makes shapes for the straw, by winding loops into a line.
+import math { tau }
+import ./bending { last_joint, link_length }
+import ./curve
+import ./room { Point, point }
+
+pub const straw_length = link_length * F64(last_joint)
+
+// A loop of a pleasing size uses about this much straw.
+const slack_a_loop = 255.0
+const largest_radius = 120.0
+
+// This much of each end is left without loops, so that it can reach into a glass.
+const plain_end_length = 260.0
+
+// While a line is being wound, it has this many links.
+const fine_links = 600
+
+// A straw that follows `guide`. Its slack is wound into loops, and if it's too short it stops
+// early.
+pub fn wound_along(guide: [Point]) -> List<Point> {
+  length = min(curve.length(guide), straw_length)
+  line = curve.spaced(guide, fine_links, length)
+  plain = (min(plain_end_length / length, 0.3) * F64(fine_links)).to_int_clamped(0, fine_links)
+  loops = ((straw_length - length) / slack_a_loop).round()
+  curve.respaced(
+    coiled(line, Stretch { from: plain, to: fine_links - plain }, loops, straw_length),
+    last_joint,
+  )
+}
+
+data Stretch { from: Int, to: Int }
+
+// Winds loops into one stretch of a line, just large enough to make the line `length` long. They go
+// on the side that's nearer the middle of the room.
+fn coiled(line: [Point], stretch: Stretch, loops: F64, length: F64) -> List<Point> {
+  middle = (stretch.from + stretch.to) / 2
+  side = if heading(line, middle).cross(room.center - line[middle]) < 0.0 { -1.0 } else { 1.0 }
+  var small = 0.0, large = largest_radius
+  for _ in 0..16 {
+    radius = (small + large) / 2.0
+    is_short = curve.length(with_circles(line, stretch, loops, radius, side)) < length
+    if is_short { small = radius } else { large = radius }
+  }
+
+  with_circles(line, stretch, loops, small, side)
+}
+
+// This is the path of a pen that goes round in circles as it travels along the line.
+fn with_circles(
+  line: [Point],
+  stretch: Stretch,
+  loops: F64,
+  radius: F64,
+  side: F64,
+) -> List<Point> {
+  var points = line.list()
+  for i in stretch.from..stretch.to {
+    angle = tau * loops * F64(i - stretch.from) / F64(stretch.to - stretch.from)
+    points[i] += point(angle.sin(), side * (1.0 - angle.cos())).rotate(heading(line, i)) * radius
+  }
+
+  points
+}
+
+// This looks well ahead and behind, so that a shaky line doesn't get shaky loops.
+fn heading(line: [Point], i: Int) -> Point {
+  reach = fine_links / 12
+  (line[min(i + reach, line.size - 1)] - line[max(i - reach, 0)]).normalize() else point(1.0, 0.0)
+}

@@ -1,0 +1,17 @@
+.shadow { fill: #1c4d5510; }
+.inside { fill: #ffffff70; }
+.drink { opacity: 0.85; }
+.surface { stroke: #ffffff80; stroke-width: 4; }
+.walls { fill: #f2fcff; stroke: #4f8593; stroke-width: 1.7; stroke-linejoin: round; }
+.rim { stroke: #4f859355; stroke-width: 1.5; }
+.shine { stroke: #ffffff90; stroke-width: 6; stroke-linecap: round; }
+.label { fill: #fffdf6e0; }
+.amount { fill: var(--ink); font-size: 17px; font-weight: 700; text-anchor: middle; }
+
+.cover-0 { fill: #d9836a; }
+.cover-1 { fill: #5f8fa8; }
+.cover-2 { fill: #e3bd72; }
+.cover-3 { fill: #7fa885; }
+.cover-4 { fill: #8d7fab; }
+.bands { stroke: #0000001f; stroke-width: 4; }
+.title { stroke: #ffffff8c; stroke-width: 5; stroke-linecap: round; }

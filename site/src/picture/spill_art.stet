@@ -1,0 +1,43 @@
+import ../rules/room
+import ../rules/spills { Drop, Puddle }
+import ./paint { color_of, xy }
+
+// A drop is drawn as a streak over where it has been for this many seconds.
+const streak_seconds = 0.014
+
+pub view Falling(drops: [Drop]) {
+  <g stroke-width="10" stroke-linecap="round">
+    for i, drop in drops key i {
+      (r, g, b) = color_of(drop.tint)
+      <path
+        class="drop"
+        d="M{xy(drop.place)}l{xy(drop.velocity * -streak_seconds)}"
+        stroke="rgb({r} {g} {b})"
+      />
+    }
+  </g>
+}
+
+pub view Puddles(puddles: [Puddle]) {
+  for i, puddle in puddles key i {
+    (r, g, b) = color_of(puddle.tint)
+    wide = puddle.half_width()
+    deep = min(3.0 + wide / 9.0, 11.0)
+    <g
+      class="puddle"
+      transform="translate({puddle.x} {room.table_top + 6.0})"
+      fill="rgb({r} {g} {b})"
+    >
+      <ellipse rx={wide} ry={deep}/>
+      <ellipse cx={wide * 0.25} cy={deep * 0.7} rx={wide * 0.5} ry={deep * 0.8}/>
+      <ellipse
+        cx={wide * -0.35}
+        cy={deep * -0.2}
+        rx={wide * 0.3}
+        ry={deep * 0.2}
+        fill="white"
+        opacity="0.55"
+      />
+    </g>
+  }
+}

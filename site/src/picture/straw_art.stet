@@ -1,0 +1,84 @@
+// Draws the straw and what's in it. It's drawn a section at a time from the star end, so that where
+// it crosses itself, one part is seen to lie over the other.
+import ../rules/curve
+import ../rules/room { Point }
+import ../rules/tube { Slug, in_drops }
+import ./paint { color_of, xy }
+
+const section_length = 10
+const section_count = tube.length_in_drops / section_length
+const radius = 9.5
+
+// Each drop is drawn this far over the one before, so that no seam shows between them.
+const overlap = 0.12
+
+// One drop's stretch of the straw.
+data Piece { from: F64, to: F64, color: (Int, Int, Int) }
+
+pub view StrawArt(joints: [Point], slugs: [Slug]) {
+  <path class="straw-shadow" d={along(joints, 0.0, F64(tube.length_in_drops))}/>
+  for section in 0..section_count {
+    <Section joints={joints} slugs={slugs} from={F64(section * section_length)}/>
+  }
+}
+
+view Section(joints: [Point], slugs: [Slug], from: F64) {
+  live to = from + F64(section_length)
+  live middle = along(joints, from, @to)
+  live walls = along(joints, from, @to, aside: radius) + along(joints, from, @to, aside: -radius)
+  live pieces = pieces_between(slugs, from, @to)
+
+  <path class="straw-body" d={@middle}/>
+  for i, piece in @pieces key i {
+    (r, g, b) = piece.color
+    <path class="slug" d={along(joints, piece.from, piece.to)} stroke="rgb({r} {g} {b})"/>
+  }
+  <path class="straw-walls" d={@walls}/>
+  <path class="straw-shine" d={@middle}/>
+}
+
+fn pieces_between(slugs: [Slug], from: F64, to: F64) -> List<Piece> {
+  var pieces = List<Piece>()
+  for slug in slugs {
+    start = in_drops(slug.from)
+    first = (from - start).floor().to_int_clamped(0, slug.drops.size)
+    last = (to - start).ceil().to_int_clamped(0, slug.drops.size)
+    for i in first..last {
+      color = color_of(slug.drops[i])
+      end = min(start + F64(i + 1), to)
+      if i > first and edit pieces.last() is some(previous) and previous.color == color {
+        previous.to = end
+      } else {
+        pieces.push(Piece {
+          from: max(max(start + F64(i), from) - overlap, max(start, 0.0)),
+          to: end,
+          color,
+        })
+      }
+    }
+  }
+
+  pieces
+}
+
+// A path along part of the straw, in one curve for each link or so.
+fn along(joints: [Point], from: F64, to: F64, aside: F64 = 0.0) -> Text {
+  curves = (to - from).round().to_int_clamped(1, tube.length_in_drops)
+  step = (to - from) / F64(curves)
+  var start = beside(joints, from, aside)
+  var path = "M{xy(start)}"
+  for i in 0..curves {
+    middle = beside(joints, from + (F64(i) + 0.5) * step, aside)
+    end = beside(joints, from + F64(i + 1) * step, aside)
+    path.add("Q{xy(middle * 2.0 - start.mix(end, 0.5))} {xy(end)}")
+    start = end
+  }
+
+  path
+}
+
+fn beside(joints: [Point], place: F64, aside: F64) -> Point {
+  center = curve.point_at(joints, place)
+  if aside == 0.0 { return center }
+  center + curve.direction_at(joints, place).perpendicular() * aside
+}

@@ -1,0 +1,23 @@
+// The toy that's on the page, and the clock that runs it.
+import ./rules/room
+import ./rules/scenes
+
+// A hidden tab gets no frames, so a long gap counts as this many milliseconds.
+const longest_frame = 100.0
+
+pub var toy = scenes.siphon()
+
+task run_the_clock {
+  var last_frame = await Window.next_frame(), seconds_owed = 0.0
+  loop {
+    now = await Window.next_frame()
+    seconds_owed += min(now - last_frame, longest_frame) / 1000.0
+    last_frame = now
+    while seconds_owed >= room.tick_seconds {
+      seconds_owed -= room.tick_seconds
+      tick()
+    }
+  }
+}
+
+fn tick() { _ = @toy.tick() }

@@ -9,3 +9,6 @@
 }
 
 .stage { display: block; width: 100%; }
+
+.star-end { --end-color: #4553c4; }
+.heart-end { --end-color: #c92f3f; }

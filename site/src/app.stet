@@ -1,8 +1,11 @@
+import ./controls { Controls }
+import ./keys
 import ./stage { Stage }
 
 view Page() {
-  <main class="light">
+  <main class="light" on.keydown={keys.press(event)} on.keyup={keys.release(event)}>
     <header><h1>"The Corkscrew Straw"</h1></header>
     <Stage/>
+    <Controls/>
   </main>
 }

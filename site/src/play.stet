@@ -1,6 +1,8 @@
 // The toy that's on the page, and the clock that runs it.
+import ./hands
 import ./rules/room
 import ./rules/scenes
+import ./rules/tube { Both }
 
 // A hidden tab gets no frames, so a long gap counts as this many milliseconds.
 const longest_frame = 100.0
@@ -20,4 +22,7 @@ task run_the_clock {
   }
 }
 
-fn tick() { _ = @toy.tick() }
+fn tick() {
+  @toy.covers = Both { star: hands.cover_of(:star), heart: hands.cover_of(:heart) }
+  _ = @toy.tick()
+}

@@ -1,3 +1,6 @@
+// Draws the small things: falling drops, puddles and bubbles.
+import ../rules/bubbles { Bubble }
+import ../rules/glass { Glass }
 import ../rules/room
 import ../rules/spills { Drop, Puddle }
 import ./paint { color_of, xy }
@@ -40,4 +43,12 @@ pub view Puddles(puddles: [Puddle]) {
       />
     </g>
   }
+}
+
+pub view Rising(bubbles: [Bubble], glasses: [Glass]) {
+  <g fill="#ffffff70" stroke="white" stroke-width="2">
+    for i, bubble in bubbles key i {
+      <circle class="bubble" r={bubble.radius} transform="translate({xy(bubble.place(glasses))})"/>
+    }
+  </g>
 }

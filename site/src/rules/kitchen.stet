@@ -1,5 +1,6 @@
 // The whole toy: the straw, the lemonade, and what the child's hands and lips are doing.
 import ./bending { Pull }
+import ./bubbles { Bubbles }
 import ./curve
 import ./glass { Glass }
 import ./lemonade { Events, Lemonade }
@@ -16,6 +17,7 @@ pub data Grip { handle: Handle, toward: Point, ticks_left: Int? = none }
 pub type Kitchen {
   pub readonly straw: Straw,
   pub readonly lemonade: Lemonade,
+  pub readonly bubbles: Bubbles = Bubbles(),
   pub readonly grip: Grip? = none,
   pub covers: Both<Cover> = Both { star: :open, heart: :open },
 }
@@ -38,7 +40,14 @@ pub fn Kitchen.tick(edit self) -> Events {
   claim @lemonade.total == old @lemonade.total
 
   @follow_grip()
-  @lemonade.tick(@straw.joints, Both { star: @opening(:star), heart: @opening(:heart) })
+  openings = Both { star: @opening(:star), heart: @opening(:heart) }
+  events = @lemonade.tick(@straw.joints, openings)
+  for end in End.all {
+    @bubbles.blow(events.bubbled.at(end), openings.at(end), @lemonade.glasses)
+  }
+
+  @bubbles.rise(@lemonade.glasses)
+  events
 }
 
 // Her lips can't reach an end that's under lemonade, so that one is left open.

@@ -21,3 +21,6 @@ pub fn Opening.depth(self, glasses: [Glass]) -> F64 {
   index = @dipped_in(glasses) else return 0.0
   @tip.y - glasses[index].surface()
 }
+
+// Where this end's star or heart is, beside the straw and a little back from the tip.
+pub fn Opening.charm(self) -> Point { @tip + room.point(-22.0, 31.0).rotate(@outward) }

@@ -1,0 +1,69 @@
+.controls {
+  display: flex;
+  flex-wrap: wrap;
+  justify-content: center;
+  gap: 8px 12px;
+}
+
+.pad {
+  display: flex;
+  flex: 1 1 auto;
+  gap: 6px;
+  padding: 8px 8px 11px;
+  border-radius: 18px;
+  background: color-mix(in srgb, var(--end-color) 11%, white);
+}
+
+.pad-name {
+  display: grid;
+  place-content: center;
+  justify-items: center;
+  width: 4.6rem;
+  color: var(--end-color);
+  font-size: 0.75rem;
+  font-weight: 700;
+  white-space: nowrap;
+}
+
+.pad-name svg { width: 36px; }
+
+button {
+  position: relative;
+  flex: 1;
+  flex-direction: column;
+  gap: 3px;
+  min-width: 3.9rem;
+  height: 3.6rem;
+  padding: 0 6px;
+  border: 0;
+  background: white;
+  box-shadow: 0 3px 0 color-mix(in srgb, var(--end-color) 45%, white);
+  color: var(--ink);
+  font-size: 0.8rem;
+  font-weight: 700;
+  white-space: nowrap;
+  user-select: none;
+  -webkit-user-select: none;
+}
+
+button :global(svg) { width: 22px; height: 22px; }
+button.hold { touch-action: none; }
+
+button[aria-pressed="true"] {
+  translate: 0 3px;
+  background: var(--end-color);
+  box-shadow: none;
+  color: white;
+}
+
+kbd {
+  all: unset;
+  position: absolute;
+  inset: 3px 6px auto auto;
+  font-size: 0.65rem;
+  opacity: 0.65;
+}
+
+@media (hover: none) {
+  kbd { display: none; }
+}

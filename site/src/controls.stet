@@ -1,0 +1,65 @@
+// The buttons under the picture.
+import icons { Icon }
+import ./hands { Hold }
+import ./keys
+import ./picture/end_art { Charm }
+import ./rules/tube { End }
+
+pub view Controls() {
+  <div class="controls">
+    <EndControls end={:star}/>
+    <EndControls end={:heart}/>
+  </div>
+}
+
+view EndControls(end: End) {
+  <div class="pad {end.name}-end" role="group" aria-label="Controls for the {end.name} end">
+    <div class="pad-name">
+      <svg viewBox="-20 -20 40 40" aria-hidden="true"><Charm end={end}/></svg>
+      "{end.name} end"
+    </div>
+    <HoldButton hold={:blow(end)} label="Blow into the {end.name} end">
+      <Icon name={icons.wind}/>"Blow"
+    </HoldButton>
+    <HoldButton hold={:sip(end)} label="Sip from the {end.name} end">
+      <Icon name={icons.cup_soda}/>"Sip"
+    </HoldButton>
+    <button
+      aria-label="Thumb on the {end.name} end"
+      aria-pressed={hands.thumbs.at(end)}
+      aria-keyshortcuts={keys.for_thumb(end)}
+      on.click={hands.toggle_thumb(end)}
+    >
+      <Icon name={icons.thumbs_up}/>"Thumb"<kbd>{keys.for_thumb(end)}</kbd>
+    </button>
+  </div>
+}
+
+// The empty `on.pointermove` makes the button hear a release even if the pointer has slid off it.
+view HoldButton(hold: Hold, label: Str, children: view()) {
+  <button
+    class="hold"
+    aria-label={label}
+    aria-pressed={hands.is_held(hold)}
+    aria-keyshortcuts={keys.for_hold(hold)}
+    on.pointerdown={if event.button == 0 { hands.press(hold) }}
+    on.pointermove={}
+    on.pointerup={hands.release(hold)}
+    on.pointercancel={hands.release(hold)}
+    on.contextmenu={event.prevent_default()}
+    on.keydown={if takes_key(event) { hands.press(hold) }}
+    on.keyup={if takes_key(event) { hands.release(hold) }}
+    on.blur={hands.release(hold)}
+    on.click={if event.click_count == 0 { hands.hold_for_a_moment(hold) }}
+  >
+    children()
+    <kbd>{keys.for_hold(hold)}</kbd>
+  </button>
+}
+
+// Space and Enter hold a button down, instead of clicking it.
+fn takes_key(event: KeyEvent) -> Bool {
+  if event.key is not " " | "Enter" { return false }
+  event.prevent_default()
+  true
+}

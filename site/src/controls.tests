@@ -1,0 +1,77 @@
+import test_tabs { css, wait }
+import ./helpers { amounts, hold, open_toy }
+
+with test_tabs
+
+test "holding Sip starts the siphon, which runs on after it's let go" {
+  tab = open_toy()
+  tab.hover("Sip from the heart end")
+  tab.pointer_down()
+  wait(4s)
+  expect tab.count(css(".child")) == 1 and amounts(tab)[3] == 0
+  tab.pointer_up()
+  wait(1s)
+  expect tab.count(css(".child")) == 0 and tab.count(css(".drop")) > 0
+  wait(20s)
+  expect amounts(tab) == [0, 240, 240, 420]
+}
+
+test "blowing makes bubbles, until the key is let go" {
+  tab = open_toy()
+  hold(tab, "j", 2s)
+  expect tab.count(css(".bubble")) > 5 and amounts(tab)[0] == 420
+  wait(2s)
+  expect tab.count(css(".bubble")) == 0
+}
+
+test "a thumb stops a siphon, and lifting it lets it run again" {
+  tab = open_toy()
+  hold(tab, "k", 4s)
+  wait(1s)
+  tab.click("Thumb on the heart end")
+  wait(1s)
+  poured = amounts(tab)[3]
+  wait(2s)
+  expect amounts(tab)[3] == poured and tab.count(css(".thumb")) == 1
+  tab.press("l")
+  wait(2s)
+  expect amounts(tab)[3] > poured and tab.count(css(".thumb")) == 0
+}
+
+test "a thumb makes way for her lips, and goes back" {
+  tab = open_toy()
+  tab.press("l")
+  tab.key_down("k")
+  wait(500ms)
+  expect tab.count(css(".thumb")) == 0 and tab.count(css(".child")) == 1
+  tab.key_up("k")
+  wait(500ms)
+  expect tab.count(css(".thumb")) == 1 and tab.count(css(".child")) == 0
+}
+
+test "Space holds a button until it's let go or the focus leaves" {
+  tab = open_toy()
+  tab.focus("Blow into the heart end")
+  tab.key_down("space")
+  wait(1s)
+  expect tab.count(css(".child")) == 1
+  if each(true, false) { tab.key_up("space") } else { tab.focus("Thumb on the star end") }
+  wait(200ms)
+  expect tab.count(css(".child")) == 0
+}
+
+test "a touch that's interrupted lets go" {
+  tab = open_toy()
+  tab.finger_down("Blow into the heart end", 20.0, 20.0)
+  wait(200ms)
+  expect tab.count(css(".child")) == 1
+  tab.cancel_touch()
+  wait(200ms)
+  expect tab.count(css(".child")) == 0
+}
+
+test "the browser's own shortcuts are left alone" {
+  tab = open_toy()
+  tab.press("ctrl+l")
+  expect tab.attribute("Thumb on the heart end", "aria-pressed") == "false"
+}

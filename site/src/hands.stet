@@ -1,0 +1,48 @@
+// Which controls are being held, and which ends have a thumb on them.
+import ./rules/opening { Cover }
+import ./rules/tube { Both, End }
+
+// Something that she does for only as long as its button or key is down.
+pub type Hold = blow(End) | sip(End)
+
+// A click with no press and release, as from a screen reader, holds its control for this long.
+const moment = 500ms
+
+var held: List<Hold> = []
+pub var thumbs = Both { star: false, heart: false }
+
+pub fn is_held(hold: Hold) -> Bool { @held.has(hold) }
+
+pub fn press(hold: Hold) {
+  if not @held.has(hold) { @held.push(hold) }
+}
+
+pub fn release(hold: Hold) { @held.retain(other => other != hold) }
+
+pub action hold_for_a_moment(hold: Hold) {
+  restart if running for hold
+
+  press(hold)
+  await sleep(moment)
+  release(hold)
+}
+
+pub fn toggle_thumb(end: End) { @thumbs.at(end) = not @thumbs.at(end) }
+
+// She has one mouth, so only the latest breath counts. A thumb makes way for it, and then goes
+// back.
+pub fn cover_of(end: End) -> Cover {
+  match @held.last() {
+    some(:blow(at)) if at == end => :blowing
+    some(:sip(at)) if at == end => :sipping
+    else => if @thumbs.at(end) { :thumb } else { :open }
+  }
+}
+
+// A key that's let go in another window is never reported.
+task release_on_leaving {
+  loop {
+    await Window.wait_for(["blur"])
+    @held = []
+  }
+}

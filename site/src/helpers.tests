@@ -1,0 +1,22 @@
+// Steps and questions that the page's tests share.
+import test_tabs { BrowserTab, css, open_tab, wait }
+
+// The toy acts the same at any frame rate, and fewer frames make quicker tests.
+pub fn open_toy() -> BrowserTab {
+  tab = open_tab("/")
+  tab.set_frame_rate(10)
+  tab
+}
+
+pub fn hold(tab: BrowserTab, key: Str, time: Duration) {
+  tab.key_down(key)
+  wait(time)
+  tab.key_up(key)
+}
+
+// The number on each glass, from the left.
+pub fn amounts(tab: BrowserTab) -> List<Int> { numbers(tab, ".amount") }
+
+pub fn numbers(tab: BrowserTab, selector: Str) -> List<Int> {
+  tab.texts(css(selector)).map(text => text.to_int() else panic("that isn't a number"))
+}

@@ -1,0 +1,29 @@
+// The keyboard. Its left half works the star end, and its right half works the heart end.
+import ./hands { Hold }
+import ./rules/tube { End }
+
+const holds: List<Hold> = [:blow(:star), :sip(:star), :blow(:heart), :sip(:heart)]
+
+pub table for_hold(hold: Hold) -> Str {
+  :blow(:star)  => "A"
+  :sip(:star)   => "S"
+  :blow(:heart) => "J"
+  :sip(:heart)  => "K"
+}
+
+pub table for_thumb(end: End) -> Str {
+  :star  => "D"
+  :heart => "L"
+}
+
+pub fn press(event: KeyEvent) {
+  if event.ctrl or event.meta or event.alt or event.repeat { return }
+  letter = event.key.upper_ascii()
+  if holds.first_where(it => for_hold(it) == letter) is some(hold) { hands.press(hold) }
+  if End.all.first_where(it => for_thumb(it) == letter) is some(end) { hands.toggle_thumb(end) }
+}
+
+pub fn release(event: KeyEvent) {
+  letter = event.key.upper_ascii()
+  if holds.first_where(it => for_hold(it) == letter) is some(hold) { hands.release(hold) }
+}

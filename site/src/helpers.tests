@@ -20,3 +20,18 @@ pub fn amounts(tab: BrowserTab) -> List<Int> { numbers(tab, ".amount") }
 pub fn numbers(tab: BrowserTab, selector: Str) -> List<Int> {
   tab.texts(css(selector)).map(text => text.to_int() else panic("that isn't a number"))
 }
+
+pub const picture = css(".stage")
+
+pub fn drag(tab: BrowserTab, from: (F64, F64), to: (F64, F64)) {
+  tab.point_at(picture, from.0, from.1)
+  tab.pointer_down()
+  tab.point_at(picture, to.0, to.1)
+  tab.pointer_up()
+  wait(1500ms)
+}
+
+// The glasses are numbered from 1.
+pub fn place_of_glass(tab: BrowserTab, number: Int) -> Text? {
+  tab.attribute(css("#glass-{number} > g"), "transform")
+}

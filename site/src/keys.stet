@@ -1,7 +1,11 @@
 // The keyboard. Its left half works the star end, and its right half works the heart end.
 import ./hands { Hold }
+import ./play
+import ./rules/kitchen { Handle }
+import ./rules/room { point }
 import ./rules/tube { End }
 
+const nudge_length = 20.0
 const holds: List<Hold> = [:blow(:star), :sip(:star), :blow(:heart), :sip(:heart)]
 
 pub table for_hold(hold: Hold) -> Str {
@@ -26,4 +30,17 @@ pub fn press(event: KeyEvent) {
 pub fn release(event: KeyEvent) {
   letter = event.key.upper_ascii()
   if holds.first_where(it => for_hold(it) == letter) is some(hold) { hands.release(hold) }
+}
+
+pub fn nudge(event: KeyEvent, handle: Handle) {
+  direction = match event.key {
+    "ArrowLeft" => point(-1.0, 0.0)
+    "ArrowRight" => point(1.0, 0.0)
+    "ArrowUp" => point(0.0, -1.0)
+    "ArrowDown" => point(0.0, 1.0)
+    else => return
+  }
+
+  event.prevent_default()
+  play.nudge(handle, direction * nudge_length)
 }

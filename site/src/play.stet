@@ -1,6 +1,7 @@
 // The toy that's on the page, and the clock that runs it.
 import ./hands
-import ./rules/room
+import ./rules/kitchen { Handle }
+import ./rules/room { Point }
 import ./rules/scenes
 import ./rules/tube { Both }
 
@@ -26,3 +27,7 @@ fn tick() {
   @toy.covers = Both { star: hands.cover_of(:star), heart: hands.cover_of(:heart) }
   _ = @toy.tick()
 }
+
+pub fn pull(handle: Handle, toward: Point) { @toy.pull(handle, toward) }
+pub fn nudge(handle: Handle, move: Point) { @toy.nudge(handle, move) }
+pub fn let_go() { @toy.let_go() }

@@ -1,34 +1,69 @@
 // The picture, from back to front.
+import ./keys
 import ./picture/backdrop { Backdrop }
 import ./picture/end_art { Child, Marker, Thumb }
 import ./picture/glass_art { GlassBack, GlassFront }
 import ./picture/spill_art { Falling, Puddles, Rising }
 import ./picture/straw_art { StrawArt }
 import ./play
+import ./pointer
+import ./rules/glass { Glass }
+import ./rules/kitchen { Handle }
 import ./rules/room
-import ./rules/tube { End }
+import ./rules/straw { joint_of }
+import ./rules/tube { Both, End }
 
 pub view Stage() {
+  live ends = Both { star: play.toy.opening(:star), heart: play.toy.opening(:heart) }
+
   <svg
-    class="stage"
+    class="stage cursor-{pointer.cursor.name}"
     viewBox="0 0 {room.width} {room.height}"
     role="group"
     aria-label="The kitchen table"
+    on.pointerdown={pointer.press(event)}
+    on.pointermove={pointer.move(event)}
+    on.pointerup={pointer.lift(event)}
+    on.pointercancel={pointer.cancel()}
   >
     <Backdrop/>
     <Puddles puddles={play.toy.lemonade.puddles}/>
     for index, cup in play.toy.lemonade.glasses key index { <GlassBack cup={cup} index={index}/> }
     <Falling drops={play.toy.lemonade.falling}/>
     for end in End.all {
-      if play.toy.opening(end).cover is :blowing | :sipping { <Child at={play.toy.opening(end)}/> }
+      if @ends.at(end).cover is :blowing | :sipping { <Child at={@ends.at(end)}/> }
     }
     <StrawArt joints={play.toy.straw.joints} slugs={play.toy.lemonade.tube.slugs}/>
-    for index, cup in play.toy.lemonade.glasses key index { <GlassFront cup={cup}/> }
+    for index, cup in play.toy.lemonade.glasses key index {
+      <Movable handle={:glass(index)} id="glass-{index + 1}" aria-label={describe(cup, index)}>
+        <GlassFront cup={cup}/>
+      </Movable>
+    }
     <Rising bubbles={play.toy.bubbles.rising} glasses={play.toy.lemonade.glasses}/>
     for end in End.all {
-      at = play.toy.opening(end)
-      if at.cover == :thumb { <Thumb at={at}/> }
-      <Marker end={end} at={at}/>
+      if @ends.at(end).cover == :thumb { <Thumb at={@ends.at(end)}/> }
+      <Movable handle={:joint(joint_of(end))} aria-label="The {end.name} end">
+        <Marker end={end} at={@ends.at(end)}/>
+      </Movable>
     }
   </svg>
+}
+
+// A press doesn't give this the focus, since it may be meant for something that's behind it.
+view Movable(handle: Handle, children: view(), ...g) {
+  <g
+    tabindex="0"
+    role="application"
+    aria-roledescription="moves with the arrow keys"
+    on.keydown={keys.nudge(event, handle)}
+    on.mousedown={event.prevent_default()}
+    ...
+  >
+    children()
+  </g>
+}
+
+fn describe(cup: Glass, index: Int) -> Text {
+  contents = if cup.amount == 0 { "empty" } else { "{cup.tint.hue().name} lemonade" }
+  "Glass {index + 1}, {contents}"
 }

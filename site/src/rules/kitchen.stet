@@ -74,6 +74,13 @@ pub fn Kitchen.let_go(edit self) {
   if edit @grip is some(grip) { grip.ticks_left = follow_through }
 }
 
+// Nudges add up, even if they come faster than the thing can move.
+pub fn Kitchen.nudge(edit self, handle: Handle, move: Point) {
+  from = if @grip is some(grip) and grip.handle == handle { grip.toward } else { @place_of(handle) }
+  @pull(handle, from + move)
+  @let_go()
+}
+
 fn Kitchen.follow_grip(edit self) {
   claim @lemonade.total == old @lemonade.total
 

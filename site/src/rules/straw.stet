@@ -124,10 +124,17 @@ fn seat_for(place: Point, glasses: [Glass]) -> Seat? {
 
 fn Seat.tip(self, glasses: [Glass]) -> Point { glasses[@glass].floor + @offset }
 
+// How many links of an end are held upright by the glass that it's in.
+pub fn Straw.upright_links(self, end: End) -> Int { @seats.at(end)?.upright_links() else 0 }
+
+fn Seat.upright_links(self) -> Int {
+  inside = (glass.height + @offset.y) / link_length
+  inside.ceil().to_int_clamped(0, last_joint / 2) + links_above_rim
+}
+
 // These hold the straw upright from its tip until it's clear of the rim.
 fn Seat.pulls(self, end: End, glasses: [Glass]) -> List<Pull> {
-  links_inside = ((glass.height + @offset.y) / link_length).ceil().to_int_clamped(0, last_joint / 2)
-  List.filled_by(links_inside + 1 + links_above_rim, inset => Pull {
+  List.filled_by(@upright_links() + 1, inset => Pull {
     joint: joint_of(end, inset: inset),
     toward: @tip(glasses) - point(0.0, F64(inset) * link_length),
     strength: if inset == 0 { tip_strength } else { stem_strength },

@@ -1,0 +1,62 @@
+import test_tabs { css, wait }
+import ./helpers { amounts, drag, hold, open_toy, picture, place_of_glass }
+
+with test_tabs
+
+test "an end draws from the glass that it's dragged into, and only under the surface" {
+  tab = open_toy()
+  drag(tab, (140.0, 336.0), (760.0, 540.0))
+  hold(tab, "k", 2s)
+  expect amounts(tab)[2] == 240
+  wait(2s)
+  drag(tab, (760.0, 540.0), (760.0, 650.0))
+  hold(tab, "k", 1s)
+  expect amounts(tab)[2] < 200 and amounts(tab)[1] == 240
+}
+
+test "a glass is lifted from wherever it's held, and books pile up under it" {
+  tab = open_toy()
+  books = tab.count(css(".book"))
+  drag(tab, (540.0, 560.0), (440.0, 460.0))
+  expect place_of_glass(tab, 2) == "translate(460 556)"
+  expect tab.count(css(".book")) == books + 3
+}
+
+test "dragging the middle of the straw bends it, and dragging the wall doesn't" {
+  tab = open_toy()
+  wait(1s)
+  shape = tab.attribute(css(".straw-shadow"), "d")
+  drag(tab, (600.0, 420.0), (600.0, 50.0))
+  expect tab.attribute(css(".straw-shadow"), "d") == shape
+  drag(tab, (550.0, 142.0), (550.0, 400.0))
+  expect tab.attribute(css(".straw-shadow"), "d") != shape
+}
+
+test "the arrow keys move what has the focus" {
+  tab = open_toy()
+  tab.focus(css("#glass-2"))
+  for key in ["up", "up", "left"] { tab.press(key) }
+  wait(1s)
+  expect place_of_glass(tab, 2) == "translate(540 616)"
+
+  tab.focus("The star end")
+  for _ in 0..10 { tab.press("up") }
+  wait(3s)
+  expect amounts(tab)[0] == 420
+}
+
+test "a second finger neither takes over a drag nor ends it" {
+  tab = open_toy()
+  tab.finger_down(picture, 560.0, 560.0)
+  tab.finger_down(picture, 760.0, 560.0, finger: 2)
+  tab.finger_move(picture, 760.0, 400.0, finger: 2)
+  tab.finger_up(finger: 2)
+  tab.finger_move(picture, 560.0, 500.0)
+  wait(1s)
+  expect place_of_glass(tab, 2) == "translate(560 596)"
+  expect place_of_glass(tab, 3) == "translate(760 656)"
+
+  tab.cancel_touch()
+  drag(tab, (760.0, 560.0), (760.0, 500.0))
+  expect place_of_glass(tab, 3) == "translate(760 596)"
+}

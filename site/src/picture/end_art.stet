@@ -7,6 +7,9 @@ import ./paint { xy }
 // Her head needs this much room between the tip and the edge of the picture.
 const head_room = 130.0
 
+// She looks this many degrees up or down at a straw that's upright.
+const head_tilt = 38.0
+
 // Within this, the tip is at the origin and points to the right.
 fn at_tip(end: Opening) -> Text {
   "translate({xy(end.tip)}) rotate({end.outward.y.atan2(end.outward.x).to_degrees().round()})"
@@ -59,7 +62,10 @@ pub view Child(at: Opening) {
   live is_mirrored =
     at.tip.x > room.width - head_room or (at.outward.x < -0.3 and at.tip.x > head_room)
 
-  <g class="child" transform="translate({xy(at.tip)}) scale({if @is_mirrored { -1 } else { 1 }} 1)">
+  <g
+    class="child"
+    transform="translate({xy(at.tip)}) scale({if @is_mirrored { -1 } else { 1 }} 1) rotate({at.outward.y * head_tilt})"
+  >
     <g class="arrives">
       <circle class="hair" cx="92" cy="-72" r="25"/>
       <circle class="hair" cx="6" cy="-84" r="22"/>

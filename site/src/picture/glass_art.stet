@@ -34,8 +34,8 @@ pub view GlassFront(cup: Glass) {
     />
     <path class="rim" d="M{left} {top} H{right}"/>
     <path class="shine" d="M{left + 11.0} {top + 16.0} v84 m0 14 v8"/>
-    <rect class="label" x="12" y="-38" width="42" height="26" rx="8"/>
-    <text class="amount" x="33" y="-19">"{cup.amount}"</text>
+    <rect class="label" x="-25" y="16" width="50" height="23" rx="11.5"/>
+    <text class="amount" y="33.5">"{cup.amount}"</text>
   </g>
 }
 

@@ -24,3 +24,5 @@ main {
 
 .star-end { --end-color: #4553c4; }
 .heart-end { --end-color: #c92f3f; }
+
+.toasts { --toasts-inset: 1rem 1rem auto auto; }

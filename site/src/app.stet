@@ -1,3 +1,4 @@
+import widgets/toasts
 import ./controls { Controls }
 import ./keys
 import ./stage { Stage }
@@ -7,5 +8,6 @@ view Page() {
     <header><h1>"The Corkscrew Straw"</h1></header>
     <Stage/>
     <Controls/>
+    <toasts.ToastList/>
   </main>
 }

@@ -14,6 +14,8 @@
   background: color-mix(in srgb, var(--end-color) 11%, white);
 }
 
+.shape { --end-color: #2c7a72; }
+
 .pad-name {
   display: grid;
   place-content: center;

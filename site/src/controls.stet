@@ -3,12 +3,27 @@ import icons { Icon }
 import ./hands { Hold }
 import ./keys
 import ./picture/end_art { Charm }
+import ./play
 import ./rules/tube { End }
 
 pub view Controls() {
   <div class="controls">
     <EndControls end={:star}/>
+    <ShapeControls/>
     <EndControls end={:heart}/>
+  </div>
+}
+
+view ShapeControls() {
+  <div class="pad shape" role="group" aria-label="Controls for the straw's shape">
+    <HoldButton hold={:turn(:left)} label="Turn left">
+      <Icon name={icons.rotate_ccw}/>"Turn"
+    </HoldButton>
+    <button on.click={play.add_loop()}><Icon name={icons.circle_plus}/>"Loop"</button>
+    <button on.click={play.remove_loop()}><Icon name={icons.circle_minus}/>"Unloop"</button>
+    <HoldButton hold={:turn(:right)} label="Turn right">
+      <Icon name={icons.rotate_cw}/>"Turn"
+    </HoldButton>
   </div>
 }
 

@@ -1,5 +1,5 @@
 import test_tabs { css, wait }
-import ./helpers { amounts, hold, open_toy }
+import ./helpers { amounts, hold, open_toy, star_tip }
 
 with test_tabs
 
@@ -74,4 +74,21 @@ test "the browser's own shortcuts are left alone" {
   tab = open_toy()
   tab.press("ctrl+l")
   expect tab.attribute("Thumb on the heart end", "aria-pressed") == "false"
+}
+
+test "Unloop and Loop say when they can do no more" {
+  tab = open_toy()
+  for _ in 0..4 { tab.click("Unloop") }
+  expect not tab.is_visible("There's no loop that will come undone.")
+  tab.click("Unloop")
+  expect tab.is_visible("There's no loop that will come undone.")
+  for _ in 0..10 { tab.click("Loop") }
+  expect tab.has_text(css(".toast"), "There's no slack for another loop.")
+}
+
+test "turning right lifts the star end, and turning left lowers it" {
+  tab = open_toy()
+  (key, rises) = each(("w", true), ("q", false))
+  hold(tab, key, 300ms)
+  expect if rises { star_tip(tab).1 < 250.0 } else { star_tip(tab).1 > 430.0 }
 }

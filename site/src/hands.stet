@@ -1,9 +1,10 @@
 // Which controls are being held, and which ends have a thumb on them.
+import ./rules/kitchen { Turn }
 import ./rules/opening { Cover }
 import ./rules/tube { Both, End }
 
 // Something that she does for only as long as its button or key is down.
-pub type Hold = blow(End) | sip(End)
+pub type Hold = blow(End) | sip(End) | turn(Turn)
 
 // A click with no press and release, as from a screen reader, holds its control for this long.
 const moment = 500ms
@@ -32,11 +33,15 @@ pub fn toggle_thumb(end: End) { @thumbs.at(end) = not @thumbs.at(end) }
 // She has one mouth, so only the latest breath counts. A thumb makes way for it, and then goes
 // back.
 pub fn cover_of(end: End) -> Cover {
-  match @held.last() {
+  match @held.last_where(hold => hold is not :turn(_)) {
     some(:blow(at)) if at == end => :blowing
     some(:sip(at)) if at == end => :sipping
     else => if @thumbs.at(end) { :thumb } else { :open }
   }
+}
+
+pub fn turning() -> Turn? {
+  if @held.last_where(hold => hold is :turn(_)) is some(:turn(way)) { way } else { none }
 }
 
 // A key that's let go in another window is never reported.

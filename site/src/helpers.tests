@@ -35,3 +35,11 @@ pub fn drag(tab: BrowserTab, from: (F64, F64), to: (F64, F64)) {
 pub fn place_of_glass(tab: BrowserTab, number: Int) -> Text? {
   tab.attribute(css("#glass-{number} > g"), "transform")
 }
+
+// Where the drawing of the straw begins.
+pub fn star_tip(tab: BrowserTab) -> (F64, F64) {
+  path = tab.attribute(css(".straw-shadow"), "d") else panic("there's no straw")
+  [x, y] = path[1..].cut('Q').0.words().list().filter_map(it => it.to_float())
+    else panic("that isn't a point")
+  (x, y)
+}

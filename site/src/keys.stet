@@ -6,13 +6,18 @@ import ./rules/room { point }
 import ./rules/tube { End }
 
 const nudge_length = 20.0
-const holds: List<Hold> = [:blow(:star), :sip(:star), :blow(:heart), :sip(:heart)]
+
+const holds: List<Hold> = [
+  :blow(:star), :sip(:star), :blow(:heart), :sip(:heart), :turn(:left), :turn(:right),
+]
 
 pub table for_hold(hold: Hold) -> Str {
   :blow(:star)  => "A"
   :sip(:star)   => "S"
   :blow(:heart) => "J"
   :sip(:heart)  => "K"
+  :turn(:left)  => "Q"
+  :turn(:right) => "W"
 }
 
 pub table for_thumb(end: End) -> Str {

@@ -1,4 +1,5 @@
 // The toy that's on the page, and the clock that runs it.
+import widgets/toasts
 import ./hands
 import ./rules/kitchen { Handle }
 import ./rules/room { Point }
@@ -7,6 +8,8 @@ import ./rules/tube { Both }
 
 // A hidden tab gets no frames, so a long gap counts as this many milliseconds.
 const longest_frame = 100.0
+
+const refusal_time = 4s
 
 pub var toy = scenes.siphon()
 
@@ -25,9 +28,32 @@ task run_the_clock {
 
 fn tick() {
   @toy.covers = Both { star: hands.cover_of(:star), heart: hands.cover_of(:heart) }
+  @toy.turning = hands.turning()
   _ = @toy.tick()
 }
 
 pub fn pull(handle: Handle, toward: Point) { @toy.pull(handle, toward) }
 pub fn nudge(handle: Handle, move: Point) { @toy.nudge(handle, move) }
 pub fn let_go() { @toy.let_go() }
+
+pub fn add_loop(joint: Int? = none) {
+  if not @toy.add_loop(joint: joint) {
+    refuse("There's no slack for another loop. Bring the ends closer together.")
+  }
+}
+
+pub fn remove_loop() {
+  if not @toy.remove_loop() { refuse("There's no loop that will come undone.") }
+}
+
+pub fn toggle_loop(joint: Int) {
+  if not @toy.remove_loop(joint: joint) { add_loop(joint: joint) }
+}
+
+// Pressing again while a reason is showing doesn't stack up copies of it.
+action refuse(reason: Text) {
+  skip if running for reason
+
+  toasts.show(reason, duration: refusal_time)
+  await sleep(refusal_time)
+}

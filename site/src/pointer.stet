@@ -50,3 +50,9 @@ pub fn cancel() {
   @drag = none
   play.let_go()
 }
+
+pub fn double_click(event: PointerEvent) {
+  if reach.joint_near(play.toy, place_of(event), slop(event)) is some(joint) {
+    play.toggle_loop(joint)
+  }
+}

@@ -60,3 +60,14 @@ test "a second finger neither takes over a drag nor ends it" {
   drag(tab, (760.0, 560.0), (760.0, 500.0))
   expect place_of_glass(tab, 3) == "translate(760 596)"
 }
+
+test "a double click undoes the loop that it's on, or adds one where there's none" {
+  tab = open_toy()
+  (x, y, loops) = each((462.0, 250.0, 3), (550.0, 142.0, 5))
+  tab.point_at(picture, x, y)
+  tab.double_click(picture)
+  for _ in 0..loops { tab.click("Unloop") }
+  expect not tab.is_visible("There's no loop that will come undone.")
+  tab.click("Unloop")
+  expect tab.is_visible("There's no loop that will come undone.")
+}

@@ -25,6 +25,7 @@ pub view Stage() {
     on.pointermove={pointer.move(event)}
     on.pointerup={pointer.lift(event)}
     on.pointercancel={pointer.cancel()}
+    on.dblclick={pointer.double_click(event)}
   >
     <Backdrop/>
     <Puddles puddles={play.toy.lemonade.puddles}/>

@@ -25,6 +25,7 @@ pub view StrawArt(joints: [Point], slugs: [Slug]) {
 view Section(joints: [Point], slugs: [Slug], from: F64) {
   live to = from + F64(section_length)
   live middle = along(joints, from, @to)
+  live shine = along(joints, max(from - overlap, 0.0), @to)
   live walls = along(joints, from, @to, aside: radius) + along(joints, from, @to, aside: -radius)
   live pieces = pieces_between(slugs, from, @to)
 
@@ -34,7 +35,7 @@ view Section(joints: [Point], slugs: [Slug], from: F64) {
     <path class="slug" d={along(joints, piece.from, piece.to)} stroke="rgb({r} {g} {b})"/>
   }
   <path class="straw-walls" d={@walls}/>
-  <path class="straw-shine" d={@middle}/>
+  <path class="straw-shine" d={@shine}/>
 }
 
 fn pieces_between(slugs: [Slug], from: F64, to: F64) -> List<Piece> {

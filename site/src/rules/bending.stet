@@ -24,6 +24,11 @@ const wall_weight = 300.0
 const longest_pull = 12.0
 const most_unkinking = 0.01
 
+// The straw is at rest once no joint moves this far in a step.
+pub const stillness = 0.02
+
+const most_settling_steps = 150
+
 pub data Pull { joint: Int, toward: Point, strength: F64 }
 
 // Returns the furthest that any joint moved.
@@ -47,6 +52,13 @@ pub fn step(edit joints: [Point], pulls: [Pull]) -> F64 {
   }
 
   furthest
+}
+
+// Skips ahead to the shape that these pulls would leave the straw in.
+pub fn settle(edit joints: [Point], pulls: [Pull]) {
+  for _ in 0..most_settling_steps {
+    if step(edit joints, pulls) < stillness { return }
+  }
 }
 
 fn keep_length(edit wishes: Compromise, joints: [Point], i: Int) {

@@ -9,9 +9,15 @@ pub const straw_length = link_length * F64(last_joint)
 // A loop of a pleasing size uses about this much straw.
 const slack_a_loop = 255.0
 const largest_radius = 120.0
+const new_loop_radius = 50.0
+const links_under_a_loop = 4
 
 // This much of each end is left without loops, so that it can reach into a glass.
-const plain_end_length = 260.0
+const plain_end_links = 22
+const plain_end_length = F64(plain_end_links) * link_length
+
+// A stretch of more links than this looks like two parts that happen to cross, and not like a loop.
+const longest_loop = 70
 
 // While a line is being wound, it has this many links.
 const fine_links = 600
@@ -29,7 +35,53 @@ pub fn wound_along(guide: [Point]) -> List<Point> {
   )
 }
 
-data Stretch { from: Int, to: Int }
+pub data Stretch { from: Int, to: Int }
+
+// The straw with one more loop at a joint. Its links are too long until it has settled.
+pub fn with_loop(joints: [Point], joint: Int) -> List<Point> {
+  middle = joint.clamp(plain_end_links, last_joint - plain_end_links)
+  (from, to) = (middle - links_under_a_loop / 2, middle + links_under_a_loop / 2)
+  base = joints[to] - joints[from]
+
+  // It curls the way that the straw is already bending.
+  side = if (joints[middle] - joints[from]).cross(base) < 0.0 { -1.0 } else { 1.0 }
+  line = curve.respaced([joints[from], joints[to]], fine_links)
+  curl = with_circles(line, Stretch { from: 0, to: fine_links }, 1.0, new_loop_radius, side)
+  curve.respaced(joints[..from].list() + curl + joints[to + 1..].list(), last_joint)
+}
+
+// The straw with a loop cut out. Its links are too short until it has settled.
+pub fn without_loop(joints: [Point], cut: Stretch) -> List<Point> {
+  curve.respaced(joints[..=cut.from].list() + joints[cut.to..].list(), last_joint)
+}
+
+// The stretches that end where they began, shortest first.
+pub fn loops_in(joints: [Point]) -> List<Stretch> {
+  var loops = List<Stretch>()
+  for from in 0..last_joint {
+    for to in from + 3..=last_joint {
+      if curve.links_cross(joints, from, to - 1) { loops.push(Stretch { from, to }) }
+    }
+  }
+
+  loops.sorted_by(it => it.to - it.from)
+}
+
+pub fn loop_at(joints: [Point], joint: Int) -> Stretch? {
+  loops_in(joints).first_where(it => it.from <= joint <= it.to and it.to - it.from <= longest_loop)
+}
+
+// The joint that's furthest along the straw from any loop, and from the ends.
+pub fn roomiest_joint(joints: [Point]) -> Int {
+  var taken = loops_in(joints)
+  taken.push(Stretch { from: 0, to: plain_end_links })
+  taken.push(Stretch { from: last_joint - plain_end_links, to: last_joint })
+  clearances = List.filled_by(
+    last_joint,
+    joint => taken.map(it => max(it.from - joint, joint - it.to)).min() else 0,
+  )
+  clearances.find_max_by(it => it) else panic("the straw has joints")
+}
 
 // Winds loops into one stretch of a line, just large enough to make the line `length` long. They go
 // on the side that's nearer the middle of the room.

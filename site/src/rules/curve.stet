@@ -5,6 +5,9 @@ import ./room { Point, point }
 const rounding_spacing = 8.0
 const rounding_passes = 30
 
+// This keeps rounding errors from making a straight line seem to cross itself.
+const sliver = 1e-6
+
 // The line rounds off each corner, and runs straight on past its ends.
 pub fn point_at(points: [Point], place: F64) -> Point {
   corner = nearest_corner(points, place)
@@ -30,6 +33,17 @@ pub fn bend_at(points: [Point], i: Int) -> F64 {
   before.cross(after).atan2(before.dot(after))
 }
 
+// Whether the link that starts at point `a` crosses the one that starts at point `b`.
+pub fn links_cross(points: [Point], a: Int, b: Int) -> Bool {
+  straddles(points, a, b) and straddles(points, b, a)
+}
+
+fn straddles(points: [Point], link: Int, line: Int) -> Bool {
+  along = points[line + 1] - points[line]
+  (along.cross(points[link] - points[line]) > sliver)
+    != (along.cross(points[link + 1] - points[line]) > sliver)
+}
+
 // The same move, cut short if it's longer than `longest`.
 pub fn limited(move: Point, longest: F64) -> Point {
   if move.length() <= longest { move } else { move * (longest / move.length()) }
@@ -39,6 +53,10 @@ pub fn length(points: [Point]) -> F64 {
   var total = 0.0
   for i in 1..points.size { total += (points[i] - points[i - 1]).length() }
   total
+}
+
+pub fn middle(points: [Point]) -> Point {
+  point(points.sum(it => it.x), points.sum(it => it.y)) / F64(points.size)
 }
 
 // Divides the first `span` pixels of a line into equal links.

@@ -1,6 +1,7 @@
 // The whole toy: the straw, the lemonade, and what the child's hands and lips are doing.
 import ./bending { Pull }
 import ./bubbles { Bubbles }
+import ./coils
 import ./curve
 import ./glass { Glass }
 import ./lemonade { Events, Lemonade }
@@ -14,12 +15,18 @@ pub type Handle = joint(Int) | glass(Int)
 // After she lets go, what she held has `ticks_left` to finish getting to where she took it.
 pub data Grip { handle: Handle, toward: Point, ticks_left: Int? = none }
 
+pub table Turn | radians_a_second: F64 {
+  left         | -1.5
+  right        | 1.5
+}
+
 pub type Kitchen {
   pub readonly straw: Straw,
   pub readonly lemonade: Lemonade,
   pub readonly bubbles: Bubbles = Bubbles(),
   pub readonly grip: Grip? = none,
   pub covers: Both<Cover> = Both { star: :open, heart: :open },
+  pub turning: Turn? = none,
 }
 
 const follow_through = room.ticks_a_second
@@ -39,7 +46,7 @@ pub fn Kitchen.new(take straw: Straw, take lemonade: Lemonade) -> Kitchen {
 pub fn Kitchen.tick(edit self) -> Events {
   claim @lemonade.total == old @lemonade.total
 
-  @follow_grip()
+  @move_things()
   openings = Both { star: @opening(:star), heart: @opening(:heart) }
   events = @lemonade.tick(@straw.joints, openings)
   for end in End.all {
@@ -79,6 +86,45 @@ pub fn Kitchen.nudge(edit self, handle: Handle, move: Point) {
   from = if @grip is some(grip) and grip.handle == handle { grip.toward } else { @place_of(handle) }
   @pull(handle, from + move)
   @let_go()
+}
+
+// Adds a loop at a joint, or else wherever there's room. Returns false if there's no slack for it.
+pub fn Kitchen.add_loop(edit self, joint: Int? = none) -> Bool {
+  claim identical(@lemonade, old @lemonade)
+
+  shape = @straw.shape()
+  @refit(coils.with_loop(shape, joint else coils.roomiest_joint(shape)))
+}
+
+// Undoes the smallest loop that a joint is in, or else the smallest of all. Returns false if
+// there's no such loop.
+pub fn Kitchen.remove_loop(edit self, joint: Int? = none) -> Bool {
+  claim identical(@lemonade, old @lemonade)
+
+  shape = @straw.shape()
+  found: coils.Stretch? = if joint is some(at) {
+    coils.loop_at(shape, at)
+  } else {
+    coils.loops_in(shape).first()
+  }
+
+  cut = found else return false
+  @refit(coils.without_loop(shape, cut))
+}
+
+fn Kitchen.refit(edit self, take shape: List<Point>) -> Bool {
+  @grip = none
+  @straw.refit(shape, @lemonade.glasses)
+}
+
+fn Kitchen.move_things(edit self) {
+  claim @lemonade.total == old @lemonade.total
+
+  if @straw.keep_changing() { return }
+  match @turning {
+    some(turn) => @straw.turn(turn.radians_a_second * room.tick_seconds)
+    none => @follow_grip()
+  }
 }
 
 fn Kitchen.follow_grip(edit self) {

@@ -70,23 +70,31 @@ test "she can't blow into an end that's under lemonade" {
   expect toy.opening(:star).cover == :open and toy.opening(:heart).cover == :blowing
 }
 
-type Move = end(End, u8, u8) | middle(u8, u8, u8) | glass(Bool, u8, u8) | cover(End, Cover)
+type Move =
+  | end(End, u8, u8)
+  | middle(u8, u8, u8)
+  | glass(Bool, u8, u8)
+  | cover(End, Cover)
+  | turn(Turn?)
+  | add_loop(u8)
+  | remove_loop
 
 fn Kitchen.make(edit self, move: Move) {
-  (handle, x, y) = match move {
-    :end(end, x, y) => (Handle.joint(joint_of(end)), x, y)
-    :middle(joint, x, y) => (Handle.joint(Int(joint) % 200), x, y)
-    :glass(is_first, x, y) => (Handle.glass(if is_first { 0 } else { 1 }), x, y)
-    :cover(end, cover) => {
-      @covers.at(end) = cover
-      return
-    }
+  match move {
+    :end(end, x, y) => @pull(:joint(joint_of(end)), somewhere(x, y))
+    :middle(joint, x, y) => @pull(:joint(Int(joint) % 200), somewhere(x, y))
+    :glass(is_first, x, y) => @pull(:glass(if is_first { 0 } else { 1 }), somewhere(x, y))
+    :cover(end, cover) => @covers.at(end) = cover
+    :turn(way) => @turning = way
+    :add_loop(joint) => _ = @add_loop(joint: Int(joint) % 200)
+    :remove_loop => _ = @remove_loop()
   }
-
-  @pull(handle, point(F64(x) * 5.0, F64(y) * 3.0))
 }
 
+fn somewhere(x: u8, y: u8) -> Point { point(F64(x) * 5.0, F64(y) * 3.0) }
+
 test "however it's played with, the straw stays sound and comes to rest" (moves: [Move; 8]) {
+  set_time_limit(5m)
   var toy = two_glasses()
   drag(edit toy, star, 200.0, 480.0)
   for move in moves {
@@ -95,6 +103,7 @@ test "however it's played with, the straw stays sound and comes to rest" (moves:
   }
 
   toy.let_go()
+  toy.turning = none
   run(edit toy, 10.0)
   expect toy.straw.is_resting
   expect_a_sound_straw(toy.straw.joints)

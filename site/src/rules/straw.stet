@@ -10,10 +10,14 @@ import ./tube { Both, End }
 // from the middle of that glass's floor to the tip.
 data Seat { glass: Int, offset: Point }
 
+// A new shape that the straw is on its way to.
+data Change { goal: List<Point>, ticks_left: Int }
+
 pub type Straw {
   pub readonly joints: List<Point>,
   seats: Both<Seat?> = Both { star: none, heart: none },
   pub readonly is_resting: Bool = false,
+  change: Change? = none,
 }
 
 pub const hand_strength = 220.0
@@ -33,8 +37,7 @@ const floor_clearance = glass.film_depth / 2.0
 // An end that's pushed this far through a glass's floor is still meant to be in the glass.
 const floor_forgiveness = 50.0
 
-// The straw rests once no joint moves this far in a tick.
-const stillness = 0.01
+const ticks_to_change = room.ticks_a_second / 2
 
 pub fn Straw.new(take joints: List<Point>) -> Straw {
   require joints.size == last_joint + 1
@@ -69,7 +72,6 @@ fn Straw.enters(self, end: End, into: Glass) -> Bool {
 
 // Bends the straw for a tick, toward its seats and toward the hand that's pulling it.
 pub fn Straw.bend(edit self, glasses: [Glass], hand: Pull?) {
-  var pulls = List<Pull>()
   var free_hand = hand
   for end in End.all {
     if hand is some(pull) and pull.joint == joint_of(end) {
@@ -78,12 +80,11 @@ pub fn Straw.bend(edit self, glasses: [Glass], hand: Pull?) {
     } else if @has_slipped(end, glasses) {
       @seats.at(end) = none
     }
-
-    if @seats.at(end) is some(seat) { pulls.append(seat.pulls(end, glasses)) }
   }
 
+  var pulls = @seat_pulls(glasses)
   if free_hand is some(pull) { pulls.push(pull) }
-  @is_resting = bending.step(edit @joints, pulls) < stillness
+  @is_resting = bending.step(edit @joints, pulls) < bending.stillness
 }
 
 fn Straw.has_slipped(self, end: End, glasses: [Glass]) -> Bool {
@@ -94,10 +95,51 @@ fn Straw.has_slipped(self, end: End, glasses: [Glass]) -> Bool {
 // Skips ahead to the shape that the straw would come to rest in.
 pub fn Straw.settle(edit self, glasses: [Glass]) {
   @seat_ends(glasses)
-  for _ in 0..room.ticks_a_second {
-    if @is_resting { return }
-    @bend(glasses, none)
+  bending.settle(edit @joints, @seat_pulls(glasses))
+}
+
+fn Straw.seat_pulls(self, glasses: [Glass]) -> List<Pull> {
+  End.all.flat_map(end => @seats.at(end)?.pulls(end, glasses) else [])
+}
+
+// Turns the whole straw clockwise about its middle, which takes its ends out of their glasses.
+pub fn Straw.turn(edit self, radians: F64) {
+  middle = curve.middle(@joints)
+  for edit joint in @joints {
+    joint = middle + (joint - middle).rotate(point(radians.cos(), radians.sin()))
   }
+
+  _ = bending.step(edit @joints, [])
+  @seats = Both { star: none, heart: none }
+  @is_resting = false
+}
+
+// The shape that the straw has, or is changing to.
+pub fn Straw.shape(self) -> [Point] {
+  if @change is some(change) { change.goal } else { @joints }
+}
+
+// Changes to a shape that's been given the straw's length, while the ends stay where they are.
+// Returns false, and does nothing, if the ends wouldn't stay.
+pub fn Straw.refit(edit self, take shape: List<Point>, glasses: [Glass]) -> Bool {
+  ends = [0, 1, 2, last_joint - 2, last_joint - 1, last_joint]
+  holding = ends.map(joint => Pull { joint, toward: @shape()[joint], strength: hand_strength })
+  bending.settle(edit shape, holding + @seat_pulls(glasses))
+  bending.settle(edit shape, @seat_pulls(glasses))
+  if holding.any(it => (shape[it.joint] - it.toward).length() > link_length / 2.0) { return false }
+  @change = Change { goal: shape, ticks_left: ticks_to_change }
+  @is_resting = false
+  true
+}
+
+// Eases a tick closer to the new shape. Returns false if there's none.
+pub fn Straw.keep_changing(edit self) -> Bool {
+  var change = @change.take() else return false
+  share = min(3.0 / F64(change.ticks_left), 1.0)
+  for i, goal in change.goal { @joints[i] = @joints[i].mix(goal, share) }
+  change.ticks_left -= 1
+  if share < 1.0 { @change = change }
+  true
 }
 
 // Seats any loose end that has been left within a glass's outline.

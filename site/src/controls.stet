@@ -2,6 +2,7 @@
 import icons { Icon }
 import ./hands { Hold }
 import ./keys
+import ./pencil
 import ./picture/end_art { Charm }
 import ./play
 import ./rules/tube { End }
@@ -20,6 +21,9 @@ view ShapeControls() {
       <Icon name={icons.rotate_ccw}/>"Turn"
     </HoldButton>
     <button on.click={play.add_loop()}><Icon name={icons.circle_plus}/>"Loop"</button>
+    <button aria-pressed={pencil.is_in_hand} on.click={pencil.toggle()}>
+      <Icon name={icons.pencil}/>"Draw"
+    </button>
     <button on.click={play.remove_loop()}><Icon name={icons.circle_minus}/>"Unloop"</button>
     <HoldButton hold={:turn(:right)} label="Turn right">
       <Icon name={icons.rotate_cw}/>"Turn"

@@ -1,5 +1,6 @@
 // The keyboard. Its left half works the star end, and its right half works the heart end.
 import ./hands { Hold }
+import ./pencil
 import ./play
 import ./rules/kitchen { Handle }
 import ./rules/room { point }
@@ -27,6 +28,7 @@ pub table for_thumb(end: End) -> Str {
 
 pub fn press(event: KeyEvent) {
   if event.ctrl or event.meta or event.alt or event.repeat { return }
+  if event.key == "Escape" { pencil.put_down() }
   letter = event.key.upper_ascii()
   if holds.first_where(it => for_hold(it) == letter) is some(hold) { hands.press(hold) }
   if End.all.first_where(it => for_thumb(it) == letter) is some(end) { hands.toggle_thumb(end) }

@@ -35,6 +35,7 @@ fn tick() {
 pub fn pull(handle: Handle, toward: Point) { @toy.pull(handle, toward) }
 pub fn nudge(handle: Handle, move: Point) { @toy.nudge(handle, move) }
 pub fn let_go() { @toy.let_go() }
+pub fn bend_along(line: [Point]) { @toy.bend_along(line) }
 
 pub fn add_loop(joint: Int? = none) {
   if not @toy.add_loop(joint: joint) {
@@ -51,7 +52,7 @@ pub fn toggle_loop(joint: Int) {
 }
 
 // Pressing again while a reason is showing doesn't stack up copies of it.
-action refuse(reason: Text) {
+pub action refuse(reason: Text) {
   skip if running for reason
 
   toasts.show(reason, duration: refusal_time)

@@ -1,23 +1,23 @@
 // What the mouse or a finger is doing in the picture.
+import ./pencil
 import ./play
 import ./rules/kitchen { Handle }
 import ./rules/reach
 import ./rules/room { Point, point }
 
-// `offset` keeps what's held from jumping to the pointer.
-data Drag { pointer: Int, handle: Handle, offset: Point }
+// A pull's `offset` keeps what's held from jumping to the pointer.
+type Purpose = pull(handle: Handle, offset: Point) | draw
+data Drag { pointer: Int, purpose: Purpose }
 
 var drag: Drag? = none
 var is_over_a_handle = false
 
-pub type Cursor = idle | grab | grabbing
+pub type Cursor = idle | grab | grabbing | pencil
 
-pub live cursor: Cursor = if @drag is not none {
-  :grabbing
-} else if @is_over_a_handle {
-  :grab
-} else {
-  :idle
+pub fn cursor() -> Cursor {
+  if pencil.is_in_hand { return :pencil }
+  if @drag is not none { return :grabbing }
+  if @is_over_a_handle { :grab } else { :idle }
 }
 
 // The event is in the screen's pixels, and the picture may be drawn at any size.
@@ -31,23 +31,34 @@ fn slop(event: PointerEvent) -> F64 {
 // While one finger is dragging, others are ignored.
 pub fn press(event: PointerEvent) {
   if event.button != 0 or (@drag is some(drag) and drag.pointer != event.id) { return }
-  handle = reach.handle_at(play.toy, place_of(event), slop(event)) else return
-  @drag = Drag { pointer: event.id, handle, offset: play.toy.place_of(handle) - place_of(event) }
+  if pencil.is_in_hand {
+    @drag = Drag { pointer: event.id, purpose: :draw }
+    pencil.draw_to(place_of(event))
+  } else if reach.handle_at(play.toy, place_of(event), slop(event)) is some(handle) {
+    offset = play.toy.place_of(handle) - place_of(event)
+    @drag = Drag { pointer: event.id, purpose: :pull(handle, offset) }
+  }
 }
 
 pub fn move(event: PointerEvent) {
   @is_over_a_handle = reach.handle_at(play.toy, place_of(event), slop(event)) is not none
   if @drag is some(drag) and drag.pointer == event.id {
-    play.pull(drag.handle, place_of(event) + drag.offset)
+    match drag.purpose {
+      :pull(handle, offset) => play.pull(handle, place_of(event) + offset)
+      :draw => pencil.draw_to(place_of(event))
+    }
   }
 }
 
 pub fn lift(event: PointerEvent) {
-  if @drag?.pointer == event.id { cancel() }
+  if @drag?.pointer != event.id { return }
+  if @drag?.purpose == :draw { pencil.finish() }
+  cancel()
 }
 
 pub fn cancel() {
   @drag = none
+  pencil.rub_out()
   play.let_go()
 }
 

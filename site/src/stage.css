@@ -7,7 +7,17 @@
   -webkit-user-select: none;
 }
 
+.cursor-pencil { cursor: crosshair; }
 .cursor-grab { cursor: grab; }
 .cursor-grabbing { cursor: grabbing; }
 
 g:focus:not(:focus-visible) { outline: none; }
+
+.pencil-line {
+  fill: none;
+  stroke: #2c7a72;
+  stroke-width: 9;
+  stroke-dasharray: 1 15;
+  stroke-linecap: round;
+  stroke-linejoin: round;
+}

@@ -1,8 +1,10 @@
 // The picture, from back to front.
 import ./keys
+import ./pencil
 import ./picture/backdrop { Backdrop }
 import ./picture/end_art { Child, Marker, Thumb }
 import ./picture/glass_art { GlassBack, GlassFront }
+import ./picture/paint { xy }
 import ./picture/spill_art { Falling, Puddles, Rising }
 import ./picture/straw_art { StrawArt }
 import ./play
@@ -17,7 +19,7 @@ pub view Stage() {
   live ends = Both { star: play.toy.opening(:star), heart: play.toy.opening(:heart) }
 
   <svg
-    class="stage cursor-{pointer.cursor.name}"
+    class="stage cursor-{pointer.cursor().name}"
     viewBox="0 0 {room.width} {room.height}"
     role="group"
     aria-label="The kitchen table"
@@ -46,6 +48,9 @@ pub view Stage() {
       <Movable handle={:joint(joint_of(end))} aria-label="The {end.name} end">
         <Marker end={end} at={@ends.at(end)}/>
       </Movable>
+    }
+    if not pencil.line.is_empty() {
+      <polyline class="pencil-line" points={pencil.line.map(xy).join(" ")}/>
     }
   </svg>
 }

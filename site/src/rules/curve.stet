@@ -3,7 +3,7 @@
 import ./room { Point, point }
 
 const rounding_spacing = 8.0
-const rounding_passes = 30
+const rounding_passes = 16
 
 // This keeps rounding errors from making a straight line seem to cross itself.
 const sliver = 1e-6

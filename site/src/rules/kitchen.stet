@@ -88,6 +88,14 @@ pub fn Kitchen.nudge(edit self, handle: Handle, move: Point) {
   @let_go()
 }
 
+// The star end goes where the line starts.
+pub fn Kitchen.bend_along(edit self, line: [Point]) {
+  claim identical(@lemonade, old @lemonade)
+
+  @grip = none
+  @straw.change_to(coils.wound_along(curve.rounded(line)), @lemonade.glasses)
+}
+
 // Adds a loop at a joint, or else wherever there's room. Returns false if there's no slack for it.
 pub fn Kitchen.add_loop(edit self, joint: Int? = none) -> Bool {
   claim identical(@lemonade, old @lemonade)

@@ -108,3 +108,11 @@ test "however it's played with, the straw stays sound and comes to rest" (moves:
   expect toy.straw.is_resting
   expect_a_sound_straw(toy.straw.joints)
 }
+
+test "any scribble makes a sound straw" (first: [(u8, u8); 2], rest: List<(u8, u8)>) {
+  set_time_limit(5m)
+  var toy = two_glasses()
+  toy.bend_along((first.list() + rest).map(((x, y)) => room.within_reach(somewhere(x, y))))
+  run(edit toy, 5.0)
+  expect_a_sound_straw(toy.straw.joints)
+}

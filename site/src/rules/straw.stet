@@ -119,6 +119,14 @@ pub fn Straw.shape(self) -> [Point] {
   if @change is some(change) { change.goal } else { @joints }
 }
 
+// Changes to a new shape, whose ends may be anywhere.
+pub fn Straw.change_to(edit self, take shape: List<Point>, glasses: [Glass]) {
+  var changed = Straw(shape)
+  changed.settle(glasses)
+  @seats = changed.seats
+  @start_changing(changed.joints)
+}
+
 // Changes to a shape that's been given the straw's length, while the ends stay where they are.
 // Returns false, and does nothing, if the ends wouldn't stay.
 pub fn Straw.refit(edit self, take shape: List<Point>, glasses: [Glass]) -> Bool {
@@ -127,9 +135,13 @@ pub fn Straw.refit(edit self, take shape: List<Point>, glasses: [Glass]) -> Bool
   bending.settle(edit shape, holding + @seat_pulls(glasses))
   bending.settle(edit shape, @seat_pulls(glasses))
   if holding.any(it => (shape[it.joint] - it.toward).length() > link_length / 2.0) { return false }
-  @change = Change { goal: shape, ticks_left: ticks_to_change }
-  @is_resting = false
+  @start_changing(shape)
   true
+}
+
+fn Straw.start_changing(edit self, take goal: List<Point>) {
+  @change = Change { goal, ticks_left: ticks_to_change }
+  @is_resting = false
 }
 
 // Eases a tick closer to the new shape. Returns false if there's none.

@@ -10,16 +10,40 @@
 
 body { background: #fff9e8; }
 
-/* The picture is as large as it can be while the buttons under it stay in the window. */
 main {
+  /* The picture is as large as it can be while the buttons under it stay in the window. */
+  --picture-width: calc((100dvh - 13.5rem) * 1200 / 720);
+
   display: grid;
-  grid-template-columns: minmax(0, max((100dvh - 13rem) * 1200 / 720, 34rem));
+  grid-template-columns: minmax(0, max(var(--picture-width), 46rem)) 15rem;
   place-content: center;
-  gap: 10px 16px;
+  gap: 10px 14px;
   min-height: 100dvh;
   padding: 10px 14px;
   background: none;
   color: var(--ink);
+}
+
+main > header { grid-column: 1 / -1; }
+
+.toy, aside, .panel {
+  display: flex;
+  flex-direction: column;
+  gap: 10px;
+}
+
+.panel {
+  padding: 14px 16px;
+  border-radius: 18px;
+  background: white;
+  box-shadow: 0 3px 0 #f1e3b8;
+  font-size: 0.85rem;
+}
+
+.panel h2 { font-size: 1rem; }
+
+@media (width < 64rem) {
+  main { grid-template-columns: minmax(0, max(var(--picture-width), 46rem)); align-content: start; }
 }
 
 .star-end { --end-color: #4553c4; }

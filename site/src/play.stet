@@ -34,6 +34,7 @@ fn tick() {
 
 pub fn pull(handle: Handle, toward: Point) { @toy.pull(handle, toward) }
 pub fn nudge(handle: Handle, move: Point) { @toy.nudge(handle, move) }
+pub fn mop_up() { @toy.is_mopping = true }
 pub fn let_go() { @toy.let_go() }
 pub fn bend_along(line: [Point]) { @toy.bend_along(line) }
 

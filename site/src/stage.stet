@@ -5,7 +5,7 @@ import ./picture/backdrop { Backdrop }
 import ./picture/end_art { Child, Marker, Thumb }
 import ./picture/glass_art { GlassBack, GlassFront }
 import ./picture/paint { xy }
-import ./picture/spill_art { Falling, Puddles, Rising }
+import ./picture/spill_art { Falling, Puddles, Rising, Sponge }
 import ./picture/straw_art { StrawArt }
 import ./play
 import ./pointer
@@ -48,6 +48,9 @@ pub view Stage() {
       <Movable handle={:joint(joint_of(end))} aria-label="The {end.name} end">
         <Marker end={end} at={@ends.at(end)}/>
       </Movable>
+    }
+    if play.toy.is_mopping and play.toy.lemonade.puddles.first() is some(puddle) {
+      <Sponge over={puddle}/>
     }
     if not pencil.line.is_empty() {
       <polyline class="pencil-line" points={pencil.line.map(xy).join(" ")}/>

@@ -52,3 +52,18 @@ pub view Rising(bubbles: [Bubble], glasses: [Glass]) {
     }
   </g>
 }
+
+pub view Sponge(over: Puddle) {
+  <g transform="translate({over.x} {room.table_top})">
+    <g class="sponge">
+      <rect x="-40" y="-22" width="80" height="38" rx="9" fill="#f5c542"/>
+      <rect x="-40" y="-28" width="80" height="14" rx="6" fill="#4c9a63"/>
+      <path
+        d="M-24 -3h0M-8 7h0M6 -4h0M24 5h0"
+        stroke="#d69f1d"
+        stroke-width="7"
+        stroke-linecap="round"
+      />
+    </g>
+  </g>
+}

@@ -46,6 +46,15 @@ pub fn Glass.add(edit self, drop: Tint) -> Bool {
   true
 }
 
+// How poor a home this would be for a spilled drop. Its own color is best, then an empty glass.
+pub fn Glass.mismatch(self, drop: Tint) -> Int {
+  match @amount {
+    0 => 1
+    glass.capacity => 3
+    else => if @tint.hue() == drop.hue() { 0 } else { 2 }
+  }
+}
+
 test "only what's inside the glass and under its surface is submerged" {
   glass = Glass { floor: point(100.0, 600.0), amount: 100 }
   expect glass.surface() == 565.0

@@ -27,9 +27,12 @@ pub type Kitchen {
   pub readonly grip: Grip? = none,
   pub covers: Both<Cover> = Both { star: :open, heart: :open },
   pub turning: Turn? = none,
+  pub is_mopping: Bool = false,
+  ticks: Int = 0,
 }
 
 const follow_through = room.ticks_a_second
+const ticks_to_mop_a_drop = 2
 
 // This is in pixels a tick. It's slow enough for a seated end to keep up.
 const glass_speed = 6.0
@@ -46,7 +49,10 @@ pub fn Kitchen.new(take straw: Straw, take lemonade: Lemonade) -> Kitchen {
 pub fn Kitchen.tick(edit self) -> Events {
   claim @lemonade.total == old @lemonade.total
 
+  @ticks += 1
   @move_things()
+  if @is_mopping and @ticks % ticks_to_mop_a_drop == 0 { @is_mopping = @lemonade.mop() }
+
   openings = Both { star: @opening(:star), heart: @opening(:heart) }
   events = @lemonade.tick(@straw.joints, openings)
   for end in End.all {
@@ -158,8 +164,8 @@ fn Kitchen.follow_grip(edit self) {
     }
   }
 
-  if grip.ticks_left is some(ticks) {
-    @grip = if ticks > 0 { Grip { ..grip, ticks_left: ticks - 1 } } else { none }
+  if grip.ticks_left is some(left) {
+    @grip = if left > 0 { Grip { ..grip, ticks_left: left - 1 } } else { none }
   }
 }
 

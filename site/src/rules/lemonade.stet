@@ -120,12 +120,15 @@ fn Lemonade.rain(edit self) {
   @falling = spills.rain(@falling, edit @glasses, edit @puddles)
 }
 
-// Moves one drop from a puddle to a glass, unless the table is dry or that glass is full.
-pub fn Lemonade.mop_into(edit self, index: Int) -> Bool {
+// Moves one drop from a puddle to the glass that suits it. Returns false if the table is dry or
+// every glass is full.
+pub fn Lemonade.mop(edit self) -> Bool {
   claim @total == old @total and identical(@tube, old @tube)
   claim in_puddles(@puddles) == in_puddles(old @puddles) - (if result { 1 } else { 0 })
 
-  if @puddles.is_empty() or not @glasses[index].add(@puddles[0].tint) { return false }
+  spilled = @puddles.first()?.tint else return false
+  index = @glasses.find_min_by(it => it.mismatch(spilled)) else return false
+  if not @glasses[index].add(spilled) { return false }
   spills.soak_up(edit @puddles)
   true
 }

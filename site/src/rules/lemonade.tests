@@ -64,9 +64,9 @@ test "puddles run together when they touch" {
 
 test "mopping stops when the table is dry or the glass is full" {
   var lemonade = one_glass(glass.capacity - 1)
-  expect not lemonade.mop_into(0)
+  expect not lemonade.mop()
   for _ in 0..2 { lemonade.throw(point(600.0, 100.0)) }
-  expect lemonade.mop_into(0)
-  expect not lemonade.mop_into(0)
+  expect lemonade.mop()
+  expect not lemonade.mop()
   expect lemonade.tally().puddles == 1
 }

@@ -1,0 +1,32 @@
+import test_tabs { css, wait }
+import ./helpers { amounts, hold, numbers, open_toy }
+
+with test_tabs
+
+test "the tally follows a spill and its mopping up, and always comes to the same" {
+  tab = open_toy()
+  tab.focus(css("#glass-4"))
+  for _ in 0..5 { tab.press("left") }
+  expect tab.is_disabled("Mop up")
+  hold(tab, "k", 4s)
+  expect numbers(tab, ".tally dd") == [699, 201, 0, 0, 900]
+
+  for _ in 0..20 {
+    wait(1s)
+    counts = numbers(tab, ".tally dd")
+    expect counts[0] == amounts(tab).sum() and counts[2] == tab.count(css(".drop"))
+    expect counts[..4].sum() == 900 and counts[4] == 900
+  }
+
+  expect tab.texts(css(".tally div"))
+    == ["In glasses 480", "In the straw 0", "Falling 0", "In puddles 420", "All together 900"]
+  expect tab.count(css(".puddle")) == 1
+
+  // Pink goes back to an empty glass, and doesn't spoil the yellow or the blue.
+  tab.click("Mop up")
+  wait(1s)
+  expect tab.count(css(".sponge")) == 1
+  wait(5s)
+  expect amounts(tab)[1..] == [240, 240, 0] and numbers(tab, ".tally dd")[3..] == [0, 900]
+  expect tab.count(css(".puddle, .sponge")) == 0
+}

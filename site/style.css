@@ -24,7 +24,48 @@ main {
   color: var(--ink);
 }
 
-main > header { grid-column: 1 / -1; }
+main > header {
+  display: flex;
+  flex-wrap: wrap;
+  grid-column: 1 / -1;
+  align-items: center;
+  gap: 6px 10px;
+}
+
+h1 {
+  display: flex;
+  flex: 1;
+  margin: 0;
+  align-items: center;
+  gap: 0.4em;
+  font-size: clamp(1rem, 2.2vw, 1.6rem);
+  white-space: nowrap;
+}
+
+h1 img { width: 1.4em; }
+
+[role="tablist"] {
+  gap: 0;
+  padding: 4px;
+  border: 0;
+  border-radius: 99px;
+  background: #faedc0;
+  box-shadow: none;
+}
+
+[role="tab"] {
+  min-height: 2.1rem;
+  padding: 0 clamp(8px, 1.3vw, 16px);
+  border: 0;
+  border-radius: 99px;
+  box-shadow: none;
+  color: var(--ink);
+  font-weight: 700;
+}
+
+[role="tab"][aria-selected="true"] { background: var(--ink); color: white; }
+
+.toy { margin: 0; padding: 0; }
 
 .toy, aside, .panel {
   display: flex;
@@ -40,7 +81,7 @@ main > header { grid-column: 1 / -1; }
   font-size: 0.85rem;
 }
 
-.panel h2 { font-size: 1rem; }
+.panel h2 { margin: 0; font-size: 1rem; }
 
 @media (width < 64rem) {
   main { grid-template-columns: minmax(0, max(var(--picture-width), 46rem)); align-content: start; }

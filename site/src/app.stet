@@ -1,17 +1,50 @@
+import icons { Icon }
+import widgets/tabs
 import widgets/toasts
 import ./controls { Controls }
+import ./hands
 import ./keys
+import ./pencil
+import ./play
+import ./pointer
+import ./rules/scenes { Scene }
 import ./stage { Stage }
 import ./tally { Tally }
 
 view Page() {
   <main class="light" on.keydown={keys.press(event)} on.keyup={keys.release(event)}>
-    <header><h1>"The Corkscrew Straw"</h1></header>
-    <div class="toy">
+    <Header/>
+    <tabs.Panel id="scenes" class="toy">
       <Stage/>
       <Controls/>
-    </div>
+    </tabs.Panel>
     <aside><Tally/></aside>
     <toasts.ToastList/>
   </main>
+}
+
+view Header() {
+  <header>
+    <h1><img src="/lemon.svg" alt=""/>"The Corkscrew Straw"</h1>
+    <tabs.Tabs
+      id="scenes"
+      aria-label="Scenes"
+      items={Scene.all}
+      selected={play.scene}
+      on.select={start(value)}
+    >
+      view label(scene) { {scene.title} }
+    </tabs.Tabs>
+    <button class="ghost" on.click={start(play.scene)}>
+      <Icon name={icons.undo_2}/>"Start over"
+    </button>
+  </header>
+}
+
+// Nothing that was under way carries over, since the new table may not even have the same glasses.
+fn start(scene: Scene) {
+  pointer.cancel()
+  pencil.put_down()
+  hands.take_away()
+  play.lay(scene)
 }

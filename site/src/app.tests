@@ -1,10 +1,32 @@
-import test_tabs { css, open_tab }
+import test_tabs { css, wait }
+import ./helpers { amounts, hold, open_toy, picture, place_of_glass }
 
 with test_tabs
 
-test "the page opens on four glasses, each drawn as full as it is" {
-  tab = open_tab("/")
+test "the siphon has four glasses, each drawn as full as it is" {
+  tab = open_toy()
   expect tab.texts(css(".amount"))[1..] == ["240", "240", "0"]
   expect tab.count(css(`.drink rect[height="77"]`)) == 2
   expect tab.count(css(`.drink rect[height="0"]`)) == 1
+}
+
+test "Start over lays the same table again, and takes her thumb away" {
+  tab = open_toy()
+  hold(tab, "k", 4s)
+  wait(2s)
+  tab.press("l")
+  expect amounts(tab)[3] > 0
+  tab.click("Start over")
+  wait(1s)
+  expect amounts(tab)[1..] == [240, 240, 0] and tab.count(css(".thumb")) == 0
+}
+
+test "changing the scene in the middle of a drag drops the drag" {
+  tab = open_toy(scene: "Snail")
+  tab.point_at(picture, 1050.0, 600.0)
+  tab.pointer_down()
+  tab.press_in("Snail", "left")
+  tab.point_at(picture, 1050.0, 300.0)
+  wait(1s)
+  expect amounts(tab).size == 3 and place_of_glass(tab, 3) == "translate(1030 542)"
 }

@@ -30,6 +30,11 @@ pub action hold_for_a_moment(hold: Hold) {
 
 pub fn toggle_thumb(end: End) { @thumbs.at(end) = not @thumbs.at(end) }
 
+pub fn take_away() {
+  @held = []
+  @thumbs = Both { star: false, heart: false }
+}
+
 // She has one mouth, so only the latest breath counts. A thumb makes way for it, and then goes
 // back.
 pub fn cover_of(end: End) -> Cover {

@@ -2,9 +2,10 @@
 import test_tabs { BrowserTab, css, open_tab, wait }
 
 // The toy acts the same at any frame rate, and fewer frames make quicker tests.
-pub fn open_toy() -> BrowserTab {
+pub fn open_toy(scene: Str = "Siphon") -> BrowserTab {
   tab = open_tab("/")
   tab.set_frame_rate(10)
+  tab.click(scene)
   tab
 }
 

@@ -3,7 +3,7 @@ import widgets/toasts
 import ./hands
 import ./rules/kitchen { Handle }
 import ./rules/room { Point }
-import ./rules/scenes
+import ./rules/scenes { Scene }
 import ./rules/tube { Both }
 
 // A hidden tab gets no frames, so a long gap counts as this many milliseconds.
@@ -11,7 +11,13 @@ const longest_frame = 100.0
 
 const refusal_time = 4s
 
-pub var toy = scenes.siphon()
+pub var scene = Scene.chase
+pub var toy = Scene.chase.lay()
+
+pub fn lay(chosen: Scene) {
+  @scene = chosen
+  @toy = chosen.lay()
+}
 
 task run_the_clock {
   var last_frame = await Window.next_frame(), seconds_owed = 0.0

@@ -5,7 +5,7 @@
 .walls { fill: #f2fcff; stroke: #4f8593; stroke-width: 1.7; stroke-linejoin: round; }
 .rim { stroke: #4f859355; stroke-width: 1.5; }
 .shine { stroke: #ffffff90; stroke-width: 6; stroke-linecap: round; }
-.label { fill: #fffdf6e0; }
+.label { fill: #fffdf6; }
 .amount { fill: var(--ink); font-size: 17px; font-weight: 700; text-anchor: middle; }
 
 .cover-0 { fill: #d9836a; }

@@ -14,7 +14,7 @@ const links_under_a_loop = 4
 
 // This much of each end is left without loops, so that it can reach into a glass.
 const plain_end_links = 22
-const plain_end_length = F64(plain_end_links) * link_length
+pub const plain_end_length = F64(plain_end_links) * link_length
 
 // A stretch of more links than this looks like two parts that happen to cross, and not like a loop.
 const longest_loop = 70
@@ -24,10 +24,10 @@ const fine_links = 600
 
 // A straw that follows `guide`. Its slack is wound into loops, and if it's too short it stops
 // early.
-pub fn wound_along(guide: [Point]) -> List<Point> {
+pub fn wound_along(guide: [Point], plain_end: F64 = plain_end_length) -> List<Point> {
   length = min(curve.length(guide), straw_length)
   line = curve.spaced(guide, fine_links, length)
-  plain = (min(plain_end_length / length, 0.3) * F64(fine_links)).to_int_clamped(0, fine_links)
+  plain = (min(plain_end / length, 0.3) * F64(fine_links)).to_int_clamped(0, fine_links)
   loops = ((straw_length - length) / slack_a_loop).round()
   curve.respaced(
     coiled(line, Stretch { from: plain, to: fine_links - plain }, loops, straw_length),

@@ -50,7 +50,12 @@ pub fn push_slugs(edit inside: Tube, joints: [Point], openings: Both<Opening>) {
 
 // However a slug winds, gravity pushes it only by how much lower one of its ends is than the other.
 fn fall_along(slug: Slug, joints: [Point]) -> F64 {
-  curve.point_at(joints, in_drops(slug.to())).y - curve.point_at(joints, in_drops(slug.from)).y
+  height_at(joints, slug.to()) - height_at(joints, slug.from)
+}
+
+// What bulges out of an end has no weight, since the pressure outside is measured at the tip.
+fn height_at(joints: [Point], mark: Int) -> F64 {
+  curve.point_at(joints, in_drops(mark.clamp(0, tube.length))).y
 }
 
 fn next_speed(slug: Slug, push: F64) -> F64 {

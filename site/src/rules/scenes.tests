@@ -1,5 +1,51 @@
 import ./bending { expect_a_sound_straw }
-import ./kitchen { amounts, hold, run }
+import ./kitchen { amounts, drag, hold, run }
+import ./straw { joint_of }
+
+test "every scene starts sound, and spills nothing if it's left alone" {
+  var toy = each(Scene.all).lay()
+  run(edit toy, 20.0)
+  expect_a_sound_straw(toy.straw.joints)
+  expect toy.straw.is_resting and toy.lemonade.puddles.is_empty()
+
+  // Otherwise a puddle might have nowhere to be mopped to.
+  expect toy.lemonade.total <= toy.lemonade.glasses.size * glass.capacity
+}
+
+test "blowing chases five slugs into the empty glass" {
+  var toy = chase()
+  run(edit toy, 30.0)
+  expect toy.lemonade.tube.slugs.map(it => it.drops[0]) == [pink, yellow, blue, pink, yellow]
+  hold(edit toy, :star, :blowing, 4.0)
+  expect amounts(toy)[3] == 65
+}
+
+test "bending the raised end down starts a siphon" {
+  var toy = lucky_bend()
+  run(edit toy, 5.0)
+  expect amounts(toy)[2] == 100
+  drag(edit toy, :joint(joint_of(:heart)), 1040.0, 540.0)
+  run(edit toy, 25.0)
+  expect amounts(toy)[0] == 0 and toy.lemonade.glasses[2].tint.hue() == :green
+}
+
+test "the seesaw's levels even out, and lifting one glass drains it into the other" {
+  var toy = seesaw()
+  run(edit toy, 90.0)
+  expect (amounts(toy)[0] - amounts(toy)[2]).abs() <= 1
+  drag(edit toy, :glass(0), 170.0, 340.0)
+  run(edit toy, 20.0)
+  expect amounts(toy)[0] == 0
+}
+
+test "turning the snail left pours its slugs out" {
+  var toy = snail()
+  run(edit toy, 10.0)
+  expect toy.lemonade.tube.slugs.size == 3
+  toy.turning = :left
+  run(edit toy, 20.0)
+  expect toy.lemonade.tally().straw == 0 and amounts(toy)[1..4].sum() > 40
+}
 
 test "the siphon waits for a sip, and then empties its glass" {
   var toy = siphon()

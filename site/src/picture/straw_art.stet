@@ -12,7 +12,10 @@ const radius = 9.5
 // Each drop is drawn this far over the one before, so that no seam shows between them.
 const overlap = 0.12
 
-// One drop's stretch of the straw.
+const pulp_spacing = 3.5
+const pulp_margin = 0.3
+
+// A stretch of lemonade that's all one color.
 data Piece { from: F64, to: F64, color: (Int, Int, Int) }
 
 pub view StrawArt(joints: [Point], slugs: [Slug]) {
@@ -34,6 +37,7 @@ view Section(joints: [Point], slugs: [Slug], from: F64) {
     (r, g, b) = piece.color
     <path class="slug" d={along(joints, piece.from, piece.to)} stroke="rgb({r} {g} {b})"/>
   }
+  <path class="pulp" d={pulp_between(joints, slugs, from, @to)}/>
   <path class="straw-walls" d={@walls}/>
   <path class="straw-shine" d={@shine}/>
 }
@@ -60,6 +64,25 @@ fn pieces_between(slugs: [Slug], from: F64, to: F64) -> List<Piece> {
   }
 
   pieces
+}
+
+// Specks ride along in each slug, so that even a full straw can be seen to flow.
+fn pulp_between(joints: [Point], slugs: [Slug], from: F64, to: F64) -> Text {
+  var path = ""
+  for slug in slugs {
+    first = speck_after(slug, max(in_drops(slug.from) + pulp_margin, from))
+    last = speck_after(slug, min(in_drops(slug.to()) - pulp_margin, to))
+    for speck in first..last {
+      aside = F64((speck * 2).floor_mod(5) - 2) * 1.6
+      path.add("M{xy(beside(joints, slug.traveled + F64(speck) * pulp_spacing, aside))}h0")
+    }
+  }
+
+  path
+}
+
+fn speck_after(slug: Slug, place: F64) -> Int {
+  ((place - slug.traveled) / pulp_spacing).ceil().to_int_clamped()
 }
 
 // A path along part of the straw, in one curve for each link or so.

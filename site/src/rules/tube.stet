@@ -29,8 +29,9 @@ pub fn Both.at(self, end: End) -> edit T {
   }
 }
 
-// Its speed is in drops a second, toward the heart end.
-pub data Slug { from: Int, drops: List<Tint>, speed: F64 = 0.0 }
+// Its speed is in drops a second, toward the heart end, and `traveled` is how far it has slid that
+// way.
+pub data Slug { from: Int, drops: List<Tint>, speed: F64 = 0.0, traveled: F64 = 0.0 }
 
 pub fn Slug.to(self) -> Int { @from + @drops.size * drop_length }
 
@@ -95,7 +96,9 @@ pub fn Tube.slide(edit self, index: Int, distance: Int, speed: F64) {
 
   behind = @gap(index) + (if index == 0 { max_bulge } else { 0 })
   ahead = @gap(index + 1) + (if index == @slugs.size - 1 { max_bulge } else { 0 })
-  @slugs[index].from += distance.clamp(-behind, ahead)
+  moved = distance.clamp(-behind, ahead)
+  @slugs[index].from += moved
+  @slugs[index].traveled += in_drops(moved)
   @slugs[index].speed = speed
 }
 
@@ -132,7 +135,8 @@ fn Tube.merge_across(edit self, pocket: Int) -> Bool {
 fn joined(first: Slug, second: Slug) -> Slug {
   drops = first.drops + second.drops
   momentum = first.speed * F64(first.drops.size) + second.speed * F64(second.drops.size)
-  Slug { from: first.from, speed: momentum / F64(drops.size), drops }
+  traveled = if first.drops.size >= second.drops.size { first.traveled } else { second.traveled }
+  Slug { from: first.from, speed: momentum / F64(drops.size), drops, traveled }
 }
 
 // Each drop in a slug trades this share of its color with the next.

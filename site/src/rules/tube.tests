@@ -15,8 +15,14 @@ test "a slug stops at its neighbor, and only then do they merge" {
   tube.slide(0, length, 8.0)
   expect tube.slugs[0].from == 17 * drop_length
   expect tube.merge_across(1)
-  expect tube.slugs
-    == [Slug { from: 17 * drop_length, drops: [yellow, yellow, yellow, blue], speed: 6.0 }]
+  expect tube.slugs == [
+    Slug {
+      from: 17 * drop_length,
+      drops: [yellow, yellow, yellow, blue],
+      speed: 6.0,
+      traveled: 7.0,
+    },
+  ]
   expect tube.air == [10.0, 179.0]
 }
 

@@ -1,0 +1,34 @@
+// These read the drawing back.
+import test_tabs { BrowserTab, css, wait }
+import ./helpers { hold, open_toy }
+
+with test_tabs
+
+const pink = "rgb(255 84 142)"
+const yellow = "rgb(255 212 40)"
+const blue = "rgb(40 164 250)"
+
+// How far left each piece of one color is drawn.
+fn places_of(tab: BrowserTab, color: Str) -> List<(F64, Text)> {
+  tab.bounding_boxes(css(".slug[stroke='{color}']")).map(box => (box.x, "{color}"))
+}
+
+test "slugs and glasses are drawn in their own colors, and in order" {
+  tab = open_toy(scene: "Chase")
+  pieces = [pink, yellow, blue].flat_map(color => places_of(tab, color)).sorted()
+  expect pieces.chunks_by(it => it.1).map(run => run[0].1) == [pink, yellow, blue, pink, yellow]
+  for i, color in [pink, yellow, blue] {
+    expect tab.count(css("#glass-{i + 1} rect[fill='{color}']")) == 1
+  }
+}
+
+test "a full straw can be seen to flow" {
+  tab = open_toy()
+  expect tab.count(css(".pulp[d='']")) > 15
+  hold(tab, "k", 4s)
+  expect tab.count(css(".pulp[d='']")) == 0
+  first_pulp = css(".straw-shadow + .straw-body + .slug + .pulp")
+  before = tab.attribute(first_pulp, "d")
+  wait(1s)
+  expect tab.attribute(first_pulp, "d") != before
+}

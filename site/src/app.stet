@@ -1,6 +1,7 @@
 import icons { Icon }
 import widgets/tabs
 import widgets/toasts
+import ./caption { Caption }
 import ./controls { Controls }
 import ./hands
 import ./keys
@@ -15,6 +16,7 @@ view Page() {
   <main class="light" on.keydown={keys.press(event)} on.keyup={keys.release(event)}>
     <Header/>
     <tabs.Panel id="scenes" class="toy">
+      <Caption/>
       <Stage/>
       <Controls/>
     </tabs.Panel>

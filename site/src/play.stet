@@ -14,9 +14,13 @@ const refusal_time = 4s
 pub var scene = Scene.chase
 pub var toy = Scene.chase.lay()
 
+// Once this is true, the scene's own hint no longer applies.
+pub var is_free_play = false
+
 pub fn lay(chosen: Scene) {
   @scene = chosen
   @toy = chosen.lay()
+  @is_free_play = false
 }
 
 task run_the_clock {
@@ -36,6 +40,7 @@ fn tick() {
   @toy.covers = Both { star: hands.cover_of(:star), heart: hands.cover_of(:heart) }
   @toy.turning = hands.turning()
   _ = @toy.tick()
+  if @scene.is_played_out(@toy) { @is_free_play = true }
 }
 
 pub fn pull(handle: Handle, toward: Point) { @toy.pull(handle, toward) }

@@ -1,7 +1,7 @@
 .stage {
   display: block;
   width: 100%;
-  border-radius: 20px;
+  border-radius: 0 0 20px 20px;
   touch-action: none;
   user-select: none;
   -webkit-user-select: none;

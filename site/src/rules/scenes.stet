@@ -7,7 +7,7 @@ import ./lemonade { Lemonade }
 import ./room { Point, point }
 import ./straw { Straw }
 import ./tint { Tint, blue, pink, yellow }
-import ./tube { Tube }
+import ./tube { End, Tube }
 
 pub table Scene | title: Str {
   chase         | "Chase"
@@ -24,6 +24,15 @@ pub fn Scene.lay(self) -> Kitchen {
     :lucky_bend => lucky_bend()
     :seesaw => seesaw()
     :snail => snail()
+  }
+}
+
+// Whether what the scene was laid out for is over.
+pub fn Scene.is_played_out(self, toy: Kitchen) -> Bool {
+  match self {
+    :chase | :snail => toy.lemonade.tube.slugs.is_empty()
+    :siphon | :lucky_bend => toy.dipped_in(:star) is none
+    :seesaw => End.all.any(end => toy.dipped_in(end) is none)
   }
 }
 
@@ -66,7 +75,7 @@ fn lucky_bend() -> Kitchen {
   laid(wound(corners, plain_end: 360.0), inside, [
     high,
     on_table(600.0, 300, pink),
-    on_table(1040.0, 100, yellow),
+    on_table(1040.0, 160, yellow),
   ])
 }
 

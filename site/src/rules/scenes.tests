@@ -23,7 +23,7 @@ test "blowing chases five slugs into the empty glass" {
 test "bending the raised end down starts a siphon" {
   var toy = lucky_bend()
   run(edit toy, 5.0)
-  expect amounts(toy)[2] == 100
+  expect amounts(toy)[2] == 160
   drag(edit toy, :joint(joint_of(:heart)), 1040.0, 540.0)
   run(edit toy, 25.0)
   expect amounts(toy)[0] == 0 and toy.lemonade.glasses[2].tint.hue() == :green

@@ -19,6 +19,10 @@ pub table End | outward: F64 {
   heart       | 1.0
 }
 
+pub fn End.other(self) -> End {
+  if self == :star { :heart } else { :star }
+}
+
 // One value for each end.
 pub data Both<T> { star: T, heart: T }
 

@@ -1,0 +1,45 @@
+// One line over the picture, which says what's happening or what to try.
+import ./pencil
+import ./play
+import ./rules/scenes { Scene }
+import ./rules/sights { Sight, sight_in }
+
+const pencil_hint =
+  "Draw a line, say from one glass to another. Any straw left over winds into loops."
+
+const free_play_hint =
+  "Now make your own mess. Drag an end into a glass, bend the straw, or lift a glass."
+
+table hint_for(scene: Scene) -> Str {
+  :chase      => "Hold Blow at the star end to chase the slugs along. You can drag the straw and glasses too."
+  :siphon     => "Hold Sip at the heart end until the lemonade gets there, and then let go."
+  :lucky_bend => "The straw is full, and waiting. Drag the heart down to a lower glass."
+  :seesaw     => "Lift one of the two joined glasses, and then the other."
+  :snail      => "Hold either Turn button, and the slugs crawl through the spiral."
+}
+
+table explanation(sight: Sight) -> Str {
+  :drowned_end   => "She can't get her lips to that end. It's under the lemonade!"
+  :at_her_lips   => "It has reached her lips, and she never swallows. Let go!"
+  :only_air      => "Nothing but air. Drag the other end under some lemonade."
+  :bubbles       => "Blub, blub, blub."
+  :squeeze       => "The air has nowhere to go, so it squashes like a spring."
+  :siphon        => "A siphon! It runs by itself while the far end is lower than the lemonade."
+  :held_by_thumb => "No air can get past her thumb, so the lemonade hangs there."
+}
+
+pub view Caption() {
+  live sight = sight_in(play.toy)
+
+  <p class="caption" class.news={@sight is not none} role="status">
+    if pencil.is_in_hand {
+      {pencil_hint}
+    } else if @sight is some(sight) {
+      {explanation(sight)}
+    } else if play.is_free_play {
+      {free_play_hint}
+    } else {
+      {hint_for(play.scene)}
+    }
+  </p>
+}

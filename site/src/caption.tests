@@ -1,0 +1,59 @@
+import test_tabs { BrowserTab, css, wait }
+import ./helpers { hold, open_toy }
+
+with test_tabs
+
+fn says(tab: BrowserTab, words: Str) -> Bool { tab.has_text(css(".caption"), words) }
+
+test "the caption talks her through a siphon" {
+  tab = open_toy()
+  expect says(tab, "Hold Sip at the heart end")
+  tab.key_down("k")
+  wait(4s)
+  expect says(tab, "Let go!")
+  tab.key_up("k")
+  wait(1s)
+  expect says(tab, "A siphon!")
+  tab.press("l")
+  wait(1s)
+  expect not says(tab, "A siphon!")
+  tab.press("l")
+  wait(15s)
+  expect says(tab, "make your own mess")
+  tab.click("Start over")
+  expect says(tab, "Hold Sip at the heart end")
+}
+
+test "the caption explains a breath that moves no lemonade" {
+  (scene, key, words) = each(
+    ("Siphon", "s", "It's under the lemonade!"),
+    ("Seesaw", "j", "It's under the lemonade!"),
+    ("Siphon", "j", "Blub"),
+  )
+
+  tab = open_toy(scene: scene)
+  tab.key_down(key)
+  wait(1s)
+  expect says(tab, words)
+}
+
+test "the caption explains blowing against a thumb, and sipping an empty straw" {
+  tab = open_toy(scene: "Chase")
+  tab.press("l")
+  hold(tab, "a", 1s)
+  expect says(tab, "squashes like a spring")
+  tab.press("l")
+  hold(tab, "a", 4s)
+  hold(tab, "s", 1s)
+  expect says(tab, "Nothing but air")
+}
+
+test "a thumb lifts lemonade out of a glass" {
+  tab = open_toy()
+  wait(5s)
+  tab.press("l")
+  tab.focus("The star end")
+  for _ in 0..8 { tab.press("up") }
+  wait(4s)
+  expect says(tab, "the lemonade hangs there")
+}

@@ -9,6 +9,7 @@ import ./pencil
 import ./play
 import ./pointer
 import ./rules/scenes { Scene }
+import ./scorecard { Scorecard }
 import ./stage { Stage }
 import ./tally { Tally }
 
@@ -20,7 +21,7 @@ view Page() {
       <Stage/>
       <Controls/>
     </tabs.Panel>
-    <aside><Tally/></aside>
+    <aside><Scorecard/><Tally/></aside>
     <toasts.ToastList/>
   </main>
 }

@@ -4,7 +4,9 @@ import ./hands
 import ./rules/kitchen { Handle }
 import ./rules/room { Point }
 import ./rules/scenes { Scene }
+import ./rules/tricks { Judge }
 import ./rules/tube { Both }
+import ./scorecard
 
 // A hidden tab gets no frames, so a long gap counts as this many milliseconds.
 const longest_frame = 100.0
@@ -13,6 +15,7 @@ const refusal_time = 4s
 
 pub var scene = Scene.chase
 pub var toy = Scene.chase.lay()
+var judge = Judge()
 
 // Once this is true, the scene's own hint no longer applies.
 pub var is_free_play = false
@@ -20,6 +23,7 @@ pub var is_free_play = false
 pub fn lay(chosen: Scene) {
   @scene = chosen
   @toy = chosen.lay()
+  @judge = Judge()
   @is_free_play = false
 }
 
@@ -39,7 +43,8 @@ task run_the_clock {
 fn tick() {
   @toy.covers = Both { star: hands.cover_of(:star), heart: hands.cover_of(:heart) }
   @toy.turning = hands.turning()
-  _ = @toy.tick()
+  events = @toy.tick()
+  for trick in @judge.watch(@toy, events) { scorecard.award(trick) }
   if @scene.is_played_out(@toy) { @is_free_play = true }
 }
 

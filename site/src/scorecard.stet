@@ -1,0 +1,42 @@
+// The list of tricks, and which have been done in this browser.
+import icons { Icon }
+import storage
+import widgets/toasts
+import ./rules/tricks { Trick }
+
+live saved = storage.slot("tricks", List<Text>())
+
+// These count even if the browser won't save them.
+var done_this_visit = Set<Trick>()
+
+fn is_done(trick: Trick) -> Bool { @done_this_visit.has(trick) or @saved.value.has(trick.name) }
+
+pub fn award(trick: Trick) {
+  if is_done(trick) { return }
+  @done_this_visit.add(trick)
+  @saved.change(names => names.push(trick.name))
+  toasts.show("Trick done: {trick.title}", kind: :success)
+}
+
+pub view Scorecard() {
+  <section class="panel" aria-labelledby="tricks-title">
+    <h2 id="tricks-title">
+      "Tricks to try " <small>"{Trick.all.count(it => is_done(it))} of {Trick.all.size}"</small>
+    </h2>
+    <div>
+      for trick in Trick.all {
+        <details name="tricks" class.done={is_done(trick)}>
+          <summary>
+            if is_done(trick) {
+              <img src="/lemon.svg" alt="Done:"/>
+            } else {
+              <Icon name={icons.circle_dashed}/>
+            }
+            {trick.title}
+          </summary>
+          <p>{trick.how}</p>
+        </details>
+      }
+    </div>
+  </section>
+}

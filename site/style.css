@@ -12,7 +12,7 @@ body { background: #fff9e8; }
 
 main {
   /* The picture is as large as it can be while the buttons under it stay in the window. */
-  --picture-width: calc((100dvh - 13.5rem) * 1200 / 720);
+  --picture-width: calc((100dvh - 13.2rem) * 1200 / 720);
 
   display: grid;
   grid-template-columns: minmax(0, max(var(--picture-width), 46rem)) 15rem;
@@ -34,11 +34,11 @@ main > header {
 
 h1 {
   display: flex;
-  flex: 1;
+  flex: 1 0 auto;
   margin: 0;
   align-items: center;
   gap: 0.4em;
-  font-size: clamp(1rem, 2.2vw, 1.6rem);
+  font-size: clamp(1rem, 2vw, 1.6rem);
   white-space: nowrap;
 }
 
@@ -85,9 +85,29 @@ h1 img { width: 1.4em; }
 
 @media (width < 64rem) {
   main { grid-template-columns: minmax(0, max(var(--picture-width), 46rem)); align-content: start; }
+  aside { flex-flow: row wrap; }
+  aside > section.panel { flex: 1 1 15rem; }
+}
+
+@media (width < 48rem) {
+  main { padding-inline: 6px; }
+  [role="tablist"] { flex-basis: 100%; order: 1; }
+  [role="tab"] { flex: auto; justify-content: center; font-size: 0.8rem; }
+}
+
+/* On a phone that's on its side, the picture and its buttons go side by side and fill the screen. */
+@media (orientation: landscape) and (height < 32rem) {
+  main { grid-template-columns: minmax(0, 1fr); }
+
+  main .toy {
+    display: grid;
+    grid-template: auto 1fr / minmax(0, calc((100dvh - 6.6rem) * 1200 / 720)) 17rem;
+    justify-content: center;
+  }
 }
 
 .star-end { --end-color: #4553c4; }
 .heart-end { --end-color: #c92f3f; }
 
-.toasts { --toasts-inset: 1rem 1rem auto auto; }
+/* Over the title, a toast is in the way of nothing that can be pressed or dragged. */
+.toasts { --toasts-inset: 0 auto auto 0.5rem; }

@@ -10,6 +10,7 @@ import ./play
 import ./pointer
 import ./rules/scenes { Scene }
 import ./scorecard { Scorecard }
+import ./sound { SoundSwitch }
 import ./stage { Stage }
 import ./tally { Tally }
 
@@ -38,9 +39,10 @@ view Header() {
     >
       view label(scene) { {scene.title} }
     </tabs.Tabs>
-    <button class="ghost" on.click={start(play.scene)}>
-      <Icon name={icons.undo_2}/>"Start over"
+    <button class="ghost" aria-label="Start over" on.click={start(play.scene)}>
+      <Icon name={icons.undo_2}/><span class="wide-only">"Start over"</span>
     </button>
+    <SoundSwitch/>
   </header>
 }
 

@@ -30,3 +30,14 @@ test "changing the scene in the middle of a drag drops the drag" {
   wait(1s)
   expect amounts(tab).size == 3 and place_of_glass(tab, 3) == "translate(1030 542)"
 }
+
+test "the picture and every button fit on one screen" {
+  tab = open_toy()
+  for (width, height) in [
+    (360, 740), (844, 390), (768, 1024), (1024, 768), (1366, 650), (1920, 1080),
+  ] {
+    tab.resize(width, height)
+    expect tab.bounding_boxes(css(".stage, .controls")).all(it => it.y + it.height <= F64(height))
+    expect not tab.overflows_horizontally(css("html, h1, .pad, .pad button"))
+  }
+}

@@ -7,7 +7,7 @@
   border-radius: 20px 20px 0 0;
   background: var(--ink);
   color: white;
-  font-size: 0.95rem;
+  font-size: clamp(0.8rem, 2.2dvh, 0.95rem);
   line-height: 1.2;
   text-align: center;
 }

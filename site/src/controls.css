@@ -1,20 +1,21 @@
 .controls {
+  container-type: inline-size;
   display: flex;
   flex-wrap: wrap;
   justify-content: center;
-  gap: 8px 12px;
+  gap: 8px;
 }
 
 .pad {
   display: flex;
-  flex: 1 1 auto;
+  flex: 1 1 14rem;
   gap: 6px;
   padding: 8px 8px 11px;
   border-radius: 18px;
   background: color-mix(in srgb, var(--end-color) 11%, white);
 }
 
-.shape { --end-color: #2c7a72; }
+.shape { flex-basis: 17rem; --end-color: #2c7a72; }
 
 .pad-name {
   display: grid;
@@ -34,9 +35,9 @@ button {
   flex: 1;
   flex-direction: column;
   gap: 3px;
-  min-width: 3.9rem;
+  min-width: 2.7rem;
   height: 3.6rem;
-  padding: 0 6px;
+  padding: 0 2px;
   border: 0;
   background: white;
   box-shadow: 0 3px 0 color-mix(in srgb, var(--end-color) 45%, white);
@@ -68,4 +69,16 @@ kbd {
 
 @media (hover: none) {
   kbd { display: none; }
+}
+
+@container (width < 56rem) {
+  .pad { gap: 4px; padding: 6px 6px 9px; }
+  .pad-name { width: 3.8rem; font-size: 0.68rem; }
+  button { font-size: 0.66rem; }
+  button :global(svg) { width: 18px; height: 18px; }
+  kbd { inset: 1px 5px auto auto; font-size: 0.58rem; }
+}
+
+@media (orientation: landscape) and (height < 32rem) {
+  .controls { grid-area: 1 / 2 / span 2; align-content: center; }
 }

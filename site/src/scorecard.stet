@@ -1,20 +1,26 @@
 // The list of tricks, and which have been done in this browser.
 import icons { Icon }
+import json { Json }
 import storage
 import widgets/toasts
 import ./rules/tricks { Trick }
 
-live saved = storage.slot("tricks", List<Text>())
+data Saved { done: List<Text> = [] }
+Saved is Json
+
+live saved = storage.slot("tricks", Saved {})
 
 // These count even if the browser won't save them.
 var done_this_visit = Set<Trick>()
 
-fn is_done(trick: Trick) -> Bool { @done_this_visit.has(trick) or @saved.value.has(trick.name) }
+fn is_done(trick: Trick) -> Bool {
+  @done_this_visit.has(trick) or @saved.value.done.has(trick.name)
+}
 
 pub fn award(trick: Trick) {
   if is_done(trick) { return }
   @done_this_visit.add(trick)
-  @saved.change(names => names.push(trick.name))
+  @saved.change(it => it.done.push(trick.name))
   toasts.show("Trick done: {trick.title}", kind: :success)
 }
 
@@ -38,5 +44,6 @@ pub view Scorecard() {
         </details>
       }
     </div>
+    <p class="tip">"Double-click the straw to tie a loop there, or to undo one."</p>
   </section>
 }

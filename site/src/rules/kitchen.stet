@@ -136,7 +136,10 @@ fn Kitchen.move_things(edit self) {
 
   if @straw.keep_changing() { return }
   match @turning {
-    some(turn) => @straw.turn(turn.radians_a_second * room.tick_seconds)
+    some(turn) => {
+      @grip = none
+      @straw.turn(turn.radians_a_second * room.tick_seconds)
+    }
     none => @follow_grip()
   }
 }

@@ -116,3 +116,15 @@ test "any scribble makes a sound straw" (first: [(u8, u8); 2], rest: List<(u8, u
   run(edit toy, 5.0)
   expect_a_sound_straw(toy.straw.joints)
 }
+
+test "turning right after a drag doesn't snatch the straw back afterward" {
+  var toy = two_glasses()
+  toy.pull(:joint(30), point(300.0, 200.0))
+  toy.let_go()
+  toy.turning = :left
+  run(edit toy, 1.0)
+  toy.turning = none
+  turned = toy.straw.joints[30]
+  run(edit toy, 2.0)
+  expect (toy.straw.joints[30] - turned).length() < 20.0
+}

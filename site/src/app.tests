@@ -41,3 +41,8 @@ test "the picture and every button fit on one screen" {
     expect not tab.overflows_horizontally(css("html, h1, .pad, .pad button"))
   }
 }
+
+test "nothing breaks when things are pressed at random" {
+  set_time_limit(5m)
+  open_toy(scene: "Chase").run_random_steps(40)
+}

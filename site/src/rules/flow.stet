@@ -13,6 +13,10 @@ const room_pressure = 2600.0
 const blowing_pressure = 760.0
 const sipping_pressure = -560.0
 
+// Her breath fades as the lemonade runs away from it, and can't push it faster than this many drops
+// a second.
+const breath_speed = 90.0
+
 // Each pocket acts as if it had this much more air, in drops, so a tiny one isn't endlessly stiff.
 const cushion = 1.0
 const air_damping = 12.0
@@ -93,7 +97,7 @@ pub fn vent(edit inside: Tube, end: End, opening: Opening, glasses: [Glass]) -> 
   outside = match opening.cover {
     :thumb => return 0.0
     :open => depth
-    :blowing => blowing_pressure
+    :blowing => blowing_pressure * (1.0 + inside.outflow_at(end) / breath_speed)
     :sipping => sipping_pressure
   }
 

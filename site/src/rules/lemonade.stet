@@ -55,6 +55,9 @@ pub fn Lemonade.tick(edit self, joints: [Point], openings: Both<Opening>) -> Eve
       or is_open_under_a_surface(openings.heart, old @glasses)
   }
 
+  // Each end goes by its own opening, so a dipped end can't fill the straw from the other one.
+  claim before Lemonade.exchange(_, end, opening) { identical(opening, openings.at(end)) }
+
   bubbled = Both { star: @exchange(:star, openings.star), heart: @exchange(:heart, openings.heart) }
   flow.push_slugs(edit @tube, joints, openings)
   merges = @tube.merge_touching()
@@ -70,6 +73,8 @@ fn Lemonade.exchange(edit self, end: End, opening: Opening) -> F64 {
   claim if not is_open_under_a_surface(opening, old @glasses) {
     @tube.amount() <= old @tube.amount() and identical(@glasses, old @glasses)
   }
+
+  claim if opening.cover != :open { @tube.amount() == old @tube.amount() }
 
   @let_out(end, opening)
   bubbled = flow.vent(edit @tube, end, opening, @glasses)

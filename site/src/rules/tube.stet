@@ -145,7 +145,12 @@ fn joined(first: Slug, second: Slug) -> Slug {
 
 // Each drop in a slug trades this share of its color with the next.
 pub fn Tube.blend(edit self, index: Int, share: F64) {
-  claim @amount() == old @amount()
+  claim @amount() == old @amount() and @slugs.size == old @slugs.size
+  claim every i in 0..@slugs.size {
+    @slugs[i].from == (old @slugs)[i].from and @slugs[i].drops.size == (old @slugs)[i].drops.size
+  }
+
+  claim every i in 0..@slugs.size { i == index or identical(@slugs[i], (old @slugs)[i]) }
 
   tint.blend(edit @slugs[index].drops, share)
 }

@@ -56,6 +56,19 @@ view EndControls(end: End) {
 
 // The empty `on.pointermove` makes the button hear a release even if the pointer has slid off it.
 view HoldButton(hold: Hold, label: Str, children: view()) {
+  // Losing the focus ends a hold by Space or Enter, but not one by the button's letter.
+  var needs_focus = false
+
+  fn press_by_key() {
+    @needs_focus = true
+    hands.press(hold)
+  }
+
+  fn release_by_key() {
+    if @needs_focus { hands.release(hold) }
+    @needs_focus = false
+  }
+
   <button
     class="hold"
     aria-label={label}
@@ -66,9 +79,9 @@ view HoldButton(hold: Hold, label: Str, children: view()) {
     on.pointerup={hands.release(hold)}
     on.pointercancel={hands.release(hold)}
     on.contextmenu={event.prevent_default()}
-    on.keydown={if takes_key(event) { hands.press(hold) }}
-    on.keyup={if takes_key(event) { hands.release(hold) }}
-    on.blur={hands.release(hold)}
+    on.keydown={if takes_key(event) { press_by_key() }}
+    on.keyup={if takes_key(event) { release_by_key() }}
+    on.blur={release_by_key()}
     on.click={if event.click_count == 0 { hands.hold_for_a_moment(hold) }}
   >
     children()

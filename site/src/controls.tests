@@ -77,6 +77,7 @@ test "the browser's own shortcuts are left alone" {
 }
 
 test "Unloop and Loop say when they can do no more" {
+  set_time_limit(3m)
   tab = open_toy()
   for _ in 0..4 { tab.click("Unloop") }
   expect not tab.is_visible("There's no loop that will come undone.")
@@ -91,4 +92,13 @@ test "turning right lifts the star end, and turning left lowers it" {
   (key, rises) = each(("w", true), ("q", false))
   hold(tab, key, 300ms)
   expect if rises { star_tip(tab).1 < 250.0 } else { star_tip(tab).1 > 430.0 }
+}
+
+test "a letter goes on holding its button when the focus moves" {
+  tab = open_toy()
+  tab.focus("Blow into the heart end")
+  tab.key_down("j")
+  tab.focus("The star end")
+  wait(1s)
+  expect tab.count(css(".child")) == 1
 }

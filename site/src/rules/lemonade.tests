@@ -10,8 +10,8 @@ fn tip_at(y: F64) -> Opening {
   Opening { tip: point(300.0, y), outward: point(0.0, 1.0), glass: 0 }
 }
 
-fn Lemonade.throw(edit self, from: Point, speed: F64 = 0.0) {
-  @falling.push(Drop { place: from, velocity: point(speed, 0.0), tint: blue })
+fn Lemonade.throw(edit self, from: Point, speed: F64 = 0.0, lift: F64 = 0.0) {
+  @falling.push(Drop { place: from, velocity: point(speed, -lift), tint: blue })
   @total += 1
   for _ in 0..2 * room.ticks_a_second { @rain() }
 }
@@ -44,6 +44,12 @@ test "a drop doesn't go through the side of a glass, from outside or inside" {
   expect lemonade.glasses[0].amount == 0 and lemonade.puddles[0].x < 242.0
   lemonade.throw(point(300.0, 460.0), speed: 900.0)
   expect lemonade.glasses[0].amount == 1
+}
+
+test "a fountain doesn't get into a glass from underneath" {
+  var lemonade = one_glass(10)
+  lemonade.throw(point(300.0, 640.0), lift: 900.0)
+  expect lemonade.glasses[0].amount == 10 and lemonade.tally().puddles == 1
 }
 
 test "a full glass runs over" {

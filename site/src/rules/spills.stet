@@ -49,7 +49,9 @@ fn Drop.fall(edit self, glasses: [Glass]) {
   }
 
   floor = glasses.first_where(it => it.surrounds(here))?.floor.y else room.table_top
-  @place.y = min(here.y + @velocity.y * tick_seconds, floor)
+  next = point(@place.x, min(here.y + @velocity.y * tick_seconds, floor))
+  hits_an_underside = glasses.any(it => here.y > it.floor.y and it.surrounds(next))
+  if hits_an_underside { @velocity.y = 0.0 } else { @place = next }
 }
 
 // Adds the drop to the glass or the puddle that it has reached. Returns false if it's still

@@ -109,5 +109,6 @@ h1 img { width: 1.4em; }
 .star-end { --end-color: #4553c4; }
 .heart-end { --end-color: #c92f3f; }
 
-/* Over the title, a toast is in the way of nothing that can be pressed or dragged. */
-.toasts { --toasts-inset: 0 auto auto 0.5rem; }
+/* Toasts keep clear of the header's buttons, and of those that may be being held. */
+.toasts { --toasts-inset: 3.8rem 0.9rem auto auto; width: 16rem; }
+.toast { border: 0; background: #ffe370; font-size: 0.8rem; font-weight: 700; }

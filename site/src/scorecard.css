@@ -8,6 +8,7 @@ summary {
   min-height: clamp(1.9rem, 5dvh, 2.8rem);
   padding: 0;
   font-weight: 400;
+  outline-offset: -2px;
 }
 
 summary::after { margin-left: auto; }

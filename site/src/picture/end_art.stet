@@ -5,7 +5,7 @@ import ../rules/tube { End }
 import ./paint { xy }
 
 // Her head needs this much room between the tip and the edge of the picture.
-const head_room = 130.0
+const head_room = 100.0
 
 // She looks this many degrees up or down at a straw that's upright.
 const head_tilt = 38.0

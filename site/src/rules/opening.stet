@@ -23,4 +23,6 @@ pub fn Opening.depth(self, glasses: [Glass]) -> F64 {
 }
 
 // Where this end's star or heart is, beside the straw and a little back from the tip.
-pub fn Opening.charm(self) -> Point { @tip + room.point(-22.0, 31.0).rotate(@outward) }
+pub fn Opening.charm(self) -> Point {
+  room.within_reach(@tip + room.point(-22.0, 31.0).rotate(@outward))
+}

@@ -39,7 +39,7 @@ pub fn Scene.is_played_out(self, toy: Kitchen) -> Bool {
 // A slug starts partway up the side of each loop, so they're all swinging when the page opens.
 fn chase() -> Kitchen {
   joints =
-    wound([point(130.0, 130.0), point(1090.0, 250.0), point(1090.0, 400.0)], plain_end: 170.0)
+    wound([point(125.0, 130.0), point(1055.0, 250.0), point(1055.0, 400.0)], plain_end: 170.0)
   var inside = Tube()
   for i, coil in coils.loops_in(joints).sorted_by(it => it.from) {
     inside.load(coil.from + i % 2, 13, [pink, yellow, blue][i % 3])
@@ -49,7 +49,7 @@ fn chase() -> Kitchen {
     Glass { floor: point(170.0, 542.0), amount: 360, tint: pink },
     Glass { floor: point(400.0, 618.0), amount: 300, tint: yellow },
     on_table(630.0, 275, blue),
-    empty(1090.0),
+    empty(1055.0),
   ]
 
   laid(joints, inside, glasses)

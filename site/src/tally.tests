@@ -20,7 +20,10 @@ test "the tally follows a spill and its mopping up, and always comes to the same
 
   expect tab.texts(css(".tally div"))
     == ["In glasses 480", "In the straw 0", "Falling 0", "In puddles 420", "All together 900"]
+
+  // There's one puddle, and it's under the heart end, which is 1020 across.
   expect tab.count(css(".puddle")) == 1
+    and tab.count(css(".puddle[transform^='translate(102']")) == 1
 
   // Pink goes back to an empty glass, and doesn't spoil the yellow or the blue.
   tab.click("Mop up")

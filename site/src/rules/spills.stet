@@ -23,10 +23,7 @@ pub fn rain(drops: [Drop], edit glasses: List<Glass>, edit puddles: List<Puddle>
     == drops.size + in_glasses(old glasses) + in_puddles(old puddles)
 
   var still_falling = List<Drop>()
-  for at, before in drops {
-    invariant still_falling.size + in_glasses(glasses) + in_puddles(puddles)
-      == at + in_glasses(old glasses) + in_puddles(old puddles)
-
+  for before in drops {
     var drop = before
     if drop.land(edit glasses, edit puddles) { continue }
     drop.fall(glasses)

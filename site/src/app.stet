@@ -8,11 +8,16 @@ import ./keys
 import ./pencil
 import ./play
 import ./pointer
+import ./rules/lemonade { Lemonade }
 import ./rules/scenes { Scene }
 import ./scorecard { Scorecard }
 import ./sound { SoundSwitch }
 import ./stage { Stage }
 import ./tally { Tally }
+
+// Lemonade is made only by laying a scene, and every method of a Kitchen keeps its total.
+claim never uses Lemonade.new except [play.lay]
+claim never uses play.lay except [start]
 
 view Page() {
   <main class="light" on.keydown={keys.press(event)} on.keyup={keys.release(event)}>

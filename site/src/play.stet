@@ -13,9 +13,14 @@ const longest_frame = 100.0
 
 const refusal_time = 4s
 
+const first_table = Scene.chase.lay()
+
 pub var scene = Scene.chase
-pub var toy = Scene.chase.lay()
+pub var toy = first_table
 var judge = Judge()
+
+// No proof can stop this file from swapping the toy for one that it kept from another scene.
+tested claim @toy.lemonade.total == @scene.total
 
 // Once this is true, the scene's own hint no longer applies.
 pub var is_free_play = false

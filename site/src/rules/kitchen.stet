@@ -30,6 +30,9 @@ pub type Kitchen {
   pub is_mopping: Bool = false,
   ticks: Int = 0,
 }
+  claim every method { @lemonade.total == old @lemonade.total }
+  // Lemonade moves only as time passes, so the claims of `tick` are the whole story.
+  claim every pub method except [tick] { identical(@lemonade, old @lemonade) }
 
 const follow_through = room.ticks_a_second
 const ticks_to_mop_a_drop = 2
@@ -47,8 +50,6 @@ pub fn Kitchen.new(take straw: Straw, take lemonade: Lemonade) -> Kitchen {
 }
 
 pub fn Kitchen.tick(edit self) -> Events {
-  claim @lemonade.total == old @lemonade.total
-
   @ticks += 1
   @move_things()
   if @is_mopping and @ticks % ticks_to_mop_a_drop == 0 { @is_mopping = @lemonade.mop() }
@@ -96,16 +97,12 @@ pub fn Kitchen.nudge(edit self, handle: Handle, move: Point) {
 
 // The star end goes where the line starts.
 pub fn Kitchen.bend_along(edit self, line: [Point]) {
-  claim identical(@lemonade, old @lemonade)
-
   @grip = none
   @straw.change_to(coils.wound_along(curve.rounded(line)), @lemonade.glasses)
 }
 
 // Adds a loop at a joint, or else wherever there's room. Returns false if there's no slack for it.
 pub fn Kitchen.add_loop(edit self, joint: Int? = none) -> Bool {
-  claim identical(@lemonade, old @lemonade)
-
   shape = @straw.shape()
   @refit(coils.with_loop(shape, joint else coils.roomiest_joint(shape)))
 }
@@ -113,8 +110,6 @@ pub fn Kitchen.add_loop(edit self, joint: Int? = none) -> Bool {
 // Undoes the smallest loop that a joint is in, or else the smallest of all. Returns false if
 // there's no such loop.
 pub fn Kitchen.remove_loop(edit self, joint: Int? = none) -> Bool {
-  claim identical(@lemonade, old @lemonade)
-
   shape = @straw.shape()
   found: coils.Stretch? = if joint is some(at) {
     coils.loop_at(shape, at)
@@ -132,8 +127,6 @@ fn Kitchen.refit(edit self, take shape: List<Point>) -> Bool {
 }
 
 fn Kitchen.move_things(edit self) {
-  claim @lemonade.total == old @lemonade.total
-
   if @straw.keep_changing() { return }
   match @turning {
     some(turn) => {
@@ -145,8 +138,6 @@ fn Kitchen.move_things(edit self) {
 }
 
 fn Kitchen.follow_grip(edit self) {
-  claim @lemonade.total == old @lemonade.total
-
   grip = @grip else {
     @straw.seat_ends(@lemonade.glasses)
     if not @straw.is_resting { @straw.bend(@lemonade.glasses, none) }

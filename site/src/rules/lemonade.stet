@@ -15,6 +15,7 @@ pub type Lemonade {
 }
   // Every drop is somewhere.
   claim @total == @tube.amount() + in_glasses(@glasses) + @falling.size + in_puddles(@puddles)
+  claim every method { @total == old @total }
 
 pub fn Lemonade.new(take tube: Tube, take glasses: List<Glass>) -> Lemonade {
   total = tube.slugs.sum(slug => slug.drops.size) + glasses.sum(it => Int(it.amount))
@@ -35,11 +36,7 @@ pub fn Lemonade.tally(self) -> Tally {
   }
 }
 
-pub fn Lemonade.move_glass(edit self, index: Int, floor: Point) {
-  claim @total == old @total
-
-  @glasses[index].floor = floor
-}
+pub fn Lemonade.move_glass(edit self, index: Int, floor: Point) { @glasses[index].floor = floor }
 
 // What happened during a tick. `bubbled` is the air that left each end under a surface, in drops.
 pub data Events { merges: Int = 0, bubbled: Both<F64> = Both { star: 0.0, heart: 0.0 } }
@@ -49,7 +46,6 @@ spec fn is_open_under_a_surface(opening: Opening, glasses: [Glass]) -> Bool {
 }
 
 pub fn Lemonade.tick(edit self, joints: [Point], openings: Both<Opening>) -> Events {
-  claim @total == old @total
   claim if @tube.amount() > old @tube.amount() {
     is_open_under_a_surface(openings.star, old @glasses)
       or is_open_under_a_surface(openings.heart, old @glasses)
@@ -69,7 +65,6 @@ pub fn Lemonade.tick(edit self, joints: [Point], openings: Both<Opening>) -> Eve
 
 // Lets lemonade and air through one end, and returns how much air bubbled out.
 fn Lemonade.exchange(edit self, end: End, opening: Opening) -> F64 {
-  claim @total == old @total
   claim if not is_open_under_a_surface(opening, old @glasses) {
     @tube.amount() <= old @tube.amount() and identical(@glasses, old @glasses)
   }
@@ -91,7 +86,6 @@ fn Lemonade.exchange(edit self, end: End, opening: Opening) -> F64 {
 
 // Draws a drop in at one end, if the rules allow it and there's room.
 fn Lemonade.draw_in(edit self, end: End, opening: Opening) {
-  claim @total == old @total
   spec is_allowed = opening.cover == :open and opening.dipped_in(old @glasses) is not none
   claim if is_allowed and old @tube.gap_at(end) >= 0 {
     @tube.amount() == old @tube.amount() + 1
@@ -108,7 +102,6 @@ fn Lemonade.draw_in(edit self, end: End, opening: Opening) {
 // Lets go of the drop that has slid out of one end, if there is one. If that end is under a
 // surface, the drop lands at once.
 fn Lemonade.let_out(edit self, end: End, opening: Opening) {
-  claim @total == old @total
   claim @tube.amount() <= old @tube.amount() and identical(@glasses, old @glasses)
   claim if opening.cover != :open { identical(self, old self) }
 
@@ -120,7 +113,7 @@ fn Lemonade.let_out(edit self, end: End, opening: Opening) {
 
 // Moves the falling drops on by a tick.
 fn Lemonade.rain(edit self) {
-  claim @total == old @total and identical(@tube, old @tube)
+  claim identical(@tube, old @tube)
 
   @falling = spills.rain(@falling, edit @glasses, edit @puddles)
 }
@@ -128,7 +121,7 @@ fn Lemonade.rain(edit self) {
 // Moves one drop from a puddle to the glass that suits it. Returns false if the table is dry or
 // every glass is full.
 pub fn Lemonade.mop(edit self) -> Bool {
-  claim @total == old @total and identical(@tube, old @tube)
+  claim identical(@tube, old @tube)
   claim in_puddles(@puddles) == in_puddles(old @puddles) - (if result { 1 } else { 0 })
 
   spilled = @puddles.first()?.tint else return false

@@ -9,12 +9,12 @@ import ./straw { Straw }
 import ./tint { Tint, blue, pink, yellow }
 import ./tube { End, Tube }
 
-pub table Scene | title: Str {
-  chase         | "Chase"
-  siphon        | "Siphon"
-  lucky_bend    | "Lucky bend"
-  seesaw        | "Seesaw"
-  snail         | "Snail"
+pub table Scene | title: Str   | total: Int {
+  chase         | "Chase"      | 1000
+  siphon        | "Siphon"     | 900
+  lucky_bend    | "Lucky bend" | 800
+  seesaw        | "Seesaw"     | 900
+  snail         | "Snail"      | 700
 }
 
 pub fn Scene.lay(self) -> Kitchen {

@@ -12,6 +12,11 @@ test "every scene starts sound, and spills nothing if it's left alone" {
   expect toy.lemonade.total <= toy.lemonade.glasses.size * glass.capacity
 }
 
+test "every scene lays the total that its row gives" {
+  scene = each(Scene.all)
+  expect scene.lay().lemonade.total == scene.total
+}
+
 test "blowing chases five slugs into the empty glass" {
   var toy = chase()
   run(edit toy, 30.0)

@@ -30,7 +30,9 @@ pub fn Glass.surrounds(self, place: Point) -> Bool {
 }
 
 pub fn Glass.submerges(self, place: Point) -> Bool {
-  claim if result { @amount > 0 and place.y > @surface() }
+  spec is_inside = @floor.x - half_width <= place.x <= @floor.x + half_width
+    and @floor.y - height <= place.y <= @floor.y
+  claim result == (is_inside and @amount > 0 and place.y > @surface())
 
   @amount > 0 and @surrounds(place) and place.y > @surface()
 }
@@ -60,6 +62,8 @@ test "only what's inside the glass and under its surface is submerged" {
   expect glass.surface() == 565.0
   expect glass.submerges(point(100.0, 566.0))
   expect not glass.submerges(point(100.0, 565.0))
+  expect glass.submerges(point(42.0, 600.0)) and glass.submerges(point(158.0, 600.0))
+  expect not glass.submerges(point(41.0, 590.0))
   expect not glass.submerges(point(159.0, 590.0))
   expect not glass.submerges(point(100.0, 601.0))
 }

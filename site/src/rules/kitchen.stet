@@ -66,6 +66,17 @@ pub fn Kitchen.tick(edit self) -> Events {
 
 // Her lips can't reach an end that's under lemonade, so that one is left open.
 pub fn Kitchen.opening(self, end: End) -> Opening {
+  claim identical(result.tip, @straw.tip(end))
+  claim match result.glass {
+    some(index) =>
+      0 <= index < @lemonade.glasses.size and @straw.comes_over_rim(end, @lemonade.glasses[index])
+    none => every it in @lemonade.glasses { not @straw.comes_over_rim(end, it) }
+  }
+
+  spec is_out_of_reach =
+    @covers.at(end) is :blowing | :sipping and result.dipped_in(@lemonade.glasses) is not none
+  claim result.cover == if is_out_of_reach { :open } else { @covers.at(end) }
+
   wanted = @straw.opening(end, @covers.at(end), @lemonade.glasses)
   is_drowned = wanted.cover != :thumb and wanted.dipped_in(@lemonade.glasses) is not none
   if is_drowned { Opening { ..wanted, cover: :open } } else { wanted }

@@ -11,6 +11,10 @@ pub data Opening { tip: Point, outward: Point, cover: Cover = :open, glass: Int?
 // The glass whose surface this end is under.
 pub fn Opening.dipped_in(self, glasses: [Glass]) -> Int? {
   claim if result is some(index) { 0 <= index < glasses.size and glasses[index].submerges(@tip) }
+  claim result is none or result == @glass
+  claim every index, it in glasses {
+    if @glass == index and it.submerges(@tip) { result == index }
+  }
 
   index = try @glass
   if glasses[index].submerges(@tip) { index } else { none }

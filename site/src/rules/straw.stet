@@ -19,6 +19,7 @@ pub type Straw {
   pub readonly is_resting: Bool = false,
   change: Change? = none,
 }
+  claim @joints.size == last_joint + 1
 
 pub const hand_strength = 220.0
 const tip_strength = 2000.0
@@ -55,13 +56,30 @@ pub fn joint_of(end: End, inset: Int = 0) -> Int {
 
 pub fn Straw.tip(self, end: End) -> Point { @joints[joint_of(end)] }
 
+// Followed back from its tip, the straw stays inside the glass until it's above the rim.
+pub spec fn Straw.comes_over_rim(self, end: End, of: Glass) -> Bool {
+  any links in 1..=last_joint {
+    @joints[joint_of(end, inset: links)].y < of.rim()
+      and every inset in 0..links { of.surrounds(@joints[joint_of(end, inset: inset)]) }
+  }
+}
+
 pub fn Straw.opening(self, end: End, cover: Cover, glasses: [Glass]) -> Opening {
+  claim result.cover == cover
+  claim identical(result.tip, @joints[if end == :star { 0 } else { last_joint }])
+  claim match result.glass {
+    some(index) => 0 <= index < glasses.size and @comes_over_rim(end, glasses[index])
+    none => every it in glasses { not @comes_over_rim(end, it) }
+  }
+
   outward = curve.direction_at(@joints, F64(joint_of(end))) * end.outward
   Opening { tip: @tip(end), outward, cover, glass: glasses.find_where(it => @enters(end, it)) }
 }
 
 // An end is in a glass only if it came over the rim. Otherwise it's just passing in front.
 fn Straw.enters(self, end: End, into: Glass) -> Bool {
+  claim result == @comes_over_rim(end, into)
+
   for inset in 0..=last_joint {
     joint = @joints[joint_of(end, inset: inset)]
     if not into.surrounds(joint) { return inset > 0 and joint.y < into.rim() }

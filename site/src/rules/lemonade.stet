@@ -4,6 +4,7 @@ import ./glass { Glass }
 import ./opening { Opening }
 import ./room { Point }
 import ./spills { Drop, Puddle, in_glasses, in_puddles }
+import ./tint { Tint }
 import ./tube { Both, End, Tube }
 
 pub type Lemonade {
@@ -118,11 +119,35 @@ fn Lemonade.rain(edit self) {
   @falling = spills.rain(@falling, edit @glasses, edit @puddles)
 }
 
+spec fn has_room_and_matches(cup: Glass, drop: Tint) -> Bool {
+  0 < cup.amount < glass.capacity and cup.tint.hue() == drop.hue()
+}
+
+// A glass of the drop's own color comes first, then an empty one, and then any that has room.
+spec fn is_a_best_home(cup: Glass, drop: Tint, among: [Glass]) -> Bool {
+  if any it in among { has_room_and_matches(it, drop) } {
+    has_room_and_matches(cup, drop)
+  } else if any it in among { it.amount == 0 } {
+    cup.amount == 0
+  } else {
+    cup.amount < glass.capacity
+  }
+}
+
 // Moves one drop from a puddle to the glass that suits it. Returns false if the table is dry or
 // every glass is full.
 pub fn Lemonade.mop(edit self) -> Bool {
   claim identical(@tube, old @tube)
   claim in_puddles(@puddles) == in_puddles(old @puddles) - (if result { 1 } else { 0 })
+  claim result == (old @puddles.size > 0 and any it in old @glasses { it.amount < glass.capacity })
+  claim if not result { identical(self, old self) }
+  claim @glasses.size == old @glasses.size
+  claim every i, was in old @glasses {
+    identical(@glasses[i], was)
+      or (result
+        and @glasses[i].amount == was.amount + 1
+        and is_a_best_home(was, (old @puddles)[0].tint, old @glasses))
+  }
 
   spilled = @puddles.first()?.tint else return false
   index = @glasses.find_min_by(it => it.mismatch(spilled)) else return false

@@ -76,3 +76,27 @@ test "mopping stops when the table is dry or the glass is full" {
   expect not lemonade.mop()
   expect lemonade.tally().puddles == 1
 }
+
+// Which of these glasses gets a blue drop that's mopped up.
+fn mopped_into(contents: [(glass.Amount, Tint)]) -> Int? {
+  glasses = contents.map(((amount, tint)) => Glass { floor: point(300.0, 600.0), amount, tint })
+  var lemonade = Lemonade(Tube(), glasses)
+  lemonade.throw(point(600.0, 100.0))
+  _ = lemonade.mop()
+  for i, was in glasses {
+    if lemonade.glasses[i].amount > was.amount { return i }
+  }
+
+  none
+}
+
+test "mopping picks a glass of the same color, or else an empty one, or else any with room" {
+  full = glass.capacity
+  expect mopped_into([(9, yellow), (0, yellow), (9, blue)]) == 2
+  expect mopped_into([(9, yellow), (full, blue), (0, yellow)]) == 2
+  expect mopped_into([(full, blue), (9, yellow)]) == 1
+  expect mopped_into([(full, blue), (full, yellow)]) is none
+
+  // An empty glass has no color, whatever it last held.
+  expect mopped_into([(0, blue), (9, blue)]) == 1
+}

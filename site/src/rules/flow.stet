@@ -6,7 +6,7 @@ import ./curve
 import ./glass { Glass }
 import ./opening { Opening }
 import ./room { Point, tick_seconds }
-import ./tube { Both, End, Slug, Tube, in_drops }
+import ./tube { Both, End, Move, Slug, Tube, in_drops }
 
 // Real air is four times as stiff. This is soft enough to see it bounce.
 const room_pressure = 2600.0
@@ -44,12 +44,14 @@ pub fn push_slugs(edit inside: Tube, joints: [Point], openings: Both<Opening>) {
   }
 
   pressures = List.filled_by(inside.air.size, pocket => pressure_in(inside, pocket))
-  for index in 0..inside.slugs.size {
+  moves = List.filled_by(inside.slugs.size, index => {
     push = pressures[index] - pressures[index + 1] + fall_along(inside.slugs[index], joints)
     wanted = next_speed(inside.slugs[index], push)
     speed = if is_stopped_by_cover(inside, index, wanted, openings) { 0.0 } else { wanted }
-    inside.slide(index, (speed * tick_seconds * F64(tube.drop_length)).to_int_clamped(), speed)
-  }
+    Move { distance: (speed * tick_seconds * F64(tube.drop_length)).to_int_clamped(), speed }
+  })
+
+  inside.slide_all(moves)
 }
 
 // However a slug winds, gravity pushes it only by how much lower one of its ends is than the other.

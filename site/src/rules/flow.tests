@@ -77,6 +77,18 @@ test "two slugs that are squeezed together merge, and their colors mix" {
   expect slug.drops.size == 16 and slug.drops.all(drop => drop.hue() == :green)
 }
 
+test "a slug that catches up with a moving one merges with it, whichever way they're going" {
+  joints = folded(0, 0.0)
+  (blown, first) = each((End.star, 5), (End.heart, 134))
+  var inside = Tube()
+  inside.load(first, 30, yellow)
+  inside.load(first + 31, 30, blue)
+  var all = Lemonade(inside, []), ends = ends_of(joints)
+  ends.at(blown).cover = :blowing
+  run(edit all, joints, ends, 1.5)
+  expect all.tube.slugs.map(it => it.drops.size) == [60]
+}
+
 test "she never swallows" {
   joints = folded(0, 0.0)
   var all = holding(100, 10)

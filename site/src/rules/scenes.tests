@@ -101,3 +101,20 @@ test "a siphon goes on running while a loop is added" {
   run(edit toy, 25.0)
   expect amounts(toy)[0] == 0 and toy.lemonade.puddles.is_empty()
 }
+
+test "a puff toward the heart merges five close gulps into one" {
+  var toy = siphon()
+  toy.covers.heart = :sipping
+  for _ in 0..5 {
+    for (y, seconds) in [(300.0, 0.4), (205.0, 0.1)] {
+      toy.pull(:joint(joint_of(:star)), point(140.0, y))
+      run(edit toy, seconds)
+    }
+  }
+
+  toy.covers.heart = :open
+  drag(edit toy, :joint(joint_of(:star)), 140.0, 150.0)
+  expect toy.lemonade.tube.slugs.size == 5
+  hold(edit toy, :star, :blowing, 2.0)
+  expect toy.lemonade.tube.slugs.size == 1 and toy.lemonade.tally().straw > 50
+}

@@ -92,8 +92,48 @@ pub fn Tube.set_air(edit self, pocket: Int, air: F64) {
   @air[pocket] = air
 }
 
+// How many marks a slug goes toward the heart if nothing's in its way, and its speed after that.
+pub data Move { distance: Int, speed: F64 }
+
+// Moves every slug. Whichever way they're going, the leaders go first, or one that had been caught
+// would slip away again before it could merge.
+pub fn Tube.slide_all(edit self, moves: [Move]) {
+  require moves.size == @slugs.size
+  claim @amount() == old @amount()
+  claim @slugs.size == old @slugs.size
+  claim every i in 0..@slugs.size { identical(@slugs[i].drops, (old @slugs)[i].drops) }
+
+  // A slug that's stopped short by its neighbor is left touching it.
+  claim every i in 1..@slugs.size {
+    @slugs[i - 1].to() == @slugs[i].from
+      or (@slugs[i - 1].from >= (old @slugs)[i - 1].from + moves[i - 1].distance
+        and @slugs[i].from <= (old @slugs)[i].from + moves[i].distance)
+  }
+
+  for at, move in moves {
+    invariant every i in 0..@slugs.size {
+      goal = (old @slugs)[i].from + (if i < at { min(moves[i].distance, 0) } else { 0 })
+      goal <= @slugs[i].from <= (old @slugs)[i].from
+        and (i == 0 or @slugs[i].from == goal or @slugs[i - 1].to() == @slugs[i].from)
+    }
+
+    if move.distance < 0 { @slide(at, move.distance, move.speed) }
+  }
+
+  spec halfway = @slugs
+  for at, move in reverse moves {
+    invariant every i in 0..@slugs.size {
+      goal = halfway[i].from + (if i >= at { max(moves[i].distance, 0) } else { 0 })
+      halfway[i].from <= @slugs[i].from <= goal
+        and (i == @slugs.size - 1 or @slugs[i].from == goal or @slugs[i].to() == @slugs[i + 1].from)
+    }
+
+    if move.distance >= 0 { @slide(at, move.distance, move.speed) }
+  }
+}
+
 // Moves a slug by `distance`, or as far as it can go before it touches its neighbor.
-pub fn Tube.slide(edit self, index: Int, distance: Int, speed: F64) {
+fn Tube.slide(edit self, index: Int, distance: Int, speed: F64) {
   claim @amount() == old @amount()
   claim @slugs.size == old @slugs.size
   claim every i in 0..@slugs.size { identical(@slugs[i].drops, (old @slugs)[i].drops) }

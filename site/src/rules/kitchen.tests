@@ -1,4 +1,5 @@
 import ./bending { expect_a_sound_straw, wavy }
+import ./lemonade { expect_the_same_dyes }
 import ./straw { joint_of }
 import ./tube { Tube }
 
@@ -11,8 +12,11 @@ fn two_glasses() -> Kitchen {
   Kitchen(Straw(wavy()), Lemonade(Tube(), [high, low]))
 }
 
+// Every test that lets time pass in this way also checks that each dye is kept.
 pub fn run(edit toy: Kitchen, seconds: F64) {
+  before = copy toy.lemonade
   for _ in 0..(seconds / room.tick_seconds).to_int_clamped() { _ = toy.tick() }
+  expect_the_same_dyes(before, toy.lemonade)
 }
 
 pub fn drag(edit toy: Kitchen, handle: Handle, x: F64, y: F64) {

@@ -5,7 +5,7 @@ import ./opening { Opening }
 import ./room { Point }
 import ./spills { Drop, Puddle, in_glasses, in_puddles }
 import ./tint { Tint }
-import ./tube { Both, End, Tube }
+import ./tube { Both, End, Tube, lined_up }
 
 pub type Lemonade {
   pub readonly tube: Tube,
@@ -43,7 +43,12 @@ pub fn Lemonade.move_glass(edit self, index: Int, floor: Point) { @glasses[index
 pub data Events { merges: Int = 0, bubbled: Both<F64> = Both { star: 0.0, heart: 0.0 } }
 
 spec fn is_open_under_a_surface(opening: Opening, glasses: [Glass]) -> Bool {
-  opening.cover == :open and any it in glasses { it.submerges(opening.tip) }
+  opening.cover == :open
+    and any index, it in glasses { opening.glass == index and it.submerges(opening.tip) }
+}
+
+spec fn with_added<T>(line: [T], end: End, item: T) -> [T] {
+  if end == :star { [item] + line } else { line + [item] }
 }
 
 pub fn Lemonade.tick(edit self, joints: [Point], openings: Both<Opening>) -> Events {
@@ -87,11 +92,19 @@ fn Lemonade.exchange(edit self, end: End, opening: Opening) -> F64 {
 
 // Draws a drop in at one end, if the rules allow it and there's room.
 fn Lemonade.draw_in(edit self, end: End, opening: Opening) {
-  spec is_allowed = opening.cover == :open and opening.dipped_in(old @glasses) is not none
-  claim if is_allowed and old @tube.gap_at(end) >= 0 {
-    @tube.amount() == old @tube.amount() + 1
-  } else {
-    identical(self, old self)
+  spec draws = is_open_under_a_surface(opening, old @glasses) and old @tube.gap_at(end) >= 0
+  claim if draws { @tube.amount() == old @tube.amount() + 1 } else { identical(self, old self) }
+
+  // The drop comes out of the glass that the end is in, and has that glass's color.
+  claim @glasses.size == old @glasses.size
+  claim every index, was in old @glasses {
+    if draws and opening.glass == index {
+      @glasses[index].amount == was.amount - 1
+        and identical(Glass { ..@glasses[index], amount: was.amount }, was)
+        and identical(lined_up(@tube.slugs), with_added(lined_up(old @tube.slugs), end, was.tint))
+    } else {
+      identical(@glasses[index], was)
+    }
   }
 
   if opening.cover != :open or @tube.gap_at(end) < 0 { return }
@@ -105,6 +118,13 @@ fn Lemonade.draw_in(edit self, end: End, opening: Opening) {
 fn Lemonade.let_out(edit self, end: End, opening: Opening) {
   claim @tube.amount() <= old @tube.amount() and identical(@glasses, old @glasses)
   claim if opening.cover != :open { identical(self, old self) }
+
+  // The drop that leaves the straw falls from the tip, in its own color.
+  claim if @tube.amount() < old @tube.amount() {
+    @falling.last() is some(drop)
+      and identical(drop.place, opening.tip)
+      and identical(with_added(lined_up(@tube.slugs), end, drop.tint), lined_up(old @tube.slugs))
+  }
 
   if opening.cover != :open { return }
   speed = @tube.outflow_at(end) * tube.pixels_a_drop

@@ -1,5 +1,6 @@
+import ./opening { Cover }
 import ./room { point }
-import ./tint { blue, yellow }
+import ./tint { blue, pink, yellow }
 
 // The glass's inside runs from 242 to 358, and its rim is at 440.
 fn one_glass(amount: glass.Amount) -> Lemonade {
@@ -10,10 +11,27 @@ fn tip_at(y: F64) -> Opening {
   Opening { tip: point(300.0, y), outward: point(0.0, 1.0), glass: 0 }
 }
 
-fn Lemonade.throw(edit self, from: Point, speed: F64 = 0.0, lift: F64 = 0.0) {
-  @falling.push(Drop { place: from, velocity: point(speed, -lift), tint: blue })
+fn Lemonade.throw(edit self, from: Point, speed: F64 = 0.0, lift: F64 = 0.0, color: Tint = blue) {
+  @falling.push(Drop { place: from, velocity: point(speed, -lift), tint: color })
   @total += 1
   for _ in 0..2 * room.ticks_a_second { @rain() }
+}
+
+// Every drop's color, wherever that drop is.
+fn every_drop(all: Lemonade) -> List<Tint> {
+  all.tube.slugs.flat_map(it => it.drops)
+    + all.glasses.flat_map(it => List.filled(it.amount, it.tint))
+    + all.falling.map(it => it.tint)
+    + all.puddles.flat_map(it => List.filled(it.amount, it.tint))
+}
+
+pub fn expect_the_same_dyes(before: Lemonade, after: Lemonade) {
+  (was, now) = (every_drop(before), every_drop(after))
+  expect now.sum(it => it.yellow).is_near(was.sum(it => it.yellow), 1e-6)
+  expect now.sum(it => it.pink).is_near(was.sum(it => it.pink), 1e-6)
+  expect now.sum(it => it.blue).is_near(was.sum(it => it.blue), 1e-6)
+  expect now.all(it => (it.yellow + it.pink + it.blue).is_near(1.0, 1e-9))
+  expect now.all(it => min(it.yellow, min(it.pink, it.blue)) >= 0.0)
 }
 
 test "an end draws only while it's open and under the surface" {
@@ -99,4 +117,69 @@ test "mopping picks a glass of the same color, or else an empty one, or else any
 
   // An empty glass has no color, whatever it last held.
   expect mopped_into([(0, blue), (9, blue)]) == 1
+}
+
+test "puddles that run together mix in proportion" {
+  var lemonade = one_glass(0)
+  for color in [blue, blue, blue, pink] { lemonade.throw(point(600.0, 100.0), color: color) }
+  expect lemonade.puddles == [Puddle { x: 600.0, amount: 4, tint: Tint { blue: 0.75, pink: 0.25 } }]
+}
+
+// One glass soon runs over, and one soon runs dry.
+fn three_colors() -> Lemonade {
+  var inside = Tube()
+  for i, color in [blue, yellow, pink] { inside.load(10 + 80 * i, 15, color) }
+  Lemonade(inside, [
+    Glass { floor: point(200.0, 600.0), amount: glass.capacity - 2, tint: pink },
+    Glass { floor: point(400.0, 600.0), amount: 200, tint: blue },
+    Glass { floor: point(600.0, 600.0), amount: 3, tint: yellow },
+  ])
+}
+
+// The fourth spot is bare table.
+type Spot = Int where 0 <= it <= 3
+data Pose { spot: Spot, is_raised: Bool = false, cover: Cover = :open }
+
+fn Pose.opening(self) -> Opening {
+  Opening {
+    tip: point(200.0 + 200.0 * F64(@spot), if @is_raised { 400.0 } else { 598.0 }),
+    outward: point(0.0, 1.0),
+    cover: @cover,
+    glass: if @is_raised or @spot == 3 { none } else { @spot },
+  }
+}
+
+// The straw is level, so only her breath and the glasses' depths move anything.
+fn Lemonade.pose_for_a_second(edit self, star: Pose, heart: Pose) {
+  joints = List.filled_by(201, i => point(F64(i), 0.0))
+  openings = Both { star: star.opening(), heart: heart.opening() }
+  for _ in 0..room.ticks_a_second { _ = @tick(joints, openings) }
+}
+
+test "sipping from the blue glass fills the straw with blue" {
+  var lemonade = Lemonade(Tube(), three_colors().glasses)
+  (wet, dry) = (Pose { spot: 1 }, Pose { spot: 3, cover: :sipping })
+  (star, heart) = each((wet, dry), (dry, wet))
+  lemonade.pose_for_a_second(star, heart)
+  [slug] = lemonade.tube.slugs else panic("a steady sip makes one slug")
+  expect slug.drops.size > 20 and slug.drops.all(it => it == blue)
+  expect lemonade.glasses.map(it => Int(it.amount)) == [498, 200 - slug.drops.size, 3]
+}
+
+test "each dye is kept, through any sips, pours, spills and mopping" (poses: [(Pose, Pose); 6]) {
+  var lemonade = three_colors()
+  for (star, heart) in poses {
+    lemonade.pose_for_a_second(star, heart)
+    expect_the_same_dyes(three_colors(), lemonade)
+  }
+
+  // Whatever is left is blown onto the table, so that every run has something to mop.
+  for _ in 0..6 {
+    lemonade.pose_for_a_second(Pose { spot: 3, cover: :blowing }, Pose { spot: 3 })
+  }
+
+  expect_the_same_dyes(three_colors(), lemonade)
+  while lemonade.mop() {}
+  expect_the_same_dyes(three_colors(), lemonade)
+  expect lemonade.tally() == Tally { glasses: 746, straw: 0, falling: 0, puddles: 0 }
 }

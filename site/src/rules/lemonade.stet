@@ -5,7 +5,7 @@ import ./opening { Opening }
 import ./room { Point }
 import ./spills { Drop, Puddle, in_glasses, in_puddles }
 import ./tint { Tint }
-import ./tube { Both, End, Tube, lined_up }
+import ./tube { Both, End, Tube, are_apart, lined_up }
 
 pub type Lemonade {
   pub readonly tube: Tube,
@@ -16,9 +16,12 @@ pub type Lemonade {
 }
   // Every drop is somewhere.
   claim @total == @tube.amount() + in_glasses(@glasses) + @falling.size + in_puddles(@puddles)
+  // Slugs that touch have always merged.
+  claim are_apart(@tube.slugs)
   claim every method { @total == old @total }
 
 pub fn Lemonade.new(take tube: Tube, take glasses: List<Glass>) -> Lemonade {
+  _ = tube.merge_touching()
   total = tube.slugs.sum(slug => slug.drops.size) + glasses.sum(it => Int(it.amount))
   Lemonade { tube, glasses, total }
 }
@@ -81,7 +84,6 @@ fn Lemonade.exchange(edit self, end: End, opening: Opening) -> F64 {
   bubbled = flow.vent(edit @tube, end, opening, @glasses)
   if bubbled == 0.0 {
     @draw_in(end, opening)
-    _ = @tube.merge_touching()
 
     // A drop that came in has a new pocket behind it, which takes the pressure outside.
     _ = flow.vent(edit @tube, end, opening, @glasses)
@@ -110,6 +112,7 @@ fn Lemonade.draw_in(edit self, end: End, opening: Opening) {
   if opening.cover != :open or @tube.gap_at(end) < 0 { return }
   source = opening.dipped_in(@glasses) else return
   @tube.take_in(end, @glasses[source].tint)
+  _ = @tube.merge_touching()
   @glasses[source].amount -= 1
 }
 

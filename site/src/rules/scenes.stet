@@ -87,7 +87,6 @@ fn seesaw() -> Kitchen {
   var inside = Tube()
   inside.load(0, 100, yellow)
   inside.load(100, 100, blue)
-  _ = inside.merge_touching()
   laid(wound(corners, plain_end: 380.0), inside, [left, on_table(600.0, 300, pink), right])
 }
 

@@ -60,6 +60,10 @@ pub spec fn Tube.amount(self) -> Int { @slugs.sum(slug => slug.drops.size) }
 // Every drop in the straw, in order from the star end.
 pub spec fn lined_up(slugs: [Slug]) -> [Tint] { slugs.flat_map(slug => slug.drops) }
 
+pub spec fn are_apart(slugs: [Slug]) -> Bool {
+  every i in 1..slugs.size { slugs[i - 1].to() < slugs[i].from }
+}
+
 pub fn Tube.pocket_at(self, end: End) -> Int {
   match end {
     :star => 0
@@ -150,7 +154,7 @@ fn Tube.slide(edit self, index: Int, distance: Int, speed: F64) {
 pub fn Tube.merge_touching(edit self) -> Int {
   claim identical(lined_up(@slugs), lined_up(old @slugs))
   claim @amount() == old @amount()
-  claim every i in 1..@slugs.size { @slugs[i - 1].to() < @slugs[i].from }
+  claim are_apart(@slugs)
 
   count_before = @slugs.size
   var pocket = 1

@@ -6,7 +6,8 @@ import ./curve
 import ./glass { Glass }
 import ./opening { Opening }
 import ./room { Point, tick_seconds }
-import ./tube { Both, End, Move, Slug, Tube, in_drops }
+import ./tint { Tint }
+import ./tube { Both, End, Move, Slug, Tube, in_drops, lined_up }
 
 // Real air is four times as stiff. This is soft enough to see it bounce.
 const room_pressure = 2600.0
@@ -34,6 +35,7 @@ const top_speed = 0.9 * in_drops(tube.wetting_distance) / tick_seconds
 
 // How fast the colors of neighboring drops run together.
 const blend_rate = 30.0
+const blend_share = blend_rate * tick_seconds
 
 // Moves every slug by a tick. `joints` is the straw's shape, with a link for each drop.
 pub fn push_slugs(edit inside: Tube, joints: [Point], openings: Both<Opening>) {
@@ -123,8 +125,30 @@ pub fn fizz(edit inside: Tube) {
   }
 }
 
+// Every drop in order, once it has blended for a tick with the others in its own slug.
+pub spec fn blended(slugs: [Slug]) -> [Tint] { slugs.flat_map(slug => slug.blended(blend_share)) }
+
 pub fn blend(edit inside: Tube) {
   claim inside.amount() == old inside.amount()
+  claim identical(lined_up(inside.slugs), blended(old inside.slugs))
 
-  for index in 0..inside.slugs.size { inside.blend(index, blend_rate * tick_seconds) }
+  for index in 0..inside.slugs.size {
+    invariant inside.slugs.size == old inside.slugs.size
+    invariant every i, was in old inside.slugs {
+      inside.slugs[i].from == was.from
+        and identical(
+          inside.slugs[i].drops,
+          if i < index { was.blended(blend_share) } else { was.drops },
+        )
+    }
+
+    inside.blend(index, blend_share)
+  }
+
+  proof flat_map_same(
+    inside.slugs,
+    slug => slug.drops,
+    old inside.slugs,
+    slug => slug.blended(blend_share),
+  )
 }

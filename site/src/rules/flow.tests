@@ -119,6 +119,6 @@ test "lemonade rises in a dipped end to the glass's level, and blowing bubbles i
 
   ends.heart.cover = :blowing
   run(edit all, joints, ends, 1.0)
-  for _ in 0..10 { expect all.tick(joints, ends).bubbled.star > 0.0 }
+  for _ in 0..10 { expect all.tick(joints, ends).passed.star.bubbled > 0.0 }
   expect all.glasses[0].amount == 410
 }

@@ -37,6 +37,25 @@ pub fn Glass.submerges(self, place: Point) -> Bool {
   @amount > 0 and @surrounds(place) and place.y > @surface()
 }
 
+// Taking a drop never raises the surface.
+pub proof fn was_submerged_before(was: Glass, now: Glass, place: Point) {
+  require identical(now.floor, was.floor) and was.amount - 1 <= now.amount <= was.amount
+  require now.submerges(place)
+  claim was.submerges(place)
+
+  more_leaves_less(
+    was.floor.y - film_depth,
+    F64(now.amount) * depth_of_a_drop,
+    F64(was.amount) * depth_of_a_drop,
+    place.y,
+  )
+}
+
+proof fn more_leaves_less(from: F64, less: F64, more: F64, limit: F64) {
+  require 0.0 <= less <= more <= height and from - less < limit
+  claim from - more < limit by { cases from.is_finite() }
+}
+
 // Returns false if the glass is already full.
 pub fn Glass.add(edit self, drop: Tint) -> Bool {
   claim result == (old @amount < capacity)

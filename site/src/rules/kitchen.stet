@@ -57,7 +57,7 @@ pub fn Kitchen.tick(edit self) -> Events {
   openings = Both { star: @opening(:star), heart: @opening(:heart) }
   events = @lemonade.tick(@straw.joints, openings)
   for end in End.all {
-    @bubbles.blow(events.bubbled.at(end), openings.at(end), @lemonade.glasses)
+    @bubbles.blow(events.passed.at(end).bubbled, openings.at(end), @lemonade.glasses)
   }
 
   @bubbles.rise(@lemonade.glasses)

@@ -42,19 +42,61 @@ pub fn Lemonade.tally(self) -> Tally {
 
 pub fn Lemonade.move_glass(edit self, index: Int, floor: Point) { @glasses[index].floor = floor }
 
-// What happened during a tick. `bubbled` is the air that left each end under a surface, in drops.
-pub data Events { merges: Int = 0, bubbled: Both<F64> = Both { star: 0.0, heart: 0.0 } }
+// What went through one end during a tick. `bubbled` is the air that left it under a surface, in
+// drops.
+pub data Passage { drop_left: Bool, drop_entered: Bool, bubbled: F64 }
+
+// What happened during a tick.
+pub data Events { merges: Int, passed: Both<Passage> }
 
 spec fn is_open_under_a_surface(opening: Opening, glasses: [Glass]) -> Bool {
   opening.cover == :open
     and any index, it in glasses { opening.glass == index and it.submerges(opening.tip) }
 }
 
+spec fn is_no_deeper(now: Glass, was: Glass) -> Bool {
+  identical(now.floor, was.floor)
+    and identical(now.tint, was.tint)
+    and was.amount - 1 <= now.amount <= was.amount
+}
+
 spec fn with_added<T>(line: [T], end: End, item: T) -> [T] {
   if end == :star { [item] + line } else { line + [item] }
 }
 
+spec fn trimmed<T>(line: [T], end: End, is_cut: Bool) -> [T] {
+  if not is_cut or line.is_empty() { return line }
+  if end == :star { line[1..] } else { line[..line.size - 1] }
+}
+
+// Of the straw's drops before a tick, those that stayed in it.
+pub spec fn Events.without_leavers<T>(self, line: [T]) -> [T] {
+  trimmed(trimmed(line, :star, @passed.star.drop_left), :heart, @passed.heart.drop_left)
+}
+
+// Of the straw's drops after a tick, those that were already in it.
+pub spec fn Events.without_newcomers<T>(self, line: [T]) -> [T] {
+  trimmed(trimmed(line, :star, @passed.star.drop_entered), :heart, @passed.heart.drop_entered)
+}
+
 pub fn Lemonade.tick(edit self, joints: [Point], openings: Both<Opening>) -> Events {
+  // Drops come and go only at the ends. The rest keep their order, and no color crosses a pocket.
+  claim identical(
+    result.without_newcomers(lined_up(@tube.slugs)),
+    result.without_leavers(flow.blended(old @tube.slugs)),
+  )
+
+  // No lemonade passes a thumb or her lips, and each end draws only while it's under a surface.
+  claim every end: End {
+    if result.passed.at(end).drop_left { openings.at(end).cover == :open }
+  }
+
+  claim every end: End {
+    if result.passed.at(end).drop_entered {
+      is_open_under_a_surface(openings.at(end), old @glasses)
+    }
+  }
+
   claim if @tube.amount() > old @tube.amount() {
     is_open_under_a_surface(openings.star, old @glasses)
       or is_open_under_a_surface(openings.heart, old @glasses)
@@ -63,44 +105,60 @@ pub fn Lemonade.tick(edit self, joints: [Point], openings: Both<Opening>) -> Eve
   // Each end goes by its own opening, so a dipped end can't fill the straw from the other one.
   claim before Lemonade.exchange(_, end, opening) { identical(opening, openings.at(end)) }
 
-  bubbled = Both { star: @exchange(:star, openings.star), heart: @exchange(:heart, openings.heart) }
+  flow.blend(edit @tube)
+  star = @exchange(:star, openings.star)
+
+  // Both ends may be in one glass, from which the star has just drawn.
+  prove every index, now in @glasses {
+    if now.submerges(openings.heart.tip) { (old @glasses)[index].submerges(openings.heart.tip) }
+  } by {
+    glass.was_submerged_before((old @glasses)[index], now, openings.heart.tip)
+  }
+
+  heart = @exchange(:heart, openings.heart)
   flow.push_slugs(edit @tube, joints, openings)
   merges = @tube.merge_touching()
   flow.fizz(edit @tube)
-  flow.blend(edit @tube)
   @rain()
-  Events { merges, bubbled }
+  Events { merges, passed: Both { star, heart } }
 }
 
-// Lets lemonade and air through one end, and returns how much air bubbled out.
-fn Lemonade.exchange(edit self, end: End, opening: Opening) -> F64 {
+// Lets lemonade and air through one end.
+fn Lemonade.exchange(edit self, end: End, opening: Opening) -> Passage {
   claim if not is_open_under_a_surface(opening, old @glasses) {
     @tube.amount() <= old @tube.amount() and identical(@glasses, old @glasses)
   }
 
   claim if opening.cover != :open { @tube.amount() == old @tube.amount() }
+  claim if result.drop_left { opening.cover == :open }
+  claim if result.drop_entered { is_open_under_a_surface(opening, old @glasses) }
+  claim identical(
+    trimmed(lined_up(@tube.slugs), end, result.drop_entered),
+    trimmed(lined_up(old @tube.slugs), end, result.drop_left),
+  )
 
-  @let_out(end, opening)
+  claim @glasses.size == old @glasses.size
+  claim every index, was in old @glasses { is_no_deeper(@glasses[index], was) }
+
+  drop_left = @let_out(end, opening)
   bubbled = flow.vent(edit @tube, end, opening, @glasses)
-  if bubbled == 0.0 {
-    @draw_in(end, opening)
+  if bubbled != 0.0 { return Passage { drop_left, drop_entered: false, bubbled } }
+  drop_entered = @draw_in(end, opening)
 
-    // A drop that came in has a new pocket behind it, which takes the pressure outside.
-    _ = flow.vent(edit @tube, end, opening, @glasses)
-  }
-
-  bubbled
+  // A drop that came in has a new pocket behind it, which takes the pressure outside.
+  _ = flow.vent(edit @tube, end, opening, @glasses)
+  Passage { drop_left, drop_entered, bubbled }
 }
 
-// Draws a drop in at one end, if the rules allow it and there's room.
-fn Lemonade.draw_in(edit self, end: End, opening: Opening) {
-  spec draws = is_open_under_a_surface(opening, old @glasses) and old @tube.gap_at(end) >= 0
-  claim if draws { @tube.amount() == old @tube.amount() + 1 } else { identical(self, old self) }
+// Draws a drop in at one end, if the rules allow it and there's room. Returns whether it did.
+fn Lemonade.draw_in(edit self, end: End, opening: Opening) -> Bool {
+  claim result == (is_open_under_a_surface(opening, old @glasses) and old @tube.gap_at(end) >= 0)
+  claim if result { @tube.amount() == old @tube.amount() + 1 } else { identical(self, old self) }
 
   // The drop comes out of the glass that the end is in, and has that glass's color.
   claim @glasses.size == old @glasses.size
   claim every index, was in old @glasses {
-    if draws and opening.glass == index {
+    if result and opening.glass == index {
       @glasses[index].amount == was.amount - 1
         and identical(Glass { ..@glasses[index], amount: was.amount }, was)
         and identical(lined_up(@tube.slugs), with_added(lined_up(old @tube.slugs), end, was.tint))
@@ -109,30 +167,33 @@ fn Lemonade.draw_in(edit self, end: End, opening: Opening) {
     }
   }
 
-  if opening.cover != :open or @tube.gap_at(end) < 0 { return }
-  source = opening.dipped_in(@glasses) else return
+  if opening.cover != :open or @tube.gap_at(end) < 0 { return false }
+  source = opening.dipped_in(@glasses) else return false
   @tube.take_in(end, @glasses[source].tint)
   _ = @tube.merge_touching()
   @glasses[source].amount -= 1
+  true
 }
 
-// Lets go of the drop that has slid out of one end, if there is one. If that end is under a
-// surface, the drop lands at once.
-fn Lemonade.let_out(edit self, end: End, opening: Opening) {
+// Lets go of the drop that has slid out of one end, and returns whether there was one. If that end
+// is under a surface, the drop lands at once.
+fn Lemonade.let_out(edit self, end: End, opening: Opening) -> Bool {
+  claim result == (opening.cover == :open and old @tube.gap_at(end) <= -tube.drop_length)
   claim @tube.amount() <= old @tube.amount() and identical(@glasses, old @glasses)
-  claim if opening.cover != :open { identical(self, old self) }
+  claim if not result { identical(self, old self) }
 
   // The drop that leaves the straw falls from the tip, in its own color.
-  claim if @tube.amount() < old @tube.amount() {
+  claim if result {
     @falling.last() is some(drop)
       and identical(drop.place, opening.tip)
       and identical(with_added(lined_up(@tube.slugs), end, drop.tint), lined_up(old @tube.slugs))
   }
 
-  if opening.cover != :open { return }
+  if opening.cover != :open { return false }
   speed = @tube.outflow_at(end) * tube.pixels_a_drop
-  tint = @tube.let_out(end) else return
+  tint = @tube.let_out(end) else return false
   @falling.push(Drop { place: opening.tip, velocity: opening.outward * speed, tint })
+  true
 }
 
 // Moves the falling drops on by a tick.

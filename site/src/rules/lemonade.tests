@@ -36,11 +36,11 @@ pub fn expect_the_same_dyes(before: Lemonade, after: Lemonade) {
 
 test "an end draws only while it's open and under the surface" {
   var lemonade = one_glass(100)
-  lemonade.draw_in(:star, tip_at(564.0))
-  lemonade.draw_in(:star, Opening { ..tip_at(590.0), cover: :thumb })
-  lemonade.draw_in(:star, Opening { ..tip_at(590.0), glass: none })
+  expect not lemonade.draw_in(:star, tip_at(564.0))
+  expect not lemonade.draw_in(:star, Opening { ..tip_at(590.0), cover: :thumb })
+  expect not lemonade.draw_in(:star, Opening { ..tip_at(590.0), glass: none })
   expect lemonade.tally().straw == 0
-  lemonade.draw_in(:star, tip_at(566.0))
+  expect lemonade.draw_in(:star, tip_at(566.0))
   expect lemonade.tally().straw == 1 and lemonade.glasses[0].amount == 99
 }
 

@@ -16,9 +16,34 @@ pub fn Tint.stirred(self, amount: Int, added: Tint) -> Tint {
   self + (added - self) / (F64(amount) + 1.0)
 }
 
+// One of the tints, once it has traded with the one before it.
+spec fn half_blended(tints: [Tint], share: F64, i: Int) -> Tint {
+  require 0 <= i < tints.size
+
+  if i == 0 {
+    tints[0]
+  } else {
+    tints[i] - (tints[i] - half_blended(tints, share, i - 1)) * share
+  }
+}
+
+// The same, once it has traded with the next one too.
+pub spec fn blended(tints: [Tint], share: F64, i: Int) -> Tint {
+  require 0 <= i < tints.size
+
+  half = half_blended(tints, share, i)
+  if i == tints.size - 1 { half } else { half + (tints[i + 1] - half) * share }
+}
+
 // Has each tint trade a share of itself with the next.
 pub fn blend(edit tints: [Tint], share: F64) {
+  claim every i, it in tints { identical(it, blended(old tints, share, i)) }
+
   for i in 1..tints.size {
+    invariant every k in 0..i - 1 { identical(tints[k], blended(old tints, share, k)) }
+    invariant tints.size == 0 or identical(tints[i - 1], half_blended(old tints, share, i - 1))
+    invariant every k in i..tints.size { identical(tints[k], (old tints)[k]) }
+
     traded = (tints[i] - tints[i - 1]) * share
     tints[i - 1] += traded
     tints[i] -= traded

@@ -187,6 +187,10 @@ fn joined(first: Slug, second: Slug) -> Slug {
   Slug { from: first.from, speed: momentum / F64(drops.size), drops, traveled }
 }
 
+pub spec fn Slug.blended(self, share: F64) -> [Tint] {
+  range_list(0, @drops.size).map(i => tint.blended(@drops, share, i))
+}
+
 // Each drop in a slug trades this share of its color with the next.
 pub fn Tube.blend(edit self, index: Int, share: F64) {
   claim @amount() == old @amount() and @slugs.size == old @slugs.size
@@ -195,6 +199,7 @@ pub fn Tube.blend(edit self, index: Int, share: F64) {
   }
 
   claim every i in 0..@slugs.size { i == index or identical(@slugs[i], (old @slugs)[i]) }
+  claim identical(@slugs[index].drops, (old @slugs)[index].blended(share))
 
   tint.blend(edit @slugs[index].drops, share)
 }

@@ -6,8 +6,9 @@ import ./curve
 import ./glass { Glass }
 import ./opening { Opening }
 import ./room { Point, tick_seconds }
+import ./sliding { has_only_slid }
 import ./tint { Tint }
-import ./tube { Both, End, Move, Slug, Tube, in_drops, lined_up }
+import ./tube { Both, End, Move, Slug, Tube, are_apart, in_drops, lined_up, longest_step, places }
 
 // Real air is four times as stiff. This is soft enough to see it bounce.
 const room_pressure = 2600.0
@@ -30,8 +31,8 @@ const added_mass = 3.0
 const wall_friction = 0.4
 const end_drag = 0.4
 
-// This is in drops a second. It keeps a slug from outrunning the drop that's drawn in behind it.
-const top_speed = 0.9 * in_drops(tube.wetting_distance) / tick_seconds
+// This is in drops a second.
+const top_speed = in_drops(longest_step) / tick_seconds
 
 // How fast the colors of neighboring drops run together.
 const blend_rate = 30.0
@@ -45,12 +46,19 @@ pub fn push_slugs(edit inside: Tube, joints: [Point], openings: Both<Opening>) {
     identical(inside.slugs[i].drops, (old inside.slugs)[i].drops)
   }
 
+  claim if are_apart(old inside.slugs) {
+    has_only_slid(places(old inside.slugs), places(inside.slugs))
+  } by {
+    sliding.whole_slugs_slide(old inside.slugs, inside.slugs)
+  }
+
   pressures = List.filled_by(inside.air.size, pocket => pressure_in(inside, pocket))
   moves = List.filled_by(inside.slugs.size, index => {
     push = pressures[index] - pressures[index + 1] + fall_along(inside.slugs[index], joints)
     wanted = next_speed(inside.slugs[index], push)
     speed = if is_stopped_by_cover(inside, index, wanted, openings) { 0.0 } else { wanted }
-    Move { distance: (speed * tick_seconds * F64(tube.drop_length)).to_int_clamped(), speed }
+    marks = speed * tick_seconds * F64(tube.drop_length)
+    Move { distance: marks.to_int_clamped(-longest_step, longest_step), speed }
   })
 
   inside.slide_all(moves)
@@ -131,6 +139,7 @@ pub spec fn blended(slugs: [Slug]) -> [Tint] { slugs.flat_map(slug => slug.blend
 pub fn blend(edit inside: Tube) {
   claim inside.amount() == old inside.amount()
   claim identical(lined_up(inside.slugs), blended(old inside.slugs))
+  claim places(inside.slugs) == places(old inside.slugs)
 
   for index in 0..inside.slugs.size {
     invariant inside.slugs.size == old inside.slugs.size
@@ -145,6 +154,7 @@ pub fn blend(edit inside: Tube) {
     inside.blend(index, blend_share)
   }
 
+  proof flat_map_same(inside.slugs, it => it.places(), old inside.slugs, it => it.places())
   proof flat_map_same(
     inside.slugs,
     slug => slug.drops,

@@ -3,9 +3,10 @@ import ./flow
 import ./glass { Glass }
 import ./opening { Opening }
 import ./room { Point }
+import ./sliding { has_only_slid }
 import ./spills { Drop, Puddle, in_glasses, in_puddles }
 import ./tint { Tint }
-import ./tube { Both, End, Tube, are_apart, lined_up }
+import ./tube { Both, End, Tube, are_apart, lined_up, middle, places, trimmed }
 
 pub type Lemonade {
   pub readonly tube: Tube,
@@ -60,23 +61,18 @@ spec fn is_no_deeper(now: Glass, was: Glass) -> Bool {
     and was.amount - 1 <= now.amount <= was.amount
 }
 
-spec fn with_added<T>(line: [T], end: End, item: T) -> [T] {
+spec fn with_added(line: [Tint], end: End, item: Tint) -> [Tint] {
   if end == :star { [item] + line } else { line + [item] }
 }
 
-spec fn trimmed<T>(line: [T], end: End, is_cut: Bool) -> [T] {
-  if not is_cut or line.is_empty() { return line }
-  if end == :star { line[1..] } else { line[..line.size - 1] }
-}
-
 // Of the straw's drops before a tick, those that stayed in it.
-pub spec fn Events.without_leavers<T>(self, line: [T]) -> [T] {
-  trimmed(trimmed(line, :star, @passed.star.drop_left), :heart, @passed.heart.drop_left)
+pub spec fn Events.without_leavers<T: Exact>(self, line: [T]) -> [T] {
+  middle(line, Both { star: @passed.star.drop_left, heart: @passed.heart.drop_left })
 }
 
 // Of the straw's drops after a tick, those that were already in it.
-pub spec fn Events.without_newcomers<T>(self, line: [T]) -> [T] {
-  trimmed(trimmed(line, :star, @passed.star.drop_entered), :heart, @passed.heart.drop_entered)
+pub spec fn Events.without_newcomers<T: Exact>(self, line: [T]) -> [T] {
+  middle(line, Both { star: @passed.star.drop_entered, heart: @passed.heart.drop_entered })
 }
 
 pub fn Lemonade.tick(edit self, joints: [Point], openings: Both<Opening>) -> Events {
@@ -84,6 +80,12 @@ pub fn Lemonade.tick(edit self, joints: [Point], openings: Both<Opening>) -> Eve
   claim identical(
     result.without_newcomers(lined_up(@tube.slugs)),
     result.without_leavers(flow.blended(old @tube.slugs)),
+  )
+
+  // No slug splits, and slugs merge only by sliding until they touch.
+  claim has_only_slid(
+    result.without_leavers(places(old @tube.slugs)),
+    result.without_newcomers(places(@tube.slugs)),
   )
 
   // No lemonade passes a thumb or her lips, and each end draws only while it's under a surface.
@@ -116,7 +118,12 @@ pub fn Lemonade.tick(edit self, joints: [Point], openings: Both<Opening>) -> Eve
   }
 
   heart = @exchange(:heart, openings.heart)
+  spec unmoved = places(@tube.slugs)
+  spec entered = Both { star: star.drop_entered, heart: heart.drop_entered }
+  prove middle(unmoved, entered)
+    == middle(places(old @tube.slugs), Both { star: star.drop_left, heart: heart.drop_left })
   flow.push_slugs(edit @tube, joints, openings)
+  proof sliding.the_middle_slides(unmoved, places(@tube.slugs), entered)
   merges = @tube.merge_touching()
   flow.fizz(edit @tube)
   @rain()
@@ -136,6 +143,8 @@ fn Lemonade.exchange(edit self, end: End, opening: Opening) -> Passage {
     trimmed(lined_up(@tube.slugs), end, result.drop_entered),
     trimmed(lined_up(old @tube.slugs), end, result.drop_left),
   )
+  claim trimmed(places(@tube.slugs), end, result.drop_entered)
+    == trimmed(places(old @tube.slugs), end, result.drop_left)
 
   claim @glasses.size == old @glasses.size
   claim every index, was in old @glasses { is_no_deeper(@glasses[index], was) }

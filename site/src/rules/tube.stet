@@ -14,6 +14,9 @@ const max_bulge = 2 * drop_length
 // A drop that comes in this close behind a slug traps no air.
 pub const wetting_distance = drop_length / 2
 
+// No slug goes further than this in a tick, or it would outrun the drop that's drawn in behind it.
+pub const longest_step = wetting_distance * 9 / 10
+
 pub table End | outward: F64 {
   star        | -1.0
   heart       | 1.0
@@ -59,6 +62,23 @@ pub spec fn Tube.amount(self) -> Int { @slugs.sum(slug => slug.drops.size) }
 
 // Every drop in the straw, in order from the star end.
 pub spec fn lined_up(slugs: [Slug]) -> [Tint] { slugs.flat_map(slug => slug.drops) }
+
+// Where each of those drops starts.
+pub spec fn places(slugs: [Slug]) -> [Int] { slugs.flat_map(slug => slug.places()) }
+
+pub spec fn Slug.places(self) -> [Int] {
+  range_list(0, @drops.size).map(i => @from + i * drop_length)
+}
+
+// A line without the item at one end.
+pub spec fn trimmed<T: Exact>(line: [T], end: End, is_cut: Bool) -> [T] {
+  if not is_cut or line.is_empty() { return line }
+  if end == :star { line[1..] } else { line[..line.size - 1] }
+}
+
+pub spec fn middle<T: Exact>(line: [T], cuts: Both<Bool>) -> [T] {
+  trimmed(trimmed(line, :star, cuts.star), :heart, cuts.heart)
+}
 
 pub spec fn are_apart(slugs: [Slug]) -> Bool {
   every i in 1..slugs.size { slugs[i - 1].to() < slugs[i].from }
@@ -107,6 +127,10 @@ pub fn Tube.slide_all(edit self, moves: [Move]) {
   claim @slugs.size == old @slugs.size
   claim every i in 0..@slugs.size { identical(@slugs[i].drops, (old @slugs)[i].drops) }
 
+  claim every i, was in old @slugs {
+    min(moves[i].distance, 0) <= @slugs[i].from - was.from <= max(moves[i].distance, 0)
+  }
+
   // A slug that's stopped short by its neighbor is left touching it.
   claim every i in 1..@slugs.size {
     @slugs[i - 1].to() == @slugs[i].from
@@ -153,6 +177,7 @@ fn Tube.slide(edit self, index: Int, distance: Int, speed: F64) {
 // Merges all the slugs that touch, and returns how many pockets that closed.
 pub fn Tube.merge_touching(edit self) -> Int {
   claim identical(lined_up(@slugs), lined_up(old @slugs))
+  claim places(@slugs) == places(old @slugs)
   claim @amount() == old @amount()
   claim are_apart(@slugs)
 
@@ -171,6 +196,7 @@ fn Tube.merge_across(edit self, pocket: Int) -> Bool {
   claim result == (old @slugs[pocket - 1].to() == old @slugs[pocket].from)
   claim if result { @slugs.size == old @slugs.size - 1 } else { identical(self, old self) }
   claim identical(lined_up(@slugs), lined_up(old @slugs))
+  claim places(@slugs) == places(old @slugs)
   claim @amount() == old @amount()
 
   if @gap(pocket) > 0 { return false }
@@ -210,6 +236,7 @@ pub fn Tube.take_in(edit self, end: End, drop: Tint) {
   claim @amount() == old @amount() + 1
   claim if end == :star { identical(lined_up(@slugs), [drop] + lined_up(old @slugs)) }
   claim if end == :heart { identical(lined_up(@slugs), lined_up(old @slugs) + [drop]) }
+  claim trimmed(places(@slugs), end, true) == places(old @slugs)
 
   gap = @gap_at(end)
   reach = if gap <= wetting_distance { gap } else { 0 }
@@ -236,6 +263,8 @@ pub fn Tube.let_out(edit self, end: End) -> Tint? {
   claim if result is some(drop) and end == :heart {
     identical(lined_up(@slugs) + [drop], lined_up(old @slugs))
   }
+
+  claim if result is not none { places(@slugs) == trimmed(places(old @slugs), end, true) }
 
   if @gap_at(end) > -drop_length { return none }
   pocket = @pocket_at(end)

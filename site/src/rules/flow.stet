@@ -52,13 +52,20 @@ pub fn push_slugs(edit inside: Tube, joints: [Point], openings: Both<Opening>) {
     sliding.whole_slugs_slide(old inside.slugs, inside.slugs)
   }
 
+  // A slug stops at a thumb or her lips, and doesn't bulge on through.
+  claim every end: End {
+    openings.at(end).cover == :open
+      or inside.gap_at(end) >= min(old inside.gap_at(end), -longest_step)
+  }
+
   pressures = List.filled_by(inside.air.size, pocket => pressure_in(inside, pocket))
   moves = List.filled_by(inside.slugs.size, index => {
     push = pressures[index] - pressures[index + 1] + fall_along(inside.slugs[index], joints)
-    wanted = next_speed(inside.slugs[index], push)
-    speed = if is_stopped_by_cover(inside, index, wanted, openings) { 0.0 } else { wanted }
+    speed = next_speed(inside.slugs[index], push)
     marks = speed * tick_seconds * F64(tube.drop_length)
-    Move { distance: marks.to_int_clamped(-longest_step, longest_step), speed }
+    distance = marks.to_int_clamped(-longest_step, longest_step)
+    is_stopped = is_stopped_by_cover(inside, index, distance, openings)
+    if is_stopped { Move { distance: 0, speed: 0.0 } } else { Move { distance, speed } }
   })
 
   inside.slide_all(moves)
@@ -82,8 +89,8 @@ fn next_speed(slug: Slug, push: F64) -> F64 {
 }
 
 // Lemonade gets past neither a thumb nor her lips.
-fn is_stopped_by_cover(inside: Tube, index: Int, speed: F64, openings: Both<Opening>) -> Bool {
-  (end, ahead) = if speed < 0.0 { (End.star, index) } else { (End.heart, index + 1) }
+fn is_stopped_by_cover(inside: Tube, index: Int, distance: Int, openings: Both<Opening>) -> Bool {
+  (end, ahead) = if distance < 0 { (End.star, index) } else { (End.heart, index + 1) }
   ahead == inside.pocket_at(end) and inside.gap(ahead) <= 0 and openings.at(end).cover != :open
 }
 

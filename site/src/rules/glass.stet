@@ -37,6 +37,10 @@ pub fn Glass.submerges(self, place: Point) -> Bool {
   @amount > 0 and @surrounds(place) and place.y > @surface()
 }
 
+pub spec fn stand_alike(now: [Glass], before: [Glass]) -> Bool {
+  now.size == before.size and every index, was in before { identical(now[index].floor, was.floor) }
+}
+
 // Taking a drop never raises the surface.
 pub proof fn was_submerged_before(was: Glass, now: Glass, place: Point) {
   require identical(now.floor, was.floor) and was.amount - 1 <= now.amount <= was.amount

@@ -4,7 +4,7 @@ import ./bubbles { Bubbles }
 import ./coils
 import ./curve
 import ./glass { Glass }
-import ./lemonade { Events, Lemonade }
+import ./lemonade { Events, Lemonade, Passage }
 import ./opening { Cover, Opening }
 import ./room { Point, point }
 import ./straw { Straw }
@@ -49,10 +49,32 @@ pub fn Kitchen.new(take straw: Straw, take lemonade: Lemonade) -> Kitchen {
   Kitchen { straw, lemonade }
 }
 
+// This end has come in over a glass's rim, and is under the surface that the glass had `earlier`.
+spec fn Kitchen.is_dipped(self, end: End, earlier: Lemonade) -> Bool {
+  any index, cup in @lemonade.glasses {
+    earlier.glasses.get(index) is some(was)
+      and @straw.comes_over_rim(end, cup)
+      and Glass { ..cup, amount: was.amount }.submerges(@straw.tip(end))
+  }
+}
+
+// An end draws only while it's dipped. No drop passes a thumb, or her lips if they can reach.
+spec fn Kitchen.allows(self, passed: Passage, end: End, earlier: Lemonade) -> Bool {
+  is_dipped = @is_dipped(end, earlier)
+  is_uncovered = @covers.at(end) == :open or (@covers.at(end) != :thumb and is_dipped)
+  (not passed.drop_left or is_uncovered)
+    and (not passed.drop_entered or (is_uncovered and is_dipped))
+}
+
 pub fn Kitchen.tick(edit self) -> Events {
+  claim result.kept_the_order(old @lemonade.tube, @lemonade.tube)
+  claim result.only_slid(old @lemonade.tube, @lemonade.tube)
+  claim @covers == old @covers
+  claim @allows(result.passed.star, :star, old @lemonade)
+  claim @allows(result.passed.heart, :heart, old @lemonade)
+
   @ticks += 1
   @move_things()
-  if @is_mopping and @ticks % ticks_to_mop_a_drop == 0 { @is_mopping = @lemonade.mop() }
 
   openings = Both { star: @opening(:star), heart: @opening(:heart) }
   events = @lemonade.tick(@straw.joints, openings)
@@ -61,6 +83,7 @@ pub fn Kitchen.tick(edit self) -> Events {
   }
 
   @bubbles.rise(@lemonade.glasses)
+  if @is_mopping and @ticks % ticks_to_mop_a_drop == 0 { @is_mopping = @lemonade.mop() }
   events
 }
 
@@ -138,6 +161,10 @@ fn Kitchen.refit(edit self, take shape: List<Point>) -> Bool {
 }
 
 fn Kitchen.move_things(edit self) {
+  claim identical(@lemonade.tube, old @lemonade.tube) and @covers == old @covers
+  claim @lemonade.glasses.size == old @lemonade.glasses.size
+  claim every index, was in old @lemonade.glasses { @lemonade.glasses[index].amount == was.amount }
+
   if @straw.keep_changing() { return }
   match @turning {
     some(turn) => {

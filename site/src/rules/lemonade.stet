@@ -1,6 +1,6 @@
 // All the lemonade that there is. Only this file can move a drop from one place to another.
 import ./flow
-import ./glass { Glass }
+import ./glass { Glass, stand_alike }
 import ./opening { Opening }
 import ./room { Point }
 import ./sliding { has_only_slid }
@@ -20,6 +20,7 @@ pub type Lemonade {
   // Slugs that touch have always merged.
   claim are_apart(@tube.slugs)
   claim every method { @total == old @total }
+  claim every method except [move_glass] { stand_alike(@glasses, old @glasses) }
 
 pub fn Lemonade.new(take tube: Tube, take glasses: List<Glass>) -> Lemonade {
   _ = tube.merge_touching()
@@ -66,39 +67,36 @@ spec fn with_added(line: [Tint], end: End, item: Tint) -> [Tint] {
 }
 
 // Of the straw's drops before a tick, those that stayed in it.
-pub spec fn Events.without_leavers<T: Exact>(self, line: [T]) -> [T] {
+spec fn Events.without_leavers<T: Exact>(self, line: [T]) -> [T] {
   middle(line, Both { star: @passed.star.drop_left, heart: @passed.heart.drop_left })
 }
 
 // Of the straw's drops after a tick, those that were already in it.
-pub spec fn Events.without_newcomers<T: Exact>(self, line: [T]) -> [T] {
+spec fn Events.without_newcomers<T: Exact>(self, line: [T]) -> [T] {
   middle(line, Both { star: @passed.star.drop_entered, heart: @passed.heart.drop_entered })
 }
 
+// Drops come and go only at the ends. The rest keep their order, and no color crosses a pocket.
+pub spec fn Events.kept_the_order(self, before: Tube, after: Tube) -> Bool {
+  identical(@without_newcomers(lined_up(after.slugs)), @without_leavers(flow.blended(before.slugs)))
+}
+
+// No slug splits, and slugs merge only by sliding until they touch.
+pub spec fn Events.only_slid(self, before: Tube, after: Tube) -> Bool {
+  has_only_slid(@without_leavers(places(before.slugs)), @without_newcomers(places(after.slugs)))
+}
+
+// No drop passes a thumb or her lips, and an end draws only while it's under a surface.
+pub spec fn Passage.is_allowed(self, opening: Opening, glasses: [Glass]) -> Bool {
+  (not @drop_left or opening.cover == :open)
+    and (not @drop_entered or is_open_under_a_surface(opening, glasses))
+}
+
 pub fn Lemonade.tick(edit self, joints: [Point], openings: Both<Opening>) -> Events {
-  // Drops come and go only at the ends. The rest keep their order, and no color crosses a pocket.
-  claim identical(
-    result.without_newcomers(lined_up(@tube.slugs)),
-    result.without_leavers(flow.blended(old @tube.slugs)),
-  )
-
-  // No slug splits, and slugs merge only by sliding until they touch.
-  claim has_only_slid(
-    result.without_leavers(places(old @tube.slugs)),
-    result.without_newcomers(places(@tube.slugs)),
-  )
-
-  // No lemonade passes a thumb or her lips, and each end draws only while it's under a surface.
-  claim every end: End {
-    if result.passed.at(end).drop_left { openings.at(end).cover == :open }
-  }
-
-  claim every end: End {
-    if result.passed.at(end).drop_entered {
-      is_open_under_a_surface(openings.at(end), old @glasses)
-    }
-  }
-
+  claim result.kept_the_order(old @tube, @tube)
+  claim result.only_slid(old @tube, @tube)
+  claim result.passed.star.is_allowed(openings.star, old @glasses)
+  claim result.passed.heart.is_allowed(openings.heart, old @glasses)
   claim if @tube.amount() > old @tube.amount() {
     is_open_under_a_surface(openings.star, old @glasses)
       or is_open_under_a_surface(openings.heart, old @glasses)

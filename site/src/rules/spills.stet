@@ -1,5 +1,5 @@
 // Lemonade on the loose: drops that are falling, and the puddles that they make.
-import ./glass { Glass }
+import ./glass { Glass, stand_alike }
 import ./room { Point, point, tick_seconds }
 import ./tint { Tint }
 
@@ -21,6 +21,7 @@ pub spec fn in_puddles(puddles: [Puddle]) -> Int { puddles.sum(it => it.amount) 
 pub fn rain(drops: [Drop], edit glasses: List<Glass>, edit puddles: List<Puddle>) -> List<Drop> {
   claim result.size + in_glasses(glasses) + in_puddles(puddles)
     == drops.size + in_glasses(old glasses) + in_puddles(old puddles)
+  claim stand_alike(glasses, old glasses)
 
   var still_falling = List<Drop>()
   for before in drops {

@@ -19,6 +19,9 @@ import ./tally { Tally }
 claim never uses Lemonade.new except [play.lay]
 claim never uses play.lay except [start]
 
+// Only finished tricks are saved.
+claim never uses Storage.set except [scorecard.award]
+
 view Page() {
   <main class="light" on.keydown={keys.press(event)} on.keyup={keys.release(event)}>
     <Header/>

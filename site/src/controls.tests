@@ -102,3 +102,27 @@ test "a letter goes on holding its button when the focus moves" {
   wait(1s)
   expect tab.count(css(".child")) == 1
 }
+
+test "she has one mouth, which goes to the latest breath and then back" {
+  tab = open_toy(scene: "Chase")
+  at_the_star = css(".child[transform^='translate(12']")
+  tab.key_down("s")
+  tab.key_down("j")
+  wait(200ms)
+  expect tab.count(css(".child")) == 1 and tab.count(at_the_star) == 0
+  tab.key_up("j")
+  wait(200ms)
+  expect tab.count(css(".child")) == 1 and tab.count(at_the_star) == 1
+}
+
+test "a thumb reaches an end that's under lemonade, and keeps a sip from drawing" {
+  tab = open_toy()
+  tab.press("d")
+  wait(200ms)
+  before = amounts(tab)
+  hold(tab, "k", 1s)
+  expect amounts(tab) == before
+  tab.press("d")
+  hold(tab, "k", 1s)
+  expect amounts(tab)[0] < before[0] - 20
+}

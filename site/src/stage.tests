@@ -32,3 +32,15 @@ test "a full straw can be seen to flow" {
   wait(1s)
   expect tab.attribute(first_pulp, "d") != before
 }
+
+test "falling drops and puddles are drawn in their own colors" {
+  tab = open_toy(scene: "Lucky bend")
+  tab.focus("The star end")
+  for _ in 0..10 { tab.press("up") }
+  wait(500ms)
+  hold(tab, "a", 3s)
+  drops = tab.count(css(".drop"))
+  expect drops > 0 and tab.count(css(".drop[stroke='{blue}']")) == drops
+  puddles = tab.count(css(".puddle"))
+  expect puddles > 0 and tab.count(css(".puddle[fill='{blue}']")) == puddles
+}

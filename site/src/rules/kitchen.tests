@@ -55,6 +55,10 @@ test "a glass stops at its neighbor, the wall and the table" {
   expect toy.place_of(:glass(0)) == point(730.0, lowest_floor)
   drag(edit toy, :glass(1), 1300.0, 0.0)
   expect toy.place_of(:glass(1)) == point(1115.0, highest_floor)
+  drag(edit toy, :glass(0), -100.0, 400.0)
+  expect toy.place_of(:glass(0)) == point(85.0, 400.0)
+  drag(edit toy, :glass(1), -100.0, 400.0)
+  expect toy.place_of(:glass(1)) == point(255.0, 400.0)
 }
 
 test "a sip starts a siphon that takes the very last drop" {
@@ -74,7 +78,7 @@ test "she can't blow into an end that's under lemonade" {
   expect toy.opening(:star).cover == :open and toy.opening(:heart).cover == :blowing
 }
 
-type Move =
+pub type Move =
   | end(End, u8, u8)
   | middle(u8, u8, u8)
   | glass(Bool, u8, u8)
@@ -83,15 +87,15 @@ type Move =
   | add_loop(u8)
   | remove_loop
 
-fn Kitchen.make(edit self, move: Move) {
+pub fn make(edit toy: Kitchen, move: Move) {
   match move {
-    :end(end, x, y) => @pull(:joint(joint_of(end)), somewhere(x, y))
-    :middle(joint, x, y) => @pull(:joint(Int(joint) % 200), somewhere(x, y))
-    :glass(is_first, x, y) => @pull(:glass(if is_first { 0 } else { 1 }), somewhere(x, y))
-    :cover(end, cover) => @covers.at(end) = cover
-    :turn(way) => @turning = way
-    :add_loop(joint) => _ = @add_loop(joint: Int(joint) % 200)
-    :remove_loop => _ = @remove_loop()
+    :end(end, x, y) => toy.pull(:joint(joint_of(end)), somewhere(x, y))
+    :middle(joint, x, y) => toy.pull(:joint(Int(joint) % 200), somewhere(x, y))
+    :glass(is_first, x, y) => toy.pull(:glass(if is_first { 0 } else { 1 }), somewhere(x, y))
+    :cover(end, cover) => toy.covers.at(end) = cover
+    :turn(way) => toy.turning = way
+    :add_loop(joint) => _ = toy.add_loop(joint: Int(joint) % 200)
+    :remove_loop => _ = toy.remove_loop()
   }
 }
 
@@ -102,7 +106,7 @@ test "however it's played with, the straw stays sound and comes to rest" (moves:
   var toy = two_glasses()
   drag(edit toy, star, 200.0, 480.0)
   for move in moves {
-    toy.make(move)
+    make(edit toy, move)
     run(edit toy, 0.4)
   }
 

@@ -1,5 +1,5 @@
 import ./bending { expect_a_sound_straw }
-import ./kitchen { amounts, drag, hold, run }
+import ./kitchen { Move, amounts, drag, hold, make, run }
 import ./straw { joint_of }
 
 test "every scene starts sound, and spills nothing if it's left alone" {
@@ -117,4 +117,27 @@ test "a puff toward the heart merges five close gulps into one" {
   expect toy.lemonade.tube.slugs.size == 5
   hold(edit toy, :star, :blowing, 2.0)
   expect toy.lemonade.tube.slugs.size == 1 and toy.lemonade.tally().straw > 50
+}
+
+test "after any play in any scene, every drop lands and can be mopped up" (
+  scene: Scene,
+  moves: [Move; 6],
+) {
+  set_time_limit(5m)
+  var toy = scene.lay()
+  for move in moves {
+    make(edit toy, move)
+    run(edit toy, 0.4)
+  }
+
+  toy.let_go()
+  toy.turning = none
+  hold(edit toy, :star, :blowing, 1.0)
+  for end in End.all { toy.covers.at(end) = :thumb }
+  run(edit toy, 4.0)
+  toy.is_mopping = true
+  run(edit toy, 4.0)
+  expect amounts(toy).sum() + toy.lemonade.tally().straw == scene.total and not toy.is_mopping
+  expect toy.lemonade.tube.air.all(it => it.is_finite())
+  expect toy.lemonade.tube.slugs.all(it => it.speed.is_finite())
 }

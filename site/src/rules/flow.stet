@@ -149,7 +149,6 @@ pub fn blend(edit inside: Tube) {
   claim places(inside.slugs) == places(old inside.slugs)
 
   for index in 0..inside.slugs.size {
-    invariant inside.slugs.size == old inside.slugs.size
     invariant every i, was in old inside.slugs {
       inside.slugs[i].from == was.from
         and identical(
@@ -162,10 +161,4 @@ pub fn blend(edit inside: Tube) {
   }
 
   proof flat_map_same(inside.slugs, it => it.places(), old inside.slugs, it => it.places())
-  proof flat_map_same(
-    inside.slugs,
-    slug => slug.drops,
-    old inside.slugs,
-    slug => slug.blended(blend_share),
-  )
 }

@@ -57,7 +57,7 @@ pub proof fn was_submerged_before(was: Glass, now: Glass, place: Point) {
 
 proof fn more_leaves_less(from: F64, less: F64, more: F64, limit: F64) {
   require 0.0 <= less <= more <= height and from - less < limit
-  claim from - more < limit by { cases from.is_finite() }
+  claim from - more < limit
 }
 
 // Returns false if the glass is already full.

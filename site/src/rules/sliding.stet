@@ -33,6 +33,4 @@ pub proof fn whole_slugs_slide(before: [Slug], after: [Slug]) {
 pub proof fn the_middle_slides(before: [Int], after: [Int], cuts: Both<Bool>) {
   require has_only_slid(before, after)
   claim has_only_slid(middle(before, cuts), middle(after, cuts))
-
-  prove has_only_slid(trimmed(before, :star, cuts.star), trimmed(after, :star, cuts.star))
 }

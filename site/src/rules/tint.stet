@@ -40,7 +40,6 @@ pub fn blend(edit tints: [Tint], share: F64) {
   claim every i, it in tints { identical(it, blended(old tints, share, i)) }
 
   for i in 1..tints.size {
-    invariant every k in 0..i - 1 { identical(tints[k], blended(old tints, share, k)) }
     invariant tints.size == 0 or identical(tints[i - 1], half_blended(old tints, share, i - 1))
     invariant every k in i..tints.size { identical(tints[k], (old tints)[k]) }
 

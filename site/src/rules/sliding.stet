@@ -11,6 +11,9 @@ pub spec fn has_only_slid(before: [Int], after: [Int]) -> Bool {
     }
 }
 
+// With a longer step, one drop could pass for the next.
+claim 2 * longest_step < drop_length
+
 pub proof fn whole_slugs_slide(before: [Slug], after: [Slug]) {
   require are_apart(before) and before.size == after.size
   require every i, was in before {

@@ -126,3 +126,14 @@ test "a thumb reaches an end that's under lemonade, and keeps a sip from drawing
   hold(tab, "k", 1s)
   expect amounts(tab)[0] < before[0] - 20
 }
+
+test "a thumb stays on an end that her lips can't reach" {
+  tab = open_toy()
+  hold(tab, "k", 4s)
+  tab.press("d")
+  wait(2s)
+  before = amounts(tab)
+  tab.key_down(each("a", "s"))
+  wait(2s)
+  expect amounts(tab) == before and tab.count(css(".thumb")) == 1
+}

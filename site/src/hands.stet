@@ -1,6 +1,5 @@
 // Which controls are being held, and which ends have a thumb on them.
-import ./rules/kitchen { Turn }
-import ./rules/opening { Cover }
+import ./rules/kitchen { Breath, Turn }
 import ./rules/tube { Both, End }
 
 // Something that she does for only as long as its button or key is down.
@@ -35,13 +34,12 @@ pub fn take_away() {
   @thumbs = Both { star: false, heart: false }
 }
 
-// She has one mouth, so only the latest breath counts. A thumb makes way for it, and then goes
-// back.
-pub fn cover_of(end: End) -> Cover {
+// She has one mouth, so only the latest breath counts.
+pub fn breath() -> Breath? {
   match @held.last_where(hold => hold is not :turn(_)) {
-    some(:blow(at)) if at == end => :blowing
-    some(:sip(at)) if at == end => :sipping
-    else => if @thumbs.at(end) { :thumb } else { :open }
+    some(:blow(end)) => :blow(end)
+    some(:sip(end)) => :sip(end)
+    else => none
   }
 }
 

@@ -5,7 +5,6 @@ import ./rules/kitchen { Handle }
 import ./rules/room { Point }
 import ./rules/scenes { Scene }
 import ./rules/tricks { Judge }
-import ./rules/tube { Both }
 import ./scorecard
 
 // A hidden tab gets no frames, so a long gap counts as this many milliseconds.
@@ -46,7 +45,8 @@ task run_the_clock {
 }
 
 fn tick() {
-  @toy.covers = Both { star: hands.cover_of(:star), heart: hands.cover_of(:heart) }
+  @toy.thumbs = hands.thumbs
+  @toy.breath = hands.breath()
   @toy.turning = hands.turning()
   events = @toy.tick()
   for trick in @judge.watch(@toy, events) { scorecard.award(trick) }

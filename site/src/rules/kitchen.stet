@@ -15,6 +15,9 @@ pub type Handle = joint(Int) | glass(Int)
 // After she lets go, what she held has `ticks_left` to finish getting to where she took it.
 pub data Grip { handle: Handle, toward: Point, ticks_left: Int? = none }
 
+// She has one mouth.
+pub type Breath = blow(End) | sip(End)
+
 pub table Turn | radians_a_second: F64 {
   left         | -1.5
   right        | 1.5
@@ -25,7 +28,8 @@ pub type Kitchen {
   pub readonly lemonade: Lemonade,
   pub readonly bubbles: Bubbles = Bubbles(),
   pub readonly grip: Grip? = none,
-  pub covers: Both<Cover> = Both { star: :open, heart: :open },
+  pub thumbs: Both<Bool> = Both { star: false, heart: false },
+  pub breath: Breath? = none,
   pub turning: Turn? = none,
   pub is_mopping: Bool = false,
   ticks: Int = 0,
@@ -61,7 +65,8 @@ spec fn Kitchen.is_dipped(self, end: End, earlier: Lemonade) -> Bool {
 // An end draws only while it's dipped. No drop passes a thumb, or her lips if they can reach.
 spec fn Kitchen.allows(self, passed: Passage, end: End, earlier: Lemonade) -> Bool {
   is_dipped = @is_dipped(end, earlier)
-  is_uncovered = @covers.at(end) == :open or (@covers.at(end) != :thumb and is_dipped)
+  is_uncovered =
+    not @thumbs.at(end) and (is_dipped or (@breath != :blow(end) and @breath != :sip(end)))
   (not passed.drop_left or is_uncovered)
     and (not passed.drop_entered or (is_uncovered and is_dipped))
 }
@@ -69,7 +74,7 @@ spec fn Kitchen.allows(self, passed: Passage, end: End, earlier: Lemonade) -> Bo
 pub fn Kitchen.tick(edit self) -> Events {
   claim result.kept_the_order(old @lemonade.tube, @lemonade.tube)
   claim result.only_slid(old @lemonade.tube, @lemonade.tube)
-  claim @covers == old @covers
+  claim @thumbs == old @thumbs and @breath == old @breath
   claim @allows(result.passed.star, :star, old @lemonade)
   claim @allows(result.passed.heart, :heart, old @lemonade)
 
@@ -96,13 +101,26 @@ pub fn Kitchen.opening(self, end: End) -> Opening {
     none => every it in @lemonade.glasses { not @straw.comes_over_rim(end, it) }
   }
 
-  spec is_out_of_reach =
-    @covers.at(end) is :blowing | :sipping and result.dipped_in(@lemonade.glasses) is not none
-  claim result.cover == if is_out_of_reach { :open } else { @covers.at(end) }
+  // Nothing but her lips takes the place of a thumb, and they do wherever they can reach.
+  claim if @lips_at(end) is some(lips) and result.dipped_in(@lemonade.glasses) is none {
+    result.cover == lips
+  } else {
+    result.cover == (if @thumbs.at(end) { Cover.thumb } else { Cover.open })
+  }
 
-  wanted = @straw.opening(end, @covers.at(end), @lemonade.glasses)
+  cover = @lips_at(end) else (if @thumbs.at(end) { Cover.thumb } else { Cover.open })
+  wanted = @straw.opening(end, cover, @lemonade.glasses)
   is_drowned = wanted.cover != :thumb and wanted.dipped_in(@lemonade.glasses) is not none
   if is_drowned { Opening { ..wanted, cover: :open } } else { wanted }
+}
+
+// What her lips are trying to do to an end.
+pub fn Kitchen.lips_at(self, end: End) -> Cover? {
+  match @breath {
+    some(:blow(at)) if at == end => :blowing
+    some(:sip(at)) if at == end => :sipping
+    else => none
+  }
 }
 
 pub fn Kitchen.dipped_in(self, end: End) -> Int? { @opening(end).dipped_in(@lemonade.glasses) }
@@ -161,7 +179,8 @@ fn Kitchen.refit(edit self, take shape: List<Point>) -> Bool {
 }
 
 fn Kitchen.move_things(edit self) {
-  claim identical(@lemonade.tube, old @lemonade.tube) and @covers == old @covers
+  claim identical(@lemonade.tube, old @lemonade.tube)
+  claim @thumbs == old @thumbs and @breath == old @breath
   claim @lemonade.glasses.size == old @lemonade.glasses.size
   claim every index, was in old @lemonade.glasses { @lemonade.glasses[index].amount == was.amount }
 

@@ -25,10 +25,20 @@ pub fn drag(edit toy: Kitchen, handle: Handle, x: F64, y: F64) {
   run(edit toy, 1.5)
 }
 
+// Makes this all that she's doing to an end. A breath there ends any at the other.
+pub fn set_cover(edit toy: Kitchen, end: End, cover: Cover) {
+  toy.thumbs.at(end) = cover == :thumb
+  match cover {
+    :blowing => toy.breath = :blow(end)
+    :sipping => toy.breath = :sip(end)
+    else => if toy.lips_at(end) is not none { toy.breath = none }
+  }
+}
+
 pub fn hold(edit toy: Kitchen, end: End, cover: Cover, seconds: F64) {
-  toy.covers.at(end) = cover
+  set_cover(edit toy, end, cover)
   run(edit toy, seconds)
-  toy.covers.at(end) = :open
+  set_cover(edit toy, end, :open)
 }
 
 pub fn amounts(toy: Kitchen) -> List<Int> { toy.lemonade.glasses.map(it => Int(it.amount)) }
@@ -74,8 +84,10 @@ test "a sip starts a siphon that takes the very last drop" {
 test "she can't blow into an end that's under lemonade" {
   var toy = two_glasses()
   drag(edit toy, star, 200.0, 480.0)
-  toy.covers = Both { star: :blowing, heart: :blowing }
-  expect toy.opening(:star).cover == :open and toy.opening(:heart).cover == :blowing
+  toy.breath = :blow(:star)
+  expect toy.opening(:star).cover == :open
+  toy.breath = :blow(:heart)
+  expect toy.opening(:heart).cover == :blowing
 }
 
 pub type Move =
@@ -92,7 +104,7 @@ pub fn make(edit toy: Kitchen, move: Move) {
     :end(end, x, y) => toy.pull(:joint(joint_of(end)), somewhere(x, y))
     :middle(joint, x, y) => toy.pull(:joint(Int(joint) % 200), somewhere(x, y))
     :glass(is_first, x, y) => toy.pull(:glass(if is_first { 0 } else { 1 }), somewhere(x, y))
-    :cover(end, cover) => toy.covers.at(end) = cover
+    :cover(end, cover) => set_cover(edit toy, end, cover)
     :turn(way) => toy.turning = way
     :add_loop(joint) => _ = toy.add_loop(joint: Int(joint) % 200)
     :remove_loop => _ = toy.remove_loop()

@@ -1,5 +1,5 @@
 import ./bending { expect_a_sound_straw }
-import ./kitchen { Move, amounts, drag, hold, make, run }
+import ./kitchen { Move, amounts, drag, hold, make, run, set_cover }
 import ./straw { joint_of }
 
 test "every scene starts sound, and spills nothing if it's left alone" {
@@ -104,7 +104,7 @@ test "a siphon goes on running while a loop is added" {
 
 test "a puff toward the heart merges five close gulps into one" {
   var toy = siphon()
-  toy.covers.heart = :sipping
+  toy.breath = :sip(:heart)
   for _ in 0..5 {
     for (y, seconds) in [(300.0, 0.4), (205.0, 0.1)] {
       toy.pull(:joint(joint_of(:star)), point(140.0, y))
@@ -112,7 +112,7 @@ test "a puff toward the heart merges five close gulps into one" {
     }
   }
 
-  toy.covers.heart = :open
+  toy.breath = none
   drag(edit toy, :joint(joint_of(:star)), 140.0, 150.0)
   expect toy.lemonade.tube.slugs.size == 5
   hold(edit toy, :star, :blowing, 2.0)
@@ -133,7 +133,7 @@ test "after any play in any scene, every drop lands and can be mopped up" (
   toy.let_go()
   toy.turning = none
   hold(edit toy, :star, :blowing, 1.0)
-  for end in End.all { toy.covers.at(end) = :thumb }
+  for end in End.all { set_cover(edit toy, end, :thumb) }
   run(edit toy, 4.0)
   toy.is_mopping = true
   run(edit toy, 4.0)

@@ -11,7 +11,10 @@ const trickle = 1.5
 const hanging_gap = 6 * tube.drop_length
 
 pub fn sight_in(toy: Kitchen) -> Sight? {
-  if End.all.any(end => toy.opening(end).cover != toy.covers.at(end)) { return :drowned_end }
+  if End.all.any(end => toy.lips_at(end) is not none and toy.dipped_in(end) is not none) {
+    return :drowned_end
+  }
+
   sight_at(toy, :star) else sight_at(toy, :heart)
 }
 

@@ -1,5 +1,5 @@
 // Each trick is done here in the way that its hint says.
-import ./kitchen { Handle }
+import ./kitchen { Handle, set_cover }
 import ./opening { Cover }
 import ./scenes { Scene }
 import ./straw { joint_of }
@@ -16,7 +16,7 @@ fn Show.run(edit self, seconds: F64) {
 }
 
 fn Show.cover(edit self, end: End, cover: Cover, seconds: F64) {
-  @toy.covers.at(end) = cover
+  set_cover(edit @toy, end, cover)
   @run(seconds)
 }
 

@@ -92,7 +92,7 @@ pub fn Kitchen.tick(edit self) -> Events {
   events
 }
 
-// Her lips can't reach an end that's under lemonade, so that one is left open.
+// Her lips can't reach an end that's under lemonade, so that one stays as it was.
 pub fn Kitchen.opening(self, end: End) -> Opening {
   claim identical(result.tip, @straw.tip(end))
   claim match result.glass {
@@ -108,10 +108,9 @@ pub fn Kitchen.opening(self, end: End) -> Opening {
     result.cover == (if @thumbs.at(end) { Cover.thumb } else { Cover.open })
   }
 
-  cover = @lips_at(end) else (if @thumbs.at(end) { Cover.thumb } else { Cover.open })
-  wanted = @straw.opening(end, cover, @lemonade.glasses)
-  is_drowned = wanted.cover != :thumb and wanted.dipped_in(@lemonade.glasses) is not none
-  if is_drowned { Opening { ..wanted, cover: :open } } else { wanted }
+  plain = @straw.opening(end, if @thumbs.at(end) { :thumb } else { :open }, @lemonade.glasses)
+  if plain.dipped_in(@lemonade.glasses) is not none { return plain }
+  Opening { ..plain, cover: @lips_at(end) else plain.cover }
 }
 
 // What her lips are trying to do to an end.

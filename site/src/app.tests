@@ -1,5 +1,5 @@
 import test_tabs { css, wait }
-import ./helpers { amounts, hold, open_toy, picture, place_of_glass }
+import ./helpers { amounts, drag, hold, open_toy, picture, place_of_glass }
 
 with test_tabs
 
@@ -29,6 +29,13 @@ test "changing the scene in the middle of a drag drops the drag" {
   tab.point_at(picture, 1050.0, 300.0)
   wait(1s)
   expect amounts(tab).size == 3 and place_of_glass(tab, 3) == "translate(1030 542)"
+}
+
+test "an arrow key after dragging a glass doesn't change the scene" {
+  tab = open_toy()
+  drag(tab, (560.0, 620.0), (460.0, 520.0))
+  tab.press("left")
+  expect place_of_glass(tab, 2) == "translate(460 556)"
 }
 
 test "the picture and every button fit on one screen" {

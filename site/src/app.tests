@@ -38,6 +38,27 @@ test "an arrow key after dragging a glass doesn't change the scene" {
   expect place_of_glass(tab, 2) == "translate(460 556)"
 }
 
+test "a press on any kind of thing in the picture takes the focus off the last button" {
+  set_time_limit(3m)
+  tab = open_toy()
+  spots = [
+    (600.0, 420.0),  // the wall
+    (140.0, 500.0),  // books
+    (550.0, 142.0),  // the straw
+    (560.0, 620.0),  // a drink
+    (760.0, 684.0),  // a glass's number
+    (110.0, 315.0),  // a charm
+  ]
+
+  for (x, y) in spots {
+    tab.focus("Start over")
+    tab.point_at(picture, x, y)
+    tab.pointer_down()
+    expect not tab.is_focused("Start over")
+    tab.pointer_up()
+  }
+}
+
 test "the picture and every button fit on one screen" {
   tab = open_toy()
   for (width, height) in [

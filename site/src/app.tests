@@ -31,11 +31,12 @@ test "changing the scene in the middle of a drag drops the drag" {
   expect amounts(tab).size == 3 and place_of_glass(tab, 3) == "translate(1030 542)"
 }
 
-test "an arrow key after dragging a glass doesn't change the scene" {
+test "an arrow key after dragging a glass moves it, and doesn't change the scene" {
   tab = open_toy()
   drag(tab, (560.0, 620.0), (460.0, 520.0))
   tab.press("left")
-  expect place_of_glass(tab, 2) == "translate(460 556)"
+  wait(1s)
+  expect place_of_glass(tab, 2) == "translate(440 556)"
 }
 
 test "a press on any kind of thing in the picture takes the focus off the last button" {

@@ -58,14 +58,13 @@ pub view Stage() {
   </svg>
 }
 
-// A press doesn't give this the focus, since it may be meant for something that's behind it.
+// A press has to give this the focus, or her next key could go to a scene's tab or to Start over.
 view Movable(handle: Handle, children: view(), ...g) {
   <g
     tabindex="0"
     role="application"
     aria-roledescription="moves with the arrow keys"
     on.keydown={keys.nudge(event, handle)}
-    on.mousedown={event.prevent_default()}
     ...
   >
     children()

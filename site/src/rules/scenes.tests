@@ -62,6 +62,15 @@ test "the siphon waits for a sip, and then empties its glass" {
   expect amounts(toy) == [0, 240, 240, 420]
 }
 
+test "moving a glass while a siphon pours into it spills nothing" {
+  var toy = siphon()
+  drag(edit toy, :joint(joint_of(:heart)), 1020.0, 520.0)
+  hold(edit toy, :heart, :sipping, 4.0)
+  run(edit toy, 2.0)
+  drag(edit toy, :glass(3), 1100.0, 600.0)
+  expect amounts(toy)[3] > 0 and toy.lemonade.puddles.is_empty()
+}
+
 fn loop_count(toy: Kitchen) -> Int { coils.loops_in(toy.straw.joints).size }
 
 test "loops are added until the slack runs out, and undone until there are none" {

@@ -70,6 +70,39 @@ test "a fountain doesn't get into a glass from underneath" {
   expect lemonade.glasses[0].amount == 10 and lemonade.tally().puddles == 1
 }
 
+// A point that's up to `reach` from the origin, each way.
+fn spread(at: (i8, i8), reach: F64) -> Point { point(F64(at.0), F64(at.1)) * (reach / 128.0) }
+
+// Between two moments, the one falling drop got in or out of the one glass only over its rim.
+fn expect_no_leak(before: Lemonade, after: Lemonade) {
+  if after.falling.is_empty() { return }
+  (from, to) = (before.falling[0].place, after.falling[0].place)
+  (was, now) = (before.glasses[0], after.glasses[0])
+  expect was.surrounds(from) == now.surrounds(to) or from.y < was.rim() or to.y < now.rim()
+}
+
+test "however a drop and a glass move, the only way in or out is over the rim" (
+  place: (i8, i8),
+  velocity: (i8, i8),
+  moves: [(i8, i8); 4],
+) {
+  var lemonade = one_glass(0)
+  lemonade.move_glass(0, point(600.0, 400.0))
+  start = point(600.0, 320.0) + spread(place, 120.0)
+  lemonade.falling.push(Drop { place: start, velocity: spread(velocity, 600.0), tint: blue })
+  lemonade.total += 1
+  for move in moves {
+    for _ in 0..10 {
+      unmoved = copy lemonade
+      lemonade.move_glass(0, unmoved.glasses[0].floor + spread(move, 6.0))
+      expect_no_leak(unmoved, lemonade)
+      unfallen = copy lemonade
+      lemonade.rain()
+      expect_no_leak(unfallen, lemonade)
+    }
+  }
+}
+
 test "a full glass runs over" {
   var lemonade = one_glass(glass.capacity)
   lemonade.throw(point(310.0, 100.0))

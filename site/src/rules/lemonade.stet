@@ -42,7 +42,11 @@ pub fn Lemonade.tally(self) -> Tally {
   }
 }
 
-pub fn Lemonade.move_glass(edit self, index: Int, floor: Point) { @glasses[index].floor = floor }
+pub fn Lemonade.move_glass(edit self, index: Int, floor: Point) {
+  was = copy @glasses[index]
+  @glasses[index].floor = floor
+  for edit drop in @falling { drop.give_way(was, @glasses[index]) }
+}
 
 // What went through one end during a tick. `bubbled` is the air that left it under a surface, in
 // drops.

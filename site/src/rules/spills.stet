@@ -52,6 +52,14 @@ fn Drop.fall(edit self, glasses: [Glass]) {
   if hits_an_underside { @velocity.y = 0.0 } else { @place = next }
 }
 
+// A glass that has moved takes along a drop that its side or its bottom would have passed through.
+pub fn Drop.give_way(edit self, was: Glass, now: Glass) {
+  is_under_the_rim = @place.y >= max(was.rim(), now.rim())
+  if is_under_the_rim and was.surrounds(@place) != now.surrounds(@place) {
+    @place = now.floor + (@place - was.floor)
+  }
+}
+
 // Adds the drop to the glass or the puddle that it has reached. Returns false if it's still
 // falling.
 fn Drop.land(edit self, edit glasses: List<Glass>, edit puddles: List<Puddle>) -> Bool {

@@ -119,6 +119,13 @@ test "puddles run together when they touch" {
   expect lemonade.puddles.map(it => it.amount) == [1, 4]
 }
 
+test "a puddle that spreads over an older one runs together with it" {
+  var lemonade = one_glass(0)
+  lemonade.throw(point(650.0, 100.0), color: pink)
+  for _ in 0..99 { lemonade.throw(point(600.0, 100.0)) }
+  expect lemonade.puddles.map(it => it.amount) == [100]
+}
+
 test "mopping stops when the table is dry or the glass is full" {
   var lemonade = one_glass(glass.capacity - 1)
   expect not lemonade.mop()

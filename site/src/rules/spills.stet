@@ -14,6 +14,17 @@ const overflow_reach = 8.0
 
 pub fn Puddle.half_width(self) -> F64 { 6.0 + 7.0 * F64(@amount).sqrt() }
 
+fn Puddle.touches(self, other: Puddle) -> Bool {
+  (@x - other.x).abs() <= @half_width() + other.half_width()
+}
+
+// Puddles that touch have run together.
+spec fn are_separate(puddles: [Puddle]) -> Bool {
+  every later in 0..puddles.size {
+    every earlier in 0..later { not puddles[later].touches(puddles[earlier]) }
+  }
+}
+
 pub spec fn in_glasses(glasses: [Glass]) -> Int { glasses.sum(it => Int(it.amount)) }
 pub spec fn in_puddles(puddles: [Puddle]) -> Int { puddles.sum(it => it.amount) }
 
@@ -22,6 +33,7 @@ pub fn rain(drops: [Drop], edit glasses: List<Glass>, edit puddles: List<Puddle>
   claim result.size + in_glasses(glasses) + in_puddles(puddles)
     == drops.size + in_glasses(old glasses) + in_puddles(old puddles)
   claim stand_alike(glasses, old glasses)
+  claim if are_separate(old puddles) { are_separate(puddles) }
 
   var still_falling = List<Drop>()
   for before in drops {
@@ -89,16 +101,13 @@ fn Drop.run_over(edit self, full: Glass) {
 // The new puddle runs together with any that it touches.
 fn add_puddle(edit puddles: List<Puddle>, added: Puddle) {
   claim in_puddles(puddles) == in_puddles(old puddles) + added.amount
+  claim if are_separate(old puddles) { are_separate(puddles) }
 
   var pool = added, apart = List<Puddle>()
   for at, other in puddles {
     invariant pool.amount + in_puddles(apart) == added.amount + in_puddles(puddles[..at])
 
-    if (pool.x - other.x).abs() <= pool.half_width() + other.half_width() {
-      pool = run_together(pool, other)
-    } else {
-      apart.push(other)
-    }
+    if pool.touches(other) { pool = run_together(pool, other) } else { apart.push(other) }
   }
 
   apart.push(pool)

@@ -98,20 +98,20 @@ fn Drop.run_over(edit self, full: Glass) {
   @velocity = point(side * 15.0, 0.0)
 }
 
-// The new puddle runs together with any that it touches.
+// The new puddle runs together with any that it touches, which may make it reach others.
 fn add_puddle(edit puddles: List<Puddle>, added: Puddle) {
   claim in_puddles(puddles) == in_puddles(old puddles) + added.amount
   claim if are_separate(old puddles) { are_separate(puddles) }
 
-  var pool = added, apart = List<Puddle>()
-  for at, other in puddles {
-    invariant pool.amount + in_puddles(apart) == added.amount + in_puddles(puddles[..at])
+  var pool = added
+  loop {
+    invariant if are_separate(old puddles) { are_separate(puddles) }
 
-    if pool.touches(other) { pool = run_together(pool, other) } else { apart.push(other) }
+    touched = puddles.find_where(other => pool.touches(other)) else break
+    pool = run_together(pool, puddles.remove(touched))
   }
 
-  apart.push(pool)
-  puddles = apart
+  puddles.push(pool)
 }
 
 fn run_together(a: Puddle, b: Puddle) -> Puddle {

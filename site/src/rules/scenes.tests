@@ -43,6 +43,16 @@ test "the seesaw's levels even out, and lifting one glass drains it into the oth
   expect amounts(toy)[0] == 0
 }
 
+test "the seesaw's numbers stop changing once it's level" {
+  var toy = seesaw()
+  run(edit toy, 120.0)
+  level = amounts(toy)
+  for _ in 0..50 {
+    run(edit toy, 0.1)
+    expect amounts(toy) == level
+  }
+}
+
 test "turning the snail left pours its slugs out" {
   var toy = snail()
   run(edit toy, 10.0)

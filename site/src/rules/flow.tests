@@ -122,3 +122,21 @@ test "lemonade rises in a dipped end to the glass's level, and blowing bubbles i
   for _ in 0..10 { expect all.tick(joints, ends).passed.star.bubbled > 0.0 }
   expect all.glasses[0].amount == 410
 }
+
+// The depths are closer together than one drop raises the surface, and span a drop in the straw.
+test "lemonade comes to rest in a dipped end, at any depth and however little there is" {
+  set_time_limit(3m)
+  joints = folded(100, 1.0)
+  end = each(End.all)
+  var ends = ends_of(joints)
+  ends.at(end).glass = 0
+  ends.at(end.other()).cover = each(Cover.open, :thumb)
+  floor = ends.at(end).tip + point(0.0, 0.25 * F64(each(1..=50)))
+  var all = Lemonade(Tube(), [Glass { floor, amount: each(1, 60) }])
+  run(edit all, joints, ends, 40.0)
+  resting = all.tally()
+  for _ in 0..5 * room.ticks_a_second {
+    _ = all.tick(joints, ends)
+    expect all.tally() == resting
+  }
+}

@@ -31,6 +31,11 @@ const added_mass = 3.0
 const wall_friction = 0.4
 const end_drag = 0.4
 
+// A slug that's slower than this, in drops a second, clings to the straw against a slight push.
+// That's more than one drop raises a surface by, or it could go in and out of its glass for ever.
+const clinging_speed = 0.05
+const clinging_push = 1.5 * glass.depth_of_a_drop
+
 // This is in drops a second.
 const top_speed = in_drops(longest_step) / tick_seconds
 
@@ -82,6 +87,7 @@ fn height_at(joints: [Point], mark: Int) -> F64 {
 }
 
 fn next_speed(slug: Slug, push: F64) -> F64 {
+  if slug.speed.abs() < clinging_speed and push.abs() < clinging_push { return 0.0 }
   force = push * room.gravity / (tube.pixels_a_drop * tube.pixels_a_drop)
   drag = end_drag * slug.speed * slug.speed.abs()
   acceleration = (force - drag) / (F64(slug.drops.size) + added_mass) - wall_friction * slug.speed

@@ -10,7 +10,7 @@ pub const height = 160.0
 
 // The first drop covers the floor this deep, so that a straw can get the very last one.
 pub const film_depth = 5.0
-const depth_of_a_drop = 0.3
+pub const depth_of_a_drop = 0.3
 
 pub type Amount = Int where 0 <= it <= capacity
 

@@ -189,7 +189,7 @@ fn Lemonade.draw_in(edit self, end: End, opening: Opening) -> Bool {
 // Lets go of the drop that has slid out of one end, and returns whether there was one. If that end
 // is under a surface, the drop lands at once.
 fn Lemonade.let_out(edit self, end: End, opening: Opening) -> Bool {
-  claim result == (opening.cover == :open and old @tube.gap_at(end) <= -tube.drop_length)
+  claim result == (opening.cover == :open and old @tube.gap_at(end) < -tube.drop_length)
   claim @tube.amount() <= old @tube.amount() and identical(@glasses, old @glasses)
   claim if not result { identical(self, old self) }
 

@@ -252,9 +252,10 @@ pub fn Tube.take_in(edit self, end: End, drop: Tint) {
   }
 }
 
-// Takes away the drop at one end, if it has slid all the way out.
+// Takes away the drop at one end, if it has slid clear of the tip. One that's only just been drawn
+// stays until it's pushed.
 pub fn Tube.let_out(edit self, end: End) -> Tint? {
-  claim (result is none) == (old @gap_at(end) > -drop_length)
+  claim (result is none) == (old @gap_at(end) >= -drop_length)
   claim if result is none { identical(self, old self) } else { @amount() == old @amount() - 1 }
   claim if result is some(drop) and end == :star {
     identical([drop] + lined_up(@slugs), lined_up(old @slugs))
@@ -266,7 +267,7 @@ pub fn Tube.let_out(edit self, end: End) -> Tint? {
 
   claim if result is not none { places(@slugs) == trimmed(places(old @slugs), end, true) }
 
-  if @gap_at(end) > -drop_length { return none }
+  if @gap_at(end) >= -drop_length { return none }
   pocket = @pocket_at(end)
   drop = match end {
     :star => remove_first_drop(edit @slugs)

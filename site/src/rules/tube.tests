@@ -42,9 +42,9 @@ test "a drop that comes in right behind a slug touches it" {
   expect tube.gap(1) == 0
 }
 
-test "a drop leaves only once it's all the way out" {
+test "a drop leaves only once it's clear of the tip" {
   var tube = two_slugs()
-  tube.slide(1, 180 * drop_length - 1, 0.0)
+  tube.slide(1, 180 * drop_length, 0.0)
   expect tube.let_out(:heart) is none
   tube.slide(1, 1, 0.0)
   expect tube.let_out(:heart) == blue

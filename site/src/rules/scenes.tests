@@ -106,6 +106,15 @@ test "loops are added until the slack runs out, and undone until there are none"
   expect loop_count(toy) == 0
 }
 
+test "the seesaw runs out of slack before a loop kinks it" {
+  var toy = seesaw()
+  for _ in 0..4 { expect toy.add_loop() }
+  expect not toy.add_loop()
+  run(edit toy, 3.0)
+  expect_a_sound_straw(toy.straw.joints)
+  expect toy.dipped_in(:star) == 0 and toy.dipped_in(:heart) == 2
+}
+
 fn expect_ends_to_stay(edit toy: Kitchen) {
   spout = toy.straw.tip(:heart)
   run(edit toy, 1.0)

@@ -115,6 +115,25 @@ test "the seesaw runs out of slack before a loop kinks it" {
   expect toy.dipped_in(:star) == 0 and toy.dipped_in(:heart) == 2
 }
 
+test "with both ends in glasses, no loops or pulling apart leave it kinked or shaking" (
+  loops: u8,
+  heights: (u8, u8),
+  last: Move,
+) {
+  set_time_limit(5m)
+  var toy = seesaw()
+  for _ in 0..loops % 8 { _ = toy.add_loop() }
+  drag(edit toy, :glass(0), 0.0, F64(heights.0) * 3.0)
+  drag(edit toy, :glass(2), room.width, F64(heights.1) * 3.0)
+  make(edit toy, last)
+  run(edit toy, 1.0)
+  toy.let_go()
+  toy.turning = none
+  run(edit toy, 10.0)
+  expect_a_sound_straw(toy.straw.joints)
+  expect toy.straw.is_resting
+}
+
 fn expect_ends_to_stay(edit toy: Kitchen) {
   spout = toy.straw.tip(:heart)
   run(edit toy, 1.0)

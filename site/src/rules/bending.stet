@@ -14,6 +14,9 @@ pub const last_joint = tube.length_in_drops
 // This is in radians at one joint, and makes the tightest loop about two inches across.
 pub const sharpest_bend = 0.44
 
+// A bend that's been forced this far is a kink.
+const kinked_bend = 1.2 * sharpest_bend
+
 // These weights are relative to a joint's wish to stay where it is.
 const length_weight = 1e5
 const bend_weight = 1e6
@@ -59,6 +62,14 @@ pub fn settle(edit joints: [Point], pulls: [Pull]) {
   for _ in 0..most_settling_steps {
     if step(edit joints, pulls) < stillness { return }
   }
+}
+
+pub fn is_kinked(joints: [Point]) -> Bool {
+  for i in 1..joints.size - 1 {
+    if curve.bend_at(joints, i).abs() > kinked_bend { return true }
+  }
+
+  false
 }
 
 fn keep_length(edit wishes: Compromise, joints: [Point], i: Int) {

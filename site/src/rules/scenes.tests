@@ -134,6 +134,12 @@ test "with both ends in glasses, no loops or pulling apart leave it kinked or sh
   expect toy.straw.is_resting
 }
 
+test "a tug at the seesaw's straw leaves both ends in their glasses" {
+  var toy = seesaw()
+  drag(edit toy, :joint(each(30, 100, 170)), each(20.0, 1180.0), each(20.0, 650.0))
+  expect toy.dipped_in(:star) == 0 and toy.dipped_in(:heart) == 2
+}
+
 fn expect_ends_to_stay(edit toy: Kitchen) {
   spout = toy.straw.tip(:heart)
   run(edit toy, 1.0)

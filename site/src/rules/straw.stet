@@ -105,9 +105,11 @@ pub fn Straw.bend(edit self, glasses: [Glass], hand: Pull?) {
   @is_resting = bending.step(edit @joints, pulls) < bending.stillness
 }
 
+// Two glasses can pull hard enough to kink the straw between them, so then one lets go.
 fn Straw.has_slipped(self, end: End, glasses: [Glass]) -> Bool {
   seat = @seats.at(end) else return false
-  (seat.tip(glasses) - @tip(end)).length() > slipping_distance
+  is_taut = @seats.at(end.other()) is not none and bending.is_kinked(@joints)
+  is_taut or (seat.tip(glasses) - @tip(end)).length() > slipping_distance
 }
 
 // Skips ahead to the shape that the straw would come to rest in.
@@ -146,13 +148,14 @@ pub fn Straw.change_to(edit self, take shape: List<Point>, glasses: [Glass]) {
 }
 
 // Changes to a shape that's been given the straw's length, while the ends stay where they are.
-// Returns false, and does nothing, if the ends wouldn't stay.
+// Returns false, and does nothing, if the ends wouldn't stay or the straw would kink.
 pub fn Straw.refit(edit self, take shape: List<Point>, glasses: [Glass]) -> Bool {
   ends = [0, 1, 2, last_joint - 2, last_joint - 1, last_joint]
   holding = ends.map(joint => Pull { joint, toward: @shape()[joint], strength: hand_strength })
   bending.settle(edit shape, holding + @seat_pulls(glasses))
   bending.settle(edit shape, @seat_pulls(glasses))
   if holding.any(it => (shape[it.joint] - it.toward).length() > link_length / 2.0) { return false }
+  if bending.is_kinked(shape) { return false }
   @start_changing(shape)
   true
 }

@@ -51,6 +51,25 @@ test "an end that's dragged into a glass goes over its rim, from any side" {
   expect_a_sound_straw(toy.straw.joints)
 }
 
+test "an end that's drawn to a place is dipped just if one that's dragged there is" {
+  set_time_limit(3m)
+  end = each(End.all)
+  place = point(each(135.0, 145.0, 200.0, 255.0), each(350.0, 450.0, 502.0, 548.0, 560.0))
+  var dragged = two_glasses(), drawn = two_glasses()
+  drag(edit dragged, :joint(joint_of(end)), place.x, place.y)
+  line = [place, point(place.x, 100.0), point(900.0, 100.0)]
+  drawn.bend_along(if end == :star { line.list() } else { line.reversed() })
+  run(edit drawn, 1.5)
+  expect drawn.dipped_in(end) == dragged.dipped_in(end)
+}
+
+test "a loose end is dipped by a glass that's slid over it, right down to the glass's base" {
+  var toy = two_glasses()
+  drag(edit toy, star, 450.0, each(400.0, 499.0, 502.0, 510.0))
+  drag(edit toy, :glass(0), 450.0, 500.0)
+  expect toy.dipped_in(:star) == 0
+}
+
 test "a dipped end stays in its glass when the straw or the glass is moved" {
   var toy = two_glasses()
   drag(edit toy, star, 200.0, 480.0)

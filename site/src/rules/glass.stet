@@ -8,6 +8,8 @@ pub const capacity = 500
 pub const half_width = 58.0
 pub const height = 160.0
 
+pub const base_thickness = 12.0
+
 // The first drop covers the floor this deep, so that a straw can get the very last one.
 pub const film_depth = 5.0
 pub const depth_of_a_drop = 0.3

@@ -46,7 +46,7 @@ const glass_speed = 6.0
 
 // Each glass needs this much of the table for the books that it stands on.
 pub const glass_spacing = 170.0
-pub const lowest_floor = room.table_top - 12.0
+pub const lowest_floor = room.table_top - glass.base_thickness
 pub const highest_floor = 260.0
 
 pub fn Kitchen.new(take straw: Straw, take lemonade: Lemonade) -> Kitchen {

@@ -114,7 +114,7 @@ fn Straw.has_slipped(self, end: End, glasses: [Glass]) -> Bool {
 
 // Skips ahead to the shape that the straw would come to rest in.
 pub fn Straw.settle(edit self, glasses: [Glass]) {
-  @seat_ends(glasses)
+  for end in End.all { @seats.at(end) = seat_for(@tip(end), glasses) }
   bending.settle(edit @joints, @seat_pulls(glasses))
 }
 
@@ -179,16 +179,19 @@ pub fn Straw.keep_changing(edit self) -> Bool {
 pub fn Straw.seat_ends(edit self, glasses: [Glass]) {
   for end in End.all {
     tip = @tip(end)
-    if @seats.at(end) is none and glasses.any(it => it.surrounds(tip)) {
+    if @seats.at(end) is none and glasses.any(it => is_in_or_under(it, tip, glass.base_thickness)) {
       @seats.at(end) = seat_for(tip, glasses)
       @is_resting = false
     }
   }
 }
 
+fn is_in_or_under(cup: Glass, place: Point, depth: F64) -> Bool {
+  cup.surrounds(place) or cup.surrounds(place - point(0.0, depth))
+}
+
 fn seat_for(place: Point, glasses: [Glass]) -> Seat? {
-  raised = place - point(0.0, floor_forgiveness)
-  index = try glasses.find_where(it => it.surrounds(place) or it.surrounds(raised))
+  index = try glasses.find_where(it => is_in_or_under(it, place, floor_forgiveness))
   offset = place - glasses[index].floor
   reach = glass.half_width - side_clearance
   Seat {

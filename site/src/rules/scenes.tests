@@ -140,6 +140,14 @@ test "a tug at the seesaw's straw leaves both ends in their glasses" {
   expect toy.dipped_in(:star) == 0 and toy.dipped_in(:heart) == 2
 }
 
+test "a hairpin that's drawn between two glasses eases out, and leaves both ends in" {
+  var toy = chase()
+  toy.bend_along([point(383.0, 621.0), point(138.0, 522.0), point(650.0, 551.0)])
+  run(edit toy, 6.0)
+  expect toy.opening(:star).glass == 1 and toy.opening(:heart).glass == 2
+  expect_a_sound_straw(toy.straw.joints)
+}
+
 fn expect_ends_to_stay(edit toy: Kitchen) {
   spout = toy.straw.tip(:heart)
   run(edit toy, 1.0)

@@ -64,12 +64,11 @@ pub fn settle(edit joints: [Point], pulls: [Pull]) {
   }
 }
 
-pub fn is_kinked(joints: [Point]) -> Bool {
-  for i in 1..joints.size - 1 {
-    if curve.bend_at(joints, i).abs() > kinked_bend { return true }
-  }
-
-  false
+// How many radians the sharpest bend is beyond being a kink. That's 0 if there's no kink.
+pub fn worst_kink(joints: [Point]) -> F64 {
+  var worst = 0.0
+  for i in 1..joints.size - 1 { worst = max(worst, curve.bend_at(joints, i).abs() - kinked_bend) }
+  worst
 }
 
 fn keep_length(edit wishes: Compromise, joints: [Point], i: Int) {

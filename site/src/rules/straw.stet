@@ -102,14 +102,19 @@ pub fn Straw.bend(edit self, glasses: [Glass], hand: Pull?) {
 
   var pulls = @seat_pulls(glasses)
   if free_hand is some(pull) { pulls.push(pull) }
+  kink_before = bending.worst_kink(@joints)
   @is_resting = bending.step(edit @joints, pulls) < bending.stillness
+
+  // Two glasses can pull hard enough to kink the straw between them, so then one lets go.
+  if End.all.all(end => @seats.at(end) is not none) and bending.worst_kink(@joints) > kink_before {
+    @seats.star = none
+    @is_resting = false
+  }
 }
 
-// Two glasses can pull hard enough to kink the straw between them, so then one lets go.
 fn Straw.has_slipped(self, end: End, glasses: [Glass]) -> Bool {
   seat = @seats.at(end) else return false
-  is_taut = @seats.at(end.other()) is not none and bending.is_kinked(@joints)
-  is_taut or (seat.tip(glasses) - @tip(end)).length() > slipping_distance
+  (seat.tip(glasses) - @tip(end)).length() > slipping_distance
 }
 
 // Skips ahead to the shape that the straw would come to rest in.
@@ -155,7 +160,7 @@ pub fn Straw.refit(edit self, take shape: List<Point>, glasses: [Glass]) -> Bool
   bending.settle(edit shape, holding + @seat_pulls(glasses))
   bending.settle(edit shape, @seat_pulls(glasses))
   if holding.any(it => (shape[it.joint] - it.toward).length() > link_length / 2.0) { return false }
-  if bending.is_kinked(shape) { return false }
+  if bending.worst_kink(shape) > 0.0 { return false }
   @start_changing(shape)
   true
 }

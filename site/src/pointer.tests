@@ -45,6 +45,16 @@ test "the arrow keys move what has the focus" {
   expect amounts(tab)[0] == 420
 }
 
+test "a glass that an arrow key has pushed against its neighbor comes straight back" {
+  tab = open_toy()
+  tab.focus(css("#glass-3"))
+  for _ in 0..10 { tab.press("left") }
+  wait(300ms)
+  tab.press("right")
+  wait(1s)
+  expect place_of_glass(tab, 3) == "translate(750 656)"
+}
+
 test "a second finger neither takes over a drag nor ends it" {
   tab = open_toy()
   tab.finger_down(picture, 560.0, 560.0)

@@ -67,7 +67,10 @@ pub fn settle(edit joints: [Point], pulls: [Pull]) {
 // How many radians the sharpest bend is beyond being a kink. That's 0 if there's no kink.
 pub fn worst_kink(joints: [Point]) -> F64 {
   var worst = 0.0
-  for i in 1..joints.size - 1 { worst = max(worst, curve.bend_at(joints, i).abs() - kinked_bend) }
+  for i in 1..joints.size - 1 {
+    worst = max(worst, curve.bend_at(joints, i).abs() - kinked_bend)
+  }
+
   worst
 }
 

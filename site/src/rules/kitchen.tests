@@ -90,6 +90,39 @@ test "a glass stops at its neighbor, the wall and the table" {
   expect toy.place_of(:glass(1)) == point(255.0, 400.0)
 }
 
+table Arrow | move: Point {
+  left      | point(-20.0, 0.0)
+  right     | point(20.0, 0.0)
+  up        | point(0.0, -20.0)
+  down      | point(0.0, 20.0)
+}
+
+test "after any nudges, the next one goes as far as it would after a pause" (
+  runs: [(Arrow, u8); 2],
+  last: Arrow,
+  is_glass: Bool,
+) {
+  set_time_limit(3m)
+  var toy = two_glasses()
+  handle = if is_glass { Handle.glass(0) } else { star }
+  drag(edit toy, star, 200.0, 480.0)
+  for (arrow, presses) in runs {
+    for _ in 0..presses % 24 {
+      toy.nudge(handle, arrow.move)
+      run(edit toy, 0.1)
+    }
+  }
+
+  var rested = copy toy
+  run(edit rested, 1.5)
+  rested.nudge(handle, last.move)
+  toy.nudge(handle, last.move)
+  run(edit rested, 0.5)
+  run(edit toy, 0.5)
+  shortfall = (rested.place_of(handle) - toy.place_of(handle)).dot(last.move.normalize_or_zero())
+  expect shortfall < 2.0
+}
+
 test "a sip starts a siphon that takes the very last drop" {
   var toy = two_glasses()
   drag(edit toy, star, 200.0, 520.0)

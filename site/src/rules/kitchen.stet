@@ -139,10 +139,13 @@ pub fn Kitchen.let_go(edit self) {
   if edit @grip is some(grip) { grip.ticks_left = follow_through }
 }
 
-// Nudges add up, even if they come faster than the thing can move.
+// Nudges add up, even if they come faster than the thing can move. It may be blocked, though, so
+// one that turns back starts from where the thing is.
 pub fn Kitchen.nudge(edit self, handle: Handle, move: Point) {
-  from = if @grip is some(grip) and grip.handle == handle { grip.toward } else { @place_of(handle) }
-  @pull(handle, from + move)
+  here = @place_of(handle)
+  aim = if @grip is some(grip) and grip.handle == handle { grip.toward } else { here }
+  turns_back = (aim - here).dot(move) < 0.0
+  @pull(handle, (if turns_back { here } else { aim }) + move)
   @let_go()
 }
 

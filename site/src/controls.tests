@@ -137,3 +137,12 @@ test "a thumb stays on an end that her lips can't reach" {
   wait(2s)
   expect amounts(tab) == before and tab.count(css(".thumb")) == 1
 }
+
+test "a second finger that brushes a held button doesn't let it go" {
+  tab = open_toy()
+  tab.finger_down("Sip from the heart end", 10.0, 10.0)
+  tab.finger_down("Sip from the heart end", 30.0, 30.0, finger: 2)
+  tab.finger_up(finger: 2)
+  wait(200ms)
+  expect tab.count(css(".child")) == 1
+}

@@ -71,6 +71,15 @@ test "a second finger neither takes over a drag nor ends it" {
   expect place_of_glass(tab, 3) == "translate(760 596)"
 }
 
+test "another pointer that's canceled, as a resting palm is, doesn't end a drag" {
+  tab = open_toy()
+  tab.finger_down(picture, 560.0, 560.0)
+  tab.fire_event(picture, "pointercancel")
+  tab.finger_move(picture, 560.0, 500.0)
+  wait(1s)
+  expect place_of_glass(tab, 2) == "translate(560 596)"
+}
+
 test "a double click undoes the loop that it's on, or adds one where there's none" {
   tab = open_toy()
   (x, y, loops) = each((462.0, 250.0, 3), (550.0, 142.0, 5))

@@ -1,4 +1,4 @@
-import test_tabs { css, wait }
+import test_tabs { BrowserTab, css, wait }
 import ./helpers { amounts, hold, open_toy, star_tip }
 
 with test_tabs
@@ -145,4 +145,43 @@ test "a second finger that brushes a held button doesn't let it go" {
   tab.finger_up(finger: 2)
   wait(200ms)
   expect tab.count(css(".child")) == 1
+}
+
+type Way = letter | space | mouse
+
+const blow_button = "Blow into the heart end"
+
+fn Way.push(self, tab: BrowserTab) {
+  match self {
+    :letter => tab.key_down("j")
+    :space => tab.key_down("space")
+    :mouse => tab.pointer_down()
+  }
+}
+
+fn Way.lift(self, tab: BrowserTab) {
+  match self {
+    :letter => tab.key_up("j")
+    :space => tab.key_up("space")
+    :mouse => tab.pointer_up()
+  }
+}
+
+test "a button is held for just as long as anything is holding it" (changes: [Way; 6]) {
+  set_time_limit(3m)
+  tab = open_toy()
+  tab.focus(blow_button)
+  tab.hover(blow_button)
+  var down = Set<Way>()
+  for way in changes {
+    if down.has(way) {
+      way.lift(tab)
+      _ = down.swap_remove(way)
+    } else {
+      way.push(tab)
+      down.add(way)
+    }
+
+    expect tab.attribute(blow_button, "aria-pressed") == "{not down.is_empty()}"
+  }
 }

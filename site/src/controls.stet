@@ -56,32 +56,19 @@ view EndControls(end: End) {
 
 // The empty `on.pointermove` makes the button hear a release even if the pointer has slid off it.
 view HoldButton(hold: Hold, label: Str, children: view()) {
-  // Losing the focus ends a hold by Space or Enter, but not one by the button's letter.
-  var needs_focus = false
-
-  fn press_by_key() {
-    @needs_focus = true
-    hands.press(hold)
-  }
-
-  fn release_by_key() {
-    if @needs_focus { hands.release(hold) }
-    @needs_focus = false
-  }
-
   <button
     class="hold"
     aria-label={label}
     aria-pressed={hands.is_held(hold)}
     aria-keyshortcuts={keys.for_hold(hold)}
-    on.pointerdown={if event.button == 0 { hands.press(hold) }}
+    on.pointerdown={if event.button == 0 { hands.press(hold, :pointer(event.id)) }}
     on.pointermove={}
-    on.pointerup={hands.release(hold)}
-    on.pointercancel={hands.release(hold)}
+    on.pointerup={hands.release(:pointer(event.id))}
+    on.pointercancel={hands.release(:pointer(event.id))}
     on.contextmenu={event.prevent_default()}
-    on.keydown={if takes_key(event) { press_by_key() }}
-    on.keyup={if takes_key(event) { release_by_key() }}
-    on.blur={release_by_key()}
+    on.keydown={if takes_key(event) { hands.press(hold, :focus) }}
+    on.keyup={if takes_key(event) { hands.release(:focus) }}
+    on.blur={hands.release(:focus)}
     on.click={if event.click_count == 0 { hands.hold_for_a_moment(hold) }}
   >
     children()

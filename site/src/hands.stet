@@ -5,26 +5,32 @@ import ./rules/tube { Both, End }
 // Something that she does for only as long as its button or key is down.
 pub type Hold = blow(End) | sip(End) | turn(Turn)
 
+// What's holding a control down. A key goes by its place on the keyboard, since Alt can change its
+// letter before it comes up. `focus` is Space or Enter on the button that has the focus.
+pub type Holder = key(code: Text) | focus | pointer(id: Int) | click(Hold)
+data Press { hold: Hold, holder: Holder }
+
 // A click with no press and release, as from a screen reader, holds its control for this long.
 const moment = 500ms
 
-var held: List<Hold> = []
+var held: List<Press> = []
 pub var thumbs = Both { star: false, heart: false }
 
-pub fn is_held(hold: Hold) -> Bool { @held.has(hold) }
+pub fn is_held(hold: Hold) -> Bool { @held.any(it => it.hold == hold) }
 
-pub fn press(hold: Hold) {
-  if not @held.has(hold) { @held.push(hold) }
+pub fn press(hold: Hold, holder: Holder) {
+  pressed = Press { hold, holder }
+  if not @held.has(pressed) { @held.push(pressed) }
 }
 
-pub fn release(hold: Hold) { @held.retain(other => other != hold) }
+pub fn release(holder: Holder) { @held.retain(it => it.holder != holder) }
 
 pub action hold_for_a_moment(hold: Hold) {
   restart if running for hold
 
-  press(hold)
+  press(hold, :click(hold))
   await sleep(moment)
-  release(hold)
+  release(:click(hold))
 }
 
 pub fn toggle_thumb(end: End) { @thumbs.at(end) = not @thumbs.at(end) }
@@ -36,7 +42,7 @@ pub fn take_away() {
 
 // She has one mouth, so only the latest breath counts.
 pub fn breath() -> Breath? {
-  match @held.last_where(hold => hold is not :turn(_)) {
+  match @held.last_where(it => it.hold is not :turn(_))?.hold {
     some(:blow(end)) => :blow(end)
     some(:sip(end)) => :sip(end)
     else => none
@@ -44,7 +50,7 @@ pub fn breath() -> Breath? {
 }
 
 pub fn turning() -> Turn? {
-  if @held.last_where(hold => hold is :turn(_)) is some(:turn(way)) { way } else { none }
+  if @held.last_where(it => it.hold is :turn(_))?.hold is some(:turn(way)) { way } else { none }
 }
 
 // A key that's let go in another window is never reported.

@@ -56,6 +56,10 @@ pub fn lift(event: PointerEvent) {
   cancel()
 }
 
+pub fn lose(event: PointerEvent) {
+  if @drag?.pointer == event.id { cancel() }
+}
+
 pub fn cancel() {
   @drag = none
   pencil.rub_out()

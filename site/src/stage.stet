@@ -26,7 +26,7 @@ pub view Stage() {
     on.pointerdown={pointer.press(event)}
     on.pointermove={pointer.move(event)}
     on.pointerup={pointer.lift(event)}
-    on.pointercancel={pointer.cancel()}
+    on.pointercancel={pointer.lose(event)}
     on.dblclick={pointer.double_click(event)}
   >
     <Backdrop/>

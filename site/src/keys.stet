@@ -30,7 +30,10 @@ pub fn press(event: KeyEvent) {
   if event.ctrl or event.meta or event.alt or event.repeat { return }
   if event.key == "Escape" { pencil.put_down() }
   letter = event.key.upper_ascii()
-  if holds.first_where(it => for_hold(it) == letter) is some(hold) { hands.press(hold, :key(event.code)) }
+  if holds.first_where(it => for_hold(it) == letter) is some(hold) {
+    hands.press(hold, :key(event.code))
+  }
+
   if End.all.first_where(it => for_thumb(it) == letter) is some(end) { hands.toggle_thumb(end) }
 }
 

@@ -45,6 +45,16 @@ test "the arrow keys move what has the focus" {
   expect amounts(tab)[0] == 420
 }
 
+test "the keyboard can bend the middle of the straw" {
+  tab = open_toy()
+  wait(1s)
+  shape = tab.attribute(css(".straw-shadow"), "d")
+  tab.focus("The heart end")
+  for key in ["tab", "tab", "tab", "down", "down"] { tab.press(key) }
+  wait(1s)
+  expect tab.attribute(css(".straw-shadow"), "d") != shape
+}
+
 test "a glass that an arrow key has pushed against its neighbor comes straight back" {
   tab = open_toy()
   tab.focus(css("#glass-3"))

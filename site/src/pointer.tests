@@ -55,6 +55,20 @@ test "the keyboard can bend the middle of the straw" {
   expect tab.attribute(css(".straw-shadow"), "d") != shape
 }
 
+test "at each foot of the straw, there's a stop for Tab that the arrow keys move" {
+  set_time_limit(3m)
+  tab = open_toy(scene: "Snail")
+  tab.focus("The heart end")
+  for _ in 0..each(1..=7) { tab.press("tab") }
+  grip = css(".stage :focus circle")
+  expect tab.count(grip) == 1
+  before = tab.attribute(grip, "cy")?.to_float() else panic("it has no height")
+  for _ in 0..3 { tab.press("down") }
+  wait(3s)
+  after = tab.attribute(grip, "cy")?.to_float() else panic("it has no height")
+  expect after.is_near(before + 60.0, 2.0)
+}
+
 test "a glass that an arrow key has pushed against its neighbor comes straight back" {
   tab = open_toy()
   tab.focus(css("#glass-3"))
@@ -95,6 +109,16 @@ test "a double click undoes the loop that it's on, or adds one where there's non
   (x, y, loops) = each((462.0, 250.0, 3), (550.0, 142.0, 5))
   tab.point_at(picture, x, y)
   tab.double_click(picture)
+  for _ in 0..loops { tab.click("Unloop") }
+  expect not tab.is_visible("There's no loop that will come undone.")
+  tab.click("Unloop")
+  expect tab.is_visible("There's no loop that will come undone.")
+}
+
+test "Enter on the straw does as a double click does" {
+  tab = open_toy()
+  (feet, loops) = each((2, 3), (4, 5))
+  tab.press_in("The straw, {feet} feet from the star", "enter")
   for _ in 0..loops { tab.click("Unloop") }
   expect not tab.is_visible("There's no loop that will come undone.")
   tab.click("Unloop")

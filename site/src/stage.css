@@ -13,6 +13,9 @@
 
 g:focus:not(:focus-visible) { outline: none; }
 
+.straw-stop { fill: none; pointer-events: none; }
+g:focus > .straw-stop { fill: #2c7a7260; }
+
 .pencil-line {
   fill: none;
   stroke: #2c7a72;

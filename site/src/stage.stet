@@ -15,6 +15,8 @@ import ./rules/room
 import ./rules/straw { joint_of }
 import ./rules/tube { Both, End }
 
+const links_a_foot = 25
+
 pub view Stage() {
   live ends = Both { star: play.toy.opening(:star), heart: play.toy.opening(:heart) }
 
@@ -49,6 +51,7 @@ pub view Stage() {
         <Marker end={end} at={@ends.at(end)}/>
       </Movable>
     }
+    for feet in 1..tube.length_in_drops / links_a_foot { <StrawStop feet={feet}/> }
     if play.toy.is_mopping and play.toy.lemonade.puddles.first() is some(puddle) {
       <Sponge over={puddle}/>
     }
@@ -56,6 +59,21 @@ pub view Stage() {
       <polyline class="pencil-line" points={pencil.line.map(xy).join(" ")}/>
     }
   </svg>
+}
+
+// A place where the keyboard can take hold of the straw. It shows only while it has the focus.
+view StrawStop(feet: Int) {
+  live joint = feet * links_a_foot
+  live place = play.toy.place_of(:joint(@joint))
+
+  <g on.keydown.enter={if not event.repeat { play.toggle_loop(@joint) }}>
+    <Movable
+      handle={:joint(@joint)}
+      aria-label="The straw, {feet.with_noun("foot", "feet")} from the star"
+    >
+      <circle class="straw-stop" cx={@place.x} cy={@place.y} r="17"/>
+    </Movable>
+  </g>
 }
 
 // A press has to give this the focus, or her next key could go to a scene's tab or to Start over.

@@ -5,7 +5,12 @@ with test_tabs
 
 test "an end draws from the glass that it's dragged into, and only under the surface" {
   tab = open_toy()
-  drag(tab, (140.0, 336.0), (760.0, 540.0))
+  wait(1s)
+
+  // What has risen in the end drains back first, or it would be carried across.
+  drag(tab, (140.0, 336.0), (140.0, 190.0))
+  expect amounts(tab)[0] == 420
+  drag(tab, (140.0, 190.0), (760.0, 540.0))
   hold(tab, "k", 2s)
   expect amounts(tab)[2] == 240
   wait(2s)

@@ -4,11 +4,11 @@ import ./bubbles { Bubbles }
 import ./coils
 import ./curve
 import ./glass { Glass }
-import ./lemonade { Events, Lemonade, Passage }
+import ./lemonade { Events, Lemonade, Passage, ends_in }
 import ./opening { Cover, Opening }
 import ./room { Point, point }
 import ./straw { Straw }
-import ./tube { Both, End }
+import ./tube { Both, End, lined_up }
 
 pub type Handle = joint(Int) | glass(Int)
 
@@ -54,17 +54,16 @@ pub fn Kitchen.new(take straw: Straw, take lemonade: Lemonade) -> Kitchen {
 }
 
 // This end has come in over a glass's rim, and is under the surface that the glass had `earlier`.
-spec fn Kitchen.is_dipped(self, end: End, earlier: Lemonade) -> Bool {
-  any index, cup in @lemonade.glasses {
-    earlier.glasses.get(index) is some(was)
-      and @straw.comes_over_rim(end, cup)
-      and Glass { ..cup, amount: was.amount }.submerges(@straw.tip(end))
-  }
+spec fn Kitchen.is_dipped_in(self, end: End, index: Int, earlier: Lemonade) -> Bool {
+  @lemonade.glasses.get(index) is some(cup)
+    and earlier.glasses.get(index) is some(was)
+    and @straw.comes_over_rim(end, cup)
+    and Glass { ..cup, amount: was.amount }.submerges(@straw.tip(end))
 }
 
 // An end draws only while it's dipped. No drop passes a thumb, or her lips if they can reach.
 spec fn Kitchen.allows(self, passed: Passage, end: End, earlier: Lemonade) -> Bool {
-  is_dipped = @is_dipped(end, earlier)
+  is_dipped = any index in 0..earlier.glasses.size { @is_dipped_in(end, index, earlier) }
   is_uncovered =
     not @thumbs.at(end) and (is_dipped or (@breath != :blow(end) and @breath != :sip(end)))
   (not passed.drop_left or is_uncovered)
@@ -78,9 +77,20 @@ pub fn Kitchen.tick(edit self) -> Events {
   claim @allows(result.passed.star, :star, old @lemonade)
   claim @allows(result.passed.heart, :heart, old @lemonade)
 
+  // A glass loses lemonade only to an end that's dipped in it, which gets a drop of its color.
+  claim @lemonade.glasses.size == old @lemonade.glasses.size
+  claim every index, was in old @lemonade.glasses {
+    @lemonade.glasses[index].amount >= was.amount or any end: End {
+      result.passed.at(end).drop_entered
+        and @is_dipped_in(end, index, old @lemonade)
+        and ends_in(lined_up(@lemonade.tube.slugs), end, was.tint)
+    }
+  }
+
   @ticks += 1
   @move_things()
 
+  spec standing = @lemonade.glasses
   openings = Both { star: @opening(:star), heart: @opening(:heart) }
   events = @lemonade.tick(@straw.joints, openings)
   for end in End.all {
@@ -89,6 +99,21 @@ pub fn Kitchen.tick(edit self) -> Events {
 
   @bubbles.rise(@lemonade.glasses)
   if @is_mopping and @ticks % ticks_to_mop_a_drop == 0 { @is_mopping = @lemonade.mop() }
+  prove every index, cup in standing {
+    identical(cup.floor, @lemonade.glasses[index].floor)
+      and cup.amount == (old @lemonade.glasses)[index].amount
+  }
+
+  prove every index, cup in standing {
+    @is_dipped_in(:star, index, old @lemonade)
+      == (@straw.comes_over_rim(:star, cup) and cup.submerges(openings.star.tip))
+  }
+
+  prove every index, cup in standing {
+    @is_dipped_in(:heart, index, old @lemonade)
+      == (@straw.comes_over_rim(:heart, cup) and cup.submerges(openings.heart.tip))
+  }
+
   events
 }
 

@@ -96,6 +96,16 @@ pub spec fn Passage.is_allowed(self, opening: Opening, glasses: [Glass]) -> Bool
     and (not @drop_entered or is_open_under_a_surface(opening, glasses))
 }
 
+// How many drops this end took from one glass.
+pub spec fn Passage.taken_from(self, index: Int, opening: Opening) -> Int {
+  if @drop_entered and opening.glass == index { 1 } else { 0 }
+}
+
+// The drop that's nearest one end has this color.
+pub spec fn ends_in(line: [Tint], end: End, color: Tint) -> Bool {
+  line.size > 0 and identical(line[if end == :star { 0 } else { line.size - 1 }], color)
+}
+
 pub fn Lemonade.tick(edit self, joints: [Point], openings: Both<Opening>) -> Events {
   claim result.kept_the_order(old @tube, @tube)
   claim result.only_slid(old @tube, @tube)
@@ -104,6 +114,21 @@ pub fn Lemonade.tick(edit self, joints: [Point], openings: Both<Opening>) -> Eve
   claim if @tube.amount() > old @tube.amount() {
     is_open_under_a_surface(openings.star, old @glasses)
       or is_open_under_a_surface(openings.heart, old @glasses)
+  }
+
+  // A glass loses only the drops that an end takes from it, and they arrive in its color.
+  claim @glasses.size == old @glasses.size
+  claim every index, was in old @glasses {
+    was.amount - @glasses[index].amount
+      <= result.passed.star.taken_from(index, openings.star)
+        + result.passed.heart.taken_from(index, openings.heart)
+  }
+
+  claim every end: End {
+    every index, was in old @glasses {
+      result.passed.at(end).taken_from(index, openings.at(end)) == 0
+        or ends_in(lined_up(@tube.slugs), end, was.tint)
+    }
   }
 
   // Each end goes by its own opening, so a dipped end can't fill the straw from the other one.
@@ -120,6 +145,17 @@ pub fn Lemonade.tick(edit self, joints: [Point], openings: Both<Opening>) -> Eve
   }
 
   heart = @exchange(:heart, openings.heart)
+  spec drawn = lined_up(@tube.slugs)
+  prove every index, was in old @glasses {
+    (star.taken_from(index, openings.star) == 0 or ends_in(drawn, :star, was.tint))
+      and (heart.taken_from(index, openings.heart) == 0 or ends_in(drawn, :heart, was.tint))
+  }
+
+  prove every index, was in old @glasses {
+    was.amount - @glasses[index].amount
+      == star.taken_from(index, openings.star) + heart.taken_from(index, openings.heart)
+  }
+
   spec unmoved = places(@tube.slugs)
   spec entered = Both { star: star.drop_entered, heart: heart.drop_entered }
   prove middle(unmoved, entered)
@@ -129,6 +165,7 @@ pub fn Lemonade.tick(edit self, joints: [Point], openings: Both<Opening>) -> Eve
   merges = @tube.merge_touching()
   flow.fizz(edit @tube)
   @rain()
+  prove identical(lined_up(@tube.slugs), drawn)
   Events { merges, passed: Both { star, heart } }
 }
 
@@ -139,7 +176,8 @@ fn Lemonade.exchange(edit self, end: End, opening: Opening) -> Passage {
   }
 
   claim if opening.cover != :open { @tube.amount() == old @tube.amount() }
-  claim if result.drop_left { opening.cover == :open }
+  claim if result.drop_left { opening.cover == :open and old @tube.gap_at(end) < 0 }
+  claim if result.drop_entered and @tube.gap_at(end.other()) < 0 { lined_up(@tube.slugs).size > 1 }
   claim if result.drop_entered { is_open_under_a_surface(opening, old @glasses) }
   claim identical(
     trimmed(lined_up(@tube.slugs), end, result.drop_entered),
@@ -150,6 +188,11 @@ fn Lemonade.exchange(edit self, end: End, opening: Opening) -> Passage {
 
   claim @glasses.size == old @glasses.size
   claim every index, was in old @glasses { is_no_deeper(@glasses[index], was) }
+  claim every index, was in old @glasses {
+    taken = result.taken_from(index, opening)
+    @glasses[index].amount == was.amount - taken
+      and (taken == 0 or ends_in(lined_up(@tube.slugs), end, was.tint))
+  }
 
   drop_left = @let_out(end, opening)
   bubbled = flow.vent(edit @tube, end, opening, @glasses)
@@ -210,6 +253,8 @@ fn Lemonade.let_out(edit self, end: End, opening: Opening) -> Bool {
 // Moves the falling drops on by a tick.
 fn Lemonade.rain(edit self) {
   claim identical(@tube, old @tube)
+  claim @glasses.size == old @glasses.size
+  claim every index, was in old @glasses { @glasses[index].amount >= was.amount }
 
   @falling = spills.rain(@falling, edit @glasses, edit @puddles)
 }

@@ -33,6 +33,7 @@ pub fn rain(drops: [Drop], edit glasses: List<Glass>, edit puddles: List<Puddle>
   claim result.size + in_glasses(glasses) + in_puddles(puddles)
     == drops.size + in_glasses(old glasses) + in_puddles(old puddles)
   claim stand_alike(glasses, old glasses)
+  claim every index, was in old glasses { glasses[index].amount >= was.amount }
   claim if are_separate(old puddles) { are_separate(puddles) }
 
   var still_falling = List<Drop>()

@@ -134,6 +134,18 @@ test "with both ends in glasses, no loops or pulling apart leave it kinked or sh
   expect toy.straw.is_resting
 }
 
+test "an end that's held in a glass that's out of reach pulls the other out of its own" {
+  (held, index, x) = each((End.star, 0, 85.0), (End.heart, 2, 1115.0))
+  var toy = seesaw()
+  for _ in 0..4 { expect toy.add_loop() }
+  drag(edit toy, :joint(joint_of(held)), 600.0, 200.0)
+  drag(edit toy, :glass(index), x, lowest_floor)
+  toy.pull(:joint(joint_of(held)), point(x, lowest_floor))
+  run(edit toy, 10.0)
+  expect_a_sound_straw(toy.straw.joints)
+  expect toy.opening(held).glass == index
+}
+
 test "a tug at the seesaw's straw leaves both ends in their glasses" {
   var toy = seesaw()
   drag(edit toy, :joint(each(30, 100, 170)), each(20.0, 1180.0), each(20.0, 650.0))

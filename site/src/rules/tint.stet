@@ -70,3 +70,7 @@ expect yellow.stirred(1, blue).hue() == :green
 expect yellow.stirred(1, pink).hue() == :orange
 expect blue.stirred(1, pink).hue() == :purple
 expect blue.stirred(1, pink).stirred(2, yellow).hue() == :brown
+
+// A dye counts once it's a fifth of the mix.
+expect Tint { yellow: 0.81, blue: 0.19 }.hue() == :yellow
+expect Tint { yellow: 0.8, blue: 0.2 }.hue() == :green

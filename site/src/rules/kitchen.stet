@@ -99,6 +99,8 @@ pub fn Kitchen.tick(edit self) -> Events {
 
   @bubbles.rise(@lemonade.glasses)
   if @is_mopping and @ticks % ticks_to_mop_a_drop == 0 { @is_mopping = @lemonade.mop() }
+
+  // The glasses still stand where the ends met them.
   prove every index, cup in standing {
     identical(cup.floor, @lemonade.glasses[index].floor)
       and cup.amount == (old @lemonade.glasses)[index].amount

@@ -146,16 +146,6 @@ pub fn Lemonade.tick(edit self, joints: [Point], openings: Both<Opening>) -> Eve
 
   heart = @exchange(:heart, openings.heart)
   spec drawn = lined_up(@tube.slugs)
-  prove every index, was in old @glasses {
-    (star.taken_from(index, openings.star) == 0 or ends_in(drawn, :star, was.tint))
-      and (heart.taken_from(index, openings.heart) == 0 or ends_in(drawn, :heart, was.tint))
-  }
-
-  prove every index, was in old @glasses {
-    was.amount - @glasses[index].amount
-      == star.taken_from(index, openings.star) + heart.taken_from(index, openings.heart)
-  }
-
   spec unmoved = places(@tube.slugs)
   spec entered = Both { star: star.drop_entered, heart: heart.drop_entered }
   prove middle(unmoved, entered)

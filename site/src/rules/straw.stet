@@ -105,7 +105,8 @@ pub fn Straw.bend(edit self, glasses: [Glass], hand: Pull?) {
   kink_before = bending.worst_kink(@joints)
   @is_resting = bending.step(edit @joints, pulls) < bending.stillness
 
-  // Two glasses can pull hard enough to kink the straw between them, so an end that she isn't holding slips.
+  // Two glasses can pull hard enough to kink the straw between them, so an end that she isn't
+  // holding slips.
   if End.all.all(end => @seats.at(end) is not none) and bending.worst_kink(@joints) > kink_before {
     @seats.at(if hand?.joint == joint_of(:star) { :heart } else { :star }) = none
     @is_resting = false

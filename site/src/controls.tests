@@ -1,5 +1,6 @@
 import test_tabs { BrowserTab, css, wait }
-import ./helpers { amounts, hold, open_toy, star_tip }
+import ./helpers { amounts, drawn_straw, hold, open_toy, star_tip }
+import ./rules/bending { furthest_move, half_an_inch }
 
 with test_tabs
 
@@ -92,6 +93,19 @@ test "turning right lifts the star end, and turning left lowers it" {
   (key, rises) = each(("w", true), ("q", false))
   hold(tab, key, 300ms)
   expect if rises { star_tip(tab).1 < 250.0 } else { star_tip(tab).1 > 430.0 }
+}
+
+test "turning right and then back as far leaves the straw as it was, with the star dipped" {
+  tab = open_toy()
+  before = drawn_straw(tab)
+  for key in ["w", "q"] {
+    hold(tab, key, 1s)
+    wait(1s)
+  }
+
+  expect furthest_move(before, drawn_straw(tab)) < half_an_inch
+  hold(tab, "k", 1s)
+  expect amounts(tab)[0] < 380 and amounts(tab)[1..] == [240, 240, 0]
 }
 
 test "a letter goes on holding its button when the focus moves" {

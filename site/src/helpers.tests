@@ -1,5 +1,6 @@
 // Steps and questions that the page's tests share.
 import test_tabs { BrowserTab, css, open_tab, wait }
+import ./rules/room { Point, point }
 
 // The toy acts the same at any frame rate, and fewer frames make quicker tests.
 pub fn open_toy(scene: Str = "Siphon") -> BrowserTab {
@@ -37,10 +38,17 @@ pub fn place_of_glass(tab: BrowserTab, number: Int) -> Text? {
   tab.attribute(css("#glass-{number} > g"), "transform")
 }
 
-// Where the drawing of the straw begins.
-pub fn star_tip(tab: BrowserTab) -> (F64, F64) {
+// The points that the straw is drawn through, from the star end.
+pub fn drawn_straw(tab: BrowserTab) -> List<Point> {
   path = tab.attribute(css(".straw-shadow"), "d") else panic("there's no straw")
-  [x, y] = path[1..].cut('Q').0.words().list().filter_map(it => it.to_float())
-    else panic("that isn't a point")
-  (x, y)
+  path[1..].split('Q').list().map(curve => {
+    [.., x, y] = curve.words().list().filter_map(it => it.to_float())
+      else panic("that isn't a point")
+    point(x, y)
+  })
+}
+
+pub fn star_tip(tab: BrowserTab) -> (F64, F64) {
+  tip = drawn_straw(tab)[0]
+  (tip.x, tip.y)
 }

@@ -163,7 +163,7 @@ pub fn make(edit toy: Kitchen, move: Move) {
   }
 }
 
-fn somewhere(x: u8, y: u8) -> Point { point(F64(x) * 5.0, F64(y) * 3.0) }
+pub fn somewhere(x: u8, y: u8) -> Point { point(F64(x) * 5.0, F64(y) * 3.0) }
 
 test "however it's played with, the straw stays sound and comes to rest" (moves: [Move; 8]) {
   set_time_limit(5m)

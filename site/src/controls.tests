@@ -1,6 +1,7 @@
 import test_tabs { BrowserTab, css, wait }
 import ./helpers { amounts, drawn_straw, hold, open_toy, star_tip }
-import ./rules/bending { furthest_move, half_an_inch }
+import ./rules/bending { half_an_inch }
+import ./rules/curve { furthest_apart }
 
 with test_tabs
 
@@ -103,7 +104,7 @@ test "turning right and then back as far leaves the straw as it was, with the st
     wait(1s)
   }
 
-  expect furthest_move(before, drawn_straw(tab)) < half_an_inch
+  expect furthest_apart(before, drawn_straw(tab)) < half_an_inch
   hold(tab, "k", 1s)
   expect amounts(tab)[0] < 380 and amounts(tab)[1..] == [240, 240, 0]
 }

@@ -42,8 +42,8 @@ pub fn place_of_glass(tab: BrowserTab, number: Int) -> Text? {
 pub fn drawn_straw(tab: BrowserTab) -> List<Point> {
   path = tab.attribute(css(".straw-shadow"), "d") else panic("there's no straw")
   path[1..].split('Q').list().map(curve => {
-    [.., x, y] = curve.words().list().filter_map(it => it.to_float())
-      else panic("that isn't a point")
+    [.., x, y] =
+      curve.words().list().filter_map(it => it.to_float()) else panic("that isn't a point")
     point(x, y)
   })
 }

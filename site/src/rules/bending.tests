@@ -23,13 +23,6 @@ pub fn expect_a_sound_straw(joints: [Point]) {
 
 pub const half_an_inch = 12.5
 
-// How far the joint that has moved most is from where it was.
-pub fn furthest_move(before: [Point], after: [Point]) -> F64 {
-  var furthest = 0.0
-  for i, joint in before { furthest = max(furthest, (after[i] - joint).length()) }
-  furthest
-}
-
 fn pull(edit joints: [Point], joint: Int, toward: Point) {
   for _ in 0..room.ticks_a_second {
     _ = step(edit joints, [Pull { joint, toward, strength: 200.0 }])

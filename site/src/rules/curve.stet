@@ -59,6 +59,33 @@ pub fn middle(points: [Point]) -> Point {
   point(points.sum(it => it.x), points.sum(it => it.y)) / F64(points.size)
 }
 
+// The greatest distance from a point of one line to the same point of another.
+pub fn furthest_apart(first: [Point], second: [Point]) -> F64 {
+  var furthest = 0.0
+  for i, it in first { furthest = max(furthest, (second[i] - it).length()) }
+  furthest
+}
+
+// The same line, turned clockwise about its middle.
+pub fn turned(points: [Point], radians: F64) -> List<Point> {
+  (pivot, heading) = (middle(points), point(radians.cos(), radians.sin()))
+  points.map(it => pivot + (it - pivot).rotate(heading))
+}
+
+// The same line, slid until it's all within reach, and flattened if that isn't enough.
+pub fn fitted(points: [Point]) -> List<Point> {
+  across = fitted_between(points.map(it => it.x), room.top_left.x, room.bottom_right.x)
+  down = fitted_between(points.map(it => it.y), room.top_left.y, room.bottom_right.y)
+  List.filled_by(points.size, i => point(across[i], down[i]))
+}
+
+fn fitted_between(numbers: [F64], low: F64, high: F64) -> List<F64> {
+  (some(least), some(most)) = (numbers.min(), numbers.max()) else return []
+  scale = min((high - low) / (most - least), 1.0)
+  start = max(min(least, high - (most - least) * scale), low)
+  numbers.map(it => start + (it - least) * scale)
+}
+
 // Divides the first `span` pixels of a line into equal links.
 pub fn spaced(points: [Point], links: Size, span: F64) -> List<Point> {
   require points.size >= 2

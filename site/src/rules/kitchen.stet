@@ -87,6 +87,11 @@ pub fn Kitchen.tick(edit self) -> Events {
     }
   }
 
+  // Neither turning nor waiting makes a turned straw forget its shape. Only her hand does.
+  claim if old @straw.remembered() is not none and (old @grip is none or @turning is not none) {
+    identical(@straw.remembered(), old @straw.remembered())
+  }
+
   @ticks += 1
   @move_things()
 
@@ -213,11 +218,15 @@ fn Kitchen.move_things(edit self) {
   claim @lemonade.glasses.size == old @lemonade.glasses.size
   claim every index, was in old @lemonade.glasses { @lemonade.glasses[index].amount == was.amount }
 
+  claim if old @straw.remembered() is not none and (old @grip is none or @turning is not none) {
+    identical(@straw.remembered(), old @straw.remembered())
+  }
+
   if @straw.keep_changing() { return }
   match @turning {
     some(turn) => {
       @grip = none
-      @straw.turn(turn.radians_a_second * room.tick_seconds)
+      @straw.turn(turn.radians_a_second * room.tick_seconds, @lemonade.glasses)
     }
     none => @follow_grip()
   }
@@ -225,6 +234,7 @@ fn Kitchen.move_things(edit self) {
 
 fn Kitchen.follow_grip(edit self) {
   grip = @grip else {
+    @straw.undo_any_snag()
     @straw.seat_ends(@lemonade.glasses)
     if not @straw.is_resting { @straw.bend(@lemonade.glasses, none) }
     return
@@ -232,6 +242,7 @@ fn Kitchen.follow_grip(edit self) {
 
   match grip.handle {
     :joint(joint) => {
+      @straw.stop_springing()
       @straw.bend(@lemonade.glasses, Pull {
         joint,
         toward: grip.toward,
@@ -239,7 +250,9 @@ fn Kitchen.follow_grip(edit self) {
       })
     }
     :glass(index) => {
-      @lemonade.move_glass(index, next_floor(@lemonade.glasses, index, grip.toward))
+      floor = next_floor(@lemonade.glasses, index, grip.toward)
+      if floor != @place_of(grip.handle) and @straw.stands_in(index) { @straw.stop_springing() }
+      @lemonade.move_glass(index, floor)
       @straw.bend(@lemonade.glasses, none)
     }
   }

@@ -18,7 +18,11 @@ pub const tick_seconds = 1.0 / F64(ticks_a_second)
 
 pub fn point(x: F64, y: F64) -> Point { Point { x, y } }
 
-// The nearest place that the straw can be, which is in sight and above the table.
+// The straw stays between these corners, where it's in sight and above the table.
+pub const top_left = point(16.0, 16.0)
+pub const bottom_right = point(width - 16.0, table_top - 10.0)
+
+// The nearest place that the straw can be.
 pub fn within_reach(place: Point) -> Point {
-  point(place.x.clamp(16.0, width - 16.0), place.y.clamp(16.0, table_top - 10.0))
+  point(place.x.clamp(top_left.x, bottom_right.x), place.y.clamp(top_left.y, bottom_right.y))
 }

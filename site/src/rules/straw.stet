@@ -5,6 +5,7 @@ import ./glass { Glass }
 import ./opening { Cover, Opening }
 import ./room { Point, point }
 import ./tube { Both, End }
+import ./turning { Turned }
 
 // An end that's put in a glass stands upright there, and goes wherever the glass goes. `offset` is
 // from the middle of that glass's floor to the tip.
@@ -18,6 +19,8 @@ pub type Straw {
   seats: Both<Seat?> = Both { star: none, heart: none },
   pub readonly is_resting: Bool = false,
   change: Change? = none,
+  // This lasts from when she turns the straw until she next bends it.
+  turned: Turned? = none,
 }
   claim @joints.size == last_joint + 1
 
@@ -103,7 +106,8 @@ pub fn Straw.bend(edit self, glasses: [Glass], hand: Pull?) {
   var pulls = @seat_pulls(glasses)
   if free_hand is some(pull) { pulls.push(pull) }
   kink_before = bending.worst_kink(@joints)
-  @is_resting = bending.step(edit @joints, pulls) < bending.stillness
+  @is_resting =
+    bending.step(edit @joints, pulls, own_shape: @turned?.unsquashed()) < bending.stillness
 
   // Two glasses can pull hard enough to kink the straw between them, so an end that she isn't
   // holding slips.
@@ -125,20 +129,56 @@ pub fn Straw.settle(edit self, glasses: [Glass]) {
 }
 
 fn Straw.seat_pulls(self, glasses: [Glass]) -> List<Pull> {
-  End.all.flat_map(end => @seats.at(end)?.pulls(end, glasses) else [])
-}
+  var pulls = List<Pull>()
+  for end in End.all {
+    seat = @seats.at(end) else continue
 
-// Turns the whole straw clockwise about its middle, which takes its ends out of their glasses.
-pub fn Straw.turn(edit self, radians: F64) {
-  middle = curve.middle(@joints)
-  for edit joint in @joints {
-    joint = middle + (joint - middle).rotate(point(radians.cos(), radians.sin()))
+    // She may have left it leaning over the rim, and it comes back just so.
+    if @turned is some(turned) and turned.is_back_in(end, glasses[seat.glass]) { continue }
+    pulls.append(seat.pulls(end, glasses))
   }
 
-  _ = bending.step(edit @joints, [])
+  pulls
+}
+
+// The shape that the straw springs back to, once it's been turned.
+pub spec fn Straw.remembered(self) -> List<Point>? { @turned?.shape }
+
+// Turns the whole straw clockwise about its middle, which takes its ends out of their glasses.
+pub fn Straw.turn(edit self, radians: F64, glasses: [Glass]) {
+  claim identical(@remembered(), some((old @remembered()) else (old @joints)))
+
+  var turned = @turned.take() else Turned {
+    shape: @joints,
+    floors: Both { star: @floor_under(:star, glasses), heart: @floor_under(:heart, glasses) },
+  }
+
+  turned.radians += radians
+  @joints = curve.turned(@joints, radians)
+  _ = bending.step(edit @joints, [], own_shape: turned.unsquashed())
+  @turned = turned
   @seats = Both { star: none, heart: none }
   @is_resting = false
 }
+
+fn Straw.floor_under(self, end: End, glasses: [Glass]) -> Point? {
+  glasses.first_where(it => @enters(end, it))?.floor
+}
+
+// Very rarely, a loop that the walls have rolled along the straw stays there once it's turned back.
+// A shape that was turned before its kink had eased out is better left.
+pub fn Straw.undo_any_snag(edit self) {
+  turned = @turned else return
+  is_loose = End.all.all(end => @seats.at(end) is none)
+  if not (@is_resting and is_loose and turned.is_back()) { return }
+  goal = curve.fitted(turned.shape)
+  if curve.furthest_apart(goal, @joints) > link_length and bending.worst_kink(goal) == 0.0 {
+    @change = Change { goal, ticks_left: ticks_to_change }
+  }
+}
+
+// Makes the shape that the straw has now its own, however squashed it is.
+pub fn Straw.stop_springing(edit self) { @turned = none }
 
 // The shape that the straw has, or is changing to.
 pub fn Straw.shape(self) -> [Point] {
@@ -168,6 +208,7 @@ pub fn Straw.refit(edit self, take shape: List<Point>, glasses: [Glass]) -> Bool
 
 fn Straw.start_changing(edit self, take goal: List<Point>) {
   @change = Change { goal, ticks_left: ticks_to_change }
+  @stop_springing()
   @is_resting = false
 }
 
@@ -181,8 +222,10 @@ pub fn Straw.keep_changing(edit self) -> Bool {
   true
 }
 
-// Seats any loose end that has been left within a glass's outline.
+// Seats any loose end that has been left within a glass's outline. One that's still springing back
+// may only be passing through.
 pub fn Straw.seat_ends(edit self, glasses: [Glass]) {
+  if @turned is not none and not @is_resting { return }
   for end in End.all {
     tip = @tip(end)
     if @seats.at(end) is none and glasses.any(it => is_in_or_under(it, tip, glass.base_thickness)) {
@@ -204,6 +247,10 @@ fn seat_for(place: Point, glasses: [Glass]) -> Seat? {
     glass: index,
     offset: point(offset.x.clamp(-reach, reach), min(offset.y, -floor_clearance)),
   }
+}
+
+pub fn Straw.stands_in(self, index: Int) -> Bool {
+  End.all.any(end => @seats.at(end)?.glass == index)
 }
 
 fn Seat.tip(self, glasses: [Glass]) -> Point { glasses[@glass].floor + @offset }

@@ -1,8 +1,9 @@
 // Turning alone never changes the straw's shape for good.
 import math { tau }
-import ./bending { expect_a_sound_straw, furthest_move, half_an_inch }
-import ./kitchen { Kitchen, Move, Turn, make, run, somewhere }
-import ./room
+import ./bending { expect_a_sound_straw, half_an_inch }
+import ./curve { furthest_apart }
+import ./kitchen { Handle, Kitchen, Move, Turn, drag, make, run, somewhere }
+import ./room { point }
 import ./scenes { Scene }
 import ./tube { End }
 
@@ -24,7 +25,7 @@ test "five circles, with pauses, keep the chase's straw sound and bring it back"
   }
 
   run(edit toy, 1.0)
-  expect furthest_move(before, toy.straw.joints) < half_an_inch
+  expect furthest_apart(before, toy.straw.joints) < half_an_inch
 }
 
 // Turns right for this long, or left if it's negative.
@@ -49,7 +50,7 @@ fn expect_to_come_back(edit toy: Kitchen, presses: [Press], by_a_circle: Bool) {
 
   turn(edit toy, (if by_a_circle { seconds_a_circle } else { 0.0 }) - turned)
   run(edit toy, 2.0)
-  expect furthest_move(before.straw.joints, toy.straw.joints) < half_an_inch
+  expect furthest_apart(before.straw.joints, toy.straw.joints) < half_an_inch
   expect End.all.all(end => toy.opening(end).glass == before.opening(end).glass)
   expect toy.straw.is_resting
 }
@@ -69,6 +70,9 @@ test "after any play in any scene, any turns that come back restore the straw" (
 
   toy.let_go()
   toy.turning = none
+
+  // If that left it squashed, this bend makes the shape its own.
+  if moves.any(it => it is :turn(some(_))) { toy.nudge(:joint(100), point(20.0, 0.0)) }
   expect_to_come_back(edit toy, presses, by_a_circle)
 }
 
@@ -81,4 +85,115 @@ test "any scribble is restored by any turns that come back" (
   var toy = Scene.chase.lay()
   toy.bend_along(line.map(((x, y)) => room.within_reach(somewhere(x, y))))
   expect_to_come_back(edit toy, presses, by_a_circle)
+}
+
+test "a turn back that's a frame or two out still dips the star where it was" {
+  var toy = Scene.siphon.lay()
+  before = copy toy.straw.joints
+  turn(edit toy, 1.0)
+  turn(edit toy, -1.0 + F64(each(-2..=2)) / 60.0)
+  run(edit toy, 1.0)
+  expect furthest_apart(before, toy.straw.joints) < 1.0 and toy.dipped_in(:star) == 0
+}
+
+test "a squashed straw that's jiggled comes to rest, and still springs back" {
+  var toy = Scene.siphon.lay()
+  before = copy toy.straw.joints
+  for seconds in [-0.8, -0.02, 0.02, 0.8] {
+    turn(edit toy, seconds)
+    run(edit toy, 10.0)
+    expect toy.straw.is_resting
+  }
+
+  expect furthest_apart(before, toy.straw.joints) < half_an_inch
+}
+
+test "a straw that has room again has its own shape, even upside down" {
+  var toy = Scene.chase.lay()
+  from_the_star = toy.straw.joints.map(it => it - toy.straw.tip(:star))
+  turn(edit toy, seconds_a_circle / 2.0)
+  run(edit toy, 1.0)
+  upside_down = from_the_star.map(it => toy.straw.tip(:star) - it)
+  expect furthest_apart(upside_down, toy.straw.joints) < half_an_inch
+}
+
+test "a straw that she left leaning over a rim comes back leaning" {
+  var toy = Scene.siphon.lay()
+  drag(edit toy, :joint(30), 300.0, 650.0)
+  expect_to_come_back(edit toy, [], true)
+}
+
+test "a loop that the walls have rolled along the straw goes back too" {
+  var toy = Scene.seesaw.lay()
+  pulls = [none, none, some((157, point(296.13, 370.657))), some((0, point(34.219, 672.0)))]
+  for pull in pulls {
+    for _ in 0..2 { _ = toy.add_loop() }
+    for _ in 0..130 { _ = toy.tick() }
+    (joint, place) = pull else continue
+    toy.pull(:joint(joint), place)
+    toy.let_go()
+    for _ in 0..200 { _ = toy.tick() }
+  }
+
+  run(edit toy, 5.0)
+  before = copy toy.straw.joints
+  for ticks in [239, 108, 158, -351, 151, -1310] {
+    turn(edit toy, F64(ticks) * room.tick_seconds)
+    run(edit toy, 3.0)
+  }
+
+  expect furthest_apart(before, toy.straw.joints) < half_an_inch
+}
+
+// The chase's straw is squashed, and its heart has stopped in the blue glass.
+const seconds_to_blue = 0.75
+const blue_glass = Handle.glass(2)
+
+fn squashed() -> Kitchen {
+  var toy = Scene.chase.lay()
+  turn(edit toy, seconds_to_blue)
+  run(edit toy, 3.0)
+  toy
+}
+
+test "an end that stops in a glass stands up in it" {
+  heart = squashed().opening(:heart)
+  expect heart.glass == 2 and heart.outward.y > 0.99
+}
+
+type Bend = drag | arrow_key | add_loop | remove_loop | draw | move_its_glass
+
+test "bending a squashed straw gives it a new shape, which the next turn keeps" {
+  var toy = squashed()
+  match each(Bend.all) {
+    :drag => drag(edit toy, :joint(100), 700.0, 300.0)
+    :arrow_key => toy.nudge(:joint(100), point(20.0, 0.0))
+    :add_loop => expect toy.add_loop()
+    :remove_loop => expect toy.remove_loop()
+    :draw => toy.bend_along([point(600.0, 50.0), point(600.0, 400.0)])
+    :move_its_glass => toy.nudge(blue_glass, point(20.0, 0.0))
+  }
+
+  expect_to_come_back(edit toy, [Press { sixtieths: -60, ticks_paused: 240 }], false)
+  turn(edit toy, -seconds_to_blue)
+  run(edit toy, 1.0)
+  expect furthest_apart(Scene.chase.lay().straw.joints, toy.straw.joints) > 4.0 * half_an_inch
+}
+
+test "a squashed straw still springs back after another glass moves, or its own fails to" {
+  var toy = squashed()
+  (handle, down) = each((Handle.glass(0), -20.0), (blue_glass, 20.0))
+  toy.nudge(handle, point(0.0, down))
+  run(edit toy, 2.0)
+  turn(edit toy, -seconds_to_blue)
+  run(edit toy, 1.0)
+  expect furthest_apart(Scene.chase.lay().straw.joints, toy.straw.joints) < half_an_inch
+}
+
+test "a squashed straw still springs back after undoing a loop is refused" {
+  var toy = squashed()
+  expect not toy.remove_loop(joint: 0)
+  turn(edit toy, -seconds_to_blue)
+  run(edit toy, 1.0)
+  expect furthest_apart(Scene.chase.lay().straw.joints, toy.straw.joints) < half_an_inch
 }

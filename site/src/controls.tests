@@ -1,5 +1,5 @@
-import test_tabs { BrowserTab, css, wait }
-import ./helpers { amounts, drawn_straw, hold, open_toy, star_tip }
+import test_tabs { BrowserTab, becomes_true, css, wait }
+import ./helpers { amounts, drawn_straw, hold, numbers, open_toy, star_tip }
 import ./rules/bending { half_an_inch }
 import ./rules/curve { furthest_apart }
 
@@ -199,4 +199,29 @@ test "a button is held for just as long as anything is holding it" (changes: [Wa
 
     expect tab.attribute(blow_button, "aria-pressed") == "{not down.is_empty()}"
   }
+}
+
+const thumb_button = "Thumb on the heart end"
+const sip_button = "Sip from the heart end"
+
+fn is_pressed(tab: BrowserTab, button: Str) -> Bool {
+  tab.attribute(button, "aria-pressed") == "true"
+}
+
+fn in_the_straw(tab: BrowserTab) -> Int { numbers(tab, ".tally dd")[1] }
+
+test "a second finger puts a thumb on while she sips, and it keeps the lemonade in" {
+  tab = open_toy()
+  tab.finger_down(sip_button, 20.0, 20.0)
+  wait(500ms)
+  tab.finger_down(thumb_button, 20.0, 20.0, finger: 2)
+  tab.finger_up(finger: 2)
+  expect is_pressed(tab, thumb_button) and is_pressed(tab, sip_button)
+  expect becomes_true(3s, () => in_the_straw(tab) >= 100)
+  tab.finger_up()
+  wait(5s)
+  expect 90 <= in_the_straw(tab) <= 130 and tab.count(css(".thumb")) == 1
+  tab.tap(thumb_button)
+  wait(200ms)
+  expect not is_pressed(tab, thumb_button) and tab.count(css(".thumb")) == 0
 }

@@ -1,5 +1,5 @@
 import test_tabs { BrowserTab, becomes_true, css, wait }
-import ./helpers { amounts, drawn_straw, hold, numbers, open_toy, star_tip }
+import ./helpers { amounts, drawn_straw, hold, numbers, open_toy, picture, star_tip }
 import ./rules/bending { half_an_inch }
 import ./rules/curve { furthest_apart }
 
@@ -224,4 +224,48 @@ test "a second finger puts a thumb on while she sips, and it keeps the lemonade 
   tab.tap(thumb_button)
   wait(200ms)
   expect not is_pressed(tab, thumb_button) and tab.count(css(".thumb")) == 0
+}
+
+type Tap = finger | sliding_finger | mouse | letter | space | enter | screen_reader
+
+fn Tap.on_thumb(self, tab: BrowserTab) {
+  match self {
+    :finger | :sliding_finger => {
+      tab.finger_down(thumb_button, 20.0, 20.0, finger: 2)
+      if self == :sliding_finger { tab.finger_move(thumb_button, 80.0, -90.0, finger: 2) }
+      tab.finger_up(finger: 2)
+    }
+    :mouse => tab.click(thumb_button)
+    :letter | :space | :enter => {
+      key = if self == :letter { "l" } else { @name }
+      tab.focus(thumb_button)
+      tab.key_down(key)
+      tab.key_repeat(key)
+      tab.key_up(key)
+    }
+    :screen_reader => tab.fire_event(thumb_button, "click")
+  }
+}
+
+type OtherFinger = lifted | sipping | dragging
+
+test "any press changes Thumb just once, and another finger carries on" {
+  set_time_limit(3m)
+  other = each(OtherFinger.all)
+  tab = open_toy(scene: "Chase")
+  if other == :sipping { tab.finger_down(sip_button, 20.0, 20.0) }
+  if other == :dragging { tab.finger_down(picture, 125.0, 130.0) }
+  for tap in Tap.all {
+    for is_on in [true, false] {
+      tap.on_thumb(tab)
+      expect (tap, is_pressed(tab, thumb_button)) == (tap, is_on)
+    }
+  }
+
+  expect is_pressed(tab, sip_button) == (other == :sipping)
+  if other == :dragging {
+    tab.finger_move(picture, 125.0, 230.0)
+    wait(1s)
+    expect star_tip(tab).1.is_near(230.0, 2.0)
+  }
 }

@@ -50,7 +50,7 @@ button {
 }
 
 button :global(svg) { width: 22px; height: 22px; }
-button.hold { touch-action: none; }
+button.any-finger { touch-action: none; }
 
 button[aria-pressed="true"] {
   translate: 0 3px;

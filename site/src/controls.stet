@@ -43,21 +43,31 @@ view EndControls(end: End) {
     <HoldButton hold={:sip(end)} label="Sip from the {end.name} end">
       <Icon name={icons.cup_soda}/>"Sip"
     </HoldButton>
-    <button
-      aria-label="Thumb on the {end.name} end"
-      aria-pressed={hands.thumbs.at(end)}
-      aria-keyshortcuts={keys.for_thumb(end)}
-      on.click={hands.toggle_thumb(end)}
-    >
-      <Icon name={icons.thumbs_up}/>"Thumb"<kbd>{keys.for_thumb(end)}</kbd>
-    </button>
+    <ThumbButton end={end}/>
   </div>
+}
+
+// A second finger makes no click, so this acts as a pointer goes down. The only clicks that count
+// are those with no pointer, as from a key or a screen reader. A held Enter would repeat them.
+view ThumbButton(end: End) {
+  <button
+    class="any-finger"
+    aria-label="Thumb on the {end.name} end"
+    aria-pressed={hands.thumbs.at(end)}
+    aria-keyshortcuts={keys.for_thumb(end)}
+    on.pointerdown={if event.button == 0 { hands.toggle_thumb(end) }}
+    on.contextmenu={event.prevent_default()}
+    on.keydown={if event.repeat and event.key == "Enter" { event.prevent_default() }}
+    on.click={if event.click_count == 0 { hands.toggle_thumb(end) }}
+  >
+    <Icon name={icons.thumbs_up}/>"Thumb"<kbd>{keys.for_thumb(end)}</kbd>
+  </button>
 }
 
 // The empty `on.pointermove` makes the button hear a release even if the pointer has slid off it.
 view HoldButton(hold: Hold, label: Str, children: view()) {
   <button
-    class="hold"
+    class="any-finger"
     aria-label={label}
     aria-pressed={hands.is_held(hold)}
     aria-keyshortcuts={keys.for_hold(hold)}

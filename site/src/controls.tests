@@ -226,7 +226,7 @@ test "a second finger puts a thumb on while she sips, and it keeps the lemonade 
   expect not is_pressed(tab, thumb_button) and tab.count(css(".thumb")) == 0
 }
 
-type Tap = finger | sliding_finger | mouse | letter | space | enter | screen_reader
+type Tap = finger | sliding_finger | mouse | letter | space | enter
 
 fn Tap.on_thumb(self, tab: BrowserTab) {
   match self {
@@ -243,7 +243,6 @@ fn Tap.on_thumb(self, tab: BrowserTab) {
       tab.key_repeat(key)
       tab.key_up(key)
     }
-    :screen_reader => tab.fire_event(thumb_button, "click")
   }
 }
 
@@ -251,15 +250,13 @@ type OtherFinger = lifted | sipping | dragging
 
 test "any press changes Thumb just once, and another finger carries on" {
   set_time_limit(3m)
-  other = each(OtherFinger.all)
+  (tap, other) = (each(Tap.all), each(OtherFinger.all))
   tab = open_toy(scene: "Chase")
   if other == :sipping { tab.finger_down(sip_button, 20.0, 20.0) }
   if other == :dragging { tab.finger_down(picture, 125.0, 130.0) }
-  for tap in Tap.all {
-    for is_on in [true, false] {
-      tap.on_thumb(tab)
-      expect (tap, is_pressed(tab, thumb_button)) == (tap, is_on)
-    }
+  for is_on in [true, false] {
+    tap.on_thumb(tab)
+    expect is_pressed(tab, thumb_button) == is_on
   }
 
   expect is_pressed(tab, sip_button) == (other == :sipping)

@@ -15,9 +15,9 @@ import ./sound { SoundSwitch }
 import ./stage { Stage }
 import ./tally { Tally }
 
-// Lemonade is made only by laying a scene, and every method of a Kitchen keeps its total.
-claim never uses Lemonade.new except [play.lay]
-claim never uses play.lay except [start]
+// Once the page is open, lemonade is made only by Start over.
+claim never uses Lemonade.new except [play.start_over]
+claim never uses play.start_over except [start_over]
 
 // Only finished tricks are saved.
 claim never uses Storage.set except [scorecard.award]
@@ -43,21 +43,30 @@ view Header() {
       aria-label="Scenes"
       items={Scene.all}
       selected={play.scene}
-      on.select={start(value)}
+      on.select={go_to(value)}
     >
       view label(scene) { {scene.title} }
     </tabs.Tabs>
-    <button class="ghost" aria-label="Start over" on.click={start(play.scene)}>
+    <button class="ghost" aria-label="Start over" on.click={start_over()}>
       <Icon name={icons.undo_2}/><span class="wide-only">"Start over"</span>
     </button>
     <SoundSwitch/>
   </header>
 }
 
-// Nothing that was under way carries over, since the new table may not even have the same glasses.
-fn start(scene: Scene) {
+fn go_to(scene: Scene) {
+  let_go_of_everything()
+  play.go_to(scene)
+}
+
+fn start_over() {
+  let_go_of_everything()
+  play.start_over()
+}
+
+// Nothing that she's holding carries over, since the next table may not even have the same glasses.
+fn let_go_of_everything() {
   pointer.cancel()
   pencil.put_down()
   hands.take_away()
-  play.lay(scene)
 }

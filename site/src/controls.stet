@@ -53,12 +53,12 @@ view ThumbButton(end: End) {
   <button
     class="any-finger"
     aria-label="Thumb on the {end.name} end"
-    aria-pressed={hands.thumbs.at(end)}
+    aria-pressed={play.toy.thumbs.at(end)}
     aria-keyshortcuts={keys.for_thumb(end)}
-    on.pointerdown={if event.button == 0 { hands.toggle_thumb(end) }}
+    on.pointerdown={if event.button == 0 { play.toggle_thumb(end) }}
     on.contextmenu={event.prevent_default()}
     on.keydown={if event.repeat and event.key == "Enter" { event.prevent_default() }}
-    on.click={if event.click_count == 0 { hands.toggle_thumb(end) }}
+    on.click={if event.click_count == 0 { play.toggle_thumb(end) }}
   >
     <Icon name={icons.thumbs_up}/>"Thumb"<kbd>{keys.for_thumb(end)}</kbd>
   </button>

@@ -1,6 +1,6 @@
-// Which controls are being held, and which ends have a thumb on them.
+// Which controls are being held.
 import ./rules/kitchen { Breath, Turn }
-import ./rules/tube { Both, End }
+import ./rules/tube { End }
 
 // Something that she does for only as long as its button or key is down.
 pub type Hold = blow(End) | sip(End) | turn(Turn)
@@ -14,7 +14,6 @@ data Press { hold: Hold, holder: Holder }
 const moment = 500ms
 
 var held: List<Press> = []
-pub var thumbs = Both { star: false, heart: false }
 
 pub fn is_held(hold: Hold) -> Bool { @held.any(it => it.hold == hold) }
 
@@ -33,12 +32,7 @@ pub action hold_for_a_moment(hold: Hold) {
   release(:click(hold))
 }
 
-pub fn toggle_thumb(end: End) { @thumbs.at(end) = not @thumbs.at(end) }
-
-pub fn take_away() {
-  @held = []
-  @thumbs = Both { star: false, heart: false }
-}
+pub fn take_away() { @held = [] }
 
 // She has one mouth, so only the latest breath counts.
 pub fn breath() -> Breath? {

@@ -34,7 +34,7 @@ pub fn press(event: KeyEvent) {
     hands.press(hold, :key(event.code))
   }
 
-  if End.all.first_where(it => for_thumb(it) == letter) is some(end) { hands.toggle_thumb(end) }
+  if End.all.first_where(it => for_thumb(it) == letter) is some(end) { play.toggle_thumb(end) }
 }
 
 pub fn release(event: KeyEvent) { hands.release(:key(event.code)) }

@@ -1,10 +1,11 @@
-// The toy that's on the page, and the clock that runs it.
+// Each scene's table, and the clock that runs the one that's on the page.
 import widgets/toasts
 import ./hands
 import ./rules/kitchen { Handle }
 import ./rules/room { Point }
 import ./rules/scenes { Scene }
-import ./rules/tricks { Judge }
+import ./rules/tables { Tables }
+import ./rules/tube { End }
 import ./scorecard
 
 // A hidden tab gets no frames, so a long gap counts as this many milliseconds.
@@ -12,24 +13,19 @@ const longest_frame = 100.0
 
 const refusal_time = 4s
 
-const first_table = Scene.chase.lay()
+const first_tables = Tables()
 
-pub var scene = Scene.chase
-pub var toy = first_table
-var judge = Judge()
+var all_tables = first_tables
 
-// No proof can stop this file from swapping the toy for one that it kept from another scene.
+pub live scene = @all_tables.scene
+pub live toy = @all_tables.of(@scene).toy
+pub live is_free_play = @all_tables.of(@scene).is_free_play
+
+// What a scene lays isn't proved to come to the total in its row.
 tested claim @toy.lemonade.total == @scene.total
 
-// Once this is true, the scene's own hint no longer applies.
-pub var is_free_play = false
-
-pub fn lay(chosen: Scene) {
-  @scene = chosen
-  @toy = chosen.lay()
-  @judge = Judge()
-  @is_free_play = false
-}
+pub fn go_to(chosen: Scene) { @all_tables.go_to(chosen) }
+pub fn start_over() { @all_tables.start_over() }
 
 task run_the_clock {
   var last_frame = await Window.next_frame(), seconds_owed = 0.0
@@ -45,32 +41,36 @@ task run_the_clock {
 }
 
 fn tick() {
-  @toy.thumbs = hands.thumbs
-  @toy.breath = hands.breath()
-  @toy.turning = hands.turning()
-  events = @toy.tick()
-  for trick in @judge.watch(@toy, events) { scorecard.award(trick) }
-  if @scene.is_played_out(@toy) { @is_free_play = true }
+  for trick in @all_tables.tick(hands.breath(), hands.turning()) { scorecard.award(trick) }
 }
 
-pub fn pull(handle: Handle, toward: Point) { @toy.pull(handle, toward) }
-pub fn nudge(handle: Handle, move: Point) { @toy.nudge(handle, move) }
-pub fn mop_up() { @toy.is_mopping = true }
-pub fn let_go() { @toy.let_go() }
-pub fn bend_along(line: [Point]) { @toy.bend_along(line) }
+pub fn pull(handle: Handle, toward: Point) {
+  @all_tables.play((edit it) => it.pull(handle, toward))
+}
+
+pub fn nudge(handle: Handle, move: Point) { @all_tables.play((edit it) => it.nudge(handle, move)) }
+pub fn mop_up() { @all_tables.play((edit it) => it.is_mopping = true) }
+pub fn let_go() { @all_tables.play((edit it) => it.let_go()) }
+pub fn bend_along(line: [Point]) { @all_tables.play((edit it) => it.bend_along(line)) }
+
+pub fn toggle_thumb(end: End) {
+  @all_tables.play((edit it) => it.thumbs.at(end) = not it.thumbs.at(end))
+}
 
 pub fn add_loop(joint: Int? = none) {
-  if not @toy.add_loop(joint: joint) {
+  if not @all_tables.play((edit it) => it.add_loop(joint: joint)) {
     refuse("There's no slack for another loop. Bring the ends closer together.")
   }
 }
 
 pub fn remove_loop() {
-  if not @toy.remove_loop() { refuse("There's no loop that will come undone.") }
+  if not @all_tables.play((edit it) => it.remove_loop()) {
+    refuse("There's no loop that will come undone.")
+  }
 }
 
 pub fn toggle_loop(joint: Int) {
-  if not @toy.remove_loop(joint: joint) { add_loop(joint: joint) }
+  if not @all_tables.play((edit it) => it.remove_loop(joint: joint)) { add_loop(joint: joint) }
 }
 
 // Pressing again while a reason is showing doesn't stack up copies of it.

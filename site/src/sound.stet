@@ -22,6 +22,7 @@ fn toggle() {
 
 task listen {
   run while @is_on
+  restart on play.scene
 
   loop {
     amounts_before = play.toy.lemonade.glasses.map(it => it.amount)

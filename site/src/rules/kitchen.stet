@@ -168,7 +168,19 @@ pub fn Kitchen.pull(edit self, handle: Handle, toward: Point) {
 }
 
 pub fn Kitchen.let_go(edit self) {
-  if edit @grip is some(grip) { grip.ticks_left = follow_through }
+  if edit @grip is some(grip) and grip.ticks_left is none { grip.ticks_left = follow_through }
+}
+
+// She lets go of everything, but leaves her thumbs on.
+pub fn Kitchen.leave(edit self) {
+  @let_go()
+  @breath = none
+  @turning = none
+}
+
+// The two are the same in all but what she's holding.
+pub spec fn Kitchen.is_laid_like(self, other: Kitchen) -> Bool {
+  identical(self, Kitchen { ..other, grip: @grip, breath: @breath, turning: @turning })
 }
 
 // Nudges add up, even if they come faster than the thing can move. It may be blocked, though, so

@@ -1,5 +1,5 @@
-import test_tabs { css, wait }
-import ./helpers { amounts, drag, hold, open_toy, picture, place_of_glass }
+import test_tabs { BrowserTab, css, wait }
+import ./helpers { amounts, drag, hold, open_toy, picture, place_of_glass, star_tip }
 
 with test_tabs
 
@@ -128,4 +128,29 @@ test "Enter on the straw does as a double click does" {
   expect not tab.is_visible("There's no loop that will come undone.")
   tab.click("Unloop")
   expect tab.is_visible("There's no loop that will come undone.")
+}
+
+fn drag_up(tab: BrowserTab, x: F64, y: F64, distance: F64, by_finger: Bool) {
+  if not by_finger { return drag(tab, (x, y), (x, y - distance)) }
+  tab.finger_down(picture, x, y)
+  tab.finger_move(picture, x, y - distance)
+  tab.finger_up()
+  wait(1500ms)
+}
+
+test "the middle of a seesaw's glass lifts the glass, and its star lifts the end out" {
+  set_time_limit(3m)
+  on_a_phone = each(false, true)
+  tab = open_toy(scene: "Seesaw")
+  if on_a_phone { tab.resize(390, 800) }
+  drag_up(tab, 170.0, 462.0, 100.0, on_a_phone)
+  expect place_of_glass(tab, 1) == "translate(170 442)"
+  for key in ["s", "k"] {
+    hold(tab, key, 1s)
+    expect tab.has_text(css(".caption"), "It's under the lemonade!")
+  }
+
+  expect amounts(tab)[2] > 110
+  drag_up(tab, 139.0, 418.0, 200.0, on_a_phone)
+  expect place_of_glass(tab, 1) == "translate(170 442)" and star_tip(tab).1.is_near(240.0, 2.0)
 }

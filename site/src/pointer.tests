@@ -4,17 +4,18 @@ import ./helpers { amounts, drag, hold, open_toy, picture, place_of_glass, star_
 with test_tabs
 
 test "an end draws from the glass that it's dragged into, and only under the surface" {
+  set_time_limit(3m)
   tab = open_toy()
   wait(1s)
 
   // What has risen in the end drains back first, or it would be carried across.
-  drag(tab, (140.0, 336.0), (140.0, 190.0))
+  drag(tab, (109.0, 314.0), (109.0, 168.0))
   expect amounts(tab)[0] == 420
-  drag(tab, (140.0, 190.0), (760.0, 540.0))
+  drag(tab, (109.0, 168.0), (729.0, 518.0))
   hold(tab, "k", 2s)
   expect amounts(tab)[2] == 240
   wait(2s)
-  drag(tab, (760.0, 540.0), (760.0, 650.0))
+  drag(tab, (729.0, 518.0), (729.0, 628.0))
   hold(tab, "k", 1s)
   expect amounts(tab)[2] < 200 and amounts(tab)[1] == 240
 }

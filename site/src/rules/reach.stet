@@ -7,9 +7,22 @@ import ./tube { End }
 const charm_radius = 17.0
 const straw_radius = 10.0
 
+// On a glass that holds an end, a press may miss by only this much, which leaves most of the glass
+// to be pressed.
+const charm_slop_on_a_glass = 20.0
+const straw_slop_on_a_glass = 2.0
+
+// A glass includes its walls, and the number under it.
+const wall_thickness = 6.0
+const number_depth = 40.0
+
 // `slop` is how far a press may miss by. An end comes before the rest of the straw, and the straw
 // before a glass or its books.
 pub fn handle_at(toy: Kitchen, place: Point, slop: F64) -> Handle? {
+  if holder_at(toy, place) is some(index) {
+    return handle_over_glass(toy, place, slop) else :glass(index)
+  }
+
   if end_near(toy, place, charm_radius + slop) is some(end) { return :joint(joint_of(end)) }
   if joint_near(toy, place, slop) is some(joint) { return :joint(movable_joint(toy, joint)) }
   index = try toy.lemonade.glasses.find_where(
@@ -18,9 +31,34 @@ pub fn handle_at(toy: Kitchen, place: Point, slop: F64) -> Handle? {
   :glass(index)
 }
 
+// The glass that's at this place, if it holds an end.
+fn holder_at(toy: Kitchen, place: Point) -> Int? {
+  End.all.filter_map(end => toy.opening(end).glass).first_where(index => {
+    cup = toy.lemonade.glasses[index]
+    cup.left() - wall_thickness <= place.x <= cup.right() + wall_thickness
+      and cup.rim() <= place.y <= cup.floor.y + number_depth
+  })
+}
+
+// What a press is right on comes before a charm that it has only just missed.
+fn handle_over_glass(toy: Kitchen, place: Point, slop: F64) -> Handle? {
+  end = try End.all.min_by(it => (toy.opening(it).charm() - place).length())
+  miss = (toy.opening(end).charm() - place).length() - charm_radius
+  if miss > 0.0 and joint_near(toy, place, slop) is some(joint) { return :joint(joint) }
+  if miss <= min(slop, charm_slop_on_a_glass) { :joint(joint_of(end)) } else { none }
+}
+
+// She can't reach through a glass to the end that's inside it.
 pub fn joint_near(toy: Kitchen, place: Point, slop: F64) -> Int? {
-  nearest = try toy.straw.joints.find_min_by(joint => (joint - place).length())
-  if (toy.straw.joints[nearest] - place).length() <= straw_radius + slop { nearest } else { none }
+  if holder_at(toy, place) is none { return nearest_within(toy.straw.joints, place, slop) }
+  front = toy.straw.in_front_of(toy.lemonade.glasses)
+  clear_of_rims = toy.straw.joints[front.from + 1..max(front.to, front.from + 1)]
+  front.from + 1 + (try nearest_within(clear_of_rims, place, straw_slop_on_a_glass))
+}
+
+fn nearest_within(joints: [Point], place: Point, slop: F64) -> Int? {
+  nearest = try joints.find_min_by(joint => (joint - place).length())
+  if (joints[nearest] - place).length() <= straw_radius + slop { nearest } else { none }
 }
 
 fn end_near(toy: Kitchen, place: Point, within: F64) -> End? {

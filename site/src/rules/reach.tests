@@ -33,11 +33,13 @@ test "a press on straw that passes in front of a glass takes that straw, even if
   var toy = Scene.seesaw.lay()
   index = each(0, 1)
   cup = toy.lemonade.glasses[index]
-  drag(edit toy, :joint(70), cup.floor.x - 20.0, cup.floor.y - 70.0)
+  drag(edit toy, :joint(70), cup.floor.x, cup.floor.y - 70.0)
   for slop in slops {
     for joint in 66..=74 {
-      expect cup.surrounds(toy.straw.joints[joint])
-      expect handle_at(toy, toy.straw.joints[joint], slop) == :joint(joint)
+      place = toy.straw.joints[joint]
+      is_behind_the_star = (place - point(139.0, 517.5)).length() < 17.0
+      expect cup.surrounds(place)
+      expect handle_at(toy, place, slop) == :joint(if is_behind_the_star { 0 } else { joint })
     }
   }
 }

@@ -1,5 +1,6 @@
 // The straw's shape, and which glasses its ends are standing in.
 import ./bending { Pull, last_joint, link_length }
+import ./coils { Stretch }
 import ./curve
 import ./glass { Glass }
 import ./opening { Cover, Opening }
@@ -89,6 +90,18 @@ fn Straw.enters(self, end: End, into: Glass) -> Bool {
   }
 
   false
+}
+
+// All of the straw passes in front of the glasses, but for an end that has come in over a rim.
+pub fn Straw.in_front_of(self, glasses: [Glass]) -> Stretch {
+  Stretch { from: @first_in_front(:star, glasses), to: @first_in_front(:heart, glasses) }
+}
+
+fn Straw.first_in_front(self, end: End, glasses: [Glass]) -> Int {
+  cup = glasses.first_where(it => @enters(end, it)) else return joint_of(end)
+  var inset = 0
+  while cup.surrounds(@joints[joint_of(end, inset: inset)]) { inset += 1 }
+  joint_of(end, inset: inset)
 }
 
 // Bends the straw for a tick, toward its seats and toward the hand that's pulling it.

@@ -1,6 +1,6 @@
 // These read the drawing back.
 import test_tabs { BrowserTab, css, wait }
-import ./helpers { hold, open_toy }
+import ./helpers { drag, hold, open_toy }
 
 with test_tabs
 
@@ -43,4 +43,16 @@ test "falling drops and puddles are drawn in their own colors" {
   expect drops > 0 and tab.count(css(".drop[stroke='{blue}']")) == drops
   puddles = tab.count(css(".puddle"))
   expect puddles > 0 and tab.count(css(".puddle[fill='{blue}']")) == puddles
+}
+
+// What's drawn later covers what was drawn earlier.
+const straw_behind_glass = css(".straw-body:has(~ #glass-1)")
+const straw_in_front = css("#glass-1 ~ .straw-body:not(:has(~ [id^='glass-']))")
+
+test "the middle of the straw passes in front of a glass" {
+  tab = open_toy(scene: "Snail")
+  drag(tab, (600.0, 410.0), (600.0, 620.0))
+  expect tab.count(straw_behind_glass) == 0
+  glass = tab.bounding_box(css("#glass-3"))
+  expect tab.bounding_boxes(straw_in_front).any(it => it.overlaps(glass))
 }

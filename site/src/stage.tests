@@ -56,3 +56,19 @@ test "the middle of the straw passes in front of a glass" {
   glass = tab.bounding_box(css("#glass-3"))
   expect tab.bounding_boxes(straw_in_front).any(it => it.overlaps(glass))
 }
+
+test "the only straw that's drawn behind a glass is an end that has come over its rim" {
+  set_time_limit(3m)
+  (scene, star_glass, heart_glass) =
+    each(("Siphon", some(1), none), ("Seesaw", some(1), some(3)), ("Chase", none, some(3)))
+
+  tab = open_toy(scene: scene)
+  if scene == "Chase" { drag(tab, (1055.0, 398.0), (630.0, 600.0)) }
+  holders = [star_glass, heart_glass].filter_map(it => tab.bounding_box(css("#glass-{try it}")))
+  behind = tab.bounding_boxes(straw_behind_glass)
+  expect behind.all(piece => holders.any(it => piece.overlaps(it) and piece.y > it.y - 20.0))
+  expect holders.all(it => behind.any(piece => piece.overlaps(it)))
+  for piece in tab.bounding_boxes(straw_in_front) {
+    expect not holders.any(it => piece.overlaps(it) and piece.y + piece.height > it.y + 20.0)
+  }
+}

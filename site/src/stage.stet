@@ -6,7 +6,7 @@ import ./picture/end_art { Child, Marker, Thumb }
 import ./picture/glass_art { GlassBack, GlassFront }
 import ./picture/paint { xy }
 import ./picture/spill_art { Falling, Puddles, Rising, Sponge }
-import ./picture/straw_art { StrawArt }
+import ./picture/straw_art { StrawBacking, StrawPart, StrawShadow }
 import ./play
 import ./pointer
 import ./rules/glass { Glass }
@@ -19,6 +19,7 @@ const links_a_foot = 25
 
 pub view Stage() {
   live ends = Both { star: play.toy.opening(:star), heart: play.toy.opening(:heart) }
+  live front = play.toy.straw.in_front_of(play.toy.lemonade.glasses)
 
   <svg
     class="stage cursor-{pointer.cursor().name}"
@@ -38,13 +39,22 @@ pub view Stage() {
     for end in End.all {
       if @ends.at(end).cover is :blowing | :sipping { <Child at={@ends.at(end)}/> }
     }
-    <StrawArt joints={play.toy.straw.joints} slugs={play.toy.lemonade.tube.slugs}/>
+    <StrawShadow joints={play.toy.straw.joints}/>
+    <StrawBetween from={joint_of(:star)} to={@front.from}/>
+    <StrawBetween from={@front.to} to={joint_of(:heart)}/>
     for index, cup in play.toy.lemonade.glasses key index {
       <Movable handle={:glass(index)} id="glass-{index + 1}" aria-label={describe(cup, index)}>
         <GlassFront cup={cup}/>
       </Movable>
     }
     <Rising bubbles={play.toy.bubbles.rising} glasses={play.toy.lemonade.glasses}/>
+    <StrawBacking
+      joints={play.toy.straw.joints}
+      from={@front.from}
+      to={@front.to}
+      glasses={play.toy.lemonade.glasses}
+    />
+    <StrawBetween from={@front.from} to={@front.to}/>
     for end in End.all {
       if @ends.at(end).cover == :thumb { <Thumb at={@ends.at(end)}/> }
       <Movable handle={:joint(joint_of(end))} aria-label="The {end.name} end">
@@ -59,6 +69,15 @@ pub view Stage() {
       <polyline class="pencil-line" points={pencil.line.map(xy).join(" ")}/>
     }
   </svg>
+}
+
+view StrawBetween(from: Int, to: Int) {
+  <StrawPart
+    joints={play.toy.straw.joints}
+    slugs={play.toy.lemonade.tube.slugs}
+    from={from}
+    to={to}
+  />
 }
 
 // A place where the keyboard can take hold of the straw. It shows only while it has the focus.

@@ -1,5 +1,5 @@
 // These read the drawing back.
-import test_tabs { BrowserTab, css, wait }
+import test_tabs { BoundingBox, BrowserTab, css, wait }
 import ./helpers { drag, hold, open_toy }
 
 with test_tabs
@@ -49,12 +49,18 @@ test "falling drops and puddles are drawn in their own colors" {
 const straw_behind_glass = css(".straw-body:has(~ #glass-1)")
 const straw_in_front = css("#glass-1 ~ .straw-body:not(:has(~ [id^='glass-']))")
 
+// An upright piece's own box has no width, and so would overlap nothing.
+fn pieces_of(tab: BrowserTab, straw: Str) -> List<BoundingBox> {
+  tab.bounding_boxes(straw).map(it => BoundingBox { ..it, width: max(it.width, 1.0) })
+}
+
 test "the middle of the straw passes in front of a glass" {
   tab = open_toy(scene: "Snail")
   drag(tab, (600.0, 410.0), (600.0, 620.0))
   expect tab.count(straw_behind_glass) == 0
   glass = tab.bounding_box(css("#glass-3"))
-  expect tab.bounding_boxes(straw_in_front).any(it => it.overlaps(glass))
+  expect pieces_of(tab, straw_in_front).any(it => it.overlaps(glass))
+  expect tab.bounding_box(css("#glass-5 ~ .straw-backing")).overlaps(glass)
 }
 
 test "the only straw that's drawn behind a glass is an end that has come over its rim" {
@@ -65,10 +71,10 @@ test "the only straw that's drawn behind a glass is an end that has come over it
   tab = open_toy(scene: scene)
   if scene == "Chase" { drag(tab, (1055.0, 398.0), (630.0, 600.0)) }
   holders = [star_glass, heart_glass].filter_map(it => tab.bounding_box(css("#glass-{try it}")))
-  behind = tab.bounding_boxes(straw_behind_glass)
+  behind = pieces_of(tab, straw_behind_glass)
   expect behind.all(piece => holders.any(it => piece.overlaps(it) and piece.y > it.y - 20.0))
   expect holders.all(it => behind.any(piece => piece.overlaps(it)))
-  for piece in tab.bounding_boxes(straw_in_front) {
+  for piece in pieces_of(tab, straw_in_front) {
     expect not holders.any(it => piece.overlaps(it) and piece.y + piece.height > it.y + 20.0)
   }
 }

@@ -1,4 +1,4 @@
-// Draws a glass in two layers, so that the straw can stand between them.
+// Draws a glass in two layers, so that an end of the straw can stand between them.
 import ../rules/glass { Glass }
 import ../rules/kitchen { lowest_floor }
 import ../rules/room

@@ -1,5 +1,6 @@
 path { fill: none; }
 .straw-shadow { stroke: #1c4d5514; stroke-width: 19; translate: 9px 13px; }
+.straw-backing { stroke: #cdeae4; stroke-width: 19; }
 .straw-body { stroke: #ffffff94; stroke-width: 19; }
 .slug { stroke-width: 14; }
 .pulp { stroke: #ffffffc0; stroke-width: 4.5; stroke-linecap: round; }

@@ -1,12 +1,12 @@
 // Draws the straw and what's in it. It's drawn a section at a time from the star end, so that where
 // it crosses itself, one part is seen to lie over the other.
 import ../rules/curve
+import ../rules/glass { Glass }
 import ../rules/room { Point }
 import ../rules/tube { Slug, in_drops }
 import ./paint { color_of, xy }
 
 const section_length = 10
-const section_count = tube.length_in_drops / section_length
 const radius = 9.5
 
 // Each drop is drawn this far over the one before, so that no seam shows between them.
@@ -18,26 +18,52 @@ const pulp_margin = 0.3
 // A stretch of lemonade that's all one color.
 data Piece { from: F64, to: F64, color: (Int, Int, Int) }
 
-pub view StrawArt(joints: [Point], slugs: [Slug]) {
+pub view StrawShadow(joints: [Point]) {
   <path class="straw-shadow" d={along(joints, 0.0, F64(tube.length_in_drops))}/>
-  for section in 0..section_count {
-    <Section joints={joints} slugs={slugs} from={F64(section * section_length)}/>
+}
+
+// Blots out any glass that's behind part of the straw. Lemonade that showed through would look as
+// if the straw lay in it.
+pub view StrawBacking(joints: [Point], from: Int, to: Int, glasses: [Glass]) {
+  live middle = along(joints, F64(from), F64(to))
+
+  <clipPath id="over-glasses">
+    for index, cup in glasses key index {
+      <rect
+        x={cup.left() - glass.wall_thickness}
+        y={cup.rim() - glass.wall_thickness}
+        width={2.0 * (glass.half_width + glass.wall_thickness)}
+        height={glass.height + glass.base_thickness + glass.wall_thickness + 1.0}
+      />
+    }
+  </clipPath>
+  <path class="straw-backing" d={@middle} clip-path="url(#over-glasses)"/>
+}
+
+// The part of the straw between two joints.
+pub view StrawPart(joints: [Point], slugs: [Slug], from: Int, to: Int) {
+  for section in from / section_length..to.ceil_div(section_length) {
+    <Section
+      joints={joints}
+      slugs={slugs}
+      from={F64(max(section * section_length, from))}
+      to={F64(min((section + 1) * section_length, to))}
+    />
   }
 }
 
-view Section(joints: [Point], slugs: [Slug], from: F64) {
-  live to = from + F64(section_length)
-  live middle = along(joints, from, @to)
-  live shine = along(joints, max(from - overlap, 0.0), @to)
-  live walls = along(joints, from, @to, aside: radius) + along(joints, from, @to, aside: -radius)
-  live pieces = pieces_between(slugs, from, @to)
+view Section(joints: [Point], slugs: [Slug], from: F64, to: F64) {
+  live middle = along(joints, from, to)
+  live shine = along(joints, max(from - overlap, 0.0), to)
+  live walls = along(joints, from, to, aside: radius) + along(joints, from, to, aside: -radius)
+  live pieces = pieces_between(slugs, from, to)
 
   <path class="straw-body" d={@middle}/>
   for i, piece in @pieces key i {
     (r, g, b) = piece.color
     <path class="slug" d={along(joints, piece.from, piece.to)} stroke="rgb({r} {g} {b})"/>
   }
-  <path class="pulp" d={pulp_between(joints, slugs, from, @to)}/>
+  <path class="pulp" d={pulp_between(joints, slugs, from, to)}/>
   <path class="straw-walls" d={@walls}/>
   <path class="straw-shine" d={@shine}/>
 }

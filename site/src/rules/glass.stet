@@ -9,6 +9,7 @@ pub const half_width = 58.0
 pub const height = 160.0
 
 pub const base_thickness = 12.0
+pub const wall_thickness = 6.0
 
 // The first drop covers the floor this deep, so that a straw can get the very last one.
 pub const film_depth = 5.0

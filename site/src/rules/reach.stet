@@ -1,4 +1,5 @@
 // Works out what a press is meant to take hold of.
+import ./glass
 import ./kitchen { Handle, Kitchen }
 import ./room { Point }
 import ./straw { joint_of }
@@ -12,8 +13,7 @@ const straw_radius = 10.0
 const charm_slop_on_a_glass = 20.0
 const straw_slop_on_a_glass = 2.0
 
-// A glass includes its walls, and the number under it.
-const wall_thickness = 6.0
+// A glass includes the number under it, which reaches this far below its floor.
 const number_depth = 40.0
 
 // `slop` is how far a press may miss by. An end comes before the rest of the straw, and the straw
@@ -35,7 +35,7 @@ pub fn handle_at(toy: Kitchen, place: Point, slop: F64) -> Handle? {
 fn holder_at(toy: Kitchen, place: Point) -> Int? {
   End.all.filter_map(end => toy.opening(end).glass).first_where(index => {
     cup = toy.lemonade.glasses[index]
-    cup.left() - wall_thickness <= place.x <= cup.right() + wall_thickness
+    cup.left() - glass.wall_thickness <= place.x <= cup.right() + glass.wall_thickness
       and cup.rim() <= place.y <= cup.floor.y + number_depth
   })
 }

@@ -1,5 +1,5 @@
 import test_tabs { BrowserTab, css, wait }
-import ./helpers { hold, open_toy }
+import ./helpers { drag, hold, open_toy }
 
 with test_tabs
 
@@ -56,4 +56,13 @@ test "a thumb lifts lemonade out of a glass" {
   for _ in 0..8 { tab.press("up") }
   wait(4s)
   expect says(tab, "the lemonade hangs there")
+}
+
+test "the chase's hint gives way while the star is under lemonade, and then comes back" {
+  tab = open_toy(scene: "Chase")
+  drag(tab, (125.0, 130.0), (400.0, 600.0))
+  tab.press("k")
+  expect says(tab, "make your own mess")
+  drag(tab, (369.0, 578.0), (369.0, 300.0))
+  expect says(tab, "Hold Blow at the star end")
 }

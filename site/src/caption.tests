@@ -1,5 +1,6 @@
 import test_tabs { BrowserTab, css, wait }
 import ./helpers { drag, hold, open_toy }
+import ./rules/tube { End }
 
 with test_tabs
 
@@ -65,4 +66,17 @@ test "the chase's hint gives way while the star is under lemonade, and then come
   expect says(tab, "make your own mess")
   drag(tab, (369.0, 578.0), (369.0, 300.0))
   expect says(tab, "Hold Blow at the star end")
+}
+
+test "no scene's hint sends her to an end that's under lemonade" {
+  set_time_limit(3m)
+  (scene, end) = (each(Scene.all), each(End.all))
+  toy = scene.lay()
+  cup = toy.lemonade.glasses.last_where(it => it.amount > 200) else panic("they're all too low")
+  charm = toy.opening(end).charm()
+  tab = open_toy(scene: scene.title)
+  drag(tab, (charm.x, charm.y), (cup.floor.x, cup.floor.y - 5.0))
+  expect not says(tab, "at the {end.name} end")
+  hold(tab, if end == :star { "a" } else { "j" }, 300ms)
+  expect says(tab, "It's under the lemonade!")
 }

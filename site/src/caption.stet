@@ -3,6 +3,7 @@ import ./pencil
 import ./play
 import ./rules/scenes { Scene }
 import ./rules/sights { Sight, sight_in }
+import ./rules/tube { End }
 
 const pencil_hint =
   "Draw a line, say from one glass to another. Any straw left over winds into loops."
@@ -18,6 +19,13 @@ table hint_for(scene: Scene) -> Str {
   :snail      => "Hold either Turn button, and the slugs crawl through the spiral."
 }
 
+// The end that a scene's hint tells her to put her lips to.
+table end_in_hint(scene: Scene) -> End? {
+  :chase  => :star
+  :siphon => :heart
+  else    => none
+}
+
 table explanation(sight: Sight) -> Str {
   :drowned_end   => "She can't get her lips to that end. It's under the lemonade!"
   :at_her_lips   => "It has reached her lips, and she never swallows. Let go!"
@@ -30,13 +38,15 @@ table explanation(sight: Sight) -> Str {
 
 pub view Caption() {
   live sight = sight_in(play.toy)
+  live is_hint_out_of_reach =
+    end_in_hint(play.scene) is some(end) and play.toy.dipped_in(end) is not none
 
   <p class="caption" class.news={@sight is not none} role="status">
     if pencil.is_in_hand {
       {pencil_hint}
     } else if @sight is some(sight) {
       {explanation(sight)}
-    } else if play.is_free_play {
+    } else if play.is_free_play or @is_hint_out_of_reach {
       {free_play_hint}
     } else {
       {hint_for(play.scene)}

@@ -1,6 +1,5 @@
 import test_tabs { BrowserTab, css, wait }
 import ./helpers { drag, hold, open_toy }
-import ./rules/tube { End }
 
 with test_tabs
 

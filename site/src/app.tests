@@ -75,3 +75,13 @@ test "nothing breaks when things are pressed at random" {
   set_time_limit(5m)
   open_toy(scene: "Chase").run_random_steps(40)
 }
+
+// Stet's look draws a box round what this matches.
+const boxed_toy = css("main:focus-visible, [role='tabpanel']:focus-visible, .stage:focus-visible")
+
+test "a letter key after a drag draws no box round the toy" {
+  tab = open_toy(scene: "Chase")
+  drag(tab, (125.0, 130.0), (400.0, 600.0))
+  tab.press("k")
+  expect tab.count(boxed_toy) == 0
+}

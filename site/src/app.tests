@@ -85,3 +85,17 @@ test "a letter key after a drag draws no box round the toy" {
   tab.press("k")
   expect tab.count(boxed_toy) == 0
 }
+
+test "no press anywhere leads to a box round the toy, but Tab still shows the focus" {
+  set_time_limit(3m)
+  tab = open_toy()
+  for part in [".stage", ".caption", ".star-end > .pad-name", "h1", ".tally"] {
+    tab.click(css(part))
+    tab.press("k")
+    expect tab.count(boxed_toy) == 0
+    tab.press_in("Sound", "tab")
+    expect tab.count(boxed_toy) == 1
+    tab.press("tab")
+    expect tab.count(css("#glass-1:focus-visible")) == 1
+  }
+}

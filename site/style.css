@@ -65,7 +65,10 @@ h1 img { width: 1.4em; }
 
 [role="tab"][aria-selected="true"] { background: var(--ink); color: white; }
 
-.toy { margin: 0; padding: 0; }
+[role="tabpanel"] { margin: 0; padding: 0; }
+
+/* Tab never stops here. */
+.toy { outline: none; }
 
 .toy, aside, .panel {
   display: flex;

@@ -25,10 +25,13 @@ claim never uses Storage.set except [scorecard.award]
 view Page() {
   <main class="light" on.keydown={keys.press(event)} on.keyup={keys.release(event)}>
     <Header/>
-    <tabs.Panel id="scenes" class="toy">
-      <Caption/>
-      <Stage/>
-      <Controls/>
+    <tabs.Panel id="scenes">
+      // This takes the focus of a press, or the panel would, and her next key would outline it.
+      <div class="toy" tabindex="-1">
+        <Caption/>
+        <Stage/>
+        <Controls/>
+      </div>
     </tabs.Panel>
     <aside><Scorecard/><Tally/></aside>
     <toasts.ToastList/>

@@ -155,3 +155,11 @@ test "the middle of a seesaw's glass lifts the glass, and its star lifts the end
   drag_up(tab, 139.0, 418.0, 200.0, on_a_phone)
   expect place_of_glass(tab, 1) == "translate(170 442)" and star_tip(tab).1.is_near(240.0, 2.0)
 }
+
+test "an arrow key after lifting a glass by the tape of its end moves the glass" {
+  tab = open_toy(scene: "Seesaw")
+  drag(tab, (172.0, 518.0), (172.0, 468.0))
+  tab.press("up")
+  wait(1s)
+  expect place_of_glass(tab, 1) == "translate(170 472)"
+}

@@ -1,4 +1,8 @@
 .tape { fill: var(--end-color); }
+
+/* A press here takes the glass, so the glass gets the focus too. */
+.tape.in-a-glass { pointer-events: none; }
+
 .charm { fill: var(--end-color); stroke: white; stroke-width: 2.5; }
 
 .skin { fill: #dfa27a; stroke: #a9683f; stroke-width: 1.8; stroke-linecap: round; }

@@ -18,7 +18,12 @@ fn at_tip(end: Opening) -> Text {
 // A band of tape round the straw, with a charm tied to it.
 pub view Marker(end: End, at: Opening) {
   <g class="{end.name}-end">
-    <path class="tape" transform={at_tip(at)} d="M-27 -11h10v22h-3v10h-4v-10h-3z"/>
+    <path
+      class="tape"
+      class.in-a-glass={at.glass is not none}
+      transform={at_tip(at)}
+      d="M-27 -11h10v22h-3v10h-4v-10h-3z"
+    />
     <g transform="translate({xy(at.charm())})"><Charm end={end}/></g>
   </g>
 }

@@ -6,7 +6,21 @@ pub const yellow = Tint { yellow: 1.0 }
 pub const pink = Tint { pink: 1.0 }
 pub const blue = Tint { blue: 1.0 }
 
+pub type Dye = pink | yellow | blue
 pub type Hue = yellow | pink | blue | orange | green | purple | brown
+
+// A color's recipe is equal parts of these.
+pub fn Hue.dyes(self) -> List<Dye> {
+  match self {
+    :yellow => [:yellow]
+    :pink => [:pink]
+    :blue => [:blue]
+    :orange => [:pink, :yellow]
+    :green => [:yellow, :blue]
+    :purple => [:pink, :blue]
+    :brown => [:pink, :yellow, :blue]
+  }
+}
 
 // A dye with a smaller share than this doesn't change what a color is called.
 const noticeable_share = 0.2

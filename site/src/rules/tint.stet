@@ -22,8 +22,37 @@ pub fn Hue.dyes(self) -> List<Dye> {
   }
 }
 
+pub fn Hue.recipe(self) -> Tint {
+  part = 1.0 / F64(@dyes().size)
+  var recipe = Tint {}
+  for dye in @dyes() { recipe.share_of(dye) = part }
+  recipe
+}
+
+pub fn Tint.share_of(self, dye: Dye) -> edit F64 {
+  match dye {
+    :pink => @pink
+    :yellow => @yellow
+    :blue => @blue
+  }
+}
+
+// So many drops, stirred to one color.
+pub data Drink { amount: Int = 0, tint: Tint = yellow }
+
+pub fn Drink.add(edit self, added: Drink) {
+  require @amount >= 0 and added.amount > 0
+  claim @amount == old @amount + added.amount
+
+  @amount += added.amount
+  @tint += (added.tint - @tint) * (F64(added.amount) / F64(@amount))
+}
+
+// Stirring leaves a share out by less than this, so 20 drops in 100 may come to 0.19999999999.
+pub const rounding = 1e-9
+
 // A dye with a smaller share than this doesn't change what a color is called.
-const noticeable_share = 0.2
+const noticeable_share = 0.2 - rounding
 
 // The tint of `amount` drops of this one, once one more drop has been stirred in.
 pub fn Tint.stirred(self, amount: Int, added: Tint) -> Tint {

@@ -17,13 +17,14 @@ table hint_for(scene: Scene) -> Str {
   :lucky_bend => "The straw is full, and waiting. Drag the heart down to a lower glass."
   :seesaw     => "Lift one of the two joined glasses, and then the other."
   :snail      => "Hold either Turn button, and the slugs crawl through the spiral."
+  :stand      => "Dip the star. Put a Thumb on the heart, and Sip there. Carry the star to the cup, and Blow at the heart."
 }
 
 // The end that a scene's hint tells her to put her lips to.
 table end_in_hint(scene: Scene) -> End? {
-  :chase  => :star
-  :siphon => :heart
-  else    => none
+  :chase            => :star
+  :siphon or :stand => :heart
+  else              => none
 }
 
 table explanation(sight: Sight) -> Str {
@@ -36,8 +37,15 @@ table explanation(sight: Sight) -> Str {
   :held_by_thumb => "No air can get past her thumb, so the lemonade hangs there."
 }
 
+// Lemonade that hangs from her thumb is the middle of the Stand's hint, and she still needs the
+// rest.
+fn news() -> Sight? {
+  sight = try sight_in(play.toy)
+  if sight == :held_by_thumb and play.scene == :stand { none } else { sight }
+}
+
 pub view Caption() {
-  live sight = sight_in(play.toy)
+  live sight = news()
   live is_hint_out_of_reach =
     end_in_hint(play.scene) is some(end) and play.toy.dipped_in(end) is not none
 

@@ -79,3 +79,17 @@ test "no scene's hint sends her to an end that's under lemonade" {
   hold(tab, if end == :star { "a" } else { "j" }, 300ms)
   expect says(tab, "It's under the lemonade!")
 }
+
+test "the stand's hint stays while she carries lemonade under a thumb" {
+  set_time_limit(3m)
+  tab = open_toy(scene: "Stand")
+  expect says(tab, "Put a Thumb on the heart, and Sip there")
+  drag(tab, (120.0, 350.0), (120.0, 560.0))
+  wait(3s)
+  tab.press("l")
+  tab.focus("The star end")
+  for _ in 0..9 { tab.press("up") }
+  wait(4s)
+  expect tab.texts(css(".done summary")) == ["Hang it from a thumb"]
+  expect says(tab, "Carry the star to the cup, and Blow at the heart.")
+}

@@ -78,3 +78,14 @@ test "the only straw that's drawn behind a glass is an end that has come over it
     expect not holders.any(it => piece.overlaps(it) and piece.y + piece.height > it.y + 20.0)
   }
 }
+
+test "only the stand has a cup, with a line where 100 drops of pink will come to" {
+  tab = open_toy(scene: "Stand")
+  expect tab.name_of(css("#glass-4")) == "The cup, empty"
+  expect tab.texts(css("#glass-4 .cup-name")) == ["CUP"]
+  expect tab.attribute(css("#glass-4 .order-line"), "d") == "M-58 -35H58"
+  expect tab.attribute(css(".order-arrows"), "fill") == pink
+  tab.click("Chase")
+  expect tab.name_of(css("#glass-4")) == "Glass 4, empty"
+  expect tab.count(css(".cup-name, .order-line")) == 0
+}

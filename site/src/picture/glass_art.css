@@ -8,6 +8,11 @@
 .label { fill: #fffdf6; }
 .amount { fill: var(--ink); font-size: 17px; font-weight: 700; text-anchor: middle; }
 
+.handle { fill: none; stroke: #4f8593; stroke-width: 8; stroke-linecap: round; }
+.cup-name { fill: var(--ink); font-size: 40px; font-weight: 700; text-anchor: middle; }
+.order-line { stroke: var(--ink); stroke-width: 3.5; stroke-dasharray: 12 5.3; }
+.order-arrows { stroke: var(--ink); stroke-width: 2.5; stroke-linejoin: round; }
+
 .cover-0 { fill: #d9836a; }
 .cover-1 { fill: #5f8fa8; }
 .cover-2 { fill: #e3bd72; }

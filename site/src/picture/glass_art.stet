@@ -1,6 +1,7 @@
 // Draws a glass in two layers, so that an end of the straw can stand between them.
 import ../rules/glass { Glass }
 import ../rules/kitchen { lowest_floor }
+import ../rules/orders { Order }
 import ../rules/room
 import ./paint { color_of, xy }
 
@@ -36,6 +37,26 @@ pub view GlassFront(cup: Glass) {
     <path class="shine" d="M{left + 11.0} {top + 16.0} v84 m0 14 v8"/>
     <rect class="label" x="-25" y="16" width="50" height="23" rx="11.5"/>
     <text class="amount" y="33.5">"{cup.amount}"</text>
+  </g>
+}
+
+// A handle and a name tell the Stand's cup from a glass. Its line is where the surface will be
+// once it holds what's been ordered.
+pub view CupMarks(cup: Glass, order: Order?) {
+  <g transform="translate({xy(cup.floor)})">
+    <path class="handle" d="M{right + 8.0} {top + 20.0}c36 -4 36 56 0 52"/>
+    <text class="cup-name" y={top + 46.0}>"CUP"</text>
+    if order is some(wanted) {
+      (r, g, b) = color_of(wanted.hue.recipe())
+      amount = glass.Amount.of(wanted.amount) else panic("an order fits in the cup")
+      line = "M{xy(room.point(left, Glass { ..cup, amount }.surface() - cup.floor.y))}"
+      <path class="order-line" d="{line}H{right}"/>
+      <path
+        class="order-arrows"
+        d="{line}m-4 0l-18 -12v24z{line}m{right - left + 4.0} 0l18 -12v24z"
+        fill="rgb({r} {g} {b})"
+      />
+    }
   </g>
 }
 

@@ -3,12 +3,14 @@ import ./bending { Pull }
 import ./bubbles { Bubbles }
 import ./coils
 import ./curve
+import ./day { Day }
 import ./glass { Glass }
 import ./lemonade { Events, Lemonade, Passage, ends_in }
 import ./opening { Cover, Opening }
 import ./room { Point, point }
+import ./stock
 import ./straw { Straw }
-import ./tube { Both, End, lined_up }
+import ./tube { Both, End, Tube, lined_up }
 
 pub type Handle = joint(Int) | glass(Int)
 
@@ -26,6 +28,8 @@ pub table Turn | radians_a_second: F64 {
 pub type Kitchen {
   pub readonly straw: Straw,
   pub readonly lemonade: Lemonade,
+  // Only the Stand has a day, and with it a cup and a bucket.
+  pub readonly day: Day? = none,
   pub readonly bubbles: Bubbles = Bubbles(),
   pub readonly grip: Grip? = none,
   pub thumbs: Both<Bool> = Both { star: false, heart: false },
@@ -34,6 +38,7 @@ pub type Kitchen {
   pub is_mopping: Bool = false,
   ticks: Int = 0,
 }
+  claim @day is none or (@lemonade.total == 1500 and @lemonade.glasses.size == stock.cup + 1)
   claim every method { @lemonade.total == old @lemonade.total }
   // Lemonade moves only as time passes, so the claims of `tick` are the whole story.
   claim every pub method except [tick] { identical(@lemonade, old @lemonade) }
@@ -51,6 +56,10 @@ pub const highest_floor = 260.0
 
 pub fn Kitchen.new(take straw: Straw, take lemonade: Lemonade) -> Kitchen {
   Kitchen { straw, lemonade }
+}
+
+pub fn Kitchen.new_stand(take straw: Straw, floors: [Point]) -> Kitchen {
+  Kitchen { straw, lemonade: Lemonade(Tube(), stock.glasses_at(floors)), day: Day(1) }
 }
 
 // This end has come in over a glass's rim, and is under the surface that the glass had `earlier`.

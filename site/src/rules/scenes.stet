@@ -15,6 +15,7 @@ pub table Scene | title: Str   | total: Int {
   lucky_bend    | "Lucky bend" | 800
   seesaw        | "Seesaw"     | 900
   snail         | "Snail"      | 700
+  stand         | "Stand"      | 1500
 }
 
 pub fn Scene.lay(self) -> Kitchen {
@@ -24,6 +25,7 @@ pub fn Scene.lay(self) -> Kitchen {
     :lucky_bend => lucky_bend()
     :seesaw => seesaw()
     :snail => snail()
+    :stand => stand()
   }
 }
 
@@ -33,6 +35,7 @@ pub fn Scene.is_played_out(self, toy: Kitchen) -> Bool {
     :chase | :snail => toy.lemonade.tube.slugs.is_empty()
     :siphon | :lucky_bend => toy.dipped_in(:star) is none
     :seesaw => End.all.any(end => toy.dipped_in(end) is none)
+    :stand => false
   }
 }
 
@@ -109,6 +112,15 @@ fn snail() -> Kitchen {
     on_table(1050.0, 300, blue),
   ]
   laid(coils.wound_along(spiral), inside, glasses)
+}
+
+// The straw keeps clear of the top and the right, where the customers are.
+fn stand() -> Kitchen {
+  var bent =
+    Straw(wound([point(120.0, 350.0), point(120.0, 160.0), point(860.0, 160.0)], plain_end: 190.0))
+  bent.settle([])
+  raised = [120.0, 310.0, 500.0].map(x => point(x, 580.0))
+  Kitchen.new_stand(bent, raised + [point(760.0, lowest_floor)])
 }
 
 fn on_table(x: F64, amount: glass.Amount, color: Tint) -> Glass {

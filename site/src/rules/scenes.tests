@@ -53,6 +53,17 @@ test "the seesaw's numbers stop changing once it's level" {
   }
 }
 
+test "the stand opens with three full glasses, a lower cup, and an empty straw that's in none" {
+  var toy = stand()
+  run(edit toy, 5.0)
+  glasses = toy.lemonade.glasses
+  expect amounts(toy) == [500, 500, 500, 0]
+  expect glasses[..3].map(it => it.tint) == [pink, yellow, blue]
+  expect glasses[..3].all(it => it.floor.y < glasses[3].floor.y)
+  expect End.all.all(end => toy.opening(end).glass is none)
+  expect Scene.all.all(it => (it.lay().day is none) == (it != :stand))
+}
+
 test "turning the snail left pours its slugs out" {
   var toy = snail()
   run(edit toy, 10.0)

@@ -1,6 +1,6 @@
 // A glass of lemonade, which is always stirred to one color.
 import ./room { Point, point }
-import ./tint { Tint }
+import ./tint { Drink, Tint }
 
 pub const capacity = 500
 
@@ -19,6 +19,8 @@ pub type Amount = Int where 0 <= it <= capacity
 
 // `floor` is the middle of the bottom, on the inside.
 pub data Glass { floor: Point, amount: Amount = 0, tint: Tint = tint.yellow }
+
+pub fn Glass.drink(self) -> Drink { Drink { amount: @amount, tint: @tint } }
 
 pub fn Glass.left(self) -> F64 { @floor.x - half_width }
 pub fn Glass.right(self) -> F64 { @floor.x + half_width }

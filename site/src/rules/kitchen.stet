@@ -3,7 +3,7 @@ import ./bending { Pull }
 import ./bubbles { Bubbles }
 import ./coils
 import ./curve
-import ./day { Day }
+import ./day { Day, Refusal, Visit, matches }
 import ./glass { Glass }
 import ./lemonade { Events, Lemonade, Passage, ends_in }
 import ./opening { Cover, Opening }
@@ -39,9 +39,19 @@ pub type Kitchen {
   ticks: Int = 0,
 }
   claim @day is none or (@lemonade.total == 1500 and @lemonade.glasses.size == stock.cup + 1)
+  // What has been served is just what the day's customers took.
+  claim match @day {
+    some(today) => @lemonade.served == today.drops_served()
+    none => @lemonade.served == 0 and @lemonade.bucket.amount == 0
+  }
   claim every method { @lemonade.total == old @lemonade.total }
-  // Lemonade moves only as time passes, so the claims of `tick` are the whole story.
-  claim every pub method except [tick] { identical(@lemonade, old @lemonade) }
+  // Only these move lemonade, so their claims are the whole story.
+  claim every pub method except [tick, serve, tip_out] { identical(@lemonade, old @lemonade) }
+  claim every method except [serve, sell_out] { identical(@day, old @day) }
+  // Nothing comes back from a customer or the bucket.
+  claim every method {
+    @lemonade.served >= old @lemonade.served and @lemonade.bucket.amount >= old @lemonade.bucket.amount
+  }
 
 const follow_through = room.ticks_a_second
 const ticks_to_mop_a_drop = 2
@@ -55,6 +65,8 @@ pub const lowest_floor = room.table_top - glass.base_thickness
 pub const highest_floor = 260.0
 
 pub fn Kitchen.new(take straw: Straw, take lemonade: Lemonade) -> Kitchen {
+  require lemonade.served == 0 and lemonade.bucket.amount == 0
+
   Kitchen { straw, lemonade }
 }
 
@@ -101,6 +113,9 @@ pub fn Kitchen.tick(edit self) -> Events {
     identical(@straw.remembered(), old @straw.remembered())
   }
 
+  // At the Stand, no puddle is mopped into a glass.
+  claim if @day is not none { Lemonade.mop never called }
+
   @ticks += 1
   @move_things()
 
@@ -112,7 +127,9 @@ pub fn Kitchen.tick(edit self) -> Events {
   }
 
   @bubbles.rise(@lemonade.glasses)
-  if @is_mopping and @ticks % ticks_to_mop_a_drop == 0 { @is_mopping = @lemonade.mop() }
+  if @is_mopping and @ticks % ticks_to_mop_a_drop == 0 {
+    @is_mopping = if @day is none { @lemonade.mop() } else { @lemonade.mop_into_bucket() }
+  }
 
   // The glasses still stand where the ends met them.
   prove every index, cup in standing {
@@ -164,6 +181,67 @@ pub fn Kitchen.lips_at(self, end: End) -> Cover? {
 }
 
 pub fn Kitchen.dipped_in(self, end: End) -> Int? { @opening(end).dipped_in(@lemonade.glasses) }
+
+// Why the Stand's cup can't be picked up, to serve or to tip out.
+fn Kitchen.cup_refusal(self) -> Refusal? {
+  require @day is not none
+  spec cup = @lemonade.glasses[stock.cup]
+  claim result == (if any end: End { @straw.comes_over_rim(end, cup) } {
+    some(Refusal.end_in_cup)
+  } else if cup.amount == 0 {
+    some(Refusal.empty_cup)
+  } else {
+    none
+  })
+
+  if End.all.any(end => @straw.enters(end, @lemonade.glasses[stock.cup])) { return :end_in_cup }
+  if @lemonade.glasses[stock.cup].amount == 0 { :empty_cup } else { none }
+}
+
+pub fn Kitchen.serve(edit self) -> Refusal? {
+  require @day is not none
+  spec drink = (old @lemonade.glasses)[stock.cup].drink()
+  claim if old @cup_refusal() is some(reason) { result == reason }
+  claim (result is none) == (old @cup_refusal() is none
+    and old @day?.order() is some(order) and matches(drink, order))
+  claim if result is not none { identical(self, old self) }
+
+  // The customer at the counter gets all that was in the cup, and nothing else, and goes.
+  claim if result is none {
+    @lemonade.has_emptied_only(stock.cup, old @lemonade)
+      and identical(@lemonade.bucket, old @lemonade.bucket)
+      and old @day is some(before)
+      and before.order() is some(order)
+      and @day is some(after)
+      and identical(after.visits, before.visits + [Visit { order, drink }])
+  }
+
+  if @cup_refusal() is some(reason) { return reason }
+  edit today = @day else panic("only the Stand has customers")
+  if today.offer(@lemonade.glasses[stock.cup].drink()) is some(reason) { return reason }
+  @lemonade.hand_over(stock.cup)
+  none
+}
+
+pub fn Kitchen.tip_out(edit self) -> Refusal? {
+  require @day is not none
+  claim result == old @cup_refusal()
+  claim if result is none {
+    @lemonade.has_emptied_only(stock.cup, old @lemonade) and @lemonade.served == old @lemonade.served
+  } else {
+    identical(self, old self)
+  }
+
+  if @cup_refusal() is some(reason) { return reason }
+  @lemonade.tip_out(stock.cup)
+  none
+}
+
+pub fn Kitchen.sell_out(edit self) {
+  claim @day?.coins() == old @day?.coins()
+
+  if edit @day is some(today) { today.send_away() }
+}
 
 pub fn Kitchen.place_of(self, handle: Handle) -> Point {
   match handle {

@@ -1,5 +1,5 @@
 import ./bending { expect_a_sound_straw, wavy }
-import ./lemonade { expect_the_same_dyes }
+import ./lemonade { drip, expect_the_same_dyes, pour }
 import ./straw { joint_of }
 import ./tube { Tube }
 
@@ -39,6 +39,15 @@ pub fn hold(edit toy: Kitchen, end: End, cover: Cover, seconds: F64) {
   set_cover(edit toy, end, cover)
   run(edit toy, seconds)
   set_cover(edit toy, end, :open)
+}
+
+// Adds to the Stand's cup, straight from its glasses.
+pub fn fill_cup(edit toy: Kitchen, pink: Int = 0, yellow: Int = 0, blue: Int = 0) {
+  for index, amount in [pink, yellow, blue] { pour(edit toy.lemonade, index, stock.cup, amount) }
+}
+
+pub fn drip_pink(edit toy: Kitchen, place: Point, amount: Int) {
+  drip(edit toy.lemonade, 0, place, amount)
 }
 
 pub fn amounts(toy: Kitchen) -> List<Int> { toy.lemonade.glasses.map(it => Int(it.amount)) }

@@ -5,7 +5,7 @@ import ./opening { Opening }
 import ./room { Point }
 import ./sliding { has_only_slid }
 import ./spills { Drop, Puddle, in_glasses, in_puddles }
-import ./tint { Tint }
+import ./tint { Drink, Tint }
 import ./tube { Both, End, Tube, are_apart, lined_up, middle, places, trimmed }
 
 pub type Lemonade {
@@ -13,10 +13,20 @@ pub type Lemonade {
   pub readonly glasses: List<Glass>,
   pub readonly falling: List<Drop> = [],
   pub readonly puddles: List<Puddle> = [],
+  // These are out of the straw's reach, and only the Stand has them.
+  pub readonly served: Int = 0,
+  pub readonly bucket: Drink = Drink {},
   pub readonly total: Int,
 }
   // Every drop is somewhere.
-  claim @total == @tube.amount() + in_glasses(@glasses) + @falling.size + in_puddles(@puddles)
+  claim @total
+    == @tube.amount()
+      + in_glasses(@glasses)
+      + @falling.size
+      + in_puddles(@puddles)
+      + @served
+      + @bucket.amount
+  claim @served >= 0 and @bucket.amount >= 0
   // Slugs that touch have always merged.
   claim are_apart(@tube.slugs)
   claim every method { @total == old @total }
@@ -29,16 +39,31 @@ pub fn Lemonade.new(take tube: Tube, take glasses: List<Glass>) -> Lemonade {
 }
 
 // How many drops there are in each kind of place.
-pub data Tally { glasses: Int, straw: Int, falling: Int, puddles: Int }
+pub data Tally {
+  glasses: Int,
+  straw: Int,
+  falling: Int,
+  puddles: Int,
+  served: Int = 0,
+  bucket: Int = 0,
+}
 
 pub fn Lemonade.tally(self) -> Tally {
-  claim result.glasses + result.straw + result.falling + result.puddles == @total
+  claim result.glasses
+      + result.straw
+      + result.falling
+      + result.puddles
+      + result.served
+      + result.bucket
+    == @total
 
   Tally {
     glasses: @glasses.sum(it => Int(it.amount)),
     straw: @tube.slugs.sum(slug => slug.drops.size),
     falling: @falling.size,
     puddles: @puddles.sum(it => it.amount),
+    served: @served,
+    bucket: @bucket.amount,
   }
 }
 
@@ -284,4 +309,41 @@ pub fn Lemonade.mop(edit self) -> Bool {
   if not @glasses[index].add(spilled) { return false }
   spills.soak_up(edit @puddles)
   true
+}
+
+// Moves one drop from a puddle to the bucket. Returns false if the table is dry.
+pub fn Lemonade.mop_into_bucket(edit self) -> Bool {
+  claim result == (old @puddles.size > 0)
+  claim identical(self, Lemonade { ..old self, puddles: @puddles, bucket: @bucket })
+  claim @bucket.amount == old @bucket.amount + (if result { 1 } else { 0 })
+
+  spilled = @puddles.first()?.tint else return false
+  @bucket.add(Drink { amount: 1, tint: spilled })
+  spills.soak_up(edit @puddles)
+  true
+}
+
+// One glass is now empty, and the others, the straw, the air and the table have what they had.
+pub spec fn Lemonade.has_emptied_only(self, index: Int, before: Lemonade) -> Bool {
+  identical(@tube, before.tube)
+    and identical(@falling, before.falling)
+    and identical(@puddles, before.puddles)
+    and @glasses.size == before.glasses.size
+    and every i, was in before.glasses {
+      identical(@glasses[i], if i == index { Glass { ..was, amount: 0 } } else { was })
+    }
+}
+
+pub fn Lemonade.tip_out(edit self, index: Int) {
+  claim @has_emptied_only(index, old self) and @served == old @served
+
+  @bucket.add(@glasses[index].drink())
+  @glasses[index].amount = 0
+}
+
+pub fn Lemonade.hand_over(edit self, index: Int) {
+  claim @has_emptied_only(index, old self) and identical(@bucket, old @bucket)
+
+  @served += @glasses[index].amount
+  @glasses[index].amount = 0
 }

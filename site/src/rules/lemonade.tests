@@ -23,6 +23,22 @@ fn every_drop(all: Lemonade) -> List<Tint> {
     + all.glasses.flat_map(it => List.filled(it.amount, it.tint))
     + all.falling.map(it => it.tint)
     + all.puddles.flat_map(it => List.filled(it.amount, it.tint))
+    + List.filled(all.bucket.amount, all.bucket.tint)
+}
+
+// These two put lemonade from a glass straight where a test needs it.
+pub fn pour(edit all: Lemonade, from: Int, into: Int, amount: Int) {
+  for _ in 0..amount {
+    all.glasses[from].amount -= 1
+    expect all.glasses[into].add(all.glasses[from].tint)
+  }
+}
+
+pub fn drip(edit all: Lemonade, from: Int, place: Point, amount: Int) {
+  for _ in 0..amount {
+    all.glasses[from].amount -= 1
+    all.falling.push(Drop { place, velocity: point(0.0, 0.0), tint: all.glasses[from].tint })
+  }
 }
 
 pub fn expect_the_same_dyes(before: Lemonade, after: Lemonade) {

@@ -221,7 +221,9 @@ test "after any play in any scene, every drop lands and can be mopped up" (
   run(edit toy, 4.0)
   toy.is_mopping = true
   run(edit toy, 4.0)
-  expect amounts(toy).sum() + toy.lemonade.tally().straw == scene.total and not toy.is_mopping
+  in_bucket = if scene == :stand { toy.lemonade.bucket.amount } else { 0 }
+  expect amounts(toy).sum() + toy.lemonade.tally().straw + in_bucket == scene.total
+  expect not toy.is_mopping
   expect toy.lemonade.tube.air.all(it => it.is_finite())
   expect toy.lemonade.tube.slugs.all(it => it.speed.is_finite())
 }

@@ -81,7 +81,7 @@ pub fn Straw.opening(self, end: End, cover: Cover, glasses: [Glass]) -> Opening 
 }
 
 // An end is in a glass only if it came over the rim. Otherwise it's just passing in front.
-fn Straw.enters(self, end: End, into: Glass) -> Bool {
+pub fn Straw.enters(self, end: End, into: Glass) -> Bool {
   claim result == @comes_over_rim(end, into)
 
   for inset in 0..=last_joint {

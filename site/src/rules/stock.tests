@@ -1,0 +1,82 @@
+// Where the Stand's 1500 drops go in a day.
+import ./day { Day }
+import ./kitchen { Kitchen, amounts, drag, drip_pink, fill_cup, run }
+import ./lemonade { Tally }
+import ./orders { Order }
+import ./room { point }
+import ./scenes { Scene }
+import ./straw { joint_of }
+import ./tube { End }
+
+const fresh_stand = Scene.stand.lay()
+
+fn today(toy: Kitchen) -> Day { toy.day else panic("this is the Stand") }
+
+test "an end in the cup, dipped or not, is the first reason, and a refusal changes nothing" {
+  var toy = fresh_stand
+  drag(edit toy, :joint(joint_of(each(End.all))), 760.0, each(520.0, 650.0))
+  fill_cup(edit toy, pink: each(0, 100))
+  before = copy toy
+  expect toy.serve() == :end_in_cup and toy.tip_out() == :end_in_cup and toy == before
+}
+
+test "an end in another glass, or straw in front of the cup, stops nothing" {
+  var toy = fresh_stand
+  drag(edit toy, :joint(0), 310.0, 500.0)
+  drag(edit toy, :joint(150), 760.0, 600.0)
+  expect toy.lemonade.glasses[cup].surrounds(toy.straw.joints[150])
+  fill_cup(edit toy, pink: 100)
+  expect toy.serve() is none
+}
+
+test "an empty cup comes next, and then the color, and then the amount" {
+  var toy = fresh_stand
+  expect toy.serve() == :empty_cup and toy.tip_out() == :empty_cup
+  fill_cup(edit toy, yellow: 10)
+  expect toy.serve() == :wrong_color(:yellow, :pink)
+  fill_cup(edit toy, pink: 50)
+  before = copy toy
+  expect toy.serve() == :too_little and toy == before
+}
+
+test "Tip out and Mop up fill the bucket, and leave the glasses and the order" {
+  var toy = fresh_stand
+  fill_cup(edit toy, blue: 70)
+  for x in [640.0, 1000.0] { drip_pink(edit toy, point(x, 600.0), 15) }
+  run(edit toy, 1.0)
+  expect toy.tip_out() is none
+  expect toy.lemonade.tally()
+    == Tally { glasses: 1400, straw: 0, falling: 0, puddles: 30, bucket: 70 }
+  toy.is_mopping = true
+  run(edit toy, 1.0)
+  expect toy.lemonade.tally()
+    == Tally { glasses: 1400, straw: 0, falling: 0, puddles: 0, bucket: 100 }
+  expect amounts(toy) == [470, 500, 430, 0]
+  expect today(toy).order() == Order { amount: 100, hue: :pink } and today(toy).coins() == 0
+}
+
+test "drops that are still falling aren't served, and land in the emptied cup" {
+  var toy = fresh_stand
+  fill_cup(edit toy, pink: 100)
+  drip_pink(edit toy, point(760.0, 520.0), 6)
+  expect toy.serve() is none
+  expect toy.lemonade.served == 100 and today(toy).coins() == 3
+  run(edit toy, 1.0)
+  expect amounts(toy) == [394, 500, 500, 6]
+}
+
+test "what the cup last held doesn't tint the next drink" {
+  var toy = fresh_stand
+  fill_cup(edit toy, yellow: 200, blue: 100)
+  expect toy.tip_out() is none
+  fill_cup(edit toy, pink: 100)
+  expect toy.lemonade.glasses[cup].tint == tint.pink
+}
+
+test "Sold out sends the customer away unpaid, and leaves the cup" {
+  var toy = fresh_stand
+  fill_cup(edit toy, pink: 100)
+  toy.sell_out()
+  expect amounts(toy) == [400, 500, 500, 100] and today(toy).coins() == 0
+  expect toy.serve() == :wrong_color(:pink, :blue)
+}

@@ -3,6 +3,7 @@ import widgets/tabs
 import widgets/toasts
 import ./caption { Caption }
 import ./controls { Controls }
+import ./counter { Counter }
 import ./hands
 import ./keys
 import ./pencil
@@ -30,6 +31,7 @@ view Page() {
       <div class="toy" tabindex="-1">
         <Caption/>
         <Stage/>
+        if play.toy.day is some(today) { <Counter today={today}/> }
         <Controls/>
       </div>
     </tabs.Panel>

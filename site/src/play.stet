@@ -1,6 +1,7 @@
 // Each scene's table, and the clock that runs the one that's on the page.
 import widgets/toasts
 import ./hands
+import ./rules/day { Refusal }
 import ./rules/kitchen { Handle }
 import ./rules/room { Point }
 import ./rules/scenes { Scene }
@@ -71,6 +72,27 @@ pub fn remove_loop() {
 
 pub fn toggle_loop(joint: Int) {
   if not @all_tables.play((edit it) => it.remove_loop(joint: joint)) { add_loop(joint: joint) }
+}
+
+pub fn serve() {
+  if @all_tables.play((edit it) => it.serve()) is some(reason) { refuse(explain(reason)) }
+}
+
+pub fn tip_out() {
+  if @all_tables.play((edit it) => it.tip_out()) is some(reason) { refuse(explain(reason)) }
+}
+
+pub fn sell_out() { @all_tables.play((edit it) => it.sell_out()) }
+
+fn explain(reason: Refusal) -> Text {
+  match reason {
+    :end_in_cup => "Lift the straw out of the cup first."
+    :empty_cup => "The cup is empty."
+    :no_customer => "Everyone has gone for today."
+    :wrong_color(found, wanted) => "That's {found.name}, and the order is for {wanted.name}."
+    :too_little => "That's too little. Fill the cup to the line."
+    :too_much => "That's too much. It should come to the line."
+  }
 }
 
 // Pressing again while a reason is showing doesn't stack up copies of it.

@@ -23,13 +23,20 @@ pub fn Hue.dyes(self) -> List<Dye> {
 }
 
 pub fn Hue.recipe(self) -> Tint {
-  part = 1.0 / F64(@dyes().size)
-  var recipe = Tint {}
-  for dye in @dyes() { recipe.share_of(dye) = part }
-  recipe
+  var parts = Tint {}
+  for dye in @dyes() { parts += dye.tint() }
+  parts / F64(@dyes().size)
 }
 
-pub fn Tint.share_of(self, dye: Dye) -> edit F64 {
+pub fn Dye.tint(self) -> Tint {
+  match self {
+    :pink => pink
+    :yellow => yellow
+    :blue => blue
+  }
+}
+
+pub fn Tint.share_of(self, dye: Dye) -> F64 {
   match dye {
     :pink => @pink
     :yellow => @yellow

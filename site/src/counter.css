@@ -1,0 +1,39 @@
+.counter {
+  display: grid;
+  gap: 4px 14px;
+  padding: 8px 12px 11px;
+  border-radius: 18px;
+  background: white;
+  box-shadow: 0 3px 0 #f1e3b8;
+  font-size: 0.78rem;
+  line-height: 1.25;
+}
+
+.figures, .receipt { display: flex; flex-wrap: wrap; align-content: start; gap: 1px 10px; }
+.figures { justify-content: space-between; margin: 0; padding: 0; font-weight: 700; list-style: none; }
+.figures li { margin: 0; }
+
+/* These keep their room, so that a change never moves the buttons under a finger. */
+.order { display: flex; align-items: center; gap: 10px; min-height: 2.7rem; }
+.receipt { min-height: 1.25em; }
+
+.order b { font-size: 1.25rem; }
+.order > .swatch { flex: none; width: 2.3rem; }
+.recipe { margin: 0; }
+.recipe span { white-space: nowrap; }
+.recipe .swatch { display: inline; width: 0.8em; margin-right: 0.2em; }
+
+.coin {
+  display: inline-block;
+  width: 1em;
+  height: 1em;
+  margin-right: 0.3em;
+  border: 0.17em solid #c9930a;
+  border-radius: 50%;
+  background: #ffd428;
+  vertical-align: -0.15em;
+}
+
+.buttons { display: flex; gap: 6px; }
+.buttons button { flex: 1; gap: 4px; min-height: 2.5rem; padding: 0 4px; white-space: nowrap; }
+button { font-size: inherit; font-weight: 700; }

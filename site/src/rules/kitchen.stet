@@ -46,10 +46,10 @@ pub type Kitchen {
   }
   claim every method { @lemonade.total == old @lemonade.total }
   // Only these move lemonade, so their claims are the whole story.
-  claim every pub method except [tick, serve, tip_out] { identical(@lemonade, old @lemonade) }
-  claim every method except [serve, sell_out] { identical(@day, old @day) }
-  // Nothing comes back from a customer or the bucket.
-  claim every method {
+  claim every pub method except [tick, serve, tip_out, next_day] { identical(@lemonade, old @lemonade) }
+  claim every method except [serve, sell_out, next_day] { identical(@day, old @day) }
+  // Nothing comes back from a customer or the bucket during a day.
+  claim every method except [next_day] {
     @lemonade.served >= old @lemonade.served and @lemonade.bucket.amount >= old @lemonade.bucket.amount
   }
 
@@ -243,6 +243,30 @@ pub fn Kitchen.sell_out(edit self) {
   if edit @day is some(today) { today.send_away() }
 }
 
+// Returns false, and does nothing, until the day's last customer has gone.
+pub fn Kitchen.next_day(edit self) -> Bool {
+  claim result == (old @day is some(before) and before.visits.size == 5)
+  claim if not result { identical(self, old self) }
+  claim if result {
+    @lemonade.is_freshly_stocked()
+      and old @day is some(before)
+      and @day is some(after)
+      and after.number == before.number + 1
+      and after.coins() == 0
+  }
+
+  claim identical(@straw, old @straw) and @thumbs == old @thumbs
+  claim glass.stand_alike(@lemonade.glasses, old @lemonade.glasses)
+
+  today = @day else return false
+  if not today.is_over() { return false }
+  @day = Day(today.number + 1)
+  @lemonade.restock()
+  @bubbles = Bubbles()
+  @is_mopping = false
+  true
+}
+
 pub fn Kitchen.place_of(self, handle: Handle) -> Point {
   match handle {
     :joint(index) => @straw.joints[index]
@@ -263,6 +287,10 @@ pub fn Kitchen.leave(edit self) {
   @let_go()
   @breath = none
   @turning = none
+}
+
+pub fn Kitchen.is_left_alone(self) -> Bool {
+  @grip is none and @breath is none and @turning is none and not @straw.is_changing()
 }
 
 // The two are the same in all but what she's holding.

@@ -5,6 +5,7 @@ import ./opening { Opening }
 import ./room { Point }
 import ./sliding { has_only_slid }
 import ./spills { Drop, Puddle, in_glasses, in_puddles }
+import ./stock
 import ./tint { Drink, Tint }
 import ./tube { Both, End, Tube, are_apart, lined_up, middle, places, trimmed }
 
@@ -346,4 +347,26 @@ pub fn Lemonade.hand_over(edit self, index: Int) {
 
   @served += @glasses[index].amount
   @glasses[index].amount = 0
+}
+
+// The three glasses are full of their own colors, and there isn't a drop anywhere else.
+pub spec fn Lemonade.is_freshly_stocked(self) -> Bool {
+  @glasses.size == 4
+    and (every index, color in [tint.pink, tint.yellow, tint.blue] {
+      @glasses[index].amount == 500 and identical(@glasses[index].tint, color)
+    })
+    and @glasses[stock.cup].amount == 0
+    and @tube.amount() == 0
+    and @falling.is_empty()
+    and @puddles.is_empty()
+    and @served == 0
+    and @bucket.amount == 0
+}
+
+// Clears away the Stand's lemonade, and puts out as much again.
+pub fn Lemonade.restock(edit self) {
+  require @total == 1500 and @glasses.size == stock.cup + 1
+  claim @is_freshly_stocked()
+
+  self = Lemonade { tube: Tube(), glasses: stock.glasses_at(@glasses.map(it => it.floor)), total: @total }
 }

@@ -1,6 +1,6 @@
 // Where the Stand's 1500 drops go in a day.
 import ./day { Day }
-import ./kitchen { Kitchen, amounts, drag, drip_pink, fill_cup, run }
+import ./kitchen { Kitchen, Move, amounts, drag, drip_pink, fill_cup, hold, make, run }
 import ./lemonade { Tally }
 import ./orders { Order }
 import ./room { point }
@@ -79,4 +79,48 @@ test "Sold out sends the customer away unpaid, and leaves the cup" {
   toy.sell_out()
   expect amounts(toy) == [400, 500, 500, 100] and today(toy).coins() == 0
   expect toy.serve() == :wrong_color(:pink, :blue)
+}
+
+test "day 1, filled exactly, takes 15 coins, and Next day keeps the straw, the glasses and a thumb" {
+  var toy = fresh_stand
+  for (pink, yellow, blue) in [(100, 0, 0), (0, 0, 60), (0, 60, 60), (75, 75, 0), (100, 0, 100)] {
+    expect not toy.next_day()
+    fill_cup(edit toy, pink: pink, yellow: yellow, blue: blue)
+    expect toy.serve() is none
+  }
+
+  expect amounts(toy) == [225, 365, 280, 0] and toy.lemonade.served == 630
+  expect today(toy).coins() == 15 and toy.add_loop()
+  run(edit toy, 1.0)
+  drag(edit toy, :glass(2), 560.0, 500.0)
+  toy.thumbs.star = true
+  before = copy toy
+  expect toy.next_day()
+  expect_a_fresh_day(toy, 2)
+  expect toy.straw == before.straw and toy.thumbs == before.thumbs
+  expect toy.place_of(:glass(2)) == point(560.0, 500.0)
+}
+
+fn expect_a_fresh_day(toy: Kitchen, number: Int) {
+  expect toy.lemonade.tally() == Tally { glasses: 1500, straw: 0, falling: 0, puddles: 0 }
+  expect amounts(toy) == [500, 500, 500, 0] and toy.day == Day(number)
+  expect toy.lemonade.glasses[..3].map(it => it.tint) == [tint.pink, tint.yellow, tint.blue]
+}
+
+test "Next day clears the straw, the air, the table, the bucket and a spoiled glass" (last: Move) {
+  set_time_limit(3m)
+  var toy = fresh_stand
+  for _ in 0..5 { toy.sell_out() }
+  fill_cup(edit toy, blue: 50)
+  expect toy.serve() == :no_customer and toy.tip_out() is none
+  drip_pink(edit toy, point(500.0, 400.0), 20)
+  drip_pink(edit toy, point(1000.0, 400.0), 20)
+  drag(edit toy, :joint(0), 310.0, 560.0)
+  hold(edit toy, :heart, :sipping, 0.5)
+  make(edit toy, last)
+  run(edit toy, 0.2)
+  drip_pink(edit toy, point(1000.0, 400.0), 5)
+  expect toy.next_day()
+  expect_a_fresh_day(toy, 2)
+  expect not toy.next_day()
 }

@@ -198,6 +198,8 @@ pub fn Straw.shape(self) -> [Point] {
   if @change is some(change) { change.goal } else { @joints }
 }
 
+pub fn Straw.is_changing(self) -> Bool { @change is not none }
+
 // Changes to a new shape, whose ends may be anywhere.
 pub fn Straw.change_to(edit self, take shape: List<Point>, glasses: [Glass]) {
   var changed = Straw(shape)

@@ -37,6 +37,13 @@ pub fn Tables.go_to(edit self, scene: Scene) {
 
 pub fn Tables.start_over(edit self) { @tables[Int(@scene)] = Table { toy: @scene.lay() } }
 
+// This earns no trick. A cup that's cleared away could seem to have been siphoned dry, and a glass
+// that fills round an end could leave a drop hanging from her thumb.
+pub fn Tables.next_day(edit self) {
+  edit here = @tables[Int(@scene)]
+  if here.toy.next_day() { here.judge = Judge.looking_away_from(here.toy) }
+}
+
 // Does something to the toy that's in front of her.
 pub fn Tables.play<T>(edit self, move: fn(edit Kitchen) -> T) -> T {
   move(edit @tables[Int(@scene)].toy)

@@ -3,7 +3,7 @@ import ./kitchen { Kitchen }
 import ./lemonade { Events }
 import ./room
 import ./sights { sight_in, siphons_from }
-import ./tube { End }
+import ./tube { Both, End }
 
 pub table Trick | title: Str             | how: Str {
   bubbles       | "Blow bubbles"         | "Dip one end, and blow into the other."
@@ -22,12 +22,32 @@ const train_length = 7
 const fountain_speed = 450.0
 
 // Some tricks take more than a moment, so this remembers a little from tick to tick.
-pub type Judge { siphoned_glass: Int? = none, ticks_hanging: Int = 0 }
+pub type Judge {
+  siphoned_glass: Int? = none,
+  ticks_hanging: Int = 0,
+  // While the judge is looking away, this is how her thumbs were when it began to.
+  idle_thumbs: Both<Bool>? = none,
+}
 
 pub fn Judge.new() -> Judge { Judge {} }
 
+// This one has seen nothing, and sees nothing until she next does something to the toy.
+pub fn Judge.looking_away_from(toy: Kitchen) -> Judge {
+  claim result.is_looking_away_from(toy)
+
+  Judge { idle_thumbs: toy.thumbs }
+}
+
+pub spec fn Judge.is_looking_away_from(self, toy: Kitchen) -> Bool { @idle_thumbs == toy.thumbs }
+
 // Returns the tricks that the latest tick has shown.
 pub fn Judge.watch(edit self, toy: Kitchen, events: Events) -> List<Trick> {
+  claim if old @is_looking_away_from(toy) and toy.is_left_alone() {
+    result.is_empty() and identical(self, old self)
+  }
+
+  if @idle_thumbs == toy.thumbs and toy.is_left_alone() { return [] }
+  @idle_thumbs = none
   @ticks_hanging = if sight_in(toy) == :held_by_thumb { @ticks_hanging + 1 } else { 0 }
   shown = Trick.all.filter(trick => @sees(trick, toy, events))
   @siphoned_glass = siphoned_glass(toy)

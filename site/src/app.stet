@@ -9,6 +9,7 @@ import ./keys
 import ./pencil
 import ./play
 import ./pointer
+import ./rules/kitchen { Kitchen }
 import ./rules/lemonade { Lemonade }
 import ./rules/scenes { Scene }
 import ./scorecard { Scorecard }
@@ -20,8 +21,14 @@ import ./tally { Tally }
 claim never uses Lemonade.new except [play.start_over]
 claim never uses play.start_over except [start_over]
 
-// Only finished tricks are saved.
-claim never uses Storage.set except [scorecard.award]
+// Only the Stand's own buttons serve, tip out, send a customer away or restock.
+claim never uses Kitchen.serve except [play.serve]
+claim never uses Kitchen.tip_out except [play.tip_out]
+claim never uses Kitchen.sell_out except [play.sell_out]
+claim never uses Kitchen.next_day except [play.next_day]
+
+// Only finished tricks and her best day are saved.
+claim never uses Storage.set except [scorecard.award, scorecard.record_day]
 
 view Page() {
   <main class="light" on.keydown={keys.press(event)} on.keyup={keys.release(event)}>

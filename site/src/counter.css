@@ -19,6 +19,7 @@
 
 .order b { font-size: 1.25rem; }
 .order > .swatch { flex: none; width: 2.3rem; }
+.order .takings { flex: 1; font-size: 1rem; }
 .recipe { margin: 0; }
 .recipe span { white-space: nowrap; }
 .recipe .swatch { display: inline; width: 0.8em; margin-right: 0.2em; }

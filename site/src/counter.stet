@@ -5,6 +5,7 @@ import ./play
 import ./rules/day { Day, Merit, Visit }
 import ./rules/orders { Order }
 import ./rules/tint { Tint }
+import ./scorecard
 
 table praise(merit: Merit) -> Str {
   :right_drink  => "Right drink"
@@ -18,12 +19,14 @@ pub view Counter(today: Day) {
       <li>"Day {today.number}"</li>
       <li><Coin/>{today.coins().with_noun("coin", "coins")}</li>
       <li>"{today.waiting()} more waiting"</li>
+      <li>"Best day: {scorecard.best_day}"</li>
     </ul>
-    <div class="order" role="status">
+    <div class="order" aria-live="polite">
       if today.order() is some(order) {
         <OrderSlip order={order}/>
       } else {
-        <div><b>"Takings: {today.coins().with_noun("coin", "coins")}"</b></div>
+        <b class="takings">"Takings: {today.coins().with_noun("coin", "coins")}"</b>
+        <button class="primary" on.click={next_day()}>"Next day"</button>
       }
     </div>
     <div class="receipt" role="status">
@@ -39,6 +42,12 @@ pub view Counter(today: Day) {
       </PressOnce>
     </div>
   </section>
+}
+
+// The button goes, and the toy's keys work only while the focus is somewhere in the page.
+fn next_day() {
+  play.next_day()
+  Window.focus("serve")
 }
 
 view OrderSlip(order: Order) {

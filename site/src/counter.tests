@@ -41,7 +41,8 @@ test "she sips, carries and blows a pink drink, and is paid for it once" {
   set_time_limit(3m)
   tab = open_toy(scene: "Stand")
   expect amounts(tab) == [500, 500, 500, 0] and totals(tab) == [0, 0, 1500]
-  expect order(tab) == ["100 pink"] and figures(tab) == ["Day 1", "0 coins", "4 more waiting"]
+  expect order(tab) == ["100 pink"]
+  expect figures(tab) == ["Day 1", "0 coins", "4 more waiting", "Best day: 0"]
   carry_pink(tab, 1500ms)
   poured = amounts(tab)[3]
   expect 95 <= poured <= 105
@@ -55,7 +56,7 @@ test "she sips, carries and blows a pink drink, and is paid for it once" {
     == ["A coin: Right drink", "A coin: Within 5 drops", "A coin: True to the recipe"]
   tab.click("Serve")
   expect is_told(tab, "The cup is empty.")
-  expect figures(tab) == ["Day 1", "3 coins", "3 more waiting"]
+  expect figures(tab) == ["Day 1", "3 coins", "3 more waiting", "Best day: 0"]
 }
 
 test "a drink that's refused says why, and is tipped into the bucket with the puddles" {
@@ -125,4 +126,78 @@ test "only the stand has its buttons and its rows" {
   for words in ["Serve", "Tip out", "Sold out", "Served", "In the bucket"] {
     expect tab.is_visible(words) == (scene == "Stand")
   }
+}
+
+fn serve_the_first_customer(tab: BrowserTab) {
+  carry_pink(tab, 1500ms)
+  move_star(tab, 760.0, 380.0)
+  tab.click("Serve")
+}
+
+fn sell_out(tab: BrowserTab, customers: Int) {
+  for _ in 0..customers { tab.click("Sold out") }
+}
+
+test "her day waits while she's in Chase, and its takings are saved beside her old tricks" {
+  set_time_limit(5m)
+  tab = open_toy(scene: "Stand")
+  tab.store(:local, "tricks", `{"done":["fountain"]}`)
+  serve_the_first_customer(tab)
+  sell_out(tab, 1)
+  tab.click("Chase")
+  wait(1m)
+  expect numbers(tab, ".tally dd")[4] == 1000
+  tab.click("Stand")
+  expect order(tab) == ["120 green"]
+  expect figures(tab) == ["Day 1", "3 coins", "2 more waiting", "Best day: 0"]
+  sell_out(tab, 3)
+  expect order(tab) == ["Takings: 3 coins"] and figures(tab)[3] == "Best day: 3"
+
+  tab.click("Next day")
+  expect figures(tab) == ["Day 2", "0 coins", "4 more waiting", "Best day: 3"]
+  expect amounts(tab) == [500, 500, 500, 0] and totals(tab) == [0, 0, 1500]
+  expect order(tab) == ["90 yellow"] and receipt(tab).is_empty() and tab.count(css(".thumb")) == 1
+
+  // A worse day doesn't take its place.
+  sell_out(tab, 5)
+  tab.reload()
+  tab.click("Stand")
+  expect figures(tab) == ["Day 1", "0 coins", "4 more waiting", "Best day: 3"]
+  expect tab.texts(css(".done summary")).has("Make a fountain")
+}
+
+test "a best day counts even if it can't be saved, and outlasts Start over" {
+  set_time_limit(3m)
+  tab = open_toy(scene: "Stand")
+  tab.set_storage_full(true)
+  serve_the_first_customer(tab)
+  sell_out(tab, 4)
+  for button in ["Next day", "Start over"] { tab.click(button) }
+  expect figures(tab) == ["Day 1", "0 coins", "4 more waiting", "Best day: 3"]
+  expect order(tab) == ["100 pink"] and tab.count(css(".thumb")) == 0
+}
+
+test "a best day from another tab shows, and a new trick doesn't lose it" {
+  tab = open_toy()
+  tab.store(:local, "tricks", `{"done":[],"best_day":15}`)
+  hold(tab, "j", 1s)
+  tab.reload()
+  tab.click("Stand")
+  expect figures(tab)[3] == "Best day: 15" and tab.is_visible("1 of 7")
+}
+
+test "Next day is offered only after the fifth customer, and the keys work on after it" {
+  tab = open_toy(scene: "Stand")
+  for _ in 0..5 {
+    expect not tab.is_visible("Next day")
+    tab.press_in("Sold out", "enter")
+  }
+
+  tab.press("enter")
+  tab.press("l")
+  expect figures(tab)[0] == "Day 1" and tab.count(css(".thumb")) == 1
+  tab.press_in("Next day", each("enter", "space"))
+  expect figures(tab)[0] == "Day 2" and tab.is_focused("Serve")
+  tab.press("l")
+  expect tab.count(css(".thumb, .toast")) == 0
 }

@@ -76,13 +76,23 @@ pub fn toggle_loop(joint: Int) {
 
 pub fn serve() {
   if @all_tables.play((edit it) => it.serve()) is some(reason) { refuse(explain(reason)) }
+  record_a_finished_day()
 }
 
 pub fn tip_out() {
   if @all_tables.play((edit it) => it.tip_out()) is some(reason) { refuse(explain(reason)) }
 }
 
-pub fn sell_out() { @all_tables.play((edit it) => it.sell_out()) }
+pub fn sell_out() {
+  @all_tables.play((edit it) => it.sell_out())
+  record_a_finished_day()
+}
+
+fn record_a_finished_day() {
+  if @toy.day is some(today) and today.is_over() { scorecard.record_day(today.coins()) }
+}
+
+pub fn next_day() { @all_tables.next_day() }
 
 fn explain(reason: Refusal) -> Text {
   match reason {

@@ -1,17 +1,20 @@
-// The list of tricks, and which have been done in this browser.
+// The list of tricks, which have been done in this browser, and her best day at the Stand.
 import icons { Icon }
 import json { Json }
 import storage
 import widgets/toasts
 import ./rules/tricks { Trick }
 
-data Saved { done: List<Text> = [] }
+data Saved { done: List<Text> = [], best_day: Int = 0 }
 Saved is Json
 
 live saved = storage.slot("tricks", Saved {})
 
 // These count even if the browser won't save them.
 var done_this_visit = Set<Trick>()
+var best_this_visit = 0
+
+pub live best_day = max(@best_this_visit, @saved.value.best_day)
 
 fn is_done(trick: Trick) -> Bool {
   @done_this_visit.has(trick) or @saved.value.done.has(trick.name)
@@ -22,6 +25,12 @@ pub fn award(trick: Trick) {
   @done_this_visit.add(trick)
   @saved.change(it => it.done.push(trick.name))
   toasts.show("Trick done: {trick.title}", kind: :success)
+}
+
+pub fn record_day(takings: Int) {
+  if takings <= @best_day { return }
+  @best_this_visit = takings
+  @saved.change(it => it.best_day = max(it.best_day, takings))
 }
 
 pub view Scorecard() {

@@ -72,7 +72,7 @@ test "a drink that's refused says why, and is tipped into the bucket with the pu
   expect is_told(tab, "That's pink, and the order is for blue.")
 
   (before, spilled) = (amounts(tab), numbers(tab, ".tally dd")[3])
-  expect spilled > 0
+  expect spilled > 0 and tab.count(css(".slops")) == 0
   for button in ["Tip out", "Mop up"] { tab.click(button) }
   for _ in 0..10 {
     expect totals(tab)[2] == 1500
@@ -80,7 +80,7 @@ test "a drink that's refused says why, and is tipped into the bucket with the pu
   }
 
   expect totals(tab) == [0, before[3] + spilled, 1500] and amounts(tab) == before[..3] + [0]
-  expect order(tab) == ["60 blue"]
+  expect order(tab) == ["60 blue"] and tab.attribute(css(".slops"), "fill") == "rgb(255 84 142)"
 }
 
 test "each order shows in words, as a color with its recipe, and as a line on the cup" {
@@ -164,6 +164,36 @@ test "her day waits while she's in Chase, and its takings are saved beside her o
   tab.click("Stand")
   expect figures(tab) == ["Day 1", "0 coins", "4 more waiting", "Best day: 3"]
   expect tab.texts(css(".done summary")).has("Make a fountain")
+}
+
+test "a served customer is pleased, and the drink stays in sight until the next day" {
+  set_time_limit(3m)
+  tab = open_toy(scene: "Stand")
+  expect tab.count(css(".customer .cat")) == 1 and tab.count(css(".pleased, .served")) == 0
+  serve_the_first_customer(tab)
+  expect tab.count(css(".customer .cat.pleased")) == 1
+  wait(3s)
+  expect tab.count(css(".customer .bear:not(.pleased)")) == 1
+  sell_out(tab, 4)
+  expect tab.count(css(".served")) == 1 and tab.count(css(".served .cat.pleased")) == 1
+  expect tab.attribute(css(".served .poured"), "fill") == "rgb(255 84 142)"
+  tab.click("Next day")
+  expect tab.count(css(".served")) == 0
+}
+
+test "a day's five customers look different, and come one at a time" {
+  tab = open_toy(scene: "Stand")
+  for _ in 0..2 {
+    var looks = Set<Text?>()
+    for _ in 0..5 {
+      expect tab.count(css(".head")) == 1 and tab.count(css(".pleased")) == 0
+      looks.add(tab.attribute(css(".customer .head"), "class"))
+      sell_out(tab, 1)
+    }
+
+    expect looks.size == 5 and tab.count(css(".customer")) == 0
+    tab.click("Next day")
+  }
 }
 
 test "a best day counts even if it can't be saved, and outlasts Start over" {

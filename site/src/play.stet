@@ -13,10 +13,14 @@ import ./scorecard
 const longest_frame = 100.0
 
 const refusal_time = 4s
+const thanking_time = 2s
 
 const first_tables = Tables()
 
 var all_tables = first_tables
+
+// A customer who has just been served stays for a moment, to say thanks.
+pub var is_thanking = false
 
 pub live scene = @all_tables.scene
 pub live toy = @all_tables.of(@scene).toy
@@ -75,8 +79,17 @@ pub fn toggle_loop(joint: Int) {
 }
 
 pub fn serve() {
-  if @all_tables.play((edit it) => it.serve()) is some(reason) { refuse(explain(reason)) }
+  if @all_tables.play((edit it) => it.serve()) is some(reason) { return refuse(explain(reason)) }
+  say_thanks()
   record_a_finished_day()
+}
+
+action say_thanks() {
+  restart if running
+
+  @is_thanking = true
+  await sleep(thanking_time)
+  @is_thanking = false
 }
 
 pub fn tip_out() {

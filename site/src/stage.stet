@@ -6,6 +6,7 @@ import ./picture/end_art { Child, Marker, Thumb }
 import ./picture/glass_art { CupMarks, GlassBack, GlassFront }
 import ./picture/paint { xy }
 import ./picture/spill_art { Falling, Puddles, Rising, Sponge }
+import ./picture/stand_art { Stall }
 import ./picture/straw_art { StrawBacking, StrawPart, StrawShadow }
 import ./play
 import ./pointer
@@ -34,6 +35,9 @@ pub view Stage() {
     on.dblclick={pointer.double_click(event)}
   >
     <Backdrop/>
+    if play.toy.day is some(today) {
+      <Stall today={today} bucket={play.toy.lemonade.bucket} is_thanking={play.is_thanking}/>
+    }
     <Puddles puddles={play.toy.lemonade.puddles}/>
     for index, cup in play.toy.lemonade.glasses key index { <GlassBack cup={cup} index={index}/> }
     <Falling drops={play.toy.lemonade.falling}/>

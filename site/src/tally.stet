@@ -6,7 +6,12 @@ pub view Tally() {
   live counts = play.toy.lemonade.tally()
 
   // This is added up afresh, so that it's a real check on the figures above it.
-  live total = @counts.glasses + @counts.straw + @counts.falling + @counts.puddles + @counts.served + @counts.bucket
+  live total = @counts.glasses
+    + @counts.straw
+    + @counts.falling
+    + @counts.puddles
+    + @counts.served
+    + @counts.bucket
 
   <section class="panel" aria-labelledby="tally-title">
     <h2 id="tally-title">"Every drop"</h2>

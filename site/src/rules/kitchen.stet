@@ -46,11 +46,14 @@ pub type Kitchen {
   }
   claim every method { @lemonade.total == old @lemonade.total }
   // Only these move lemonade, so their claims are the whole story.
-  claim every pub method except [tick, serve, tip_out, next_day] { identical(@lemonade, old @lemonade) }
+  claim every pub method except [tick, serve, tip_out, next_day] {
+    identical(@lemonade, old @lemonade)
+  }
   claim every method except [serve, sell_out, next_day] { identical(@day, old @day) }
   // Nothing comes back from a customer or the bucket during a day.
   claim every method except [next_day] {
-    @lemonade.served >= old @lemonade.served and @lemonade.bucket.amount >= old @lemonade.bucket.amount
+    @lemonade.served >= old @lemonade.served
+      and @lemonade.bucket.amount >= old @lemonade.bucket.amount
   }
 
 const follow_through = room.ticks_a_second
@@ -186,13 +189,14 @@ pub fn Kitchen.dipped_in(self, end: End) -> Int? { @opening(end).dipped_in(@lemo
 fn Kitchen.cup_refusal(self) -> Refusal? {
   require @day is not none
   spec cup = @lemonade.glasses[stock.cup]
-  claim result == (if any end: End { @straw.comes_over_rim(end, cup) } {
-    some(Refusal.end_in_cup)
-  } else if cup.amount == 0 {
-    some(Refusal.empty_cup)
-  } else {
-    none
-  })
+  claim result
+    == (if any end: End { @straw.comes_over_rim(end, cup) } {
+      some(Refusal.end_in_cup)
+    } else if cup.amount == 0 {
+      some(Refusal.empty_cup)
+    } else {
+      none
+    })
 
   if End.all.any(end => @straw.enters(end, @lemonade.glasses[stock.cup])) { return :end_in_cup }
   if @lemonade.glasses[stock.cup].amount == 0 { :empty_cup } else { none }
@@ -202,8 +206,8 @@ pub fn Kitchen.serve(edit self) -> Refusal? {
   require @day is not none
   spec drink = (old @lemonade.glasses)[stock.cup].drink()
   claim if old @cup_refusal() is some(reason) { result == reason }
-  claim (result is none) == (old @cup_refusal() is none
-    and old @day?.order() is some(order) and matches(drink, order))
+  claim (result is none)
+    == (old @cup_refusal() is none and old @day?.order() is some(order) and matches(drink, order))
   claim if result is not none { identical(self, old self) }
 
   // The customer at the counter gets all that was in the cup, and nothing else, and goes.
@@ -227,7 +231,8 @@ pub fn Kitchen.tip_out(edit self) -> Refusal? {
   require @day is not none
   claim result == old @cup_refusal()
   claim if result is none {
-    @lemonade.has_emptied_only(stock.cup, old @lemonade) and @lemonade.served == old @lemonade.served
+    @lemonade.has_emptied_only(stock.cup, old @lemonade)
+      and @lemonade.served == old @lemonade.served
   } else {
     identical(self, old self)
   }

@@ -368,5 +368,9 @@ pub fn Lemonade.restock(edit self) {
   require @total == 1500 and @glasses.size == stock.cup + 1
   claim @is_freshly_stocked()
 
-  self = Lemonade { tube: Tube(), glasses: stock.glasses_at(@glasses.map(it => it.floor)), total: @total }
+  self = Lemonade {
+    tube: Tube(),
+    glasses: stock.glasses_at(@glasses.map(it => it.floor)),
+    total: @total,
+  }
 }

@@ -2,7 +2,6 @@ import ./kitchen { Handle, Move, amounts, fill_cup, make }
 import ./room { point }
 import ./sights { sight_in }
 import ./straw { joint_of }
-import ./tube { End }
 import ./stock
 
 fn Tables.visit(edit self, scene: Scene, move: Move) -> List<Trick> {

@@ -49,7 +49,7 @@ view Page() {
 
 view Header() {
   <header>
-    <h1><img src="/lemon.svg" alt=""/>"The Corkscrew Straw"</h1>
+    <h1><img src="/lemon.svg" alt=""/><span>"The Corkscrew Straw"</span></h1>
     <tabs.Tabs
       id="scenes"
       aria-label="Scenes"

@@ -1,5 +1,6 @@
 import test_tabs { css, wait }
 import ./helpers { amounts, drag, hold, open_toy, picture, place_of_glass }
+import ./rules/scenes { Scene }
 
 with test_tabs
 
@@ -97,5 +98,23 @@ test "no press anywhere leads to a box round the toy, but Tab still shows the fo
     expect tab.count(boxed_toy) == 1
     tab.press("tab")
     expect tab.count(css("#glass-1:focus-visible")) == 1
+  }
+}
+
+test "on a phone, every scene's counts are 11 pixels tall, and the whole picture fits" {
+  set_time_limit(3m)
+  (width, height) = each((390, 800), (360, 740), (800, 390), (667, 375))
+  tab = open_toy()
+  tab.resize(width, height)
+  for scene in Scene.all {
+    tab.click(scene.title)
+    stage = tab.bounding_box(picture)
+    expect stage.y >= 0.0 and stage.y + stage.height <= F64(height)
+    expect not tab.overflows_horizontally(css("html, [role='tablist']"))
+    expect tab.bounding_box("Sound").y < tab.bounding_box(css("h1")).y + 10.0
+
+    // A digit is only about two thirds as tall as the line that it's on.
+    expect tab.bounding_boxes(css(".amount")).all(it => it.height >= 16.5)
+    expect tab.bounding_boxes(css(".label")).all(it => it.y + it.height <= stage.y + stage.height)
   }
 }

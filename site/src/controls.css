@@ -82,3 +82,11 @@ kbd {
 @media (orientation: landscape) and (height < 32rem) {
   .controls { grid-area: 1 / 2 / span 2; align-content: center; }
 }
+
+/* On a phone these make room for the Stand's counter. */
+@media (width < 48rem) and (height < 50rem), (orientation: landscape) and (height < 32rem) {
+  :global(.counter) + .controls { gap: 4px; }
+  :global(.counter) + .controls .pad { padding-block: 3px 6px; }
+  :global(.counter) + .controls .pad-name svg { width: 26px; }
+  :global(.counter) + .controls button { height: 2.6rem; gap: 1px; }
+}

@@ -1,5 +1,5 @@
 // The Stand is played here with nothing but the page's controls.
-import test_tabs { BrowserTab, becomes_true, css, wait }
+import test_tabs { BoundingBox, BrowserTab, becomes_true, css, wait }
 import ./helpers { amounts, drag, hold, numbers, open_toy, star_tip }
 
 with test_tabs
@@ -230,4 +230,40 @@ test "Next day is offered only after the fifth customer, and the keys work on af
   expect figures(tab)[0] == "Day 2" and tab.is_focused("Serve")
   tab.press("l")
   expect tab.count(css(".thumb, .toast")) == 0
+}
+
+const screens: List<(Int, Int)> = [
+  (390, 800), (360, 740), (800, 390), (768, 1024), (1024, 768), (1366, 650), (1366, 768),
+  (1920, 1080),
+]
+
+// Checks that everything fits on each screen, and returns where the buttons are.
+fn buttons_on_each_screen(tab: BrowserTab) -> List<BoundingBox> {
+  var buttons = List<BoundingBox>()
+  for (width, height) in screens {
+    tab.resize(width, height)
+    parts = tab.bounding_boxes(css(".stage, .counter, .pad"))
+    expect parts.all(it => it.y >= 0.0 and it.y + it.height <= F64(height))
+    expect parts.all(part => parts.count(it => it.overlaps(part)) == 1)
+    expect not tab.overflows_horizontally(css("html, .counter, .counter button"))
+    buttons.append(tab.bounding_boxes(css(".buttons, .controls")))
+  }
+
+  buttons
+}
+
+test "the picture, the order and every button show together, and the buttons stay put all day" {
+  set_time_limit(5m)
+  tab = open_toy(scene: "Stand")
+  buttons = buttons_on_each_screen(tab)
+  tab.store(:local, "tricks", `{"best_day":15}`)
+  serve_the_first_customer(tab)
+  expect receipt(tab).size == 3 and buttons_on_each_screen(tab) == buttons
+  sell_out(tab, 4)
+  expect buttons_on_each_screen(tab) == buttons
+
+  // Brown has the longest recipe.
+  tab.click("Next day")
+  sell_out(tab, 3)
+  expect order(tab) == ["150 brown"] and buttons_on_each_screen(tab) == buttons
 }

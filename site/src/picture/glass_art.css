@@ -8,6 +8,12 @@
 .label { fill: #fffdf6; }
 .amount { fill: var(--ink); font-size: 17px; font-weight: 700; text-anchor: middle; }
 
+/* On a phone the picture is a third of its size, and a count has to be 11 pixels tall. */
+@media (width < 48rem), (orientation: landscape) and (height < 32rem) {
+  .label { transform: translateY(-21px) scale(2.8, 2.15); }
+  .amount { font-size: 53px; translate: 0 24px; }
+}
+
 .handle { fill: none; stroke: #4f8593; stroke-width: 8; stroke-linecap: round; }
 .cup-name { fill: var(--ink); font-size: 40px; font-weight: 700; text-anchor: middle; }
 .order-line { stroke: var(--ink); stroke-width: 3.5; stroke-dasharray: 12 5.3; }

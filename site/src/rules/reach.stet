@@ -13,8 +13,8 @@ const straw_radius = 10.0
 const charm_slop_on_a_glass = 20.0
 const straw_slop_on_a_glass = 2.0
 
-// A glass includes the number under it, which reaches this far below its floor.
-const number_depth = 40.0
+// A glass includes the number under it, which on a phone reaches this far below its floor.
+const number_depth = 63.0
 
 // `slop` is how far a press may miss by. An end comes before the rest of the straw, and the straw
 // before a glass or its books.

@@ -43,3 +43,9 @@ test "a press on straw that passes in front of a glass takes that straw, even if
     }
   }
 }
+
+test "a press on the count of a glass that holds an end takes the glass, down to a phone's label" {
+  toy = Scene.seesaw.lay()
+  place = toy.place_of(:glass(0)) + point(each(-20.0, 0.0, 55.0), each(20.0, 45.0, 60.0))
+  expect handle_at(toy, place, each(slops)) == :glass(0)
+}

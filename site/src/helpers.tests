@@ -35,7 +35,7 @@ pub fn drag(tab: BrowserTab, from: (F64, F64), to: (F64, F64)) {
 
 // The glasses are numbered from 1.
 pub fn place_of_glass(tab: BrowserTab, number: Int) -> Text? {
-  tab.attribute(css("#glass-{number} > g"), "transform")
+  tab.attribute(css("#glass-{number} > g:first-child"), "transform")
 }
 
 // The points that the straw is drawn through, from the star end.

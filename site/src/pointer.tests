@@ -163,3 +163,11 @@ test "an arrow key after lifting a glass by the tape of its end moves the glass"
   wait(1s)
   expect place_of_glass(tab, 1) == "translate(170 472)"
 }
+
+test "the stand's cup can be lifted by its handle, and an arrow key then moves it" {
+  tab = open_toy(scene: "Stand")
+  drag(tab, (850.0, 540.0), (850.0, 440.0))
+  tab.press("up")
+  wait(1s)
+  expect place_of_glass(tab, 4) == "translate(760 536)"
+}

@@ -13,7 +13,6 @@ import ./pointer
 import ./rules/glass { Glass }
 import ./rules/kitchen { Handle }
 import ./rules/room
-import ./rules/stock
 import ./rules/straw { joint_of }
 import ./rules/tube { Both, End }
 
@@ -50,7 +49,7 @@ pub view Stage() {
     for index, cup in play.toy.lemonade.glasses key index {
       <Movable handle={:glass(index)} id="glass-{index + 1}" aria-label={describe(cup, index)}>
         <GlassFront cup={cup}/>
-        if is_the_cup(index) { <CupMarks cup={cup} order={play.toy.day?.order()}/> }
+        if play.toy.is_the_cup(index) { <CupMarks cup={cup} order={play.toy.day?.order()}/> }
       </Movable>
     }
     <Rising bubbles={play.toy.bubbles.rising} glasses={play.toy.lemonade.glasses}/>
@@ -114,9 +113,7 @@ view Movable(handle: Handle, children: view(), ...g) {
   </g>
 }
 
-fn is_the_cup(index: Int) -> Bool { play.toy.day is not none and index == stock.cup }
-
 fn describe(cup: Glass, index: Int) -> Text {
   contents = if cup.amount == 0 { "empty" } else { "{cup.tint.hue().name} lemonade" }
-  if is_the_cup(index) { "The cup, {contents}" } else { "Glass {index + 1}, {contents}" }
+  if play.toy.is_the_cup(index) { "The cup, {contents}" } else { "Glass {index + 1}, {contents}" }
 }

@@ -14,7 +14,7 @@
   .amount { font-size: 53px; translate: 0 24px; }
 }
 
-.handle { fill: none; stroke: #4f8593; stroke-width: 8; stroke-linecap: round; }
+.handle { fill: transparent; stroke: #4f8593; stroke-width: 8; stroke-linecap: round; }
 .cup-name { fill: var(--ink); font-size: 40px; font-weight: 700; text-anchor: middle; }
 .order-line { stroke: var(--ink); stroke-width: 3.5; stroke-dasharray: 12 5.3; }
 .order-arrows { stroke: var(--ink); stroke-width: 2.5; stroke-linejoin: round; }

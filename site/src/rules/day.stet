@@ -23,6 +23,8 @@ pub data Visit { order: Order, drink: Drink? }
 pub type Merit = right_drink | close_amount | true_mix
 
 pub fn Visit.merits(self) -> List<Merit> {
+  claim result.has(:close_amount) == (@drink is some(it) and -5 <= it.amount - @order.amount <= 5)
+
   drink = @drink else return []
   var merits: List<Merit> = [:right_drink]
   if (drink.amount - @order.amount).abs() <= most_off_for_a_coin { merits.push(:close_amount) }

@@ -50,6 +50,7 @@ pub type Kitchen {
     identical(@lemonade, old @lemonade)
   }
   claim every method except [serve, sell_out, next_day] { identical(@day, old @day) }
+  claim every method { (@day is none) == (old @day is none) }
   // Nothing comes back from a customer or the bucket during a day.
   claim every method except [next_day] {
     @lemonade.served >= old @lemonade.served
@@ -184,6 +185,8 @@ pub fn Kitchen.lips_at(self, end: End) -> Cover? {
 }
 
 pub fn Kitchen.dipped_in(self, end: End) -> Int? { @opening(end).dipped_in(@lemonade.glasses) }
+
+pub fn Kitchen.is_the_cup(self, index: Int) -> Bool { @day is not none and index == stock.cup }
 
 // Why the Stand's cup can't be picked up, to serve or to tip out.
 fn Kitchen.cup_refusal(self) -> Refusal? {

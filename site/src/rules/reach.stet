@@ -16,6 +16,9 @@ const straw_slop_on_a_glass = 2.0
 // A glass includes the number under it, which on a phone reaches this far below its floor.
 const number_depth = 63.0
 
+// The Stand's cup has a handle, which sticks out this far to the right.
+const handle_width = 40.0
+
 // `slop` is how far a press may miss by. An end comes before the rest of the straw, and the straw
 // before a glass or its books.
 pub fn handle_at(toy: Kitchen, place: Point, slop: F64) -> Handle? {
@@ -25,10 +28,12 @@ pub fn handle_at(toy: Kitchen, place: Point, slop: F64) -> Handle? {
 
   if end_near(toy, place, charm_radius + slop) is some(end) { return :joint(joint_of(end)) }
   if joint_near(toy, place, slop) is some(joint) { return :joint(movable_joint(toy, joint)) }
-  index = try toy.lemonade.glasses.find_where(
-    it => it.left() - slop <= place.x <= it.right() + slop and place.y >= it.rim()
-  )
-  :glass(index)
+  for index, it in toy.lemonade.glasses {
+    right = it.right() + (if toy.is_the_cup(index) { handle_width } else { 0.0 })
+    if it.left() - slop <= place.x <= right + slop and place.y >= it.rim() { return :glass(index) }
+  }
+
+  none
 }
 
 // The glass that's at this place, if it holds an end.

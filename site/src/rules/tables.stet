@@ -40,6 +40,8 @@ pub fn Tables.start_over(edit self) { @tables[Int(@scene)] = Table { toy: @scene
 // This earns no trick. A cup that's cleared away could seem to have been siphoned dry, and a glass
 // that fills round an end could leave a drop hanging from her thumb.
 pub fn Tables.next_day(edit self) {
+  claim identical(self, old self) or @of(@scene).judge.is_looking_away_from(@of(@scene).toy)
+
   edit here = @tables[Int(@scene)]
   if here.toy.next_day() { here.judge = Judge.looking_away_from(here.toy) }
 }

@@ -14,7 +14,7 @@ pub fn animal_at(day: Int, turn: Int) -> Animal {
 }
 
 pub view Head(animal: Animal, is_pleased: Bool) {
-  live eye_height = if animal == :frog { -48 } else { -10 }
+  live eye_height = if animal == :frog { -62 } else { -10 }
 
   <g class="head {animal.name}" class.pleased={is_pleased} fill={animal.fur}>
     <Ears animal={animal}/>
@@ -38,7 +38,7 @@ view Ears(animal: Animal) {
         :cat => <path d="M56 -20L54 -76L12 -50Z"/>
         :bear => <circle cx="44" cy="-46" r="22"/>
         :rabbit => <ellipse cx="26" cy="-66" rx="15" ry="40"/>
-        :frog => <circle cx="26" cy="-48" r="24"/>
+        :frog => <circle cx="26" cy="-56" r="24"/>
         :pig => <path d="M20 -50Q56 -78 74 -34L52 -24Z"/>
       }
     </g>

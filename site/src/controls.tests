@@ -217,10 +217,10 @@ test "a second finger puts a thumb on while she sips, and it keeps the lemonade 
   tab.finger_down(thumb_button, 20.0, 20.0, finger: 2)
   tab.finger_up(finger: 2)
   expect is_pressed(tab, thumb_button) and is_pressed(tab, sip_button)
-  expect becomes_true(3s, () => in_the_straw(tab) >= 100)
+  expect becomes_true(4s, () => in_the_straw(tab) >= 100)
   tab.finger_up()
   wait(5s)
-  expect 90 <= in_the_straw(tab) <= 130 and tab.count(css(".thumb")) == 1
+  expect 100 <= in_the_straw(tab) <= 105 and tab.count(css(".thumb")) == 1
   tab.tap(thumb_button)
   wait(200ms)
   expect not is_pressed(tab, thumb_button) and tab.count(css(".thumb")) == 0

@@ -25,7 +25,7 @@ fn carry_pink(tab: BrowserTab, sipping: Duration, spills: Bool = false) {
   hold(tab, "k", sipping)
   wait(1s)
   move_star(tab, 120.0, 380.0)
-  move_star(tab, 630.0, 380.0)
+  move_star(tab, 590.0, 380.0)
   if spills {
     tab.key_down("j")
     expect becomes_true(3s, () => tab.count(css(".drop")) > 0)
@@ -34,7 +34,7 @@ fn carry_pink(tab: BrowserTab, sipping: Duration, spills: Bool = false) {
   }
 
   move_star(tab, 760.0, 540.0)
-  hold(tab, "j", 3s)
+  hold(tab, "j", sipping + 1s)
 }
 
 test "she sips, carries and blows a pink drink, and is paid for it once" {
@@ -43,7 +43,7 @@ test "she sips, carries and blows a pink drink, and is paid for it once" {
   expect amounts(tab) == [500, 500, 500, 0] and totals(tab) == [0, 0, 1500]
   expect order(tab) == ["100 pink"]
   expect figures(tab) == ["Day 1", "0 coins", "4 more waiting", "Best day: 0"]
-  carry_pink(tab, 1500ms)
+  carry_pink(tab, 4500ms)
   poured = amounts(tab)[3]
   expect 95 <= poured <= 105
   tab.click("Serve")
@@ -61,7 +61,7 @@ test "she sips, carries and blows a pink drink, and is paid for it once" {
 
 test "a drink that's refused says why, and is tipped into the bucket with the puddles" {
   set_time_limit(3m)
-  (sipping, reason) = each((500ms, "That's too little."), (4s, "That's too much."))
+  (sipping, reason) = each((500ms, "That's too little."), (10s, "That's too much."))
   tab = open_toy(scene: "Stand")
   carry_pink(tab, sipping, spills: true)
   move_star(tab, 760.0, 380.0)
@@ -129,7 +129,7 @@ test "only the stand has its buttons and its rows" {
 }
 
 fn serve_the_first_customer(tab: BrowserTab) {
-  carry_pink(tab, 1500ms)
+  carry_pink(tab, 4500ms)
   move_star(tab, 760.0, 380.0)
   tab.click("Serve")
 }

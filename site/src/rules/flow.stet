@@ -4,7 +4,7 @@
 // room's own air does.
 import ./curve
 import ./glass { Glass }
-import ./opening { Opening }
+import ./opening { Cover, Opening }
 import ./room { Point, tick_seconds }
 import ./sliding { has_only_slid }
 import ./tint { Tint }
@@ -18,6 +18,9 @@ const sipping_pressure = -560.0
 // Her breath fades as the lemonade runs away from it, and can't push it faster than this many drops
 // a second.
 const breath_speed = 90.0
+
+// A gentle breath moves lemonade at this many drops a second, however much that weighs.
+const gentle_pace = 20.0
 
 // Each pocket acts as if it had this much more air, in drops, so a tiny one isn't endlessly stiff.
 const cushion = 1.0
@@ -43,8 +46,12 @@ const top_speed = in_drops(longest_step) / tick_seconds
 const blend_rate = 30.0
 const blend_share = blend_rate * tick_seconds
 
-// Moves every slug by a tick. `joints` is the straw's shape, with a link for each drop.
-pub fn push_slugs(edit inside: Tube, joints: [Point], openings: Both<Opening>) {
+// How many marks a slug goes toward the heart in a tick.
+type Step = Int where -longest_step <= it <= longest_step
+
+// Moves every slug by a tick, or else halts them all. `joints` is the straw's shape, with a link
+// for each drop.
+pub fn push_slugs(edit inside: Tube, joints: [Point], openings: Both<Opening>, halts: Bool) {
   claim inside.amount() == old inside.amount()
   claim inside.slugs.size == old inside.slugs.size
   claim every i in 0..inside.slugs.size {
@@ -64,21 +71,74 @@ pub fn push_slugs(edit inside: Tube, joints: [Point], openings: Both<Opening>) {
   }
 
   pressures = List.filled_by(inside.air.size, pocket => pressure_in(inside, pocket))
+  leading = leading_end(openings)
+  led_steps = leading.map(lips => steps_led_from(lips, openings.at(lips).cover, inside, joints))
   moves = List.filled_by(inside.slugs.size, index => {
-    push = pressures[index] - pressures[index + 1] + fall_along(inside.slugs[index], joints)
-    speed = next_speed(inside.slugs[index], push)
-    marks = speed * tick_seconds * F64(tube.drop_length)
-    distance = marks.to_int_clamped(-longest_step, longest_step)
-    is_stopped = is_stopped_by_cover(inside, index, distance, openings)
-    if is_stopped { Move { distance: 0, speed: 0.0 } } else { Move { distance, speed } }
+    move = if led_steps is some(steps) {
+      Move { distance: steps[index], speed: in_drops(steps[index]) / tick_seconds }
+    } else {
+      push = pressures[index] - pressures[index + 1] + fall_along(inside.slugs[index], joints)
+      speed = next_speed(inside.slugs[index], push)
+      Move { distance: step_of(speed * tick_seconds), speed }
+    }
+
+    is_stopped = halts or is_stopped_by_cover(inside, index, move.distance, openings)
+    if is_stopped { Move { distance: 0, speed: 0.0 } } else { move }
   })
 
   inside.slide_all(moves)
+  if leading is some(lips) and not inside.slugs.is_empty() {
+    hold_up(edit inside, lips, joints, pressures[inside.pocket_at(lips.other())])
+  }
+}
+
+fn step_of(drops: F64) -> Step {
+  (drops * F64(tube.drop_length)).to_int_clamped(-longest_step, longest_step)
+}
+
+// A gentle breath leads the lemonade along, if the other end is open. It keeps every pocket at just
+// the pressure that holds the slugs up, so that none is left pushing when she lets go.
+pub fn leading_end(openings: Both<Opening>) -> End? {
+  End.all.first_where(end => {
+    openings.at(end).has_breath() and openings.at(end).is_gentle and openings.at(end.other()).cover == :open
+  })
+}
+
+// The slug that's furthest from her lips keeps the pace. Each of the others stretches or squeezes
+// the air beyond it by just enough to hold up the slugs beyond that.
+fn steps_led_from(lips: End, breath: Cover, inside: Tube, joints: [Point]) -> List<Step> {
+  is_full = breath == :sipping and inside.gap_at(lips) <= 0
+  toward = if breath == :sipping { lips } else { lips.other() }
+  var step = if is_full { 0 } else { step_of(toward.outward * gentle_pace * tick_seconds) }
+  var pressure = pressure_in(inside, inside.pocket_at(lips.other()))
+  var steps = List<Step>.filled(inside.slugs.size, 0)
+  for passed in 0..steps.size {
+    index = if lips == :heart { passed } else { steps.size - 1 - passed }
+    if passed > 0 {
+      beyond = if lips == :heart { index } else { index + 1 }
+      step = step_of(in_drops(step) + lips.outward * stretch_for(inside, beyond, pressure))
+    }
+
+    steps[index] = step
+    pressure += lips.outward * fall_along(inside.slugs[index], joints, after: step)
+  }
+
+  steps
+}
+
+// Leaves just the air at her lips that bears the slugs' weight, against the pressure at the far
+// end.
+fn hold_up(edit inside: Tube, lips: End, joints: [Point], far_pressure: F64) {
+  claim identical(inside.slugs, old inside.slugs)
+
+  pocket = inside.pocket_at(lips)
+  fall = inside.slugs.sum(slug => fall_along(slug, joints))
+  inside.set_air(pocket, air_for(inside, pocket, far_pressure + lips.outward * fall))
 }
 
 // However a slug winds, gravity pushes it only by how much lower one of its ends is than the other.
-fn fall_along(slug: Slug, joints: [Point]) -> F64 {
-  height_at(joints, slug.to()) - height_at(joints, slug.from)
+fn fall_along(slug: Slug, joints: [Point], after: Step = 0) -> F64 {
+  height_at(joints, slug.to() + after) - height_at(joints, slug.from + after)
 }
 
 // What bulges out of an end has no weight, since the pressure outside is measured at the tip.
@@ -114,6 +174,16 @@ pub fn pressure_in(inside: Tube, pocket: Int) -> F64 {
 
 fn space_in(inside: Tube, pocket: Int) -> F64 { in_drops(max(inside.gap(pocket), 0)) + cushion }
 
+// How much air would give a pocket this pressure.
+fn air_for(inside: Tube, pocket: Int, pressure: F64) -> F64 {
+  space_in(inside, pocket) * (1.0 + pressure / room_pressure) - cushion
+}
+
+// How many drops longer a pocket would have to be, for its air to have this pressure.
+fn stretch_for(inside: Tube, pocket: Int, pressure: F64) -> F64 {
+  (inside.air[pocket] + cushion) / (1.0 + pressure / room_pressure) - space_in(inside, pocket)
+}
+
 // Lets air in or out at one end, and returns how much of it bubbled out under a surface.
 pub fn vent(edit inside: Tube, end: End, opening: Opening, glasses: [Glass]) -> F64 {
   claim identical(inside.slugs, old inside.slugs)
@@ -127,7 +197,7 @@ pub fn vent(edit inside: Tube, end: End, opening: Opening, glasses: [Glass]) -> 
   }
 
   pocket = inside.pocket_at(end)
-  balanced = space_in(inside, pocket) * (1.0 + outside / room_pressure) - cushion
+  balanced = air_for(inside, pocket, outside)
   escaping = inside.air[pocket] - balanced
   air_meets_lemonade = depth > 0.0 and inside.gap(pocket) > tube.wetting_distance
 

@@ -154,7 +154,8 @@ pub fn Kitchen.tick(edit self) -> Events {
   events
 }
 
-// Her lips can't reach an end that's under lemonade, so that one stays as it was.
+// Her lips can't reach an end that's under lemonade, so that one stays as it was. Where they take
+// the place of a thumb, her breath is gentle.
 pub fn Kitchen.opening(self, end: End) -> Opening {
   claim identical(result.tip, @straw.tip(end))
   claim match result.glass {
@@ -172,7 +173,7 @@ pub fn Kitchen.opening(self, end: End) -> Opening {
 
   plain = @straw.opening(end, if @thumbs.at(end) { :thumb } else { :open }, @lemonade.glasses)
   if plain.dipped_in(@lemonade.glasses) is not none { return plain }
-  Opening { ..plain, cover: @lips_at(end) else plain.cover }
+  Opening { ..plain, cover: @lips_at(end) else plain.cover, is_gentle: @thumbs.at(end) }
 }
 
 // What her lips are trying to do to an end.

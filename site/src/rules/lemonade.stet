@@ -18,6 +18,8 @@ pub type Lemonade {
   pub readonly served: Int = 0,
   pub readonly bucket: Drink = Drink {},
   pub readonly total: Int,
+  // The end whose gentle breath led the slugs along in the latest tick.
+  pub readonly led_from: End? = none,
 }
   // Every drop is somewhere.
   claim @total
@@ -176,7 +178,9 @@ pub fn Lemonade.tick(edit self, joints: [Point], openings: Both<Opening>) -> Eve
   spec entered = Both { star: star.drop_entered, heart: heart.drop_entered }
   prove middle(unmoved, entered)
     == middle(places(old @tube.slugs), Both { star: star.drop_left, heart: heart.drop_left })
-  flow.push_slugs(edit @tube, joints, openings)
+  has_let_go = @led_from is some(lips) and not openings.at(lips).has_breath()
+  flow.push_slugs(edit @tube, joints, openings, has_let_go)
+  @led_from = flow.leading_end(openings)
   proof sliding.the_middle_slides(unmoved, places(@tube.slugs), entered)
   merges = @tube.merge_touching()
   flow.fizz(edit @tube)

@@ -6,7 +6,16 @@ import ./room { Point }
 pub type Cover = open | thumb | blowing | sipping
 
 // `outward` is the way that the end points. `glass` is the one that it has come into over the rim.
-pub data Opening { tip: Point, outward: Point, cover: Cover = :open, glass: Int? = none }
+// `is_gentle` is about her breath, and means nothing unless that's the cover.
+pub data Opening {
+  tip: Point,
+  outward: Point,
+  cover: Cover = :open,
+  glass: Int? = none,
+  is_gentle: Bool = false,
+}
+
+pub fn Opening.has_breath(self) -> Bool { @cover is :blowing | :sipping }
 
 // The glass whose surface this end is under.
 pub fn Opening.dipped_in(self, glasses: [Glass]) -> Int? {

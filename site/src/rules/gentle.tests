@@ -1,0 +1,157 @@
+// A gentle breath, played on the rules. Her thumb and her lips are at the heart, unless a test says
+// otherwise.
+import ./flow
+import ./kitchen { Breath, Kitchen, amounts, drag, fill_cup, run }
+import ./room { ticks_a_second }
+import ./scenes { Scene }
+import ./stock { cup }
+import ./straw { joint_of }
+import ./tube { End }
+
+const fresh_stand = Scene.stand.lay()
+
+// These are the Stand's glasses.
+const pink = 0
+const yellow = 1
+const blue = 2
+
+fn with_a_thumb_on(end: End, take toy: Kitchen = fresh_stand) -> Kitchen {
+  toy.thumbs.at(end) = true
+  toy
+}
+
+fn in_the_straw(toy: Kitchen) -> Int { toy.lemonade.tally().straw }
+
+// Lifts an end, carries it over a glass, and lowers it until it's `height` above the floor.
+fn carry(edit toy: Kitchen, end: End, index: Int, height: F64) {
+  floor = toy.place_of(:glass(index))
+  for (x, y) in [(toy.straw.tip(end).x, 380.0), (floor.x, 380.0), (floor.x, floor.y - height)] {
+    drag(edit toy, :joint(joint_of(end)), x, y)
+  }
+}
+
+// Returns how many drops the straw has gained as she lets go.
+fn breathe(edit toy: Kitchen, breath: Breath, seconds: F64) -> Int {
+  before = in_the_straw(toy)
+  toy.breath = breath
+  run(edit toy, seconds)
+  toy.breath = none
+  in_the_straw(toy) - before
+}
+
+fn breathe_until(edit toy: Kitchen, breath: Breath, is_done: fn(Kitchen) -> Bool) {
+  toy.breath = breath
+  var ticks = 0
+  while not is_done(toy) {
+    _ = toy.tick()
+    ticks += 1
+    expect ticks < 12 * ticks_a_second
+  }
+
+  toy.breath = none
+}
+
+// Sips this many drops, and carries them to the cup. The star is then `height` above its floor.
+fn fetch(edit toy: Kitchen, index: Int, drops: Int, height: F64) {
+  carry(edit toy, :star, index, 0.0)
+  breathe_until(edit toy, :sip(:heart), it => in_the_straw(it) >= drops)
+  carry(edit toy, :star, cup, height)
+}
+
+fn pour_to(edit toy: Kitchen, drops: Int) {
+  breathe_until(edit toy, :blow(:heart), it => amounts(it)[cup] >= drops)
+  run(edit toy, 2.0)
+}
+
+test "a gentle sip draws 20 drops a second at either end, and stops when she lets go" {
+  (lips, index) = each((End.heart, pink), (End.star, blue))
+  var toy = with_a_thumb_on(lips)
+  carry(edit toy, lips.other(), index, 0.0)
+  expect 59 <= breathe(edit toy, :sip(lips), 3.0) <= 61
+  held = in_the_straw(toy)
+  run(edit toy, 2.0)
+  expect (in_the_straw(toy) - held).abs() <= 1
+}
+
+test "a gentle sip draws as much from a glass that's nearly empty" {
+  var toy = with_a_thumb_on(:heart)
+  fill_cup(edit toy, pink: 440)
+  carry(edit toy, :star, pink, 0.0)
+  expect 39 <= breathe(edit toy, :sip(:heart), 2.0) <= 41
+}
+
+test "a gentle sip keeps its pace uphill and down, until the lemonade reaches her lips" {
+  var toy = with_a_thumb_on(:heart, toy: Scene.siphon.lay())
+  for _ in 0..9 { expect 19 <= breathe(edit toy, :sip(:heart), 1.0) <= 21 }
+  _ = breathe(edit toy, :sip(:heart), 3.0)
+  run(edit toy, 2.0)
+  expect 200 <= in_the_straw(toy) <= 202 and amounts(toy)[1..] == [240, 240, 0]
+}
+
+test "each tap of Sip draws two drops or so" {
+  var toy = with_a_thumb_on(:heart)
+  carry(edit toy, :star, pink, 0.0)
+  before = in_the_straw(toy)
+  for taps in 1..=10 {
+    _ = breathe(edit toy, :sip(:heart), 0.1)
+    run(edit toy, if taps == 1 { 2.0 } else { 0.9 })
+    expect (in_the_straw(toy) - before - 2 * taps).abs() <= 1
+  }
+}
+
+// The star is at the rim, well above the line, or under the lemonade.
+test "she lets go as the cup shows 100, and is served" {
+  var toy = with_a_thumb_on(:heart)
+  fetch(edit toy, pink, 150, each(155.0, 100.0, 10.0))
+  pour_to(edit toy, 100)
+  expect 99 <= amounts(toy)[cup] <= 106
+  drag(edit toy, :joint(joint_of(:star)), 760.0, 380.0)
+  expect toy.serve() is none
+}
+
+test "she stops short at 80, and taps Blow up to the line" {
+  var toy = with_a_thumb_on(:heart)
+  fetch(edit toy, pink, 150, each(155.0, 100.0))
+  pour_to(edit toy, 80)
+  for _ in 0..8 {
+    before = amounts(toy)[cup]
+    _ = breathe(edit toy, :blow(:heart), 0.1)
+    run(edit toy, 1.0)
+    expect 1 <= amounts(toy)[cup] - before <= 3
+  }
+
+  expect amounts(toy)[cup] >= 95
+}
+
+test "she mixes a green drink, and blows what's left of each color back" {
+  var toy = with_a_thumb_on(:heart)
+  for _ in 0..2 { toy.sell_out() }
+  height_back = each(0.0, 158.0)
+  for (index, level) in [(yellow, 56), (blue, 116)] {
+    fetch(edit toy, index, 90, 120.0)
+    pour_to(edit toy, level)
+    carry(edit toy, :star, index, height_back)
+    breathe_until(edit toy, :blow(:heart), it => in_the_straw(it) == 0)
+  }
+
+  expect toy.serve() is none and toy.day?.coins() is some(2..=3)
+}
+
+test "she's at full strength as soon as her thumb is off, and gentle as soon as it's back" {
+  var toy = with_a_thumb_on(:heart, toy: Scene.siphon.lay())
+  for _ in 0..2 {
+    expect 9 <= breathe(edit toy, :sip(:heart), 0.5) <= 11
+    toy.thumbs.heart = false
+
+    // The pull is full from the first tick, though a long slug takes time to gather speed.
+    expect breathe(edit toy, :sip(:heart), 0.005) <= 1
+    expect flow.pressure_in(toy.lemonade.tube, 1).is_near(-560.0, 5.0)
+    expect breathe(edit toy, :sip(:heart), 0.5) >= 15
+    toy.thumbs.heart = true
+  }
+
+  _ = breathe(edit toy, :sip(:heart), 0.1)
+  held = in_the_straw(toy)
+  run(edit toy, 2.0)
+  expect (in_the_straw(toy) - held).abs() <= 1
+}

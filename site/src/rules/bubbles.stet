@@ -6,7 +6,12 @@ import ./room { Point, point, tick_seconds }
 // `offset` is from the middle of its glass's floor, so that it goes where the glass does.
 pub data Bubble { glass: Int, offset: Point, drift: F64, radius: F64 }
 
-pub type Bubbles { pub readonly rising: List<Bubble> = [], air: F64 = 0.0, made: Int = 0 }
+pub type Bubbles {
+  pub readonly rising: List<Bubble> = [],
+  air: F64 = 0.0,
+  made: Int = 0,
+  froth_ticks: Int = 0,
+}
 
 // This is in drops.
 const air_in_a_bubble = 2.0
@@ -15,7 +20,13 @@ const most_bubbles = 24
 // A bubble rises this many of its own radiuses in a second.
 const buoyancy = 26.0
 
+// In a shallow glass, each bubble of a gentle breath pops before the next one comes. Its froth
+// lasts this long, which bridges the gap.
+const ticks_of_froth = room.ticks_a_second / 8
+
 pub fn Bubbles.new() -> Bubbles { Bubbles {} }
+
+pub fn Bubbles.are_coming(self) -> Bool { not @rising.is_empty() or @froth_ticks > 0 }
 
 // Gathers air at an end that's in a glass, until there's enough for a bubble.
 pub fn Bubbles.blow(edit self, air: F64, from: Opening, glasses: [Glass]) {
@@ -26,6 +37,7 @@ pub fn Bubbles.blow(edit self, air: F64, from: Opening, glasses: [Glass]) {
   if @air < air_in_a_bubble or @rising.size >= most_bubbles { return }
   @air = 0.0
   @made += 1
+  @froth_ticks = ticks_of_froth
   drift = F64(@made * 7 % 11 - 5) * 34.0
   offset = from.tip - glasses[index].floor
   @rising.push(Bubble { glass: index, offset, drift, radius: F64(5 + @made * 3 % 7) })
@@ -33,6 +45,7 @@ pub fn Bubbles.blow(edit self, air: F64, from: Opening, glasses: [Glass]) {
 
 // Moves the bubbles on by a tick. Those that reach the surface pop.
 pub fn Bubbles.rise(edit self, glasses: [Glass]) {
+  if @froth_ticks > 0 { @froth_ticks -= 1 }
   for edit bubble in @rising {
     reach = glass.half_width - bubble.radius
     bubble.offset.x = (bubble.offset.x + bubble.drift * tick_seconds).clamp(-reach, reach)

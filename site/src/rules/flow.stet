@@ -71,7 +71,7 @@ pub fn push_slugs(edit inside: Tube, joints: [Point], openings: Both<Opening>, h
   }
 
   pressures = List.filled_by(inside.air.size, pocket => pressure_in(inside, pocket))
-  leading = leading_end(openings)
+  leading = leading_end(inside, openings)
   led_steps = leading.map(lips => steps_led_from(lips, openings.at(lips).cover, inside, joints))
   moves = List.filled_by(inside.slugs.size, index => {
     move = if led_steps is some(steps) {
@@ -87,8 +87,10 @@ pub fn push_slugs(edit inside: Tube, joints: [Point], openings: Both<Opening>, h
   })
 
   inside.slide_all(moves)
-  if leading is some(lips) and not inside.slugs.is_empty() {
+  if leading is some(lips) {
     hold_up(edit inside, lips, joints, pressures[inside.pocket_at(lips.other())])
+  } else if gentle_end(openings) is some(lips) {
+    puff(edit inside, lips, openings.at(lips).cover)
   }
 }
 
@@ -96,12 +98,16 @@ fn step_of(drops: F64) -> Step {
   (drops * F64(tube.drop_length)).to_int_clamped(-longest_step, longest_step)
 }
 
-// A gentle breath leads the lemonade along, if the other end is open. It keeps every pocket at just
-// the pressure that holds the slugs up, so that none is left pushing when she lets go.
-pub fn leading_end(openings: Both<Opening>) -> End? {
-  End.all.first_where(end => {
-    openings.at(end).has_breath() and openings.at(end).is_gentle and openings.at(end.other()).cover == :open
-  })
+// The end where she's breathing gently.
+pub fn gentle_end(openings: Both<Opening>) -> End? {
+  End.all.first_where(end => openings.at(end).has_breath() and openings.at(end).is_gentle)
+}
+
+// A gentle breath leads any slugs along, if the other end is open. It keeps every pocket at just
+// the pressure that holds them up, so that none is left pushing when she lets go.
+fn leading_end(inside: Tube, openings: Both<Opening>) -> End? {
+  lips = try gentle_end(openings)
+  if openings.at(lips.other()).cover == :open and not inside.slugs.is_empty() { lips } else { none }
 }
 
 // The slug that's furthest from her lips keeps the pace. Each of the others stretches or squeezes
@@ -134,6 +140,17 @@ fn hold_up(edit inside: Tube, lips: End, joints: [Point], far_pressure: F64) {
   pocket = inside.pocket_at(lips)
   fall = inside.slugs.sum(slug => fall_along(slug, joints))
   inside.set_air(pocket, air_for(inside, pocket, far_pressure + lips.outward * fall))
+}
+
+// With no slug to lead, or nowhere to lead it, a gentle breath moves air at its pace. It gets to her
+// full strength in the end.
+fn puff(edit inside: Tube, lips: End, breath: Cover) {
+  claim identical(inside.slugs, old inside.slugs)
+
+  pocket = inside.pocket_at(lips)
+  goal = air_for(inside, pocket, if breath == :sipping { sipping_pressure } else { blowing_pressure })
+  most = gentle_pace * tick_seconds
+  inside.set_air(pocket, inside.air[pocket] + (goal - inside.air[pocket]).clamp(-most, most))
 }
 
 // However a slug winds, gravity pushes it only by how much lower one of its ends is than the other.
@@ -192,6 +209,8 @@ pub fn vent(edit inside: Tube, end: End, opening: Opening, glasses: [Glass]) -> 
   outside = match opening.cover {
     :thumb => return 0.0
     :open => depth
+    // A gentle breath's air goes with the slugs' moves, in `push_slugs`.
+    :blowing | :sipping if opening.is_gentle => return 0.0
     :blowing => blowing_pressure * (1.0 + inside.outflow_at(end) / breath_speed)
     :sipping => sipping_pressure
   }

@@ -2,11 +2,12 @@
 // otherwise.
 import ./flow
 import ./kitchen { Breath, Kitchen, amounts, drag, fill_cup, run }
-import ./room { ticks_a_second }
+import ./room { point, ticks_a_second }
 import ./scenes { Scene }
+import ./sights { sight_in }
 import ./stock { cup }
 import ./straw { joint_of }
-import ./tube { End }
+import ./tube { End, in_drops }
 
 const fresh_stand = Scene.stand.lay()
 
@@ -154,4 +155,54 @@ test "she's at full strength as soon as her thumb is off, and gentle as soon as 
   held = in_the_straw(toy)
   run(edit toy, 2.0)
   expect (in_the_straw(toy) - held).abs() <= 1
+}
+
+test "with only air to push, a gentle blow makes bubbles for as long as she holds it" {
+  (lips, left) = (each(End.all), each(500, 60))
+  var toy = with_a_thumb_on(lips)
+  fill_cup(edit toy, blue: 500 - left)
+  carry(edit toy, lips.other(), blue, 0.0)
+  _ = breathe(edit toy, :blow(lips), 1.0)
+  toy.breath = :blow(lips)
+  for _ in 0..2 * ticks_a_second {
+    _ = toy.tick()
+    expect sight_in(toy) == :bubbles and amounts(toy)[blue] == left
+  }
+
+  toy.breath = none
+  run(edit toy, 2.0)
+  expect toy.bubbles.rising.is_empty() and in_the_straw(toy) <= 1
+}
+
+// Chase's slugs, once they've stopped swinging.
+fn a_quiet_chase() -> Kitchen {
+  var toy = Scene.chase.lay()
+  run(edit toy, 20.0)
+  toy
+}
+
+// How far the slug that's nearest an end is from it, in drops.
+fn air_at(toy: Kitchen, end: End) -> F64 { in_drops(toy.lemonade.tube.gap_at(end)) }
+
+test "against a thumb, a gentle blow squeezes the air no faster than its pace, until slugs merge" {
+  lips = each(End.all)
+  var toy = with_a_thumb_on(:star, toy: with_a_thumb_on(:heart, toy: a_quiet_chase()))
+  (near, far) = (air_at(toy, lips), air_at(toy, lips.other()))
+  _ = breathe(edit toy, :blow(lips), 0.5)
+  expect 5.0 < air_at(toy, lips) - near <= 10.0
+  _ = breathe(edit toy, :blow(lips), 3.0)
+  expect air_at(toy, lips.other()) < far - 2.0
+  _ = breathe(edit toy, :blow(lips), 6.0)
+  inside = toy.lemonade.tube
+  expect inside.slugs.size < 5 and in_the_straw(toy) == 65
+  expect flow.pressure_in(inside, inside.pocket_at(lips)).is_near(760.0, 1.0)
+}
+
+test "a gentle sip of air leaves no pull for an end that's dipped just as she lets go" {
+  var toy = with_a_thumb_on(:heart)
+  toy.pull(:joint(joint_of(:star)), point(120.0, 430.0))
+  breathe_until(edit toy, :sip(:heart), it => it.straw.tip(:star).y > 420.0)
+  expect flow.pressure_in(toy.lemonade.tube, 0).abs() < 2.0
+  run(edit toy, 2.0)
+  expect in_the_straw(toy) <= 2
 }

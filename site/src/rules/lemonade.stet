@@ -18,8 +18,8 @@ pub type Lemonade {
   pub readonly served: Int = 0,
   pub readonly bucket: Drink = Drink {},
   pub readonly total: Int,
-  // The end whose gentle breath led the slugs along in the latest tick.
-  pub readonly led_from: End? = none,
+  // Where she was breathing gently in the latest tick. The slugs halt when that breath ends.
+  pub readonly gentle_end: End? = none,
 }
   // Every drop is somewhere.
   claim @total
@@ -178,9 +178,9 @@ pub fn Lemonade.tick(edit self, joints: [Point], openings: Both<Opening>) -> Eve
   spec entered = Both { star: star.drop_entered, heart: heart.drop_entered }
   prove middle(unmoved, entered)
     == middle(places(old @tube.slugs), Both { star: star.drop_left, heart: heart.drop_left })
-  has_let_go = @led_from is some(lips) and not openings.at(lips).has_breath()
+  has_let_go = @gentle_end is some(lips) and not openings.at(lips).has_breath()
   flow.push_slugs(edit @tube, joints, openings, has_let_go)
-  @led_from = flow.leading_end(openings)
+  @gentle_end = flow.gentle_end(openings)
   proof sliding.the_middle_slides(unmoved, places(@tube.slugs), entered)
   merges = @tube.merge_touching()
   flow.fizz(edit @tube)

@@ -25,7 +25,7 @@ fn sight_at(toy: Kitchen, end: End) -> Sight? {
     :sipping if inside.gap_at(end) <= 0 => :at_her_lips
     :sipping if inside.slugs.is_empty() and far.cover == :open => :only_air
     :blowing if far.cover == :thumb => :squeeze
-    :blowing if not toy.bubbles.rising.is_empty() => :bubbles
+    :blowing if toy.bubbles.are_coming() => :bubbles
     :open if siphons_from(toy, end) => :siphon
     :thumb if hangs_at(toy, end.other()) => :held_by_thumb
     else => none

@@ -100,7 +100,15 @@ fn step_of(drops: F64) -> Step {
 
 // The end where she's breathing gently.
 pub fn gentle_end(openings: Both<Opening>) -> End? {
-  End.all.first_where(end => openings.at(end).has_breath() and openings.at(end).is_gentle)
+  End.all.first_where(end => openings.at(end).has_gentle_breath())
+}
+
+// One end is open, and a thumb or a gentle breath has the other.
+pub fn is_held_at_one_end(openings: Both<Opening>) -> Bool {
+  End.all.any(end => {
+    is_held = openings.at(end).cover == :thumb or openings.at(end).has_gentle_breath()
+    is_held and openings.at(end.other()).cover == :open
+  })
 }
 
 // A gentle breath leads any slugs along, if the other end is open. It keeps every pocket at just
@@ -119,7 +127,7 @@ fn steps_led_from(lips: End, breath: Cover, inside: Tube, joints: [Point]) -> Li
   var pressure = pressure_in(inside, inside.pocket_at(lips.other()))
   var steps = List<Step>.filled(inside.slugs.size, 0)
   for passed in 0..steps.size {
-    index = if lips == :heart { passed } else { steps.size - 1 - passed }
+    index = slug_toward(lips, inside, passed)
     if passed > 0 {
       beyond = if lips == :heart { index } else { index + 1 }
       step = step_of(in_drops(step) + lips.outward * stretch_for(inside, beyond, pressure))
@@ -132,23 +140,33 @@ fn steps_led_from(lips: End, breath: Cover, inside: Tube, joints: [Point]) -> Li
   steps
 }
 
-// Leaves just the air at her lips that bears the slugs' weight, against the pressure at the far
-// end.
+// Counting from the far end toward her lips, this is a slug's index.
+fn slug_toward(lips: End, inside: Tube, passed: Int) -> Int {
+  if lips == :heart { passed } else { inside.slugs.size - 1 - passed }
+}
+
+// Gives each pocket just the air that bears the weight of the slugs beyond it. One between two
+// slugs has that already, unless they were swinging or one was stopped at her lips.
 fn hold_up(edit inside: Tube, lips: End, joints: [Point], far_pressure: F64) {
   claim identical(inside.slugs, old inside.slugs)
 
-  pocket = inside.pocket_at(lips)
-  fall = inside.slugs.sum(slug => fall_along(slug, joints))
-  inside.set_air(pocket, air_for(inside, pocket, far_pressure + lips.outward * fall))
+  var pressure = far_pressure
+  for passed in 0..inside.slugs.size {
+    index = slug_toward(lips, inside, passed)
+    pressure += lips.outward * fall_along(inside.slugs[index], joints)
+    behind = if lips == :heart { index + 1 } else { index }
+    inside.set_air(behind, air_for(inside, behind, pressure))
+  }
 }
 
-// With no slug to lead, or nowhere to lead it, a gentle breath moves air at its pace. It gets to her
-// full strength in the end.
+// With no slug to lead, or nowhere to lead it, a gentle breath moves air at its pace. It gets to
+// her full strength in the end.
 fn puff(edit inside: Tube, lips: End, breath: Cover) {
   claim identical(inside.slugs, old inside.slugs)
 
   pocket = inside.pocket_at(lips)
-  goal = air_for(inside, pocket, if breath == :sipping { sipping_pressure } else { blowing_pressure })
+  goal =
+    air_for(inside, pocket, if breath == :sipping { sipping_pressure } else { blowing_pressure })
   most = gentle_pace * tick_seconds
   inside.set_air(pocket, inside.air[pocket] + (goal - inside.air[pocket]).clamp(-most, most))
 }

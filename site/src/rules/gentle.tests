@@ -1,13 +1,13 @@
 // A gentle breath, played on the rules. Her thumb and her lips are at the heart, unless a test says
 // otherwise.
 import ./flow
-import ./kitchen { Breath, Kitchen, amounts, drag, fill_cup, run }
+import ./kitchen { Breath, Kitchen, Move, amounts, drag, end_of, fill_cup, make, run }
 import ./room { point, ticks_a_second }
 import ./scenes { Scene }
 import ./sights { sight_in }
 import ./stock { cup }
 import ./straw { joint_of }
-import ./tube { End, in_drops }
+import ./tube { Both, End, Tube, in_drops }
 
 const fresh_stand = Scene.stand.lay()
 
@@ -205,4 +205,79 @@ test "a gentle sip of air leaves no pull for an end that's dipped just as she le
   expect flow.pressure_in(toy.lemonade.tube, 0).abs() < 2.0
   run(edit toy, 2.0)
   expect in_the_straw(toy) <= 2
+}
+
+test "five slugs keep their air as they're led through the loops, and stay where she leaves them" {
+  breath = each(Breath.blow(:star), :sip(:star), :blow(:heart), :sip(:heart))
+  var toy = with_a_thumb_on(end_of(breath), toy: a_quiet_chase())
+  before = copy toy.lemonade.tube
+  var gaps = Set<Int>()
+  for _ in 0..4 {
+    _ = breathe(edit toy, breath, 0.2)
+    left = copy toy.lemonade.tube
+    run(edit toy, 2.0)
+    expect toy.lemonade.tube.slugs.map(it => it.from) == left.slugs.map(it => it.from)
+    for pocket in 1..5 { expect left.air[pocket].is_near(before.air[pocket], 0.01) }
+    gaps.add(left.gap(2) / tube.drop_length)
+  }
+
+  expect gaps.size > 1
+}
+
+test "swinging slugs that are sipped up against her lips don't spring back" {
+  var toy = Scene.chase.lay()
+  _ = breathe(edit toy, :sip(:heart), 1.0)
+  toy.thumbs.heart = true
+  _ = breathe(edit toy, :sip(:heart), each(0.005, 0.1, 3.0))
+  left = copy toy.lemonade.tube
+  run(edit toy, 2.0)
+  expect toy.lemonade.tube.slugs.map(it => it.from) == left.slugs.map(it => it.from)
+}
+
+test "a gentle sip keeps its pace behind another slug and its air" {
+  var toy = with_a_thumb_on(:heart)
+  carry(edit toy, :star, yellow, 0.0)
+  _ = breathe(edit toy, :sip(:heart), 2.0)
+  drag(edit toy, :joint(joint_of(:star)), 310.0, 380.0)
+  _ = breathe(edit toy, :sip(:heart), 3.0)
+  carry(edit toy, :star, blue, 0.0)
+  for _ in 0..3 { expect 19 <= breathe(edit toy, :sip(:heart), 1.0) <= 21 }
+  expect toy.lemonade.tube.slugs.size == 2
+}
+
+// How far the slugs have slid since then, in drops. The odd drop at an end may have come or gone.
+fn furthest_slide(now: Tube, then: Tube) -> F64 {
+  slides = now.slugs.filter(it => it.drops.size > 2).map(slug => {
+    then.slugs.map(was => min((slug.from - was.from).abs(), (slug.to() - was.to()).abs())).min()
+      else tube.length
+  })
+
+  in_drops(slides.max() else 0)
+}
+
+test "after any play, a gentle breath with the other end open leaves nothing to move the lemonade" (
+  scene: Scene,
+  moves: [Move; 4],
+  breath: Breath,
+  ticks: u8,
+) {
+  set_time_limit(5m)
+  var toy = scene.lay()
+  for move in moves {
+    make(edit toy, move)
+    run(edit toy, 0.5)
+  }
+
+  toy.leave()
+  toy.thumbs = Both { star: end_of(breath) == :star, heart: end_of(breath) == :heart }
+  run(edit toy, 5.0)
+
+  // Her lips can't reach an end that's under lemonade.
+  if toy.dipped_in(end_of(breath)) is not none { return }
+  _ = breathe(edit toy, breath, 0.1 + F64(ticks) / 100.0)
+  (left, held) = (copy toy.lemonade.tube, in_the_straw(toy))
+  for _ in 0..20 {
+    run(edit toy, 0.1)
+    expect (in_the_straw(toy) - held).abs() <= 1 and furthest_slide(toy.lemonade.tube, left) <= 1.0
+  }
 }

@@ -35,6 +35,17 @@ pub fn set_cover(edit toy: Kitchen, end: End, cover: Cover) {
   }
 }
 
+pub fn end_of(breath: Breath) -> End {
+  match breath {
+    :blow(end) | :sip(end) => end
+  }
+}
+
+pub fn breathe_gently(edit toy: Kitchen, breath: Breath) {
+  toy.thumbs.at(end_of(breath)) = true
+  toy.breath = breath
+}
+
 pub fn hold(edit toy: Kitchen, end: End, cover: Cover, seconds: F64) {
   set_cover(edit toy, end, cover)
   run(edit toy, seconds)
@@ -156,6 +167,7 @@ pub type Move =
   | middle(u8, u8, u8)
   | glass(Bool, u8, u8)
   | cover(End, Cover)
+  | gently(Breath)
   | turn(Turn?)
   | add_loop(u8)
   | remove_loop
@@ -166,6 +178,7 @@ pub fn make(edit toy: Kitchen, move: Move) {
     :middle(joint, x, y) => toy.pull(:joint(Int(joint) % 200), somewhere(x, y))
     :glass(is_first, x, y) => toy.pull(:glass(if is_first { 0 } else { 1 }), somewhere(x, y))
     :cover(end, cover) => set_cover(edit toy, end, cover)
+    :gently(breath) => breathe_gently(edit toy, breath)
     :turn(way) => toy.turning = way
     :add_loop(joint) => _ = toy.add_loop(joint: Int(joint) % 200)
     :remove_loop => _ = toy.remove_loop()

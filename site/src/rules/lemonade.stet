@@ -20,6 +20,9 @@ pub type Lemonade {
   pub readonly total: Int,
   // Where she was breathing gently in the latest tick. The slugs halt when that breath ends.
   pub readonly gentle_end: End? = none,
+  // A gentle breath has balanced the slugs on their air, and she has held them ever since. None of
+  // that air fizzes out, or they would creep on after she lets go.
+  pub readonly is_poised: Bool = false,
 }
   // Every drop is somewhere.
   claim @total
@@ -183,7 +186,8 @@ pub fn Lemonade.tick(edit self, joints: [Point], openings: Both<Opening>) -> Eve
   @gentle_end = flow.gentle_end(openings)
   proof sliding.the_middle_slides(unmoved, places(@tube.slugs), entered)
   merges = @tube.merge_touching()
-  flow.fizz(edit @tube)
+  @is_poised = (@is_poised or @gentle_end is not none) and flow.is_held_at_one_end(openings)
+  if not @is_poised { flow.fizz(edit @tube) }
   @rain()
   prove identical(lined_up(@tube.slugs), drawn)
   Events { merges, passed: Both { star, heart } }

@@ -194,13 +194,14 @@ fn three_colors() -> Lemonade {
 
 // The fourth spot is bare table.
 type Spot = Int where 0 <= it <= 3
-data Pose { spot: Spot, is_raised: Bool = false, cover: Cover = :open }
+data Pose { spot: Spot, is_raised: Bool = false, cover: Cover = :open, is_gentle: Bool = false }
 
 fn Pose.opening(self) -> Opening {
   Opening {
     tip: point(200.0 + 200.0 * F64(@spot), if @is_raised { 400.0 } else { 598.0 }),
     outward: point(0.0, 1.0),
     cover: @cover,
+    is_gentle: @is_gentle,
     glass: if @is_raised or @spot == 3 { none } else { @spot },
   }
 }

@@ -16,6 +16,7 @@ pub data Opening {
 }
 
 pub fn Opening.has_breath(self) -> Bool { @cover is :blowing | :sipping }
+pub fn Opening.has_gentle_breath(self) -> Bool { @has_breath() and @is_gentle }
 
 // The glass whose surface this end is under.
 pub fn Opening.dipped_in(self, glasses: [Glass]) -> Int? {

@@ -146,9 +146,16 @@ fn Straw.seat_pulls(self, glasses: [Glass]) -> List<Pull> {
   for end in End.all {
     seat = @seats.at(end) else continue
 
-    // She may have left it leaning over the rim, and it comes back just so.
-    if @turned is some(turned) and turned.is_back_in(end, glasses[seat.glass]) { continue }
-    pulls.append(seat.pulls(end, glasses))
+    // She may have left it leaning over the rim, and it comes back just so. The floor still bears
+    // a tip that would come to rest under it.
+    if @turned is some(turned) and turned.is_back_in(end, glasses[seat.glass]) {
+      toward = point(@tip(end).x, glasses[seat.glass].floor.y - floor_clearance / 2.0)
+      if @tip(end).y > toward.y {
+        pulls.push(Pull { joint: joint_of(end), toward, strength: tip_strength })
+      }
+    } else {
+      pulls.append(seat.pulls(end, glasses))
+    }
   }
 
   pulls

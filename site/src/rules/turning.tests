@@ -123,6 +123,18 @@ test "a straw that she left leaning over a rim comes back leaning" {
   expect_to_come_back(edit toy, [], true)
 }
 
+test "an end that comes back a hair too low is still in its glass" {
+  var toy = Scene.seesaw.lay()
+  for move in [Move.end(:star, 9, 11), :middle(8, 0, 0), :turn(none)] {
+    make(edit toy, move)
+    run(edit toy, 0.4)
+  }
+
+  toy.let_go()
+  expect_to_come_back(edit toy, [], true)
+  expect toy.dipped_in(:heart) == 2
+}
+
 test "a loop that the walls have rolled along the straw goes back too" {
   var toy = Scene.seesaw.lay()
   pulls = [none, none, some((157, point(296.13, 370.657))), some((0, point(34.219, 672.0)))]

@@ -8,7 +8,9 @@ import ./opening { Cover, Opening }
 import ./room { Point, tick_seconds }
 import ./sliding { has_only_slid }
 import ./tint { Tint }
-import ./tube { Both, End, Move, Slug, Tube, are_apart, in_drops, lined_up, longest_step, places }
+import ./tube {
+  Both, End, Move, Slug, Tube, are_apart, are_still, in_drops, lined_up, longest_step, places,
+}
 
 // Real air is four times as stiff. This is soft enough to see it bounce.
 const room_pressure = 2600.0
@@ -68,6 +70,16 @@ pub fn push_slugs(edit inside: Tube, joints: [Point], openings: Both<Opening>, h
   claim every end: End {
     openings.at(end).cover == :open
       or inside.gap_at(end) >= min(old inside.gap_at(end), -longest_step)
+  }
+
+  claim if halts {
+    are_still(inside.slugs)
+      and every i, was in old inside.slugs { inside.slugs[i].from == was.from }
+  }
+
+  // Only a gentle breath is treated gently.
+  claim if every end: End { not openings.at(end).has_gentle_breath() } {
+    steps_led_from never called and hold_up never called and puff never called
   }
 
   pressures = List.filled_by(inside.air.size, pocket => pressure_in(inside, pocket))

@@ -10,7 +10,7 @@ import ./opening { Cover, Opening }
 import ./room { Point, point }
 import ./stock
 import ./straw { Straw }
-import ./tube { Both, End, Tube, lined_up }
+import ./tube { Both, End, Tube, are_still, lined_up }
 
 pub type Handle = joint(Int) | glass(Int)
 
@@ -117,6 +117,20 @@ pub fn Kitchen.tick(edit self) -> Events {
     identical(@straw.remembered(), old @straw.remembered())
   }
 
+  // As she lets go of a gentle breath, every slug stops.
+  claim if old @lemonade.gentle_end is some(lips) and @lips_at(lips) is none {
+    are_still(@lemonade.tube.slugs)
+  }
+
+  // Her breath is gentle only at an end whose Thumb is on, and always if she can reach that end.
+  claim if @lemonade.gentle_end is some(lips) { @thumbs.at(lips) and @lips_at(lips) is not none }
+  claim every end: End {
+    if @thumbs.at(end) and @lips_at(end) is not none {
+      @lemonade.gentle_end == end
+        or any index in 0..old @lemonade.glasses.size { @is_dipped_in(end, index, old @lemonade) }
+    }
+  }
+
   // At the Stand, no puddle is mopped into a glass.
   claim if @day is not none { Lemonade.mop never called }
 
@@ -170,6 +184,8 @@ pub fn Kitchen.opening(self, end: End) -> Opening {
   } else {
     result.cover == (if @thumbs.at(end) { Cover.thumb } else { Cover.open })
   }
+
+  claim if result.has_breath() { result.is_gentle == @thumbs.at(end) }
 
   plain = @straw.opening(end, if @thumbs.at(end) { :thumb } else { :open }, @lemonade.glasses)
   if plain.dipped_in(@lemonade.glasses) is not none { return plain }

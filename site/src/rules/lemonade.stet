@@ -7,7 +7,7 @@ import ./sliding { has_only_slid }
 import ./spills { Drop, Puddle, in_glasses, in_puddles }
 import ./stock
 import ./tint { Drink, Tint }
-import ./tube { Both, End, Tube, are_apart, lined_up, middle, places, trimmed }
+import ./tube { Both, End, Tube, are_apart, are_still, lined_up, middle, places, trimmed }
 
 pub type Lemonade {
   pub readonly tube: Tube,
@@ -160,6 +160,16 @@ pub fn Lemonade.tick(edit self, joints: [Point], openings: Both<Opening>) -> Eve
       result.passed.at(end).taken_from(index, openings.at(end)) == 0
         or ends_in(lined_up(@tube.slugs), end, was.tint)
     }
+  }
+
+  // A gentle breath is remembered for a tick, and leaves no slug with any speed once it ends.
+  claim match @gentle_end {
+    some(lips) => openings.at(lips).has_gentle_breath()
+    none => every end: End { not openings.at(end).has_gentle_breath() }
+  }
+
+  claim if old @gentle_end is some(lips) and not openings.at(lips).has_breath() {
+    are_still(@tube.slugs)
   }
 
   // Each end goes by its own opening, so a dipped end can't fill the straw from the other one.

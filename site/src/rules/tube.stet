@@ -84,6 +84,10 @@ pub spec fn are_apart(slugs: [Slug]) -> Bool {
   every i in 1..slugs.size { slugs[i - 1].to() < slugs[i].from }
 }
 
+pub spec fn are_still(slugs: [Slug]) -> Bool {
+  every slug in slugs { slug.speed == 0.0 }
+}
+
 pub fn Tube.pocket_at(self, end: End) -> Int {
   match end {
     :star => 0
@@ -131,6 +135,8 @@ pub fn Tube.slide_all(edit self, moves: [Move]) {
     min(moves[i].distance, 0) <= @slugs[i].from - was.from <= max(moves[i].distance, 0)
   }
 
+  claim every i, slug in @slugs { identical(slug.speed, moves[i].speed) }
+
   // A slug that's stopped short by its neighbor is left touching it.
   claim every i in 1..@slugs.size {
     @slugs[i - 1].to() == @slugs[i].from
@@ -145,6 +151,10 @@ pub fn Tube.slide_all(edit self, moves: [Move]) {
         and (i == 0 or @slugs[i].from == goal or @slugs[i - 1].to() == @slugs[i].from)
     }
 
+    invariant every i in 0..at {
+      moves[i].distance >= 0 or identical(@slugs[i].speed, moves[i].speed)
+    }
+
     if move.distance < 0 { @slide(at, move.distance, move.speed) }
   }
 
@@ -154,6 +164,10 @@ pub fn Tube.slide_all(edit self, moves: [Move]) {
       goal = halfway[i].from + (if i >= at { max(moves[i].distance, 0) } else { 0 })
       halfway[i].from <= @slugs[i].from <= goal
         and (i == @slugs.size - 1 or @slugs[i].from == goal or @slugs[i].to() == @slugs[i + 1].from)
+    }
+
+    invariant every i in 0..@slugs.size {
+      (i < at and moves[i].distance >= 0) or identical(@slugs[i].speed, moves[i].speed)
     }
 
     if move.distance >= 0 { @slide(at, move.distance, move.speed) }
@@ -180,6 +194,7 @@ pub fn Tube.merge_touching(edit self) -> Int {
   claim places(@slugs) == places(old @slugs)
   claim @amount() == old @amount()
   claim are_apart(@slugs)
+  claim if are_apart(old @slugs) { identical(self, old self) }
 
   count_before = @slugs.size
   var pocket = 1

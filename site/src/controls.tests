@@ -1,5 +1,5 @@
 import test_tabs { BrowserTab, becomes_true, css, wait }
-import ./helpers { amounts, drawn_straw, hold, numbers, open_toy, picture, star_tip }
+import ./helpers { amounts, drawn_straw, hold, in_the_straw, open_toy, picture, star_tip }
 import ./rules/bending { half_an_inch }
 import ./rules/curve { furthest_apart }
 
@@ -208,8 +208,6 @@ fn is_pressed(tab: BrowserTab, button: Str) -> Bool {
   tab.attribute(button, "aria-pressed") == "true"
 }
 
-fn in_the_straw(tab: BrowserTab) -> Int { numbers(tab, ".tally dd")[1] }
-
 test "a second finger puts a thumb on while she sips, and it keeps the lemonade in" {
   tab = open_toy()
   tab.finger_down(sip_button, 20.0, 20.0)
@@ -224,6 +222,29 @@ test "a second finger puts a thumb on while she sips, and it keeps the lemonade 
   tab.tap(thumb_button)
   wait(200ms)
   expect not is_pressed(tab, thumb_button) and tab.count(css(".thumb")) == 0
+}
+
+test "Thumb makes her sip gentle, and comes off and goes back on while she sips" {
+  tab = open_toy()
+  tab.press("l")
+  wait(1s)
+  before = in_the_straw(tab)
+  tab.key_down("k")
+  wait(3s)
+  expect 50 <= in_the_straw(tab) - before <= 70
+  for (least, most) in [(35, 80), (18, 22)] {
+    tab.press("l")
+    drawn = in_the_straw(tab)
+    wait(1s)
+    expect least <= in_the_straw(tab) - drawn <= most
+  }
+}
+
+test "a thumb on the far end leaves her at full strength, and a long blow merges two slugs" {
+  tab = open_toy(scene: "Chase")
+  tab.press("l")
+  hold(tab, "a", 6s)
+  expect tab.texts(css(".done summary")) == ["Merge two slugs"]
 }
 
 type Tap = finger | sliding_finger | mouse | letter | space | enter

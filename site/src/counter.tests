@@ -1,6 +1,6 @@
 // The Stand is played here with nothing but the page's controls.
 import test_tabs { BoundingBox, BrowserTab, becomes_true, css, wait }
-import ./helpers { amounts, drag, hold, numbers, open_toy, star_tip }
+import ./helpers { amounts, drag, hold, in_the_straw, numbers, open_toy, star_tip }
 
 with test_tabs
 
@@ -57,6 +57,55 @@ test "she sips, carries and blows a pink drink, and is paid for it once" {
   tab.click("Serve")
   expect is_told(tab, "The cup is empty.")
   expect figures(tab) == ["Day 1", "3 coins", "3 more waiting", "Best day: 0"]
+}
+
+// Returns how many drops the straw has gained, once she has let go of the key for `pause`.
+fn sip(tab: BrowserTab, key: Str, time: Duration, pause: Duration) -> Int {
+  before = in_the_straw(tab)
+  hold(tab, key, time)
+  wait(pause)
+  in_the_straw(tab) - before
+}
+
+fn blow_until_the_cup_shows(tab: BrowserTab, drops: Int) {
+  tab.key_down("j")
+  expect becomes_true(8s, () => amounts(tab)[3] >= drops)
+  tab.key_up("j")
+  wait(2s)
+}
+
+test "she sips gently, by taps and then by holding, and pours to the line" {
+  set_time_limit(5m)
+  tab = open_toy(scene: "Stand")
+  tab.press("l")
+  move_star(tab, 120.0, 580.0)
+  expect 1 <= sip(tab, "k", 100ms, 2s) <= 5
+  expect 10 <= List.filled_by(10, _ => sip(tab, "k", 100ms, 900ms)).sum() <= 40
+  expect 50 <= sip(tab, "k", 3s, 0s) <= 70
+  expect sip(tab, "k", 0s, 2s).abs() <= 1
+
+  tab.key_down("k")
+  expect becomes_true(5s, () => in_the_straw(tab) >= 150)
+  tab.key_up("k")
+  for (x, y) in [(120.0, 380.0), (760.0, 380.0), (760.0, 520.0)] { move_star(tab, x, y) }
+  if each(true, false) {
+    blow_until_the_cup_shows(tab, 100)
+    expect 100 <= amounts(tab)[3] <= 108
+  } else {
+    blow_until_the_cup_shows(tab, 80)
+    for _ in 0..6 {
+      before = amounts(tab)[3]
+      hold(tab, "j", 100ms)
+      wait(1s)
+      expect amounts(tab)[3] - before <= 5
+    }
+
+    expect amounts(tab)[3] >= 95
+  }
+
+  move_star(tab, 760.0, 380.0)
+  tab.click("Serve")
+  expect order(tab) == ["60 blue"]
 }
 
 test "a drink that's refused says why, and is tipped into the bucket with the puddles" {

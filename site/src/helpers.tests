@@ -23,6 +23,8 @@ pub fn numbers(tab: BrowserTab, selector: Str) -> List<Int> {
   tab.texts(css(selector)).map(text => text.to_int() else panic("that isn't a number"))
 }
 
+pub fn in_the_straw(tab: BrowserTab) -> Int { numbers(tab, ".tally dd")[1] }
+
 pub const picture = css(".stage")
 
 pub fn drag(tab: BrowserTab, from: (F64, F64), to: (F64, F64)) {

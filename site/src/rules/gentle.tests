@@ -281,3 +281,19 @@ test "after any play, a gentle breath with the other end open leaves nothing to 
     expect (in_the_straw(toy) - held).abs() <= 1 and furthest_slide(toy.lemonade.tube, left) <= 1.0
   }
 }
+
+// These places, in hundredths of a drop, were recorded before there was a gentle breath.
+test "without a thumb on the end at her lips, Sip and Blow move the slugs just as they did" {
+  (scene, breath, far_thumb, expected) = each(
+    (Scene.siphon, Breath.sip(:heart), false, "4647"),
+    (Scene.chase, Breath.blow(:star), false, "5261 8548 11649 15031 18065"),
+    (Scene.chase, Breath.blow(:star), true, "4474 7664 10681 13967 16882"),
+    (Scene.snail, Breath.sip(:heart), true, "1394 6403 14220"),
+  )
+
+  var toy = scene.lay()
+  toy.thumbs.at(end_of(breath).other()) = far_thumb
+  _ = breathe(edit toy, breath, 0.5)
+  run(edit toy, 0.5)
+  expect toy.lemonade.tube.slugs.map(it => "{it.to() / 1000}").join(" ") == expected
+}

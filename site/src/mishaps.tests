@@ -1,0 +1,59 @@
+// Slips that a child makes at the Stand, played on the page. She breathes at the heart.
+import test_tabs { BrowserTab, css, wait }
+import ./helpers { drag, hold, in_the_straw, numbers, open_toy, picture }
+
+with test_tabs
+
+fn in_puddles(tab: BrowserTab) -> Int { numbers(tab, ".tally dd")[3] }
+fn says(tab: BrowserTab, words: Str) -> Bool { tab.has_text(css(".caption"), words) }
+
+// Presses at the first place and moves through the rest, with a pause at each. She doesn't let go.
+fn lead(tab: BrowserTab, places: [(F64, F64)], pause: Duration) {
+  tab.point_at(picture, places[0].0, places[0].1)
+  tab.pointer_down()
+  for (x, y) in places[1..] {
+    tab.point_at(picture, x, y)
+    wait(pause)
+  }
+}
+
+// Takes the heart's charm down into the blue as far as `y`, and back.
+fn wet_the_heart(tab: BrowserTab, y: F64) {
+  lead(tab, [(838.0, 191.0), (478.0, y), (838.0, 191.0)], 1s)
+  tab.pointer_up()
+}
+
+test "a gentle Sip goes on filling the straw behind one stray drop" {
+  set_time_limit(3m)
+  tab = open_toy(scene: "Stand")
+  wet_the_heart(tab, 480.0)
+  expect in_the_straw(tab) == 1
+  tab.press("l")
+  drag(tab, (120.0, 350.0), (120.0, 580.0))
+  before = in_the_straw(tab)
+  tab.key_down("k")
+  wait(3s)
+  expect 50 <= in_the_straw(tab) - before <= 70
+  expect says(tab, "Keep sipping")
+  tab.key_up("k")
+  held = in_the_straw(tab)
+  wait(2s)
+  expect (in_the_straw(tab) - held).abs() <= 5
+
+  tab.key_down("k")
+  wait(12s)
+  expect in_the_straw(tab) >= 194 and says(tab, "It has reached her lips")
+}
+
+test "a Sip at full strength fills the straw behind a stray slug" {
+  set_time_limit(3m)
+  tab = open_toy(scene: "Stand")
+  wet_the_heart(tab, 590.0)
+  expect 12 <= in_the_straw(tab) <= 16
+  drag(tab, (120.0, 350.0), (120.0, 580.0))
+  spilled = in_puddles(tab)
+  tab.key_down("k")
+  wait(8s)
+  expect in_the_straw(tab) >= 194
+  expect in_puddles(tab) == spilled and numbers(tab, ".tally dd").last() == 1500
+}

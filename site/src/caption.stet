@@ -29,6 +29,7 @@ table end_in_hint(scene: Scene) -> End? {
 
 table explanation(sight: Sight) -> Str {
   :drowned_end   => "She can't get her lips to that end. It's under the lemonade!"
+  :still_filling => "Keep sipping! The air slips past, and there's more on the way."
   :at_her_lips   => "It has reached her lips, and she never swallows. Let go!"
   :only_air      => "Nothing but air. Drag the other end under some lemonade."
   :bubbles       => "Blub, blub, blub."

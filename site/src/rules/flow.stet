@@ -17,6 +17,9 @@ const room_pressure = 2600.0
 const blowing_pressure = 760.0
 const sipping_pressure = -560.0
 
+// A full sip from a glass always pulls this much harder than it takes to hold the lemonade up.
+const least_pull = 100.0
+
 // Her breath fades as the lemonade runs away from it, and can't push it faster than this many drops
 // a second.
 const breath_speed = 90.0
@@ -52,8 +55,14 @@ const blend_share = blend_rate * tick_seconds
 type Step = Int where -longest_step <= it <= longest_step
 
 // Moves every slug by a tick, or else halts them all. `joints` is the straw's shape, with a link
-// for each drop.
-pub fn push_slugs(edit inside: Tube, joints: [Point], openings: Both<Opening>, halts: Bool) {
+// for each drop. `filling` is the end where she's sipping from a glass.
+pub fn push_slugs(
+  edit inside: Tube,
+  joints: [Point],
+  openings: Both<Opening>,
+  filling: End?,
+  halts: Bool,
+) {
   claim inside.amount() == old inside.amount()
   claim inside.slugs.size == old inside.slugs.size
   claim every i in 0..inside.slugs.size {
@@ -82,9 +91,17 @@ pub fn push_slugs(edit inside: Tube, joints: [Point], openings: Both<Opening>, h
     steps_led_from never called and hold_up never called and puff never called
   }
 
+  if filling is some(lips) and not openings.at(lips).is_gentle {
+    draw_up(edit inside, lips, joints)
+  }
+
+  waiting = if filling is some(lips) { slug_at(lips, inside) } else { none }
   pressures = List.filled_by(inside.air.size, pocket => pressure_in(inside, pocket))
   leading = leading_end(inside, openings)
-  led_steps = leading.map(lips => steps_led_from(lips, openings.at(lips).cover, inside, joints))
+  led_steps = leading.map(lips => {
+    steps_led_from(lips, openings.at(lips).cover, filling is not none, inside, joints)
+  })
+
   moves = List.filled_by(inside.slugs.size, index => {
     move = if led_steps is some(steps) {
       Move { distance: steps[index], speed: in_drops(steps[index]) / tick_seconds }
@@ -94,7 +111,8 @@ pub fn push_slugs(edit inside: Tube, joints: [Point], openings: Both<Opening>, h
       Move { distance: step_of(speed * tick_seconds), speed }
     }
 
-    is_stopped = halts or is_stopped_by_cover(inside, index, move.distance, openings)
+    is_stopped =
+      halts or waiting == index or is_stopped_by_cover(inside, index, move.distance, openings)
     if is_stopped { Move { distance: 0, speed: 0.0 } } else { move }
   })
 
@@ -108,6 +126,37 @@ pub fn push_slugs(edit inside: Tube, joints: [Point], openings: Both<Opening>, h
 
 fn step_of(drops: F64) -> Step {
   (drops * F64(tube.drop_length)).to_int_clamped(-longest_step, longest_step)
+}
+
+// The end where she's sipping, if the other is open and under a surface. She can then fill the
+// straw: a slug that reaches her lips waits there, and the air behind it slips past.
+pub fn filling_end(openings: Both<Opening>, glasses: [Glass]) -> End? {
+  End.all.first_where(end => {
+    far = openings.at(end.other())
+    openings.at(end).cover == :sipping and far.cover == :open and far.dipped_in(glasses) is not none
+  })
+}
+
+// The index of the slug that has reached her lips.
+fn slug_at(lips: End, inside: Tube) -> Int? {
+  if inside.gap_at(lips) <= 0 { slug_toward(lips, inside, inside.slugs.size - 1) } else { none }
+}
+
+// A full sip from a glass pulls on the air ahead of the slugs that are still on their way. It pulls
+// harder if they would otherwise be too heavy to lift.
+fn draw_up(edit inside: Tube, lips: End, joints: [Point]) {
+  claim identical(inside.slugs, old inside.slugs)
+
+  coming = inside.slugs.size - (if slug_at(lips, inside) is none { 0 } else { 1 })
+  var holding = pressure_in(inside, inside.pocket_at(lips.other()))
+  for passed in 0..coming {
+    holding += lips.outward * fall_along(inside.slugs[slug_toward(lips, inside, passed)], joints)
+  }
+
+  ahead = if lips == :heart { coming } else { inside.slugs.size - coming }
+  if coming > 0 {
+    inside.set_air(ahead, air_for(inside, ahead, min(sipping_pressure, holding - least_pull)))
+  }
 }
 
 // The end where she's breathing gently.
@@ -132,10 +181,16 @@ fn leading_end(inside: Tube, openings: Both<Opening>) -> End? {
 
 // The slug that's furthest from her lips keeps the pace. Each of the others stretches or squeezes
 // the air beyond it by just enough to hold up the slugs beyond that.
-fn steps_led_from(lips: End, breath: Cover, inside: Tube, joints: [Point]) -> List<Step> {
-  is_full = breath == :sipping and inside.gap_at(lips) <= 0
+fn steps_led_from(
+  lips: End,
+  breath: Cover,
+  is_filling: Bool,
+  inside: Tube,
+  joints: [Point],
+) -> List<Step> {
+  is_blocked = breath == :sipping and inside.gap_at(lips) <= 0 and not is_filling
   toward = if breath == :sipping { lips } else { lips.other() }
-  var step = if is_full { 0 } else { step_of(toward.outward * gentle_pace * tick_seconds) }
+  var step = if is_blocked { 0 } else { step_of(toward.outward * gentle_pace * tick_seconds) }
   var pressure = pressure_in(inside, inside.pocket_at(lips.other()))
   var steps = List<Step>.filled(inside.slugs.size, 0)
   for passed in 0..steps.size {

@@ -1,8 +1,17 @@
 // Notices what's going on, so that the page can explain it.
+import ./flow
 import ./kitchen { Kitchen }
-import ./tube { End }
+import ./tube { Both, End }
 
-pub type Sight = drowned_end | at_her_lips | only_air | bubbles | squeeze | siphon | held_by_thumb
+pub type Sight =
+  | drowned_end
+  | still_filling
+  | at_her_lips
+  | only_air
+  | bubbles
+  | squeeze
+  | siphon
+  | held_by_thumb
 
 // Lemonade that's slower than this, in drops a second, counts as still.
 const trickle = 1.5
@@ -22,7 +31,11 @@ fn sight_at(toy: Kitchen, end: End) -> Sight? {
   (near, far) = (toy.opening(end), toy.opening(end.other()))
   inside = toy.lemonade.tube
   match near.cover {
-    :sipping if inside.gap_at(end) <= 0 => :at_her_lips
+    :sipping if inside.gap_at(end) <= 0 => if is_filling(toy, end) {
+      :still_filling
+    } else {
+      :at_her_lips
+    }
     :sipping if inside.slugs.is_empty() and far.cover == :open => :only_air
     :blowing if far.cover == :thumb => :squeeze
     :blowing if toy.bubbles.are_coming() => :bubbles
@@ -30,6 +43,14 @@ fn sight_at(toy: Kitchen, end: End) -> Sight? {
     :thumb if hangs_at(toy, end.other()) => :held_by_thumb
     else => none
   }
+}
+
+// Whether she's sipping from a glass at this end, and there's still air behind what's at her lips.
+fn is_filling(toy: Kitchen, lips: End) -> Bool {
+  openings = Both { star: toy.opening(:star), heart: toy.opening(:heart) }
+  inside = toy.lemonade.tube
+  flow.filling_end(openings, toy.lemonade.glasses) == lips
+    and (inside.slugs.size > 1 or inside.gap_at(lips.other()) > 0)
 }
 
 // Whether a full straw is running from this end's glass to somewhere lower, with no help from her.

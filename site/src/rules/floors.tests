@@ -1,0 +1,78 @@
+// A glass's floor stops an end that has come in over its rim.
+import ./bending { expect_a_sound_straw }
+import ./glass { Glass }
+import ./kitchen { Handle, Kitchen, drag, run }
+import ./room { point }
+import ./scenes { Scene }
+import ./straw { joint_of }
+import ./tube { End }
+
+// Lets ticks pass, in none of which an end that's in a glass drops out under it.
+fn watch(edit toy: Kitchen, end: End, ticks: Int) {
+  for _ in 0..ticks {
+    was_in = toy.opening(end).glass
+    _ = toy.tick()
+    cup = toy.lemonade.glasses[was_in else continue]
+    tip = toy.straw.tip(end)
+    expect tip.y <= cup.floor.y or not (cup.left() <= tip.x <= cup.right())
+  }
+}
+
+// She goes down in steps, which are arrow keys or else a drag's moves of any length.
+data Push { is_by_keys: Bool, stride: u8, ticks_paused: u8 }
+
+fn push_down(edit toy: Kitchen, end: End, handle: Handle, push: Push) {
+  var place = toy.place_of(handle)
+  while place.y < room.height {
+    move = point(0.0, if push.is_by_keys { 20.0 } else { 10.0 + 3.0 * F64(push.stride) })
+    place += move
+    if push.is_by_keys { toy.nudge(handle, move) } else { toy.pull(handle, place) }
+    watch(edit toy, end, Int(push.ticks_paused) % 64)
+  }
+
+  toy.let_go()
+  watch(edit toy, end, 2 * room.ticks_a_second)
+}
+
+// Raises a glass, and leaves an end hanging over it. Returns the glass's index.
+fn hang_over_a_glass(edit toy: Kitchen, end: End, choice: u8, raised: u8, aside: i8) -> Int {
+  index = Int(choice) % toy.lemonade.glasses.size
+  drag(edit toy, :glass(index), toy.place_of(:glass(index)).x, kitchen.lowest_floor - F64(raised))
+  cup = toy.lemonade.glasses[index]
+  x = cup.floor.x + F64(aside) / 128.0 * (glass.half_width - 2.0)
+  for y in [cup.rim() - 150.0, cup.rim() - 20.0] { drag(edit toy, :joint(joint_of(end)), x, y) }
+  index
+}
+
+test "however fast and far an end is pushed down into a glass, it rests on the floor" (
+  scene: Scene,
+  end: End,
+  over: (u8, u8, i8),
+  push: Push,
+) {
+  set_time_limit(5m)
+  var toy = scene.lay()
+  index = hang_over_a_glass(edit toy, end, over.0, over.1, over.2)
+  push_down(edit toy, end, :joint(joint_of(end)), push)
+  floor = toy.place_of(:glass(index))
+  expect toy.opening(end).glass == index and toy.straw.tip(end).y > floor.y - 5.0
+
+  toy.nudge(:joint(joint_of(end)), point(0.0, -20.0))
+  run(edit toy, 0.5)
+  expect toy.straw.tip(end).y < floor.y - 15.0
+}
+
+test "an end that's pushed down by the straw above it doesn't go through the floor either" (
+  scene: Scene,
+  end: End,
+  over: (u8, u8, i8),
+  inset: u8,
+  push: Push,
+) {
+  set_time_limit(5m)
+  var toy = scene.lay()
+  _ = hang_over_a_glass(edit toy, end, over.0, over.1, over.2)
+  push_down(edit toy, end, :joint(joint_of(end, inset: 1 + Int(inset) % 30)), push)
+  run(edit toy, 2.0)
+  expect_a_sound_straw(toy.straw.joints)
+}

@@ -31,7 +31,9 @@ fn push_down(edit toy: Kitchen, end: End, handle: Handle, push: Push) {
   }
 
   toy.let_go()
-  watch(edit toy, end, 2 * room.ticks_a_second)
+
+  // An end that was curled can take a few seconds to straighten.
+  watch(edit toy, end, 8 * room.ticks_a_second)
 }
 
 // Raises a glass, and leaves an end hanging over it. Returns the glass's index.
@@ -73,6 +75,37 @@ test "an end that's pushed down by the straw above it doesn't go through the flo
   var toy = scene.lay()
   _ = hang_over_a_glass(edit toy, end, over.0, over.1, over.2)
   push_down(edit toy, end, :joint(joint_of(end, inset: 1 + Int(inset) % 30)), push)
-  run(edit toy, 2.0)
   expect_a_sound_straw(toy.straw.joints)
+}
+
+test "an end that has a loop at its very tip straightens, and gets to the floor" {
+  var toy = Scene.snail.lay()
+  index = hang_over_a_glass(edit toy, :star, 0, 11, 7)
+  push = Push { is_by_keys: false, stride: 0, ticks_paused: 0 }
+  push_down(edit toy, :star, :joint(joint_of(:star)), push)
+  expect toy.straw.tip(:star).y > toy.place_of(:glass(index)).y - 5.0
+  expect_a_sound_straw(toy.straw.joints)
+}
+
+// The pink glass's inside runs from 62 to 178, and from its rim at 420 down to 580.
+test "an end that the floor has stopped comes out upward or sideways, in the same drag" {
+  (handle, way_out) = (Handle.joint(each(0, 6)), each(point(120.0, 250.0), point(230.0, 700.0)))
+  var toy = Scene.stand.lay()
+  toy.pull(handle, point(120.0, 700.0))
+  run(edit toy, 1.0)
+  expect toy.dipped_in(:star) == 0 and toy.straw.tip(:star).y > 575.0
+  toy.pull(handle, way_out)
+  run(edit toy, 1.0)
+  expect toy.opening(:star).glass is none
+  expect (toy.place_of(handle) - room.within_reach(way_out)).length() < 10.0
+}
+
+test "an end that has hopped into a glass from just under it is stopped by the floor too" {
+  var toy = Scene.stand.lay()
+  for (x, y) in [(215.0, 380.0), (215.0, 620.0), (120.0, 620.0), (120.0, 700.0)] {
+    toy.pull(:joint(joint_of(:star)), point(x, y))
+    watch(edit toy, :star, room.ticks_a_second)
+  }
+
+  expect toy.dipped_in(:star) == 0
 }

@@ -34,6 +34,13 @@ pub fn Glass.surrounds(self, place: Point) -> Bool {
   @left() <= place.x <= @right() and @rim() <= place.y <= @floor.y
 }
 
+// Whether a straight move goes down through the floor, and ends under it.
+pub fn Glass.floor_lies_between(self, from: Point, to: Point) -> Bool {
+  if not (from.y <= @floor.y < to.y) { return false }
+  crossing = from.mix(to, (@floor.y - from.y) / (to.y - from.y))
+  [crossing, to].all(it => @left() <= it.x <= @right())
+}
+
 pub fn Glass.submerges(self, place: Point) -> Bool {
   spec is_inside = @floor.x - half_width <= place.x <= @floor.x + half_width
     and @floor.y - height <= place.y <= @floor.y

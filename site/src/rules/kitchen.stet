@@ -300,7 +300,17 @@ pub fn Kitchen.place_of(self, handle: Handle) -> Point {
 }
 
 pub fn Kitchen.pull(edit self, handle: Handle, toward: Point) {
-  @grip = Grip { handle, toward: room.within_reach(toward) }
+  var aim = room.within_reach(toward)
+  if End.all.first_where(it => handle == :joint(straw.joint_of(it))) is some(end) {
+    aim = @straw.stopped_by_floor(end, @aim_for(handle), aim, @lemonade.glasses)
+  }
+
+  @grip = Grip { handle, toward: aim }
+}
+
+// Where she's taking a thing, or else where it is.
+fn Kitchen.aim_for(self, handle: Handle) -> Point {
+  if @grip is some(grip) and grip.handle == handle { grip.toward } else { @place_of(handle) }
 }
 
 pub fn Kitchen.let_go(edit self) {
@@ -326,8 +336,7 @@ pub spec fn Kitchen.is_laid_like(self, other: Kitchen) -> Bool {
 // Nudges add up, even if they come faster than the thing can move. It may be blocked, though, so
 // one that turns back starts from where the thing is.
 pub fn Kitchen.nudge(edit self, handle: Handle, move: Point) {
-  here = @place_of(handle)
-  aim = if @grip is some(grip) and grip.handle == handle { grip.toward } else { here }
+  (here, aim) = (@place_of(handle), @aim_for(handle))
   turns_back = (aim - here).dot(move) < 0.0
   @pull(handle, (if turns_back { here } else { aim }) + move)
   @let_go()

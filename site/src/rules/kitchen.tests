@@ -71,12 +71,12 @@ test "an end that's dragged into a glass goes over its rim, from any side" {
   expect_a_sound_straw(toy.straw.joints)
 }
 
-test "an end that's drawn to a place is dipped just if one that's dragged there is" {
+test "an end that's drawn to a place is dipped just if one that's dragged there sideways is" {
   set_time_limit(3m)
   end = each(End.all)
   place = point(each(135.0, 145.0, 200.0, 255.0), each(350.0, 450.0, 502.0, 548.0, 560.0))
   var dragged = two_glasses(), drawn = two_glasses()
-  drag(edit dragged, :joint(joint_of(end)), place.x, place.y)
+  for x in [400.0, place.x] { drag(edit dragged, :joint(joint_of(end)), x, place.y) }
   line = [place, point(place.x, 100.0), point(900.0, 100.0)]
   drawn.bend_along(if end == :star { line.list() } else { line.reversed() })
   run(edit drawn, 1.5)

@@ -104,6 +104,14 @@ fn Straw.first_in_front(self, end: End, glasses: [Glass]) -> Int {
   joint_of(end, inset: inset)
 }
 
+// How far an end can follow her hand from one place to the next. A floor stops it, unless she goes
+// round the side. This goes by her hand's path, so that her speed makes no difference.
+pub fn Straw.stopped_by_floor(self, end: End, from: Point, to: Point, glasses: [Glass]) -> Point {
+  start = @seats.at(end)?.tip(glasses) else from
+  cup = glasses.first_where(it => it.floor_lies_between(start, to)) else return to
+  point(to.x, cup.floor.y)
+}
+
 // Bends the straw for a tick, toward its seats and toward the hand that's pulling it.
 pub fn Straw.bend(edit self, glasses: [Glass], hand: Pull?) {
   var free_hand = hand
@@ -119,8 +127,12 @@ pub fn Straw.bend(edit self, glasses: [Glass], hand: Pull?) {
   var pulls = @seat_pulls(glasses)
   if free_hand is some(pull) { pulls.push(pull) }
   kink_before = bending.worst_kink(@joints)
+  if hand is some(pull) { pulls.append(@floor_pulls(glasses, pulls, pull.joint)) }
   @is_resting =
     bending.step(edit @joints, pulls, own_shape: @turned?.unsquashed()) < bending.stillness
+
+  // A loop that's stood up in a glass pulls into a knot, which barely moves before it comes undone.
+  if @turned is none and bending.worst_kink(@joints) > 0.0 { @is_resting = false }
 
   // Two glasses can pull hard enough to kink the straw between them, so an end that she isn't
   // holding slips.
@@ -128,6 +140,20 @@ pub fn Straw.bend(edit self, glasses: [Glass], hand: Pull?) {
     @seats.at(if hand?.joint == joint_of(:star) { :heart } else { :star }) = none
     @is_resting = false
   }
+}
+
+// She may push a loose end into a glass by another part of the straw. For as long as `pulls` would
+// take it through the floor, it stands on that floor, though it can still slide along it.
+fn Straw.floor_pulls(self, glasses: [Glass], pulls: [Pull], held: Int) -> List<Pull> {
+  End.all.flat_map(end => {
+    if held == joint_of(end) or @seats.at(end) is not none { return [] }
+    index = glasses.find_where(it => @enters(end, it)) else return []
+    var unstopped = copy @joints
+    _ = bending.step(edit unstopped, pulls)
+    offset = unstopped[joint_of(end)] - glasses[index].floor
+    if offset.y < -floor_clearance { return [] }
+    Seat { glass: index, offset: point(offset.x, -floor_clearance) }.pulls(end, glasses)
+  })
 }
 
 fn Straw.has_slipped(self, end: End, glasses: [Glass]) -> Bool {

@@ -100,3 +100,14 @@ test "the star can be brought round the side of the pink, to the front of its bo
   (x, y) = star_tip(tab)
   expect x.is_near(120.0, 2.0) and y.is_near(640.0, 2.0) and amounts(tab)[0] == 500
 }
+
+fn order(tab: BrowserTab) -> List<Text> { tab.texts(css(".order b")) }
+
+test "a double-click on Sold out sends only one customer away" {
+  tab = open_toy(scene: "Stand")
+  tab.double_click("Sold out")
+  expect order(tab) == ["60 blue"] and tab.is_visible("3 more waiting")
+  wait(1s)
+  tab.click("Sold out")
+  expect order(tab) == ["120 green"]
+}

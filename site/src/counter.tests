@@ -169,6 +169,33 @@ test "the keyboard works the stand's buttons, and a held Enter counts once" {
   expect is_told(tab, "The cup is empty.")
 }
 
+type Way = mouse | finger | enter | space
+
+fn press_sold_out(tab: BrowserTab, way: Way) {
+  match way {
+    :mouse => tab.click("Sold out")
+    :finger => tab.tap("Sold out")
+    :enter | :space => tab.press_in("Sold out", way.name)
+  }
+}
+
+// A press that's ignored doesn't make her wait any longer.
+test "however Sold out is pressed, it does nothing for half a second after a customer goes" {
+  set_time_limit(5m)
+  way = each(Way.all)
+  tab = open_toy(scene: "Stand")
+  press_sold_out(tab, way)
+  for (pause, waiting) in [(0ms, 3), (200ms, 3), (280ms, 3), (40ms, 2), (200ms, 2), (1s, 1)] {
+    wait(pause)
+    press_sold_out(tab, way)
+    expect figures(tab)[2] == "{waiting} more waiting"
+  }
+
+  wait(1s)
+  for other in [way] + Way.all.list() { press_sold_out(tab, other) }
+  expect order(tab) == ["200 purple"]
+}
+
 test "only the stand has its buttons and its rows" {
   scene = each("Chase", "Siphon", "Lucky bend", "Seesaw", "Snail", "Stand")
   tab = open_toy(scene: scene)

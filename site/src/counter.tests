@@ -144,7 +144,7 @@ test "each order shows in words, as a color with its recipe, and as a line on th
     expect order(tab) == [words] and tab.texts(css(".recipe")) == [recipe]
     expect tab.attribute(css(".order > .swatch circle"), "fill") == color
     expect tab.attribute(css(".order-line"), "d") == "M-58 -{height}H58"
-    tab.click("Sold out")
+    sell_out(tab, 1)
   }
 
   expect order(tab) == ["Takings: 0 coins"] and tab.count(css(".order-line")) == 0
@@ -160,7 +160,11 @@ test "the keyboard works the stand's buttons, and a held Enter counts once" {
   }
 
   tab.key_down("enter")
-  for _ in 0..3 { tab.key_repeat("enter") }
+  for _ in 0..3 {
+    wait(600ms)
+    tab.key_repeat("enter")
+  }
+
   tab.key_up("enter")
   expect order(tab) == ["60 blue"]
   tab.press("space")
@@ -196,6 +200,13 @@ test "however Sold out is pressed, it does nothing for half a second after a cus
   expect order(tab) == ["200 purple"]
 }
 
+test "a press of Sold out that finds no customer starts no pause" {
+  tab = open_toy(scene: "Stand")
+  sell_out(tab, 5)
+  for button in ["Sold out", "Next day", "Sold out"] { tab.click(button) }
+  expect figures(tab)[..3] == ["Day 2", "0 coins", "3 more waiting"]
+}
+
 test "only the stand has its buttons and its rows" {
   scene = each("Chase", "Siphon", "Lucky bend", "Seesaw", "Snail", "Stand")
   tab = open_toy(scene: scene)
@@ -211,7 +222,10 @@ fn serve_the_first_customer(tab: BrowserTab) {
 }
 
 fn sell_out(tab: BrowserTab, customers: Int) {
-  for _ in 0..customers { tab.click("Sold out") }
+  for _ in 0..customers {
+    tab.click("Sold out")
+    wait(600ms)
+  }
 }
 
 test "her day waits while she's in Chase, and its takings are saved beside her old tricks" {
@@ -297,6 +311,7 @@ test "Next day is offered only after the fifth customer, and the keys work on af
   for _ in 0..5 {
     expect not tab.is_visible("Next day")
     tab.press_in("Sold out", "enter")
+    wait(600ms)
   }
 
   tab.press("enter")

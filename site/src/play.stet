@@ -14,6 +14,7 @@ const longest_frame = 100.0
 
 const refusal_time = 4s
 const thanking_time = 2s
+const sold_out_pause = 500ms
 
 const first_tables = Tables()
 
@@ -96,9 +97,14 @@ pub fn tip_out() {
   if @all_tables.play((edit it) => it.tip_out()) is some(reason) { refuse(explain(reason)) }
 }
 
-pub fn sell_out() {
+// She can't get a customer back, so the second half of a double-click mustn't send another away.
+pub action sell_out() {
+  skip if running
+
+  if @toy.day?.order() is none { return }
   @all_tables.play((edit it) => it.sell_out())
   record_a_finished_day()
+  await sleep(sold_out_pause)
 }
 
 fn record_a_finished_day() {

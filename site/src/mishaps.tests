@@ -1,6 +1,8 @@
 // Slips that a child makes at the Stand, played on the page. She breathes at the heart.
 import test_tabs { BrowserTab, css, wait }
-import ./helpers { amounts, drag, hold, in_the_straw, numbers, open_toy, picture, star_tip }
+import ./helpers {
+  amounts, drag, drawn_straw, hold, in_the_straw, numbers, open_toy, picture, star_tip,
+}
 
 with test_tabs
 
@@ -110,4 +112,30 @@ test "a double-click on Sold out sends only one customer away" {
   wait(1s)
   tab.click("Sold out")
   expect order(tab) == ["120 green"]
+}
+
+test "an end that crosses the cup's side pours in front of it, until she lets go of the straw" {
+  set_time_limit(5m)
+  tab = open_toy(scene: "Stand")
+  tab.press("l")
+  drag(tab, (120.0, 350.0), (120.0, 570.0))
+  hold(tab, "k", 5s)
+
+  // In a glass, she has to take the end by its charm.
+  route = [(120.0, 570.0), (120.0, 380.0), (660.0, 380.0), (660.0, 580.0)]
+  lead(tab, route.map(((x, y)) => (x - 31.0, y - 22.0)), 700ms)
+  tab.pointer_up()
+  wait(1500ms)
+
+  held = drawn_straw(tab)[6]
+  lead(tab, [(held.x, held.y), (held.x + 100.0, held.y)], 1s)
+  spilled = in_puddles(tab)
+  hold(tab, "j", 2s)
+  wait(500ms)
+  expect amounts(tab)[3] == 0 and in_puddles(tab) >= spilled + 25
+
+  tab.pointer_up()
+  wait(2s)
+  hold(tab, "j", 2s)
+  expect amounts(tab)[3] >= 30
 }

@@ -119,6 +119,42 @@ test "however a drop and a glass move, the only way in or out is over the rim" (
   }
 }
 
+test "an end pours into the glass that's round its tip only if it came in over the rim" (
+  end: End,
+  place: (i8, i8),
+  heading: u8,
+  is_gentle: Bool,
+  moves: [(i8, i8); 6],
+) {
+  came_over_rim = each(false, true)
+  var inside = Tube()
+  inside.load(if end == :star { 0 } else { 190 }, 10, blue)
+  glasses = [430.0, 600.0, 770.0].map(x => Glass { floor: point(x, 500.0) })
+  var lemonade = Lemonade(inside, glasses)
+  offset = point(spread(place, 57.0).x, spread(place, 79.0).y - 80.0)
+
+  // One that's in the glass points down, or it could squirt out over the rim.
+  angle = if came_over_rim { 0.2 + F64(heading) / 100.0 } else { F64(heading) / 40.0 }
+  var openings = Both { star: tip_at(0.0), heart: tip_at(0.0) }
+  openings.at(end.other()) = Opening { ..tip_at(0.0), glass: none, cover: :blowing, is_gentle }
+  joints = List.filled_by(201, i => point(F64(i), 0.0))
+  for move in moves {
+    for _ in 0..room.ticks_a_second {
+      lemonade.move_glass(1, lemonade.glasses[1].floor + spread(move, 0.03))
+      openings.at(end) = Opening {
+        tip: lemonade.glasses[1].floor + offset,
+        outward: point(angle.cos(), angle.sin()),
+        glass: if came_over_rim { 1 } else { none },
+      }
+
+      _ = lemonade.tick(joints, openings)
+    }
+  }
+
+  (poured, spilled) = if came_over_rim { (10, 0) } else { (0, 10) }
+  expect lemonade.tally() == Tally { glasses: poured, straw: 0, falling: 0, puddles: spilled }
+}
+
 test "a full glass runs over" {
   var lemonade = one_glass(glass.capacity)
   lemonade.throw(point(310.0, 100.0))

@@ -5,6 +5,7 @@ import ./curve { furthest_apart }
 import ./kitchen { Handle, Kitchen, Move, Turn, drag, make, run, somewhere }
 import ./room { point }
 import ./scenes { Scene }
+import ./spills { Puddle }
 import ./tube { End }
 
 const seconds_a_circle = tau / Turn.right.radians_a_second
@@ -208,4 +209,37 @@ test "a squashed straw still springs back after undoing a loop is refused" {
   turn(edit toy, -seconds_to_blue)
   run(edit toy, 1.0)
   expect furthest_apart(Scene.chase.lay().straw.joints, toy.straw.joints) < half_an_inch
+}
+
+test "as the straw turns, every drop from an end that's in front of a glass makes a puddle" {
+  set_time_limit(3m)
+  var passing = 0
+  for scene in Scene.all {
+    for way in Turn.all {
+      var toy = scene.lay()
+      toy.breath = :sip(:heart)
+      run(edit toy, 4.0)
+      toy.breath = none
+      toy.turning = way
+      for _ in 0..10 * room.ticks_a_second { passing += follow_passing_drops(edit toy) }
+    }
+  }
+
+  expect passing > 0
+}
+
+// Takes a tick. If an end that's only passing a glass lets a drop go, this follows it down by
+// itself. Returns how many did.
+fn follow_passing_drops(edit toy: Kitchen) -> Int {
+  events = toy.tick()
+  End.all.count(end => {
+    is_passing = toy.opening(end).glass is none
+      and toy.lemonade.glasses.any(it => it.surrounds(toy.straw.tip(end)))
+    if not (is_passing and events.passed.at(end).drop_left) { return false }
+    drop = toy.lemonade.falling.last() else panic("it landed in the glass at once")
+    var drops = [drop].list(), glasses = copy toy.lemonade.glasses, puddles = List<Puddle>()
+    while not drops.is_empty() { drops = spills.rain(drops, edit glasses, edit puddles) }
+    expect puddles.size == 1
+    true
+  })
 }

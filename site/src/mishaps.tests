@@ -131,6 +131,10 @@ test "an end that crosses the cup's side pours in front of it, until she lets go
   lead(tab, [(held.x, held.y), (held.x + 100.0, held.y)], 1s)
   spilled = in_puddles(tab)
   hold(tab, "j", 2s)
+
+  // What's drawn later covers what was drawn earlier.
+  drops = tab.count(css(".drop"))
+  expect drops > 0 and tab.count(css("#glass-4 ~ g > .drop")) == drops
   wait(500ms)
   expect amounts(tab)[3] == 0 and in_puddles(tab) >= spilled + 25
 

@@ -39,7 +39,7 @@ pub view Stage() {
     }
     <Puddles puddles={play.toy.lemonade.puddles}/>
     for index, cup in play.toy.lemonade.glasses key index { <GlassBack cup={cup} index={index}/> }
-    <Falling drops={play.toy.lemonade.falling}/>
+    <Falling drops={play.toy.lemonade.falling.filter(it => not it.is_in_front)}/>
     for end in End.all {
       if @ends.at(end).cover is :blowing | :sipping { <Child at={@ends.at(end)}/> }
     }
@@ -53,6 +53,7 @@ pub view Stage() {
       </Movable>
     }
     <Rising bubbles={play.toy.bubbles.rising} glasses={play.toy.lemonade.glasses}/>
+    <Falling drops={play.toy.lemonade.falling.filter(it => it.is_in_front)}/>
     <StrawBacking
       joints={play.toy.straw.joints}
       from={@front.from}

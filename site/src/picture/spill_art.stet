@@ -12,11 +12,11 @@ pub view Falling(drops: [Drop]) {
   <g stroke-width="10" stroke-linecap="round">
     for i, drop in drops key i {
       (r, g, b) = color_of(drop.tint)
-      <path
-        class="drop"
-        d="M{xy(drop.place)}l{xy(drop.velocity * -streak_seconds)}"
-        stroke="rgb({r} {g} {b})"
-      />
+      streak = "M{xy(drop.place)}l{xy(drop.velocity * -streak_seconds)}"
+
+      // Without an edge, it wouldn't show against a glass of its own color.
+      if drop.is_in_front { <path d={streak} stroke="white" stroke-width="15"/> }
+      <path class="drop" d={streak} stroke="rgb({r} {g} {b})"/>
     }
   </g>
 }

@@ -277,10 +277,16 @@ fn Lemonade.let_out(edit self, end: End, opening: Opening) -> Bool {
       and identical(with_added(lined_up(@tube.slugs), end, drop.tint), lined_up(old @tube.slugs))
   }
 
+  // It falls in front of any glass that's round the tip, unless the end came in over a rim.
+  claim if result and @falling.last() is some(drop) {
+    drop.is_in_front == (opening.glass is none and any it in @glasses { it.surrounds(opening.tip) })
+  }
+
   if opening.cover != :open { return false }
   speed = @tube.outflow_at(end) * tube.pixels_a_drop
   tint = @tube.let_out(end) else return false
-  @falling.push(Drop { place: opening.tip, velocity: opening.outward * speed, tint })
+  is_in_front = opening.is_passing_in_front(@glasses)
+  @falling.push(Drop { place: opening.tip, velocity: opening.outward * speed, tint, is_in_front })
   true
 }
 

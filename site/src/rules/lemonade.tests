@@ -138,7 +138,9 @@ test "an end pours into the glass that's round its tip only if it came in over t
   var openings = Both { star: tip_at(0.0), heart: tip_at(0.0) }
   openings.at(end.other()) = Opening { ..tip_at(0.0), glass: none, cover: :blowing, is_gentle }
   joints = List.filled_by(201, i => point(F64(i), 0.0))
-  for move in moves {
+
+  // Drops ride on the floor of an empty glass that's going down, and land once it stops.
+  for move in moves.list() + [(0, 0)] {
     for _ in 0..room.ticks_a_second {
       lemonade.move_glass(1, lemonade.glasses[1].floor + spread(move, 0.03))
       openings.at(end) = Opening {

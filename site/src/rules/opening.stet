@@ -30,6 +30,11 @@ pub fn Opening.dipped_in(self, glasses: [Glass]) -> Int? {
   if glasses[index].submerges(@tip) { index } else { none }
 }
 
+// Whether this end is within a glass's outline, without having come in over its rim.
+pub fn Opening.is_passing_in_front(self, glasses: [Glass]) -> Bool {
+  @glass is none and glasses.any(it => it.surrounds(@tip))
+}
+
 // How far under a surface this end is. That's 0 in the air.
 pub fn Opening.depth(self, glasses: [Glass]) -> F64 {
   index = @dipped_in(glasses) else return 0.0

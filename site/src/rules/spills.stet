@@ -3,7 +3,9 @@ import ./glass { Glass, stand_alike }
 import ./room { Point, point, tick_seconds }
 import ./tint { Tint }
 
-pub data Drop { place: Point, velocity: Point, tint: Tint }
+// A drop that `is_in_front` left an end that was passing in front of a glass. It meets no glass on
+// its way to the table.
+pub data Drop { place: Point, velocity: Point, tint: Tint, is_in_front: Bool = false }
 pub data Puddle { x: F64, amount: Int, tint: Tint } where amount > 0
 
 // The share of its sideways speed that a drop keeps when it hits a wall.
@@ -27,6 +29,7 @@ spec fn are_separate(puddles: [Puddle]) -> Bool {
 
 pub spec fn in_glasses(glasses: [Glass]) -> Int { glasses.sum(it => Int(it.amount)) }
 pub spec fn in_puddles(puddles: [Puddle]) -> Int { puddles.sum(it => it.amount) }
+spec fn not_in_front(drops: [Drop]) -> Int { drops.count(it => not it.is_in_front) }
 
 // Lands the drops that have arrived, and returns the others, a tick further on.
 pub fn rain(drops: [Drop], edit glasses: List<Glass>, edit puddles: List<Puddle>) -> List<Drop> {
@@ -36,11 +39,17 @@ pub fn rain(drops: [Drop], edit glasses: List<Glass>, edit puddles: List<Puddle>
   claim every index, was in old glasses { glasses[index].amount >= was.amount }
   claim if are_separate(old puddles) { are_separate(puddles) }
 
+  // A drop that's in front stays in front, until it's in a puddle.
+  claim in_glasses(glasses) - in_glasses(old glasses) + not_in_front(result) <= not_in_front(drops)
+
   var still_falling = List<Drop>()
-  for before in drops {
+  for at, before in drops {
+    invariant in_glasses(glasses) - in_glasses(old glasses) + not_in_front(still_falling)
+      <= not_in_front(drops[..at])
+
     var drop = before
     if drop.land(edit glasses, edit puddles) { continue }
-    drop.fall(glasses)
+    drop.fall(if drop.is_in_front { [] } else { glasses })
     still_falling.push(drop)
   }
 
@@ -67,6 +76,7 @@ fn Drop.fall(edit self, glasses: [Glass]) {
 
 // A glass that has moved takes along a drop that its side or its bottom would have passed through.
 pub fn Drop.give_way(edit self, was: Glass, now: Glass) {
+  if @is_in_front { return }
   is_under_the_rim = @place.y >= max(was.rim(), now.rim())
   if is_under_the_rim and was.surrounds(@place) != now.surrounds(@place) {
     @place = now.floor + (@place - was.floor)
@@ -80,7 +90,7 @@ fn Drop.land(edit self, edit glasses: List<Glass>, edit puddles: List<Puddle>) -
     == in_glasses(old glasses) + in_puddles(old puddles) + (if result { 1 } else { 0 })
 
   here = @place
-  if glasses.find_where(it => it.surrounds(here)) is some(index) {
+  if not @is_in_front and glasses.find_where(it => it.surrounds(here)) is some(index) {
     if here.y < glasses[index].surface() { return false }
     if glasses[index].add(@tint) { return true }
     @run_over(glasses[index])

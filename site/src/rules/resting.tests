@@ -1,0 +1,72 @@
+// Left alone, the lemonade always comes to rest.
+import ./glass { Glass }
+import ./kitchen { Kitchen, Move, make, run }
+import ./lemonade { Lemonade }
+import ./room { point, ticks_a_second }
+import ./scenes { Scene }
+import ./straw { Straw, joint_of }
+import ./tint
+import ./tube { Both, End, Tube }
+
+// Expects ten seconds on end in which no slug moves and no count changes. A seesaw can take
+// minutes.
+fn expect_rest(edit toy: Kitchen) {
+  var ticks = 0, quiet_ticks = 0
+  while quiet_ticks < 10 * ticks_a_second {
+    (counts, places) = (toy.lemonade.tally(), toy.lemonade.tube.slugs.map(it => it.from))
+    _ = toy.tick()
+    is_quiet = toy.lemonade.tally() == counts
+      and counts.falling == 0
+      and toy.lemonade.tube.slugs.map(it => it.from) == places
+    quiet_ticks = if is_quiet { quiet_ticks + 1 } else { 0 }
+    ticks += 1
+    expect ticks < 300 * ticks_a_second
+  }
+}
+
+test "after any play in any scene, the lemonade comes to rest" (
+  scene: Scene,
+  moves: [Move; 5],
+  to_the_bottom: Both<u8?>,
+) {
+  set_time_limit(5m)
+  var toy = scene.lay()
+  for move in moves {
+    make(edit toy, move)
+    run(edit toy, 0.6)
+  }
+
+  toy.leave()
+  for end in End.all {
+    index = Int(to_the_bottom.at(end) else continue) % toy.lemonade.glasses.size
+    toy.pull(:joint(joint_of(end)), toy.place_of(:glass(index)))
+    run(edit toy, 0.5)
+  }
+
+  toy.let_go()
+  expect_rest(edit toy)
+}
+
+// The straw is an arch. Its ends stand in two glasses that are all but empty, and whose floors are
+// within a drop's length of each other, so the last drop often hangs in the balance.
+test "the last few drops in a glass come to rest, whatever is in the straw" (
+  amounts: Both<u8>,
+  thumb: End?,
+  slug: (End, u8),
+  step: i8,
+) {
+  set_time_limit(5m)
+  floors = [point(300.0, 600.0), point(900.0, 600.0 + F64(step) / 10.0)]
+  glasses = End.all.map(end => Glass { floor: floors[Int(end)], amount: Int(amounts.at(end) % 3) })
+  var toy = Scene.seesaw.lay()
+  toy.bend_along([floors[0], point(300.0, 200.0), point(900.0, 200.0), floors[1]])
+  var bent = Straw(toy.straw.shape().list())
+  bent.settle(glasses)
+
+  var inside = Tube()
+  drops = if slug.1 >= 128 { tube.length_in_drops } else { 1 + Int(slug.1) % 12 }
+  inside.load(if slug.0 == :star { 0 } else { tube.length_in_drops - drops }, drops, tint.pink)
+  toy = Kitchen(bent, Lemonade(inside, glasses))
+  if thumb is some(end) { toy.thumbs.at(end) = true }
+  expect_rest(edit toy)
+}

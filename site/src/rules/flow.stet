@@ -44,6 +44,10 @@ const end_drag = 0.4
 const clinging_speed = 0.05
 const clinging_push = 1.5 * glass.depth_of_a_drop
 
+// At a surface, one drop can cover a tip or bare it, and the first in a glass brings a whole film.
+// So a slug clings this much harder in an end that's within this far of a surface.
+const surface_cling = 1.5 * (glass.film_depth + glass.depth_of_a_drop)
+
 // This is in drops a second.
 const top_speed = in_drops(longest_step) / tick_seconds
 
@@ -55,12 +59,12 @@ const blend_share = blend_rate * tick_seconds
 type Step = Int where -longest_step <= it <= longest_step
 
 // Moves every slug by a tick, or else halts them all. `joints` is the straw's shape, with a link
-// for each drop. `filling` is the end where she's sipping from a glass.
+// for each drop.
 pub fn push_slugs(
   edit inside: Tube,
   joints: [Point],
   openings: Both<Opening>,
-  filling: End?,
+  glasses: [Glass],
   halts: Bool,
 ) {
   claim inside.amount() == old inside.amount()
@@ -91,6 +95,7 @@ pub fn push_slugs(
     steps_led_from never called and hold_up never called and puff never called
   }
 
+  filling = filling_end(openings, glasses)
   if filling is some(lips) and not openings.at(lips).is_gentle {
     draw_up(edit inside, lips, joints)
   }
@@ -107,7 +112,7 @@ pub fn push_slugs(
       Move { distance: steps[index], speed: in_drops(steps[index]) / tick_seconds }
     } else {
       push = pressures[index] - pressures[index + 1] + fall_along(inside.slugs[index], joints)
-      speed = next_speed(inside.slugs[index], push)
+      speed = next_speed(inside.slugs[index], push, cling_of(inside, index, openings, glasses))
       Move { distance: step_of(speed * tick_seconds), speed }
     }
 
@@ -248,8 +253,21 @@ fn height_at(joints: [Point], mark: Int) -> F64 {
   curve.point_at(joints, in_drops(mark.clamp(0, tube.length))).y
 }
 
-fn next_speed(slug: Slug, push: F64) -> F64 {
-  if slug.speed.abs() < clinging_speed and push.abs() < clinging_push { return 0.0 }
+// The push that it takes to start a slug.
+fn cling_of(inside: Tube, index: Int, openings: Both<Opening>, glasses: [Glass]) -> F64 {
+  is_at_a_surface = End.all.any(end => {
+    opening = openings.at(end)
+    index == slug_toward(end, inside, inside.slugs.size - 1)
+      and inside.gap_at(end) <= tube.wetting_distance
+      and opening.glass is some(cup)
+      and (opening.tip.y - glasses[cup].surface()).abs() <= surface_cling
+  })
+
+  if is_at_a_surface { surface_cling } else { clinging_push }
+}
+
+fn next_speed(slug: Slug, push: F64, cling: F64) -> F64 {
+  if slug.speed.abs() < clinging_speed and push.abs() < cling { return 0.0 }
   force = push * room.gravity / (tube.pixels_a_drop * tube.pixels_a_drop)
   drag = end_drag * slug.speed * slug.speed.abs()
   acceleration = (force - drag) / (F64(slug.drops.size) + added_mass) - wall_friction * slug.speed

@@ -192,7 +192,7 @@ pub fn Lemonade.tick(edit self, joints: [Point], openings: Both<Opening>) -> Eve
   prove middle(unmoved, entered)
     == middle(places(old @tube.slugs), Both { star: star.drop_left, heart: heart.drop_left })
   has_let_go = @gentle_end is some(lips) and not openings.at(lips).has_breath()
-  flow.push_slugs(edit @tube, joints, openings, flow.filling_end(openings, @glasses), has_let_go)
+  flow.push_slugs(edit @tube, joints, openings, @glasses, has_let_go)
   @gentle_end = flow.gentle_end(openings)
   proof sliding.the_middle_slides(unmoved, places(@tube.slugs), entered)
   merges = @tube.merge_touching()

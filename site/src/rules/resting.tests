@@ -7,6 +7,8 @@ import ./scenes { Scene }
 import ./straw { Straw, joint_of }
 import ./tint
 import ./tube { Both, End, Tube }
+import ./coils
+import ./curve
 
 // Expects ten seconds on end in which no slug moves and no count changes. A seesaw can take
 // minutes.
@@ -47,26 +49,52 @@ test "after any play in any scene, the lemonade comes to rest" (
   expect_rest(edit toy)
 }
 
-// The straw is an arch. Its ends stand in two glasses that are all but empty, and whose floors are
-// within a drop's length of each other, so the last drop often hangs in the balance.
-test "the last few drops in a glass come to rest, whatever is in the straw" (
+// The straw is an arch, whose ends stand near the bottom of one glass or of two. Those are all but
+// empty, and their floors are within a drop's length, so the last drop often hangs in the balance.
+data Arch {
   amounts: Both<u8>,
-  thumb: End?,
+  heights: Both<u8> = Both { star: 0, heart: 0 },
+  step: i8 = 0,
+  shares_a_glass: Bool,
+  thumb: End? = none,
   slug: (End, u8),
-  step: i8,
-) {
-  set_time_limit(5m)
-  floors = [point(300.0, 600.0), point(900.0, 600.0 + F64(step) / 10.0)]
-  glasses = End.all.map(end => Glass { floor: floors[Int(end)], amount: Int(amounts.at(end) % 3) })
-  var toy = Scene.seesaw.lay()
-  toy.bend_along([floors[0], point(300.0, 200.0), point(900.0, 200.0), floors[1]])
-  var bent = Straw(toy.straw.shape().list())
+}
+
+fn Arch.lay(self) -> Kitchen {
+  floors = [point(300.0, 600.0), point(900.0, 600.0 + F64(@step) / 10.0)]
+  glasses =
+    End.all.map(end => Glass { floor: floors[Int(end)], amount: Int(@amounts.at(end) % 16) })
+  star = floors[0] - point(30.0, F64(@heights.star % 16) / 2.0)
+  heart = floors[if @shares_a_glass { 0 } else { 1 }] - point(-30.0, F64(@heights.heart % 16) / 2.0)
+  line = [star, point(100.0, 100.0), point(1100.0, 100.0), heart]
+  var bent = Straw(coils.wound_along(curve.rounded(line)))
   bent.settle(glasses)
 
   var inside = Tube()
-  drops = if slug.1 >= 128 { tube.length_in_drops } else { 1 + Int(slug.1) % 12 }
-  inside.load(if slug.0 == :star { 0 } else { tube.length_in_drops - drops }, drops, tint.pink)
-  toy = Kitchen(bent, Lemonade(inside, glasses))
-  if thumb is some(end) { toy.thumbs.at(end) = true }
+  drops = if @slug.1 >= 128 { tube.length_in_drops } else { 1 + Int(@slug.1) % 12 }
+  inside.load(if @slug.0 == :star { 0 } else { tube.length_in_drops - drops }, drops, tint.pink)
+  var toy = Kitchen(bent, Lemonade(inside, glasses))
+  if @thumb is some(end) { toy.thumbs.at(end) = true }
+  expect End.all.all(end => toy.opening(end).glass is not none)
+  toy
+}
+
+test "the last few drops in a glass come to rest, whatever is in the straw" (arch: Arch) {
+  set_time_limit(5m)
+  var toy = arch.lay()
+  expect_rest(edit toy)
+}
+
+test "a last drop comes to rest between two glasses, and between two ends in one" {
+  var toy = each(
+    Arch {
+      amounts: Both { star: 0, heart: 1 },
+      step: -5,
+      shares_a_glass: false,
+      slug: (:star, 128),
+    },
+    Arch { amounts: Both { star: 1, heart: 0 }, shares_a_glass: true, slug: (:star, 2) },
+  ).lay()
+
   expect_rest(edit toy)
 }

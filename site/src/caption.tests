@@ -1,9 +1,7 @@
 import test_tabs { BrowserTab, css, wait }
-import ./helpers { drag, hold, open_toy }
+import ./helpers { drag, hold, open_toy, says }
 
 with test_tabs
-
-fn says(tab: BrowserTab, words: Str) -> Bool { tab.has_text(css(".caption"), words) }
 
 test "the caption talks her through a siphon" {
   tab = open_toy()

@@ -1,10 +1,9 @@
 // The Stand is played here with nothing but the page's controls.
 import test_tabs { BoundingBox, BrowserTab, becomes_true, css, wait }
-import ./helpers { amounts, drag, hold, in_the_straw, numbers, open_toy, star_tip }
+import ./helpers { amounts, drag, hold, in_the_straw, numbers, open_toy, order, star_tip }
 
 with test_tabs
 
-fn order(tab: BrowserTab) -> List<Text> { tab.texts(css(".order b")) }
 fn figures(tab: BrowserTab) -> List<Text> { tab.texts(css(".figures li")) }
 fn receipt(tab: BrowserTab) -> List<Text> { tab.texts(css(".receipt > span")) }
 fn is_told(tab: BrowserTab, words: Str) -> Bool { tab.count(css(".toast"), showing: words) == 1 }

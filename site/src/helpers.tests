@@ -24,6 +24,8 @@ pub fn numbers(tab: BrowserTab, selector: Str) -> List<Int> {
 }
 
 pub fn in_the_straw(tab: BrowserTab) -> Int { numbers(tab, ".tally dd")[1] }
+pub fn order(tab: BrowserTab) -> List<Text> { tab.texts(css(".order b")) }
+pub fn says(tab: BrowserTab, words: Str) -> Bool { tab.has_text(css(".caption"), words) }
 
 pub const picture = css(".stage")
 

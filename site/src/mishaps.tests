@@ -1,13 +1,12 @@
 // Slips that a child makes at the Stand, played on the page. She breathes at the heart.
 import test_tabs { BrowserTab, css, wait }
 import ./helpers {
-  amounts, drag, drawn_straw, hold, in_the_straw, numbers, open_toy, picture, star_tip,
+  amounts, drag, drawn_straw, hold, in_the_straw, numbers, open_toy, order, picture, says, star_tip,
 }
 
 with test_tabs
 
 fn in_puddles(tab: BrowserTab) -> Int { numbers(tab, ".tally dd")[3] }
-fn says(tab: BrowserTab, words: Str) -> Bool { tab.has_text(css(".caption"), words) }
 
 // Presses at the first place and moves through the rest, with a pause at each. She doesn't let go.
 fn lead(tab: BrowserTab, places: [(F64, F64)], pause: Duration) {
@@ -102,8 +101,6 @@ test "the star can be brought round the side of the pink, to the front of its bo
   (x, y) = star_tip(tab)
   expect x.is_near(120.0, 2.0) and y.is_near(640.0, 2.0) and amounts(tab)[0] == 500
 }
-
-fn order(tab: BrowserTab) -> List<Text> { tab.texts(css(".order b")) }
 
 test "a double-click on Sold out sends only one customer away" {
   tab = open_toy(scene: "Stand")

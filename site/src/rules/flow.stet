@@ -259,8 +259,8 @@ fn cling_of(inside: Tube, index: Int, openings: Both<Opening>, glasses: [Glass])
     opening = openings.at(end)
     index == slug_toward(end, inside, inside.slugs.size - 1)
       and inside.gap_at(end) <= tube.wetting_distance
-      and opening.glass is some(cup)
-      and (opening.tip.y - glasses[cup].surface()).abs() <= surface_cling
+      and opening.glass is some(holder)
+      and (opening.tip.y - glasses[holder].surface()).abs() <= surface_cling
   })
 
   if is_at_a_surface { surface_cling } else { clinging_push }

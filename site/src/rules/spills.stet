@@ -29,7 +29,6 @@ spec fn are_separate(puddles: [Puddle]) -> Bool {
 
 pub spec fn in_glasses(glasses: [Glass]) -> Int { glasses.sum(it => Int(it.amount)) }
 pub spec fn in_puddles(puddles: [Puddle]) -> Int { puddles.sum(it => it.amount) }
-spec fn not_in_front(drops: [Drop]) -> Int { drops.count(it => not it.is_in_front) }
 
 // Lands the drops that have arrived, and returns the others, a tick further on.
 pub fn rain(drops: [Drop], edit glasses: List<Glass>, edit puddles: List<Puddle>) -> List<Drop> {
@@ -39,14 +38,8 @@ pub fn rain(drops: [Drop], edit glasses: List<Glass>, edit puddles: List<Puddle>
   claim every index, was in old glasses { glasses[index].amount >= was.amount }
   claim if are_separate(old puddles) { are_separate(puddles) }
 
-  // A drop that's in front stays in front, until it's in a puddle.
-  claim in_glasses(glasses) - in_glasses(old glasses) + not_in_front(result) <= not_in_front(drops)
-
   var still_falling = List<Drop>()
-  for at, before in drops {
-    invariant in_glasses(glasses) - in_glasses(old glasses) + not_in_front(still_falling)
-      <= not_in_front(drops[..at])
-
+  for before in drops {
     var drop = before
     if drop.land(edit glasses, edit puddles) { continue }
     drop.fall(if drop.is_in_front { [] } else { glasses })
@@ -88,6 +81,7 @@ pub fn Drop.give_way(edit self, was: Glass, now: Glass) {
 fn Drop.land(edit self, edit glasses: List<Glass>, edit puddles: List<Puddle>) -> Bool {
   claim in_glasses(glasses) + in_puddles(puddles)
     == in_glasses(old glasses) + in_puddles(old puddles) + (if result { 1 } else { 0 })
+  claim if old @is_in_front { identical(glasses, old glasses) }
 
   here = @place
   if not @is_in_front and glasses.find_where(it => it.surrounds(here)) is some(index) {

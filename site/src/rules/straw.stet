@@ -132,7 +132,7 @@ pub fn Straw.bend(edit self, glasses: [Glass], hand: Pull?) {
     bending.step(edit @joints, pulls, own_shape: @turned?.unsquashed()) < bending.stillness
 
   // A loop that's stood up in a glass pulls into a knot, which barely moves before it comes undone.
-  if @turned is none and bending.worst_kink(@joints) > 0.0 { @is_resting = false }
+  if @is_resting and @turned is none { @is_resting = bending.worst_kink(@joints) == 0.0 }
 
   // Two glasses can pull hard enough to kink the straw between them, so an end that she isn't
   // holding slips.

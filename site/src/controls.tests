@@ -1,5 +1,5 @@
 import test_tabs { BrowserTab, becomes_true, css, wait }
-import ./helpers { amounts, drawn_straw, hold, in_the_straw, open_toy, picture, star_tip }
+import ./helpers { amounts, drawn_straw, hold, open_toy, picture, star_tip, tally }
 import ./rules/bending { half_an_inch }
 import ./rules/curve { furthest_apart }
 
@@ -215,10 +215,10 @@ test "a second finger puts a thumb on while she sips, and it keeps the lemonade 
   tab.finger_down(thumb_button, 20.0, 20.0, finger: 2)
   tab.finger_up(finger: 2)
   expect is_pressed(tab, thumb_button) and is_pressed(tab, sip_button)
-  expect becomes_true(4s, () => in_the_straw(tab) >= 100)
+  expect becomes_true(4s, () => tally(tab).straw >= 100)
   tab.finger_up()
   wait(5s)
-  expect 100 <= in_the_straw(tab) <= 105 and tab.count(css(".thumb")) == 1
+  expect 100 <= tally(tab).straw <= 105 and tab.count(css(".thumb")) == 1
   tab.tap(thumb_button)
   wait(200ms)
   expect not is_pressed(tab, thumb_button) and tab.count(css(".thumb")) == 0
@@ -228,15 +228,15 @@ test "Thumb makes her sip gentle, and comes off and goes back on while she sips"
   tab = open_toy()
   tab.press("l")
   wait(1s)
-  before = in_the_straw(tab)
+  before = tally(tab).straw
   tab.key_down("k")
   wait(3s)
-  expect 50 <= in_the_straw(tab) - before <= 70
+  expect 50 <= tally(tab).straw - before <= 70
   for (least, most) in [(35, 80), (18, 22)] {
     tab.press("l")
-    drawn = in_the_straw(tab)
+    drawn = tally(tab).straw
     wait(1s)
-    expect least <= in_the_straw(tab) - drawn <= most
+    expect least <= tally(tab).straw - drawn <= most
   }
 }
 

@@ -1,15 +1,14 @@
 // The Stand is played here with nothing but the page's controls.
 import test_tabs { BoundingBox, BrowserTab, becomes_true, css, wait }
-import ./helpers { amounts, drag, hold, in_the_straw, numbers, open_toy, order, star_tip }
+import ./helpers { Counts, amounts, drag, hold, open_toy, order, star_tip, tally }
 
 with test_tabs
+
+const fresh_counts = Counts { glasses: 1500, straw: 0, served: 0, bucket: 0, total: 1500 }
 
 fn figures(tab: BrowserTab) -> List<Text> { tab.texts(css(".figures li")) }
 fn receipt(tab: BrowserTab) -> List<Text> { tab.texts(css(".receipt > span")) }
 fn is_told(tab: BrowserTab, words: Str) -> Bool { tab.count(css(".toast"), showing: words) == 1 }
-
-// These are Served, In the bucket and All together.
-fn totals(tab: BrowserTab) -> List<Int> { numbers(tab, ".tally dd")[4..].list() }
 
 // She takes hold of the star's charm, which is beside an end that points down.
 fn move_star(tab: BrowserTab, x: F64, y: F64) {
@@ -39,7 +38,7 @@ fn carry_pink(tab: BrowserTab, sipping: Duration, spills: Bool = false) {
 test "she sips, carries and blows a pink drink, and is paid for it once" {
   set_time_limit(3m)
   tab = open_toy(scene: "Stand")
-  expect amounts(tab) == [500, 500, 500, 0] and totals(tab) == [0, 0, 1500]
+  expect amounts(tab) == [500, 500, 500, 0] and tally(tab) == fresh_counts
   expect order(tab) == ["100 pink"]
   expect figures(tab) == ["Day 1", "0 coins", "4 more waiting", "Best day: 0"]
   carry_pink(tab, 4500ms)
@@ -50,7 +49,8 @@ test "she sips, carries and blows a pink drink, and is paid for it once" {
 
   move_star(tab, 760.0, 380.0)
   tab.click("Serve")
-  expect amounts(tab)[3] == 0 and totals(tab) == [poured, 0, 1500] and order(tab) == ["60 blue"]
+  expect amounts(tab)[3] == 0 and order(tab) == ["60 blue"]
+  expect tally(tab).served == poured and tally(tab).bucket == 0 and tally(tab).total == 1500
   expect receipt(tab)
     == ["A coin: Right drink", "A coin: Within 5 drops", "A coin: True to the recipe"]
   tab.click("Serve")
@@ -60,10 +60,10 @@ test "she sips, carries and blows a pink drink, and is paid for it once" {
 
 // Returns how many drops the straw has gained, once she has let go of the key for `pause`.
 fn sip(tab: BrowserTab, key: Str, time: Duration, pause: Duration) -> Int {
-  before = in_the_straw(tab)
+  before = tally(tab).straw
   hold(tab, key, time)
   wait(pause)
-  in_the_straw(tab) - before
+  tally(tab).straw - before
 }
 
 fn blow_until_the_cup_shows(tab: BrowserTab, drops: Int) {
@@ -84,7 +84,7 @@ test "she sips gently, by taps and then by holding, and pours to the line" {
   expect sip(tab, "k", 0s, 2s).abs() <= 1
 
   tab.key_down("k")
-  expect becomes_true(5s, () => in_the_straw(tab) >= 150)
+  expect becomes_true(5s, () => tally(tab).straw >= 150)
   tab.key_up("k")
   for (x, y) in [(120.0, 380.0), (760.0, 380.0), (760.0, 520.0)] { move_star(tab, x, y) }
   if each(true, false) {
@@ -119,15 +119,16 @@ test "a drink that's refused says why, and is tipped into the bucket with the pu
   tab.click("Serve")
   expect is_told(tab, "That's pink, and the order is for blue.")
 
-  (before, spilled) = (amounts(tab), numbers(tab, ".tally dd")[3])
+  (before, spilled) = (amounts(tab), tally(tab).puddles)
   expect spilled > 0 and tab.count(css(".slops")) == 0
   for button in ["Tip out", "Mop up"] { tab.click(button) }
   for _ in 0..10 {
-    expect totals(tab)[2] == 1500
+    expect tally(tab).total == 1500
     wait(100ms)
   }
 
-  expect totals(tab) == [0, before[3] + spilled, 1500] and amounts(tab) == before[..3] + [0]
+  expect tally(tab).served == 0 and tally(tab).bucket == before[3] + spilled
+  expect tally(tab).total == 1500 and amounts(tab) == before[..3] + [0]
   expect order(tab) == ["60 blue"] and tab.attribute(css(".slops"), "fill") == "rgb(255 84 142)"
 }
 
@@ -235,7 +236,7 @@ test "her day waits while she's in Chase, and its takings are saved beside her o
   sell_out(tab, 1)
   tab.click("Chase")
   wait(1m)
-  expect numbers(tab, ".tally dd")[4] == 1000
+  expect tally(tab).total == 1000
   tab.click("Stand")
   expect order(tab) == ["120 green"]
   expect figures(tab) == ["Day 1", "3 coins", "2 more waiting", "Best day: 0"]
@@ -244,7 +245,7 @@ test "her day waits while she's in Chase, and its takings are saved beside her o
 
   tab.click("Next day")
   expect figures(tab) == ["Day 2", "0 coins", "4 more waiting", "Best day: 3"]
-  expect amounts(tab) == [500, 500, 500, 0] and totals(tab) == [0, 0, 1500]
+  expect amounts(tab) == [500, 500, 500, 0] and tally(tab) == fresh_counts
   expect order(tab) == ["90 yellow"] and receipt(tab).is_empty() and tab.count(css(".thumb")) == 1
 
   // A worse day doesn't take its place.

@@ -17,13 +17,43 @@ pub fn hold(tab: BrowserTab, key: Str, time: Duration) {
 }
 
 // The number on each glass, from the left.
-pub fn amounts(tab: BrowserTab) -> List<Int> { numbers(tab, ".amount") }
+pub fn amounts(tab: BrowserTab) -> List<Int> { tab.texts(css(".amount")).map(number_in) }
 
-pub fn numbers(tab: BrowserTab, selector: Str) -> List<Int> {
-  tab.texts(css(selector)).map(text => text.to_int() else panic("that isn't a number"))
+fn number_in(text: Str) -> Int { text.to_int() else panic("that isn't a number") }
+
+// What the tally shows. Only the Stand has `served` and `bucket`.
+pub data Counts {
+  glasses: Int,
+  straw: Int,
+  falling: Int = 0,
+  puddles: Int = 0,
+  served: Int? = none,
+  bucket: Int? = none,
+  total: Int,
 }
 
-pub fn in_the_straw(tab: BrowserTab) -> Int { numbers(tab, ".tally dd")[1] }
+// Each figure is found by its label.
+pub fn tally(tab: BrowserTab) -> Counts {
+  rows = tab.texts(css(".tally div"))
+  Counts {
+    glasses: figure(rows, "In glasses"),
+    straw: figure(rows, "In the straw"),
+    falling: figure(rows, "Falling"),
+    puddles: figure(rows, "In puddles"),
+    served: figure_if_shown(rows, "Served"),
+    bucket: figure_if_shown(rows, "In the bucket"),
+    total: figure(rows, "All together"),
+  }
+}
+
+fn figure(rows: [Text], label: Str) -> Int {
+  figure_if_shown(rows, label) else panic("the tally lacks a row")
+}
+
+fn figure_if_shown(rows: [Text], label: Str) -> Int? {
+  rows.filter_map(row => number_in(try row.strip_prefix("{label} "))).first()
+}
+
 pub fn order(tab: BrowserTab) -> List<Text> { tab.texts(css(".order b")) }
 pub fn says(tab: BrowserTab, words: Str) -> Bool { tab.has_text(css(".caption"), words) }
 

@@ -1,12 +1,10 @@
 // Slips that a child makes at the Stand, played on the page. She breathes at the heart.
 import test_tabs { BrowserTab, css, wait }
 import ./helpers {
-  amounts, drag, drawn_straw, hold, in_the_straw, numbers, open_toy, order, picture, says, star_tip,
+  amounts, drag, drawn_straw, hold, tally, open_toy, order, picture, says, star_tip,
 }
 
 with test_tabs
-
-fn in_puddles(tab: BrowserTab) -> Int { numbers(tab, ".tally dd")[3] }
 
 // Presses at the first place and moves through the rest, with a pause at each. She doesn't let go.
 fn lead(tab: BrowserTab, places: [(F64, F64)], pause: Duration) {
@@ -28,41 +26,41 @@ test "a gentle Sip goes on filling the straw behind one stray drop" {
   set_time_limit(3m)
   tab = open_toy(scene: "Stand")
   wet_the_heart(tab, 480.0)
-  expect in_the_straw(tab) == 1
+  expect tally(tab).straw == 1
   tab.press("l")
   drag(tab, (120.0, 350.0), (120.0, 580.0))
-  before = in_the_straw(tab)
+  before = tally(tab).straw
   tab.key_down("k")
   wait(3s)
-  expect 50 <= in_the_straw(tab) - before <= 70
+  expect 50 <= tally(tab).straw - before <= 70
   expect says(tab, "Keep sipping")
   tab.key_up("k")
-  held = in_the_straw(tab)
+  held = tally(tab).straw
   wait(2s)
-  expect (in_the_straw(tab) - held).abs() <= 5
+  expect (tally(tab).straw - held).abs() <= 5
 
   tab.key_down("k")
   wait(12s)
-  expect in_the_straw(tab) >= 194 and says(tab, "It has reached her lips")
+  expect tally(tab).straw >= 194 and says(tab, "It has reached her lips")
 }
 
 test "a Sip at full strength fills the straw behind a stray slug" {
   set_time_limit(3m)
   tab = open_toy(scene: "Stand")
   wet_the_heart(tab, 590.0)
-  expect 12 <= in_the_straw(tab) <= 16
+  expect 12 <= tally(tab).straw <= 16
   drag(tab, (120.0, 350.0), (120.0, 580.0))
-  spilled = in_puddles(tab)
+  spilled = tally(tab).puddles
   tab.key_down("k")
   wait(8s)
-  expect in_the_straw(tab) >= 194
-  expect in_puddles(tab) == spilled and numbers(tab, ".tally dd").last() == 1500
+  expect tally(tab).straw >= 194
+  expect tally(tab).puddles == spilled and tally(tab).total == 1500
 }
 
 // The pink glass's floor is at 580.
 fn rests_on_the_pink_floor(tab: BrowserTab) -> Bool {
   (x, y) = star_tip(tab)
-  x.is_near(120.0, 2.0) and 576.0 <= y <= 580.0 and in_puddles(tab) == 0
+  x.is_near(120.0, 2.0) and 576.0 <= y <= 580.0 and tally(tab).puddles == 0
 }
 
 test "the Down arrow stops the star at the bottom of the pink, and one Up lifts it" {
@@ -76,9 +74,9 @@ test "the Down arrow stops the star at the bottom of the pink, and one Up lifts 
 
   expect rests_on_the_pink_floor(tab)
   tab.press("l")
-  before = in_the_straw(tab)
+  before = tally(tab).straw
   hold(tab, "k", 3s)
-  expect 50 <= in_the_straw(tab) - before <= 70
+  expect 50 <= tally(tab).straw - before <= 70
   tab.press("up")
   wait(500ms)
   expect star_tip(tab).1 < 565.0
@@ -126,14 +124,14 @@ test "an end that crosses the cup's side pours in front of it, until she lets go
 
   held = drawn_straw(tab)[6]
   lead(tab, [(held.x, held.y), (held.x + 100.0, held.y)], 1s)
-  spilled = in_puddles(tab)
+  spilled = tally(tab).puddles
   hold(tab, "j", 2s)
 
   // What's drawn later covers what was drawn earlier.
   drops = tab.count(css(".drop"))
   expect drops > 0 and tab.count(css("#glass-4 ~ g > .drop")) == drops
   wait(500ms)
-  expect amounts(tab)[3] == 0 and in_puddles(tab) >= spilled + 25
+  expect amounts(tab)[3] == 0 and tally(tab).puddles >= spilled + 25
 
   tab.pointer_up()
   wait(2s)
@@ -157,9 +155,9 @@ test "a last drop settles when the star is at the very bottom of the empty cup" 
   tab.set_frame_rate(10)
   wait(10s)
   expect star_tip(tab).0.is_near(760.0, 2.0)
-  counts = tab.texts(css(".amount, .tally dd"))
+  counts = (amounts(tab), tally(tab))
   for _ in 0..200 {
     wait(300ms)
-    expect tab.texts(css(".amount, .tally dd")) == counts
+    expect (amounts(tab), tally(tab)) == counts
   }
 }

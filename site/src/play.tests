@@ -1,10 +1,11 @@
 // Each scene keeps its table.
 import test_tabs { BrowserTab, becomes_true, css, wait }
-import ./helpers { amounts, drag, drawn_straw, hold, numbers, open_toy, picture, place_of_glass }
+import ./helpers {
+  Counts, amounts, drag, drawn_straw, hold, open_toy, picture, place_of_glass, tally,
+}
 
 with test_tabs
 
-fn tally(tab: BrowserTab) -> List<Int> { numbers(tab, ".tally dd") }
 fn tricks_done(tab: BrowserTab) -> List<Text> { tab.texts(css(".done summary")) }
 
 test "a siphon waits while she's away, and then runs on" {
@@ -16,10 +17,10 @@ test "a siphon waits while she's away, and then runs on" {
   expect tab.count(css(".drop")) > 0
   tab.click("Chase")
   wait(1m)
-  expect tally(tab) == [935, 65, 0, 0, 1000]
+  expect tally(tab) == Counts { glasses: 935, straw: 65, total: 1000 }
   tab.click("Siphon")
   expect (tally(tab), amounts(tab), drawn_straw(tab), tab.texts(css(".caption"))) == left
-  expect tally(tab)[4] == 900 and tricks_done(tab).is_empty()
+  expect tally(tab).total == 900 and tricks_done(tab).is_empty()
   expect becomes_true(30s, () => tricks_done(tab) == ["Siphon a glass dry"])
 }
 
@@ -48,10 +49,10 @@ test "Start over leaves another scene's puddle, and a reload leaves only the tri
   hold(tab, "w", 1500ms)
   hold(tab, "a", 3s)
   wait(2s)
-  (spilled, done) = (tally(tab)[3], tricks_done(tab))
+  (spilled, done) = (tally(tab).puddles, tricks_done(tab))
   expect spilled > 0 and done.has("Blow bubbles")
   for button in ["Chase", "Start over", "Snail", "Snail"] { tab.click(button) }
-  expect tally(tab)[3] == spilled and tab.count(css(".puddle")) > 0
+  expect tally(tab).puddles == spilled and tab.count(css(".puddle")) > 0
   tab.reload()
   tab.click("Snail")
   expect tab.count(css(".puddle")) == 0 and tricks_done(tab) == done

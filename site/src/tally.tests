@@ -1,5 +1,5 @@
 import test_tabs { css, wait }
-import ./helpers { amounts, hold, numbers, open_toy }
+import ./helpers { Counts, amounts, hold, open_toy, tally }
 
 with test_tabs
 
@@ -9,13 +9,14 @@ test "the tally follows a spill and its mopping up, and always comes to the same
   for _ in 0..5 { tab.press("left") }
   expect tab.is_disabled("Mop up")
   hold(tab, "k", 4s)
-  expect numbers(tab, ".tally dd") == [699, 201, 0, 0, 900]
+  expect tally(tab) == Counts { glasses: 699, straw: 201, total: 900 }
 
   for _ in 0..20 {
     wait(1s)
-    counts = numbers(tab, ".tally dd")
-    expect counts[0] == amounts(tab).sum() and counts[2] == tab.count(css(".drop"))
-    expect counts[..4].sum() == 900 and counts[4] == 900
+    counts = tally(tab)
+    expect counts.glasses == amounts(tab).sum() and counts.falling == tab.count(css(".drop"))
+    expect counts.glasses + counts.straw + counts.falling + counts.puddles == 900
+    expect counts.total == 900
   }
 
   expect tab.texts(css(".tally div"))
@@ -30,6 +31,14 @@ test "the tally follows a spill and its mopping up, and always comes to the same
   wait(1s)
   expect tab.count(css(".sponge")) == 1
   wait(5s)
-  expect amounts(tab)[1..] == [240, 240, 0] and numbers(tab, ".tally dd")[3..] == [0, 900]
+  expect amounts(tab)[1..] == [240, 240, 0] and tally(tab).puddles == 0 and tally(tab).total == 900
   expect tab.count(css(".puddle, .sponge")) == 0
+}
+
+test "the Stand's tally has two more rows, just above the total" {
+  tab = open_toy(scene: "Stand")
+  expect tab.texts(css(".tally dt")) == [
+    "In glasses", "In the straw", "Falling", "In puddles", "Served", "In the bucket",
+    "All together",
+  ]
 }

@@ -1,6 +1,6 @@
 // The Stand is played here with nothing but the page's controls.
 import test_tabs { BoundingBox, BrowserTab, becomes_true, css, wait }
-import ./helpers { Counts, amounts, drag, hold, open_toy, order, star_tip, tally }
+import ./helpers { Counts, amounts, hold, move_star, open_toy, order, star_tip, tally }
 
 with test_tabs
 
@@ -9,12 +9,6 @@ const fresh_counts = Counts { glasses: 1500, straw: 0, served: 0, bucket: 0, tot
 fn figures(tab: BrowserTab) -> List<Text> { tab.texts(css(".figures li")) }
 fn receipt(tab: BrowserTab) -> List<Text> { tab.texts(css(".receipt > span")) }
 fn is_told(tab: BrowserTab, words: Str) -> Bool { tab.count(css(".toast"), showing: words) == 1 }
-
-// She takes hold of the star's charm, which is beside an end that points down.
-fn move_star(tab: BrowserTab, x: F64, y: F64) {
-  tip = star_tip(tab)
-  drag(tab, (tip.0 - 31.0, tip.1 - 22.0), (x - 31.0, y - 22.0))
-}
 
 // This is what the hint says to do, and it leaves the star in the cup.
 fn carry_pink(tab: BrowserTab, sipping: Duration, spills: Bool = false) {

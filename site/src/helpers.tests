@@ -59,12 +59,39 @@ pub fn says(tab: BrowserTab, words: Str) -> Bool { tab.has_text(css(".caption"),
 
 pub const picture = css(".stage")
 
-pub fn drag(tab: BrowserTab, from: (F64, F64), to: (F64, F64)) {
-  tab.point_at(picture, from.0, from.1)
-  tab.pointer_down()
-  tab.point_at(picture, to.0, to.1)
-  tab.pointer_up()
+// A place in the picture, across and down.
+pub type Place = (F64, F64)
+pub type Pointer = mouse | finger
+
+// Presses at the first place and moves through the rest, with a pause at each. She doesn't let go.
+pub fn lead(tab: BrowserTab, route: [Place], pause: Duration, with_a: Pointer = :mouse) {
+  (start_x, start_y) = route[0]
+  if with_a == :finger {
+    tab.finger_down(picture, start_x, start_y)
+  } else {
+    tab.point_at(picture, start_x, start_y)
+    tab.pointer_down()
+  }
+
+  for (x, y) in route[1..] {
+    if with_a == :finger { tab.finger_move(picture, x, y) } else { tab.point_at(picture, x, y) }
+    if pause > 0s { wait(pause) }
+  }
+}
+
+// Leads in one move, lets go, and waits for what she held to get there.
+pub fn drag(tab: BrowserTab, from: Place, to: Place, with_a: Pointer = :mouse) {
+  lead(tab, [from, to], 0s, with_a: with_a)
+  if with_a == :finger { tab.finger_up() } else { tab.pointer_up() }
   wait(1500ms)
+}
+
+// Where the charm is, for an end that points down. In a glass, she has to take the end by that.
+pub fn charm_at(tip: Place) -> Place { (tip.0 - 31.0, tip.1 - 22.0) }
+
+// Drags the star by its charm, until its tip is here.
+pub fn move_star(tab: BrowserTab, x: F64, y: F64) {
+  drag(tab, charm_at(star_tip(tab)), charm_at((x, y)))
 }
 
 // The glasses are numbered from 1.
@@ -82,7 +109,7 @@ pub fn drawn_straw(tab: BrowserTab) -> List<Point> {
   })
 }
 
-pub fn star_tip(tab: BrowserTab) -> (F64, F64) {
+pub fn star_tip(tab: BrowserTab) -> Place {
   tip = drawn_straw(tab)[0]
   (tip.x, tip.y)
 }

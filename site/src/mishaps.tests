@@ -1,20 +1,10 @@
 // Slips that a child makes at the Stand, played on the page. She breathes at the heart.
 import test_tabs { BrowserTab, css, wait }
 import ./helpers {
-  amounts, drag, drawn_straw, hold, tally, open_toy, order, picture, says, star_tip,
+  amounts, charm_at, drag, drawn_straw, hold, lead, tally, open_toy, order, says, star_tip,
 }
 
 with test_tabs
-
-// Presses at the first place and moves through the rest, with a pause at each. She doesn't let go.
-fn lead(tab: BrowserTab, places: [(F64, F64)], pause: Duration) {
-  tab.point_at(picture, places[0].0, places[0].1)
-  tab.pointer_down()
-  for (x, y) in places[1..] {
-    tab.point_at(picture, x, y)
-    wait(pause)
-  }
-}
 
 // Takes the heart's charm down into the blue as far as `y`, and back.
 fn wet_the_heart(tab: BrowserTab, y: F64) {
@@ -116,9 +106,8 @@ test "an end that crosses the cup's side pours in front of it, until she lets go
   drag(tab, (120.0, 350.0), (120.0, 570.0))
   hold(tab, "k", 5s)
 
-  // In a glass, she has to take the end by its charm.
   route = [(120.0, 570.0), (120.0, 380.0), (660.0, 380.0), (660.0, 580.0)]
-  lead(tab, route.map(((x, y)) => (x - 31.0, y - 22.0)), 700ms)
+  lead(tab, route.map(charm_at), 700ms)
   tab.pointer_up()
   wait(1500ms)
 
@@ -148,9 +137,9 @@ test "a last drop settles when the star is at the very bottom of the empty cup" 
   tab.pointer_up()
   wait(soaking)
   tab.press("l")
-  route = List.filled_by(6, step => (89.0 + 128.0 * F64(step), 543.0 + 18.2 * F64(step)))
+  route = List.filled_by(6, step => (120.0 + 128.0 * F64(step), 565.0 + 18.2 * F64(step)))
   tab.set_frame_rate(60)
-  lead(tab, route, step_time)
+  lead(tab, route.map(charm_at), step_time)
   tab.pointer_up()
   tab.set_frame_rate(10)
   wait(10s)

@@ -1,5 +1,7 @@
 import test_tabs { BrowserTab, css, wait }
-import ./helpers { amounts, drag, hold, open_toy, picture, place_of_glass, star_tip }
+import ./helpers {
+  Pointer, amounts, charm_at, drag, hold, open_toy, picture, place_of_glass, star_tip,
+}
 
 with test_tabs
 
@@ -9,13 +11,13 @@ test "an end draws from the glass that it's dragged into, and only under the sur
   wait(1s)
 
   // What has risen in the end drains back first, or it would be carried across.
-  drag(tab, (109.0, 314.0), (109.0, 168.0))
+  drag(tab, charm_at((140.0, 336.0)), charm_at((140.0, 190.0)))
   expect amounts(tab)[0] == 420
-  drag(tab, (109.0, 168.0), (729.0, 518.0))
+  drag(tab, charm_at((140.0, 190.0)), charm_at((760.0, 540.0)))
   hold(tab, "k", 2s)
   expect amounts(tab)[2] == 240
   wait(2s)
-  drag(tab, (729.0, 518.0), (729.0, 628.0))
+  drag(tab, charm_at((760.0, 540.0)), charm_at((760.0, 650.0)))
   hold(tab, "k", 1s)
   expect amounts(tab)[2] < 200 and amounts(tab)[1] == 240
 }
@@ -131,20 +133,12 @@ test "Enter on the straw does as a double click does" {
   expect tab.is_visible("There's no loop that will come undone.")
 }
 
-fn drag_up(tab: BrowserTab, x: F64, y: F64, distance: F64, by_finger: Bool) {
-  if not by_finger { return drag(tab, (x, y), (x, y - distance)) }
-  tab.finger_down(picture, x, y)
-  tab.finger_move(picture, x, y - distance)
-  tab.finger_up()
-  wait(1500ms)
-}
-
 test "the middle of a seesaw's glass lifts the glass, and its star lifts the end out" {
   set_time_limit(3m)
-  on_a_phone = each(false, true)
+  with_a = each(Pointer.all)
   tab = open_toy(scene: "Seesaw")
-  if on_a_phone { tab.resize(390, 800) }
-  drag_up(tab, 170.0, 462.0, 100.0, on_a_phone)
+  if with_a == :finger { tab.resize(390, 800) }
+  drag(tab, (170.0, 462.0), (170.0, 362.0), with_a: with_a)
   expect place_of_glass(tab, 1) == "translate(170 442)"
   for key in ["s", "k"] {
     hold(tab, key, 1s)
@@ -152,7 +146,7 @@ test "the middle of a seesaw's glass lifts the glass, and its star lifts the end
   }
 
   expect amounts(tab)[2] > 110
-  drag_up(tab, 139.0, 418.0, 200.0, on_a_phone)
+  drag(tab, charm_at((170.0, 440.0)), charm_at((170.0, 240.0)), with_a: with_a)
   expect place_of_glass(tab, 1) == "translate(170 442)" and star_tip(tab).1.is_near(240.0, 2.0)
 }
 

@@ -167,6 +167,15 @@ test "the keyboard works the stand's buttons, and a held Enter counts once" {
   expect is_told(tab, "The cup is empty.")
 }
 
+test "a double-click on Sold out sends only one customer away" {
+  tab = open_toy(scene: "Stand")
+  tab.double_click("Sold out")
+  expect order(tab) == ["60 blue"] and tab.is_visible("3 more waiting")
+  wait(1s)
+  tab.click("Sold out")
+  expect order(tab) == ["120 green"]
+}
+
 type Way = mouse | finger | enter | space
 
 fn press_sold_out(tab: BrowserTab, way: Way) {

@@ -1,6 +1,6 @@
 // These read the drawing back.
 import test_tabs { BoundingBox, BrowserTab, css, wait }
-import ./helpers { drag, hold, open_toy }
+import ./helpers { amounts, charm_at, drag, drawn_straw, hold, lead, open_toy, tally }
 
 with test_tabs
 
@@ -77,6 +77,35 @@ test "the only straw that's drawn behind a glass is an end that has come over it
   for piece in pieces_of(tab, straw_in_front) {
     expect not holders.any(it => piece.overlaps(it) and piece.y + piece.height > it.y + 20.0)
   }
+}
+
+test "an end that crosses the cup's side pours in front of it, until she lets go of the straw" {
+  set_time_limit(5m)
+  tab = open_toy(scene: "Stand")
+  tab.press("l")
+  drag(tab, (120.0, 350.0), (120.0, 570.0))
+  hold(tab, "k", 5s)
+
+  route = [(120.0, 570.0), (120.0, 380.0), (660.0, 380.0), (660.0, 580.0)]
+  lead(tab, route.map(charm_at), 700ms)
+  tab.pointer_up()
+  wait(1500ms)
+
+  held = drawn_straw(tab)[6]
+  lead(tab, [(held.x, held.y), (held.x + 100.0, held.y)], 1s)
+  spilled = tally(tab).puddles
+  hold(tab, "j", 2s)
+
+  // What's drawn later covers what was drawn earlier.
+  drops = tab.count(css(".drop"))
+  expect drops > 0 and tab.count(css("#glass-4 ~ g > .drop")) == drops
+  wait(500ms)
+  expect amounts(tab)[3] == 0 and tally(tab).puddles >= spilled + 25
+
+  tab.pointer_up()
+  wait(2s)
+  hold(tab, "j", 2s)
+  expect amounts(tab)[3] >= 30
 }
 
 test "only the stand has a cup, with a line where 100 drops of pink will come to" {

@@ -210,6 +210,49 @@ test "a press of Sold out that finds no customer starts no pause" {
   expect figures(tab)[..3] == ["Day 2", "0 coins", "3 more waiting"]
 }
 
+test "Sold out doesn't answer a second finger, while the first is on Sip" {
+  tab = open_toy(scene: "Stand")
+  tab.finger_down("Sip from the heart end", 20.0, 20.0)
+  tab.finger_down("Sold out", 20.0, 20.0, finger: 2)
+  tab.finger_up(finger: 2)
+  wait(1s)
+  expect tab.attribute("Sip from the heart end", "aria-pressed") == "true"
+  expect order(tab) == ["100 pink"] and figures(tab)[2] == "4 more waiting"
+}
+
+// Leaves some pink in the cup, with the star lifted out. Returns how much.
+fn pour_some_pink(tab: BrowserTab) -> Int {
+  carry_pink(tab, 1s)
+  move_star(tab, 760.0, 380.0)
+  poured = amounts(tab)[3]
+  expect poured > 0
+  poured
+}
+
+test "Tip out doesn't wait for the pause after Sold out" {
+  set_time_limit(3m)
+  tab = open_toy(scene: "Stand")
+  poured = pour_some_pink(tab)
+  for button in ["Sold out", "Tip out"] { tab.click(button) }
+  expect order(tab) == ["60 blue"] and amounts(tab)[3] == 0 and tally(tab).bucket == poured
+}
+
+test "after the fifth customer, Serve says why it's refused, and Tip out still works" {
+  set_time_limit(3m)
+  tab = open_toy(scene: "Stand")
+  sell_out(tab, 5)
+
+  // Serve is marked as disabled, and still answers.
+  tab.press_in("Serve", "enter")
+  expect is_told(tab, "The cup is empty.")
+  poured = pour_some_pink(tab)
+  tab.press_in("Serve", "enter")
+  expect is_told(tab, "Everyone has gone for today.") and amounts(tab)[3] == poured
+  tab.click("Tip out")
+  expect amounts(tab)[3] == 0 and tally(tab).bucket == poured
+  expect figures(tab)[1] == "0 coins" and tally(tab).total == 1500
+}
+
 test "only the stand has its buttons and its rows" {
   scene = each("Chase", "Siphon", "Lucky bend", "Seesaw", "Snail", "Stand")
   tab = open_toy(scene: scene)

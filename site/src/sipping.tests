@@ -1,8 +1,44 @@
 // Sipping from a glass, played on the page at the Stand. She sips at the heart.
 import test_tabs { BrowserTab, wait }
-import ./helpers { drag, lead, open_toy, says, tally }
+import ./helpers { amounts, drag, lead, open_toy, says, tally }
 
 with test_tabs
+
+const sip_button = "Sip from the heart end"
+
+// Her thumb is on the heart, and the star has been pushed to the bottom of the pink.
+fn ready_to_sip_gently() -> BrowserTab {
+  tab = open_toy(scene: "Stand")
+  tab.press("l")
+  drag(tab, (120.0, 350.0), (120.0, 580.0))
+  tab
+}
+
+test "a screen reader's click sips for half a second" {
+  set_time_limit(3m)
+  tab = ready_to_sip_gently()
+  before = tally(tab).straw
+
+  // A click's detail is its count of presses.
+  tab.fire_event(sip_button, "click", detail: "0")
+  wait(2s)
+  expect 9 <= tally(tab).straw - before <= 11
+}
+
+test "hiding the tab lets go of Sip, and no count changes" {
+  set_time_limit(3m)
+  tab = ready_to_sip_gently()
+  tab.key_down("k")
+  wait(1s)
+  expect tab.attribute(sip_button, "aria-pressed") == "true"
+  tab.hide()
+  counts = (amounts(tab), tally(tab))
+  wait(10s)
+  tab.show()
+  wait(3s)
+  expect tab.attribute(sip_button, "aria-pressed") == "false"
+  expect (amounts(tab), tally(tab)) == counts
+}
 
 // Takes the heart's charm down into the blue as far as `y`, and back.
 fn wet_the_heart(tab: BrowserTab, y: F64) {

@@ -1,7 +1,8 @@
 // A glass's floor stops an end that has come in over its rim.
 import ./bending { expect_a_sound_straw }
 import ./glass { Glass }
-import ./kitchen { Handle, Kitchen, drag, run }
+import ./helpers { drag, run }
+import ./kitchen { Handle, Kitchen }
 import ./room { point }
 import ./scenes { Scene }
 import ./straw { joint_of }

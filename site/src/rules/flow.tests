@@ -18,7 +18,7 @@ fn ends_of(joints: [Point], star: Cover = :open, heart: Cover = :open) -> Both<O
   }
 }
 
-fn holding(from: Size, amount: Size) -> Lemonade {
+fn one_slug(from: Size, amount: Size) -> Lemonade {
   var inside = Tube()
   inside.load(from, amount, yellow)
   Lemonade(inside, [])
@@ -30,7 +30,7 @@ fn run(edit all: Lemonade, joints: [Point], ends: Both<Opening>, seconds: F64) {
 
 test "levels in a U bounce at a pendulum's rate, and end up even" {
   joints = folded(100, -1.0)
-  var all = holding(75, 40)
+  var all = one_slug(75, 40)
   period = tau * ((40.0 + added_mass) * tube.pixels_a_drop / (2.0 * room.gravity)).sqrt()
   run(edit all, joints, ends_of(joints), period * 0.48)
   expect all.tube.slugs[0].speed > 0.0 and in_drops(all.tube.slugs[0].from) > 83.0
@@ -42,14 +42,14 @@ test "levels in a U bounce at a pendulum's rate, and end up even" {
 
 test "air behind a thumb is squeezed as Boyle's law says" {
   joints = folded(0, 0.0)
-  var all = holding(90, 10)
+  var all = one_slug(90, 10)
   run(edit all, joints, ends_of(joints, star: :blowing, heart: :thumb), 25.0)
   expect in_drops(all.tube.gap_at(:heart)).is_near(100.0 * 2600.0 / (2600.0 + 760.0), 0.5)
 }
 
 test "a thumb holds lemonade in an upright straw until it lets go" {
   joints = folded(0, 1.0)
-  var all = holding(20, 10)
+  var all = one_slug(20, 10)
   run(edit all, joints, ends_of(joints, star: :thumb), 5.0)
   expect all.tally().straw == 10 and in_drops(all.tube.slugs[0].from) < 22.0
   run(edit all, joints, ends_of(joints), 5.0)
@@ -91,7 +91,7 @@ test "a slug that catches up with a moving one merges with it, whichever way the
 
 test "she never swallows" {
   joints = folded(0, 0.0)
-  var all = holding(100, 10)
+  var all = one_slug(100, 10)
   run(edit all, joints, ends_of(joints, heart: :sipping), 3.0)
   expect all.tube.gap_at(:heart) <= 0 and all.tally().straw == 10
 }

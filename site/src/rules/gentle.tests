@@ -1,15 +1,14 @@
 // A gentle breath, played on the rules. Her thumb and her lips are at the heart, unless a test says
 // otherwise.
 import ./flow
-import ./kitchen { Breath, Kitchen, Move, amounts, drag, end_of, fill_cup, make, run }
+import ./helpers { Move, amounts, drag, end_of, fresh_stand, make, run }
+import ./kitchen { Breath, Kitchen, fill_cup }
 import ./room { point, ticks_a_second }
 import ./scenes { Scene }
 import ./sights { sight_in }
 import ./stock { cup }
 import ./straw { joint_of }
 import ./tube { Both, End, Tube, in_drops }
-
-const fresh_stand = Scene.stand.lay()
 
 // These are the Stand's glasses.
 const pink = 0

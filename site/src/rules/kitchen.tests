@@ -1,56 +1,10 @@
 import ./bending { expect_a_sound_straw, wavy }
-import ./lemonade { drip, expect_the_same_dyes, pour }
+import ./helpers { Move, amounts, drag, hold, make, run, somewhere }
+import ./lemonade { drip, pour }
 import ./straw { joint_of }
 import ./tube { Tube }
 
-const star = Handle.joint(joint_of(:star))
-const heart = Handle.joint(joint_of(:heart))
-
-fn two_glasses() -> Kitchen {
-  high = Glass { floor: point(200.0, 500.0), amount: 400 }
-  low = Glass { floor: point(900.0, lowest_floor) }
-  Kitchen(Straw(wavy()), Lemonade(Tube(), [high, low]))
-}
-
-// Every test that lets time pass in this way also checks that each dye is kept.
-pub fn run(edit toy: Kitchen, seconds: F64) {
-  before = copy toy.lemonade
-  for _ in 0..(seconds / room.tick_seconds).to_int_clamped() { _ = toy.tick() }
-  expect_the_same_dyes(before, toy.lemonade)
-}
-
-pub fn drag(edit toy: Kitchen, handle: Handle, x: F64, y: F64) {
-  toy.pull(handle, point(x, y))
-  toy.let_go()
-  run(edit toy, 1.5)
-}
-
-// Makes this all that she's doing to an end. A breath there ends any at the other.
-pub fn set_cover(edit toy: Kitchen, end: End, cover: Cover) {
-  toy.thumbs.at(end) = cover == :thumb
-  match cover {
-    :blowing => toy.breath = :blow(end)
-    :sipping => toy.breath = :sip(end)
-    else => if toy.lips_at(end) is not none { toy.breath = none }
-  }
-}
-
-pub fn end_of(breath: Breath) -> End {
-  match breath {
-    :blow(end) | :sip(end) => end
-  }
-}
-
-pub fn breathe_gently(edit toy: Kitchen, breath: Breath) {
-  toy.thumbs.at(end_of(breath)) = true
-  toy.breath = breath
-}
-
-pub fn hold(edit toy: Kitchen, end: End, cover: Cover, seconds: F64) {
-  set_cover(edit toy, end, cover)
-  run(edit toy, seconds)
-  set_cover(edit toy, end, :open)
-}
+// Other files' tests use these two, which are here since only this module may edit `lemonade`.
 
 // Adds to the Stand's cup, straight from its glasses.
 pub fn fill_cup(edit toy: Kitchen, pink: Int = 0, yellow: Int = 0, blue: Int = 0) {
@@ -61,7 +15,14 @@ pub fn drip_pink(edit toy: Kitchen, place: Point, amount: Int) {
   drip(edit toy.lemonade, 0, place, amount)
 }
 
-pub fn amounts(toy: Kitchen) -> List<Int> { toy.lemonade.glasses.map(it => Int(it.amount)) }
+const star = Handle.joint(joint_of(:star))
+const heart = Handle.joint(joint_of(:heart))
+
+fn two_glasses() -> Kitchen {
+  high = Glass { floor: point(200.0, 500.0), amount: 400 }
+  low = Glass { floor: point(900.0, lowest_floor) }
+  Kitchen(Straw(wavy()), Lemonade(Tube(), [high, low]))
+}
 
 test "an end that's dragged into a glass goes over its rim, from any side" {
   var toy = two_glasses()
@@ -161,31 +122,6 @@ test "she can't blow into an end that's under lemonade" {
   toy.breath = :blow(:heart)
   expect toy.opening(:heart).cover == :blowing
 }
-
-pub type Move =
-  | end(End, u8, u8)
-  | middle(u8, u8, u8)
-  | glass(Bool, u8, u8)
-  | cover(End, Cover)
-  | gently(Breath)
-  | turn(Turn?)
-  | add_loop(u8)
-  | remove_loop
-
-pub fn make(edit toy: Kitchen, move: Move) {
-  match move {
-    :end(end, x, y) => toy.pull(:joint(joint_of(end)), somewhere(x, y))
-    :middle(joint, x, y) => toy.pull(:joint(Int(joint) % 200), somewhere(x, y))
-    :glass(is_first, x, y) => toy.pull(:glass(if is_first { 0 } else { 1 }), somewhere(x, y))
-    :cover(end, cover) => set_cover(edit toy, end, cover)
-    :gently(breath) => breathe_gently(edit toy, breath)
-    :turn(way) => toy.turning = way
-    :add_loop(joint) => _ = toy.add_loop(joint: Int(joint) % 200)
-    :remove_loop => _ = toy.remove_loop()
-  }
-}
-
-pub fn somewhere(x: u8, y: u8) -> Point { point(F64(x) * 5.0, F64(y) * 3.0) }
 
 test "however it's played with, the straw stays sound and comes to rest" (moves: [Move; 8]) {
   set_time_limit(5m)

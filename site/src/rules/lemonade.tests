@@ -1,32 +1,10 @@
+import ./helpers { expect_the_same_dyes }
 import ./opening { Cover }
 import ./room { point }
 import ./tint { blue, pink, yellow }
 
-// The glass's inside runs from 242 to 358, and its rim is at 440.
-fn one_glass(amount: glass.Amount) -> Lemonade {
-  Lemonade(Tube(), [Glass { floor: point(300.0, 600.0), amount, tint: yellow }])
-}
-
-fn tip_at(y: F64) -> Opening {
-  Opening { tip: point(300.0, y), outward: point(0.0, 1.0), glass: 0 }
-}
-
-fn Lemonade.throw(edit self, from: Point, speed: F64 = 0.0, lift: F64 = 0.0, color: Tint = blue) {
-  @falling.push(Drop { place: from, velocity: point(speed, -lift), tint: color })
-  @total += 1
-  for _ in 0..2 * room.ticks_a_second { @rain() }
-}
-
-// Every drop's color, wherever that drop is.
-fn every_drop(all: Lemonade) -> List<Tint> {
-  all.tube.slugs.flat_map(it => it.drops)
-    + all.glasses.flat_map(it => List.filled(it.amount, it.tint))
-    + all.falling.map(it => it.tint)
-    + all.puddles.flat_map(it => List.filled(it.amount, it.tint))
-    + List.filled(all.bucket.amount, all.bucket.tint)
-}
-
-// These two put lemonade from a glass straight where a test needs it.
+// These two put lemonade from a glass straight where another file's test needs it. They're here
+// since only this module may move a drop.
 pub fn pour(edit all: Lemonade, from: Int, into: Int, amount: Int) {
   for _ in 0..amount {
     all.glasses[from].amount -= 1
@@ -41,13 +19,19 @@ pub fn drip(edit all: Lemonade, from: Int, place: Point, amount: Int) {
   }
 }
 
-pub fn expect_the_same_dyes(before: Lemonade, after: Lemonade) {
-  (was, now) = (every_drop(before), every_drop(after))
-  expect now.sum(it => it.yellow).is_near(was.sum(it => it.yellow), 1e-6)
-  expect now.sum(it => it.pink).is_near(was.sum(it => it.pink), 1e-6)
-  expect now.sum(it => it.blue).is_near(was.sum(it => it.blue), 1e-6)
-  expect now.all(it => (it.yellow + it.pink + it.blue).is_near(1.0, 1e-9))
-  expect now.all(it => min(it.yellow, min(it.pink, it.blue)) >= 0.0)
+// The glass's inside runs from 242 to 358, and its rim is at 440.
+fn one_glass(amount: glass.Amount) -> Lemonade {
+  Lemonade(Tube(), [Glass { floor: point(300.0, 600.0), amount, tint: yellow }])
+}
+
+fn tip_at(y: F64) -> Opening {
+  Opening { tip: point(300.0, y), outward: point(0.0, 1.0), glass: 0 }
+}
+
+fn Lemonade.throw(edit self, from: Point, speed: F64 = 0.0, lift: F64 = 0.0, color: Tint = blue) {
+  @falling.push(Drop { place: from, velocity: point(speed, -lift), tint: color })
+  @total += 1
+  for _ in 0..2 * room.ticks_a_second { @rain() }
 }
 
 test "an end draws only while it's open and under the surface" {

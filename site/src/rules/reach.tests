@@ -1,4 +1,4 @@
-import ./kitchen { drag }
+import ./helpers { drag }
 import ./room { point }
 import ./scenes { Scene }
 

@@ -1,6 +1,7 @@
 // Left alone, the lemonade always comes to rest.
 import ./glass { Glass }
-import ./kitchen { Kitchen, Move, make, run }
+import ./helpers { Move, make, run }
+import ./kitchen { Kitchen }
 import ./lemonade { Lemonade }
 import ./room { point, ticks_a_second }
 import ./scenes { Scene }

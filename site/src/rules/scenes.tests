@@ -1,5 +1,5 @@
 import ./bending { expect_a_sound_straw }
-import ./kitchen { Move, amounts, drag, hold, make, run, set_cover }
+import ./helpers { Move, amounts, drag, hold, make, run, set_cover }
 import ./straw { joint_of }
 
 test "every scene starts sound, and spills nothing if it's left alone" {

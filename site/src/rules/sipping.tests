@@ -1,6 +1,7 @@
 // Sip fills the straw from any end that's open and under a surface, whatever is already in it.
 import ./glass { Glass }
-import ./kitchen { Kitchen, drag, hold, run }
+import ./helpers { drag, hold, run }
+import ./kitchen { Kitchen }
 import ./lemonade { Lemonade }
 import ./room { point }
 import ./scenes { Scene }
@@ -40,7 +41,7 @@ fn expect_to_fill(edit toy: Kitchen, lips: End, is_gentle: Bool) {
 }
 
 // Each pair is the air before a slug, and that slug's drops. They're loaded as far as they fit.
-fn holding(slugs: [(u8, u8)]) -> Tube {
+fn tube_of(slugs: [(u8, u8)]) -> Tube {
   var inside = Tube(), from = 0
   for (air, drops) in slugs {
     (start, amount) = (from + Int(air) % 64, 1 + Int(drops) % 32)
@@ -67,7 +68,7 @@ test "whatever slugs are in the straw, and however high her lips are, Sip fills 
   var bent = Straw(empty.straw.joints)
   glasses = [Glass { floor, amount: 250 }]
   bent.settle(glasses)
-  var toy = Kitchen(bent, Lemonade(holding(slugs), glasses))
+  var toy = Kitchen(bent, Lemonade(tube_of(slugs), glasses))
   expect toy.dipped_in(lips.other()) == 0
   expect_to_fill(edit toy, lips, is_gentle)
 }

@@ -1,14 +1,12 @@
 // Where the Stand's 1500 drops go in a day.
 import ./day { Day }
-import ./kitchen { Kitchen, Move, amounts, drag, drip_pink, fill_cup, hold, make, run }
+import ./helpers { Move, amounts, drag, fresh_stand, hold, make, run }
+import ./kitchen { Kitchen, drip_pink, fill_cup }
 import ./lemonade { Tally }
 import ./orders { Order }
 import ./room { point }
-import ./scenes { Scene }
 import ./straw { joint_of }
 import ./tube { End }
-
-const fresh_stand = Scene.stand.lay()
 
 fn today(toy: Kitchen) -> Day { toy.day else panic("this is the Stand") }
 

@@ -1,4 +1,5 @@
-import ./kitchen { Handle, Move, amounts, fill_cup, make }
+import ./helpers { Move, amounts, make }
+import ./kitchen { Handle, fill_cup }
 import ./room { point }
 import ./sights { sight_in }
 import ./straw { joint_of }

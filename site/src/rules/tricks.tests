@@ -1,5 +1,6 @@
 // Each trick is done here in the way that its hint says.
-import ./kitchen { Handle, set_cover }
+import ./helpers { set_cover }
+import ./kitchen { Handle }
 import ./opening { Cover }
 import ./scenes { Scene }
 import ./straw { joint_of }

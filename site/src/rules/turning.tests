@@ -2,7 +2,8 @@
 import math { tau }
 import ./bending { expect_a_sound_straw, half_an_inch }
 import ./curve { furthest_apart }
-import ./kitchen { Handle, Kitchen, Move, Turn, drag, make, run, somewhere }
+import ./helpers { Move, drag, make, run, somewhere }
+import ./kitchen { Handle, Kitchen, Turn }
 import ./room { point }
 import ./scenes { Scene }
 import ./spills { Puddle }

@@ -1,0 +1,98 @@
+// Steps and questions that the rules' tests share. The few that need a module's private rights are
+// at the top of kitchen.tests and lemonade.tests.
+import ./kitchen { Breath, Handle, Kitchen, Turn }
+import ./lemonade { Lemonade }
+import ./opening { Cover }
+import ./room { Point, point }
+import ./scenes { Scene }
+import ./straw { joint_of }
+import ./tint { Tint }
+import ./tube { End }
+
+pub const fresh_stand = Scene.stand.lay()
+
+pub fn amounts(toy: Kitchen) -> List<Int> { toy.lemonade.glasses.map(it => Int(it.amount)) }
+
+// Every test that lets time pass in this way also checks that each dye is kept.
+pub fn run(edit toy: Kitchen, seconds: F64) {
+  before = copy toy.lemonade
+  for _ in 0..(seconds / room.tick_seconds).to_int_clamped() { _ = toy.tick() }
+  expect_the_same_dyes(before, toy.lemonade)
+}
+
+pub fn drag(edit toy: Kitchen, handle: Handle, x: F64, y: F64) {
+  toy.pull(handle, point(x, y))
+  toy.let_go()
+  run(edit toy, 1.5)
+}
+
+// Makes this all that she's doing to an end. A breath there ends any at the other.
+pub fn set_cover(edit toy: Kitchen, end: End, cover: Cover) {
+  toy.thumbs.at(end) = cover == :thumb
+  match cover {
+    :blowing => toy.breath = :blow(end)
+    :sipping => toy.breath = :sip(end)
+    else => if toy.lips_at(end) is not none { toy.breath = none }
+  }
+}
+
+pub fn end_of(breath: Breath) -> End {
+  match breath {
+    :blow(end) | :sip(end) => end
+  }
+}
+
+pub fn breathe_gently(edit toy: Kitchen, breath: Breath) {
+  toy.thumbs.at(end_of(breath)) = true
+  toy.breath = breath
+}
+
+pub fn hold(edit toy: Kitchen, end: End, cover: Cover, seconds: F64) {
+  set_cover(edit toy, end, cover)
+  run(edit toy, seconds)
+  set_cover(edit toy, end, :open)
+}
+
+// Anything that she may do in random play.
+pub type Move =
+  | end(End, u8, u8)
+  | middle(u8, u8, u8)
+  | glass(Bool, u8, u8)
+  | cover(End, Cover)
+  | gently(Breath)
+  | turn(Turn?)
+  | add_loop(u8)
+  | remove_loop
+
+pub fn make(edit toy: Kitchen, move: Move) {
+  match move {
+    :end(end, x, y) => toy.pull(:joint(joint_of(end)), somewhere(x, y))
+    :middle(joint, x, y) => toy.pull(:joint(Int(joint) % 200), somewhere(x, y))
+    :glass(is_first, x, y) => toy.pull(:glass(if is_first { 0 } else { 1 }), somewhere(x, y))
+    :cover(end, cover) => set_cover(edit toy, end, cover)
+    :gently(breath) => breathe_gently(edit toy, breath)
+    :turn(way) => toy.turning = way
+    :add_loop(joint) => _ = toy.add_loop(joint: Int(joint) % 200)
+    :remove_loop => _ = toy.remove_loop()
+  }
+}
+
+pub fn somewhere(x: u8, y: u8) -> Point { point(F64(x) * 5.0, F64(y) * 3.0) }
+
+// Every drop's color, wherever that drop is.
+fn every_drop(all: Lemonade) -> List<Tint> {
+  all.tube.slugs.flat_map(it => it.drops)
+    + all.glasses.flat_map(it => List.filled(it.amount, it.tint))
+    + all.falling.map(it => it.tint)
+    + all.puddles.flat_map(it => List.filled(it.amount, it.tint))
+    + List.filled(all.bucket.amount, all.bucket.tint)
+}
+
+pub fn expect_the_same_dyes(before: Lemonade, after: Lemonade) {
+  (was, now) = (every_drop(before), every_drop(after))
+  expect now.sum(it => it.yellow).is_near(was.sum(it => it.yellow), 1e-6)
+  expect now.sum(it => it.pink).is_near(was.sum(it => it.pink), 1e-6)
+  expect now.sum(it => it.blue).is_near(was.sum(it => it.blue), 1e-6)
+  expect now.all(it => (it.yellow + it.pink + it.blue).is_near(1.0, 1e-9))
+  expect now.all(it => min(it.yellow, min(it.pink, it.blue)) >= 0.0)
+}

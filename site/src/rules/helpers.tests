@@ -6,24 +6,64 @@ import ./opening { Cover }
 import ./room { Point, point }
 import ./scenes { Scene }
 import ./straw { joint_of }
+import ./tables { Tables }
 import ./tint { Tint }
+import ./tricks { Trick }
 import ./tube { End }
 
 pub const fresh_stand = Scene.stand.lay()
 
 pub fn amounts(toy: Kitchen) -> List<Int> { toy.lemonade.glasses.map(it => Int(it.amount)) }
 
-// Every test that lets time pass in this way also checks that each dye is kept.
-pub fn run(edit toy: Kitchen, seconds: F64) {
-  before = copy toy.lemonade
-  for _ in 0..(seconds / room.tick_seconds).to_int_clamped() { _ = toy.tick() }
-  expect_the_same_dyes(before, toy.lemonade)
+// What a test plays with: a toy by itself, or a Show.
+pub trait Playable {
+  toy(self) -> read Kitchen
+  play(edit self, move: fn(edit Kitchen))
+  pass_a_tick(edit self)
 }
 
-pub fn drag(edit toy: Kitchen, handle: Handle, x: F64, y: F64) {
-  toy.pull(handle, point(x, y))
-  toy.let_go()
-  run(edit toy, 1.5)
+pub Kitchen is Playable {
+  fn toy(self) -> read Kitchen { self }
+  fn play(edit self, move: fn(edit Kitchen)) { move(edit self) }
+  fn pass_a_tick(edit self) { _ = @tick() }
+}
+
+// She's at one of the tables, and `seen` has the tricks that she has done.
+pub data Show { tables: Tables, seen: Set<Trick> = Set() }
+
+pub Show is Playable {
+  fn toy(self) -> read Kitchen { @tables.of(@tables.scene).toy }
+  fn play(edit self, move: fn(edit Kitchen)) { @tables.play(move) }
+
+  fn pass_a_tick(edit self) {
+    (breath, turning) = (@toy().breath, @toy().turning)
+    for trick in @tables.tick(breath, turning) { @seen.add(trick) }
+  }
+}
+
+pub fn show_at(scene: Scene) -> Show {
+  var tables = Tables()
+  tables.go_to(scene)
+  Show { tables }
+}
+
+// Every test that lets time pass in this way also checks that each dye is kept.
+pub fn run<T: Playable>(edit played: T, seconds: F64) {
+  before = copy played.toy().lemonade
+  for _ in 0..(seconds / room.tick_seconds).to_int_clamped() { played.pass_a_tick() }
+  expect_the_same_dyes(before, played.toy().lemonade)
+}
+
+// She takes hold of something, and is still pulling it when the time is up.
+pub fn lead<T: Playable>(edit played: T, handle: Handle, x: F64, y: F64, seconds: F64) {
+  played.play((edit toy) => toy.pull(handle, point(x, y)))
+  run(edit played, seconds)
+}
+
+pub fn drag<T: Playable>(edit played: T, handle: Handle, x: F64, y: F64, seconds: F64 = 1.5) {
+  played.play((edit toy) => toy.pull(handle, point(x, y)))
+  played.play((edit toy) => toy.let_go())
+  run(edit played, seconds)
 }
 
 // Makes this all that she's doing to an end. A breath there ends any at the other.
@@ -47,10 +87,10 @@ pub fn breathe_gently(edit toy: Kitchen, breath: Breath) {
   toy.breath = breath
 }
 
-pub fn hold(edit toy: Kitchen, end: End, cover: Cover, seconds: F64) {
-  set_cover(edit toy, end, cover)
-  run(edit toy, seconds)
-  set_cover(edit toy, end, :open)
+pub fn hold<T: Playable>(edit played: T, end: End, cover: Cover, seconds: F64) {
+  played.play((edit toy) => set_cover(edit toy, end, cover))
+  run(edit played, seconds)
+  played.play((edit toy) => set_cover(edit toy, end, :open))
 }
 
 // Anything that she may do in random play.

@@ -1,89 +1,72 @@
 // Each trick is done here in the way that its hint says.
-import ./helpers { set_cover }
+import ./helpers { hold, lead, run, show_at }
 import ./kitchen { Handle }
-import ./opening { Cover }
 import ./scenes { Scene }
 import ./straw { joint_of }
 
-type Show { toy: Kitchen, judge: Judge = Judge(), seen: Set<Trick> = Set() }
-
-fn Show.new(scene: Scene) -> Show { Show { toy: scene.lay() } }
-
-fn Show.run(edit self, seconds: F64) {
-  for _ in 0..(seconds / room.tick_seconds).to_int_clamped() {
-    events = @toy.tick()
-    for trick in @judge.watch(@toy, events) { @seen.add(trick) }
-  }
-}
-
-fn Show.cover(edit self, end: End, cover: Cover, seconds: F64) {
-  set_cover(edit @toy, end, cover)
-  @run(seconds)
-}
-
-fn Show.move(edit self, end: End, x: F64, y: F64, seconds: F64 = 1.0) {
-  @toy.pull(Handle.joint(joint_of(end)), room.point(x, y))
-  @run(seconds)
-}
+const star = Handle.joint(joint_of(:star))
+const heart = Handle.joint(joint_of(:heart))
 
 test "no scene does a trick by itself" {
-  var show = Show(each(Scene.all))
-  show.run(60.0)
+  var show = show_at(each(Scene.all))
+  run(edit show, 60.0)
   expect show.seen.is_empty()
 }
 
 test "bubbles" {
-  var show = Show(:siphon)
-  show.cover(:heart, :blowing, 1.0)
+  var show = show_at(:siphon)
+  hold(edit show, :heart, :blowing, 1.0)
   expect show.seen == Set.of([Trick.bubbles])
 }
 
 test "merging" {
-  var show = Show(:chase)
-  show.cover(:heart, :thumb, 1.0)
-  show.cover(:star, :blowing, 6.0)
+  var show = show_at(:chase)
+  show.play((edit toy) => toy.thumbs.heart = true)
+  run(edit show, 1.0)
+  hold(edit show, :star, :blowing, 6.0)
   expect show.seen == Set.of([Trick.merge])
 }
 
 test "a siphon counts only once its glass is dry" {
-  var show = Show(:siphon)
-  show.cover(:heart, :sipping, 4.0)
-  show.cover(:heart, :open, 3.0)
+  var show = show_at(:siphon)
+  hold(edit show, :heart, :sipping, 4.0)
+  run(edit show, 3.0)
   expect show.seen.is_empty()
-  show.run(20.0)
+  run(edit show, 20.0)
   expect show.seen == Set.of([Trick.siphon])
 }
 
 test "hanging" {
-  var show = Show(:siphon)
-  show.run(5.0)
-  show.cover(:heart, :thumb, 2.0)
+  var show = show_at(:siphon)
+  run(edit show, 5.0)
+  show.play((edit toy) => toy.thumbs.heart = true)
+  run(edit show, 2.0)
   expect show.seen.is_empty()
-  show.move(:star, 140.0, 170.0, seconds: 4.0)
+  lead(edit show, star, 140.0, 170.0, 4.0)
   expect show.seen.has(:hang)
 }
 
 test "a fountain" {
-  var show = Show(:lucky_bend)
-  show.move(:star, 140.0, 250.0, seconds: 0.3)
-  show.cover(:star, :blowing, 3.0)
+  var show = show_at(:lucky_bend)
+  lead(edit show, star, 140.0, 250.0, 0.3)
+  hold(edit show, :star, :blowing, 3.0)
   expect show.seen == Set.of([Trick.fountain])
 }
 
 test "purple" {
-  var show = Show(:siphon)
-  show.move(:heart, 760.0, 500.0)
-  show.cover(:heart, :sipping, 4.0)
-  show.cover(:heart, :open, 5.0)
+  var show = show_at(:siphon)
+  lead(edit show, heart, 760.0, 500.0, 1.0)
+  hold(edit show, :heart, :sipping, 4.0)
+  run(edit show, 5.0)
   expect show.seen == Set.of([Trick.purple])
 }
 
 test "a train" {
-  var show = Show(:siphon)
-  show.cover(:heart, :sipping, 0.0)
+  var show = show_at(:siphon)
+  show.play((edit toy) => toy.breath = :sip(:heart))
   for _ in 0..8 {
-    show.move(:star, 140.0, 185.0, seconds: 0.3)
-    show.move(:star, 140.0, 260.0, seconds: 0.2)
+    lead(edit show, star, 140.0, 185.0, 0.3)
+    lead(edit show, star, 140.0, 260.0, 0.2)
   }
 
   expect show.seen.has(:train)

@@ -57,7 +57,7 @@ const recipes: List<(Hue, [Int; 3])> = [
   (:brown, [1, 1, 1]),
 ]
 
-// The ticket's rules, in whole numbers.
+// The README's rules for serving and paying, worked out in whole numbers and apart from day.stet.
 fn plain_answer(order: Order, drops: [Int; 3]) -> Answer {
   total = drops.sum()
   counted = drops.map(it => if 5 * it >= total { 1 } else { 0 })

@@ -281,8 +281,9 @@ test "after any play, a gentle breath with the other end open leaves nothing to 
   }
 }
 
-// These places, in hundredths of a drop, were recorded before there was a gentle breath.
-test "without a thumb on the end at her lips, Sip and Blow move the slugs just as they did" {
+// These are where each slug ends, in hundredths of a drop from the star. They were recorded from
+// the toy, and not worked out, so they notice any change to how a full breath feels.
+test "without a thumb on the end at her lips, Sip and Blow move the slugs to their recorded places" {
   (scene, breath, far_thumb, expected) = each(
     (Scene.siphon, Breath.sip(:heart), false, "4647"),
     (Scene.chase, Breath.blow(:star), false, "5261 8548 11649 15031 18065"),

@@ -5,6 +5,7 @@ import ./keys
 import ./pencil
 import ./picture/end_art { Charm }
 import ./play
+import ./rules/breath { blow, sip }
 import ./rules/tube { End }
 
 pub view Controls() {
@@ -37,10 +38,10 @@ view EndControls(end: End) {
       <svg viewBox="-20 -20 40 40" aria-hidden="true"><Charm end={end}/></svg>
       "{end.name} end"
     </div>
-    <HoldButton hold={:blow(end)} label="Blow into the {end.name} end">
+    <HoldButton hold={:breathe(blow(end))} label="Blow into the {end.name} end">
       <Icon name={icons.wind}/>"Blow"
     </HoldButton>
-    <HoldButton hold={:sip(end)} label="Sip from the {end.name} end">
+    <HoldButton hold={:breathe(sip(end))} label="Sip from the {end.name} end">
       <Icon name={icons.cup_soda}/>"Sip"
     </HoldButton>
     <ThumbButton end={end}/>

@@ -1,9 +1,9 @@
 // Which controls are being held.
-import ./rules/kitchen { Breath, Turn }
-import ./rules/tube { End }
+import ./rules/breath { Breath }
+import ./rules/kitchen { Turn }
 
 // Something that she does for only as long as its button or key is down.
-pub type Hold = blow(End) | sip(End) | turn(Turn)
+pub type Hold = breathe(Breath) | turn(Turn)
 
 // What's holding a control down. A key goes by its place on the keyboard, since Alt can change its
 // letter before it comes up. `focus` is Space or Enter on the button that has the focus.
@@ -36,10 +36,10 @@ pub fn take_away() { @held = [] }
 
 // She has one mouth, so only the latest breath counts.
 pub fn breath() -> Breath? {
-  match @held.last_where(it => it.hold is not :turn(_))?.hold {
-    some(:blow(end)) => :blow(end)
-    some(:sip(end)) => :sip(end)
-    else => none
+  if @held.last_where(it => it.hold is :breathe(_))?.hold is some(:breathe(latest)) {
+    latest
+  } else {
+    none
   }
 }
 

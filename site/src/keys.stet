@@ -2,6 +2,7 @@
 import ./hands { Hold }
 import ./pencil
 import ./play
+import ./rules/breath { Way, blow, sip }
 import ./rules/kitchen { Handle }
 import ./rules/room { point }
 import ./rules/tube { End }
@@ -9,16 +10,23 @@ import ./rules/tube { End }
 const nudge_length = 20.0
 
 const holds: List<Hold> = [
-  :blow(:star), :sip(:star), :blow(:heart), :sip(:heart), :turn(:left), :turn(:right),
+  :breathe(blow(:star)), :breathe(sip(:star)), :breathe(blow(:heart)), :breathe(sip(:heart)),
+  :turn(:left), :turn(:right),
 ]
 
-pub table for_hold(hold: Hold) -> Str {
-  :blow(:star)  => "A"
-  :sip(:star)   => "S"
-  :blow(:heart) => "J"
-  :sip(:heart)  => "K"
-  :turn(:left)  => "Q"
-  :turn(:right) => "W"
+pub fn for_hold(hold: Hold) -> Str {
+  match hold {
+    :breathe(breath) => for_breath(breath.end, breath.way)
+    :turn(:left) => "Q"
+    :turn(:right) => "W"
+  }
+}
+
+table for_breath(end: End, way: Way) -> Str {
+  :star  | :blow => "A"
+  :star  | :sip  => "S"
+  :heart | :blow => "J"
+  :heart | :sip  => "K"
 }
 
 pub table for_thumb(end: End) -> Str {

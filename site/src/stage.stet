@@ -14,12 +14,12 @@ import ./rules/glass { Glass }
 import ./rules/kitchen { Handle }
 import ./rules/room
 import ./rules/straw { joint_of }
-import ./rules/tube { Both, End }
+import ./rules/tube { End }
 
 const links_a_foot = 25
 
 pub view Stage() {
-  live ends = Both { star: play.toy.opening(:star), heart: play.toy.opening(:heart) }
+  live ends = play.toy.openings()
   live front = play.toy.straw.in_front_of(play.toy.lemonade.glasses)
 
   <svg
@@ -41,7 +41,7 @@ pub view Stage() {
     for index, cup in play.toy.lemonade.glasses key index { <GlassBack cup={cup} index={index}/> }
     <Falling drops={play.toy.lemonade.falling.filter(it => not it.is_in_front)}/>
     for end in End.all {
-      if @ends.at(end).cover is :blowing | :sipping { <Child at={@ends.at(end)}/> }
+      if @ends.at(end).cover is :lips(_, _) { <Child at={@ends.at(end)}/> }
     }
     <StrawShadow joints={play.toy.straw.joints}/>
     <StrawBetween from={joint_of(:star)} to={@front.from}/>

@@ -83,7 +83,7 @@ pub view Child(at: Opening) {
       />
       <circle class="skin" cx="85" cy="-16" r="9"/>
       <path class="line" d="M14 -22q-7 5 0 8"/>
-      if at.cover == :blowing {
+      if at.cover is :lips(:blow, _) {
         <path class="skin" d="M34 -16A21 21 0 1 1 26 19"/>
         <circle class="blush" cx="42" cy="3" r="12"/>
         <path class="lashes" d="M3 -35l8 4l-9 3M43 -36l-12 5l13 3"/>

@@ -2,9 +2,10 @@
 //
 // A pressure is given as the height of lemonade that it could hold up, in pixels, beyond what the
 // room's own air does.
+import ./breath { Cover }
 import ./curve
 import ./glass { Glass }
-import ./opening { Cover, Opening }
+import ./opening { Opening }
 import ./room { Point, tick_seconds }
 import ./sliding { has_only_slid }
 import ./tint { Tint }
@@ -91,12 +92,12 @@ pub fn push_slugs(
   }
 
   // Only a gentle breath is treated gently.
-  claim if every end: End { not openings.at(end).has_gentle_breath() } {
+  claim if every end: End { not openings.at(end).cover.is_gentle_breath() } {
     steps_led_from never called and hold_up never called and puff never called
   }
 
   filling = filling_end(openings, glasses)
-  if filling is some(lips) and not openings.at(lips).is_gentle {
+  if filling is some(lips) and not openings.at(lips).cover.is_gentle_breath() {
     draw_up(edit inside, lips, joints)
   }
 
@@ -138,7 +139,9 @@ fn step_of(drops: F64) -> Step {
 pub fn filling_end(openings: Both<Opening>, glasses: [Glass]) -> End? {
   End.all.first_where(end => {
     far = openings.at(end.other())
-    openings.at(end).cover == :sipping and far.cover == :open and far.dipped_in(glasses) is not none
+    openings.at(end).cover is :lips(:sip, _)
+      and far.cover == :open
+      and far.dipped_in(glasses) is not none
   })
 }
 
@@ -166,13 +169,13 @@ fn draw_up(edit inside: Tube, lips: End, joints: [Point]) {
 
 // The end where she's breathing gently.
 pub fn gentle_end(openings: Both<Opening>) -> End? {
-  End.all.first_where(end => openings.at(end).has_gentle_breath())
+  End.all.first_where(end => openings.at(end).cover.is_gentle_breath())
 }
 
 // One end is open, and a thumb or a gentle breath has the other.
 pub fn is_held_at_one_end(openings: Both<Opening>) -> Bool {
   End.all.any(end => {
-    is_held = openings.at(end).cover == :thumb or openings.at(end).has_gentle_breath()
+    is_held = openings.at(end).cover == :thumb or openings.at(end).cover.is_gentle_breath()
     is_held and openings.at(end.other()).cover == :open
   })
 }
@@ -188,13 +191,13 @@ fn leading_end(inside: Tube, openings: Both<Opening>) -> End? {
 // the air beyond it by just enough to hold up the slugs beyond that.
 fn steps_led_from(
   lips: End,
-  breath: Cover,
+  cover: Cover,
   is_filling: Bool,
   inside: Tube,
   joints: [Point],
 ) -> List<Step> {
-  is_blocked = breath == :sipping and inside.gap_at(lips) <= 0 and not is_filling
-  toward = if breath == :sipping { lips } else { lips.other() }
+  is_blocked = cover is :lips(:sip, _) and inside.gap_at(lips) <= 0 and not is_filling
+  toward = if cover is :lips(:sip, _) { lips } else { lips.other() }
   var step = if is_blocked { 0 } else { step_of(toward.outward * gentle_pace * tick_seconds) }
   var pressure = pressure_in(inside, inside.pocket_at(lips.other()))
   var steps = List<Step>.filled(inside.slugs.size, 0)
@@ -233,12 +236,15 @@ fn hold_up(edit inside: Tube, lips: End, joints: [Point], far_pressure: F64) {
 
 // With no slug to lead, or nowhere to lead it, a gentle breath moves air at its pace. It gets to
 // her full strength in the end.
-fn puff(edit inside: Tube, lips: End, breath: Cover) {
+fn puff(edit inside: Tube, lips: End, cover: Cover) {
   claim identical(inside.slugs, old inside.slugs)
 
   pocket = inside.pocket_at(lips)
-  goal =
-    air_for(inside, pocket, if breath == :sipping { sipping_pressure } else { blowing_pressure })
+  goal = air_for(
+    inside,
+    pocket,
+    if cover is :lips(:sip, _) { sipping_pressure } else { blowing_pressure },
+  )
   most = gentle_pace * tick_seconds
   inside.set_air(pocket, inside.air[pocket] + (goal - inside.air[pocket]).clamp(-most, most))
 }
@@ -313,9 +319,9 @@ pub fn vent(edit inside: Tube, end: End, opening: Opening, glasses: [Glass]) -> 
     :thumb => return 0.0
     :open => depth
     // A gentle breath's air goes with the slugs' moves, in `push_slugs`.
-    :blowing | :sipping if opening.is_gentle => return 0.0
-    :blowing => blowing_pressure * (1.0 + inside.outflow_at(end) / breath_speed)
-    :sipping => sipping_pressure
+    :lips(_, :gentle) => return 0.0
+    :lips(:blow, :full) => blowing_pressure * (1.0 + inside.outflow_at(end) / breath_speed)
+    :lips(:sip, :full) => sipping_pressure
   }
 
   pocket = inside.pocket_at(end)

@@ -1,7 +1,6 @@
 // These compare the lemonade's motion with answers from a physics textbook.
 import math { tau }
 import ./lemonade { Lemonade }
-import ./opening { Cover }
 import ./room { point }
 import ./tint { blue, yellow }
 
@@ -43,7 +42,7 @@ test "levels in a U bounce at a pendulum's rate, and end up even" {
 test "air behind a thumb is squeezed as Boyle's law says" {
   joints = folded(0, 0.0)
   var all = one_slug(90, 10)
-  run(edit all, joints, ends_of(joints, star: :blowing, heart: :thumb), 25.0)
+  run(edit all, joints, ends_of(joints, star: :lips(:blow, :full), heart: :thumb), 25.0)
   expect in_drops(all.tube.gap_at(:heart)).is_near(100.0 * 2600.0 / (2600.0 + 760.0), 0.5)
 }
 
@@ -62,7 +61,7 @@ test "one slug pushes another through the air between them" {
   inside.load(10, 8, yellow)
   inside.load(50, 8, blue)
   var all = Lemonade(inside, [])
-  run(edit all, joints, ends_of(joints, star: :blowing), 0.5)
+  run(edit all, joints, ends_of(joints, star: :lips(:blow, :full)), 0.5)
   expect all.tube.slugs.size == 2 and in_drops(all.tube.slugs[1].from) > 70.0
 }
 
@@ -72,7 +71,7 @@ test "two slugs that are squeezed together merge, and their colors mix" {
   inside.load(10, 8, yellow)
   inside.load(30, 8, blue)
   var all = Lemonade(inside, [])
-  run(edit all, joints, ends_of(joints, star: :blowing, heart: :thumb), 8.0)
+  run(edit all, joints, ends_of(joints, star: :lips(:blow, :full), heart: :thumb), 8.0)
   [slug] = all.tube.slugs else panic("they didn't merge")
   expect slug.drops.size == 16 and slug.drops.all(drop => drop.hue() == :green)
 }
@@ -84,7 +83,7 @@ test "a slug that catches up with a moving one merges with it, whichever way the
   inside.load(first, 30, yellow)
   inside.load(first + 31, 30, blue)
   var all = Lemonade(inside, []), ends = ends_of(joints)
-  ends.at(blown).cover = :blowing
+  ends.at(blown).cover = :lips(:blow, :full)
   run(edit all, joints, ends, 1.5)
   expect all.tube.slugs.map(it => it.drops.size) == [60]
 }
@@ -92,7 +91,7 @@ test "a slug that catches up with a moving one merges with it, whichever way the
 test "she never swallows" {
   joints = folded(0, 0.0)
   var all = one_slug(100, 10)
-  run(edit all, joints, ends_of(joints, heart: :sipping), 3.0)
+  run(edit all, joints, ends_of(joints, heart: :lips(:sip, :full)), 3.0)
   expect all.tube.gap_at(:heart) <= 0 and all.tally().straw == 10
 }
 
@@ -117,7 +116,7 @@ test "lemonade rises in a dipped end to the glass's level, and blowing bubbles i
   level = curve.point_at(joints, in_drops(all.tube.slugs[0].to())).y
   expect level.is_near(all.glasses[0].surface(), 2.0)
 
-  ends.heart.cover = :blowing
+  ends.heart.cover = :lips(:blow, :full)
   run(edit all, joints, ends, 1.0)
   for _ in 0..10 { expect all.tick(joints, ends).passed.star.bubbled > 0.0 }
   expect all.glasses[0].amount == 410

@@ -1,8 +1,9 @@
 // A gentle breath, played on the rules. Her thumb and her lips are at the heart, unless a test says
 // otherwise.
+import ./breath { Breath, blow, sip }
 import ./flow
-import ./helpers { Move, amounts, drag, end_of, fresh_stand, make, run }
-import ./kitchen { Breath, Kitchen, fill_cup }
+import ./helpers { Move, amounts, drag, fresh_stand, make, run }
+import ./kitchen { Kitchen, fill_cup }
 import ./room { point, ticks_a_second }
 import ./scenes { Scene }
 import ./sights { sight_in }
@@ -54,12 +55,12 @@ fn breathe_until(edit toy: Kitchen, breath: Breath, is_done: fn(Kitchen) -> Bool
 // Sips this many drops, and carries them to the cup. The star is then `height` above its floor.
 fn fetch(edit toy: Kitchen, index: Int, drops: Int, height: F64) {
   carry(edit toy, :star, index, 0.0)
-  breathe_until(edit toy, :sip(:heart), it => in_the_straw(it) >= drops)
+  breathe_until(edit toy, sip(:heart), it => in_the_straw(it) >= drops)
   carry(edit toy, :star, cup, height)
 }
 
 fn pour_to(edit toy: Kitchen, drops: Int) {
-  breathe_until(edit toy, :blow(:heart), it => amounts(it)[cup] >= drops)
+  breathe_until(edit toy, blow(:heart), it => amounts(it)[cup] >= drops)
   run(edit toy, 2.0)
 }
 
@@ -67,7 +68,7 @@ test "a gentle sip draws 20 drops a second at either end, and stops when she let
   (lips, index) = each((End.heart, pink), (End.star, blue))
   var toy = with_a_thumb_on(lips)
   carry(edit toy, lips.other(), index, 0.0)
-  expect 59 <= breathe(edit toy, :sip(lips), 3.0) <= 61
+  expect 59 <= breathe(edit toy, sip(lips), 3.0) <= 61
   held = in_the_straw(toy)
   run(edit toy, 2.0)
   expect (in_the_straw(toy) - held).abs() <= 1
@@ -77,13 +78,13 @@ test "a gentle sip draws as much from a glass that's nearly empty" {
   var toy = with_a_thumb_on(:heart)
   fill_cup(edit toy, pink: 440)
   carry(edit toy, :star, pink, 0.0)
-  expect 39 <= breathe(edit toy, :sip(:heart), 2.0) <= 41
+  expect 39 <= breathe(edit toy, sip(:heart), 2.0) <= 41
 }
 
 test "a gentle sip keeps its pace uphill and down, until the lemonade reaches her lips" {
   var toy = with_a_thumb_on(:heart, toy: Scene.siphon.lay())
-  for _ in 0..9 { expect 19 <= breathe(edit toy, :sip(:heart), 1.0) <= 21 }
-  _ = breathe(edit toy, :sip(:heart), 3.0)
+  for _ in 0..9 { expect 19 <= breathe(edit toy, sip(:heart), 1.0) <= 21 }
+  _ = breathe(edit toy, sip(:heart), 3.0)
   run(edit toy, 2.0)
   expect 200 <= in_the_straw(toy) <= 202 and amounts(toy)[1..] == [240, 240, 0]
 }
@@ -93,7 +94,7 @@ test "each tap of Sip draws two drops or so" {
   carry(edit toy, :star, pink, 0.0)
   before = in_the_straw(toy)
   for taps in 1..=10 {
-    _ = breathe(edit toy, :sip(:heart), 0.1)
+    _ = breathe(edit toy, sip(:heart), 0.1)
     run(edit toy, if taps == 1 { 2.0 } else { 0.9 })
     expect (in_the_straw(toy) - before - 2 * taps).abs() <= 1
   }
@@ -115,7 +116,7 @@ test "she stops short at 80, and taps Blow up to the line" {
   pour_to(edit toy, 80)
   for _ in 0..8 {
     before = amounts(toy)[cup]
-    _ = breathe(edit toy, :blow(:heart), 0.1)
+    _ = breathe(edit toy, blow(:heart), 0.1)
     run(edit toy, 1.0)
     expect 1 <= amounts(toy)[cup] - before <= 3
   }
@@ -131,7 +132,7 @@ test "she mixes a green drink, and blows what's left of each color back" {
     fetch(edit toy, index, 90, 120.0)
     pour_to(edit toy, level)
     carry(edit toy, :star, index, height_back)
-    breathe_until(edit toy, :blow(:heart), it => in_the_straw(it) == 0)
+    breathe_until(edit toy, blow(:heart), it => in_the_straw(it) == 0)
   }
 
   expect toy.serve() is none and toy.day?.coins() is some(2..=3)
@@ -140,17 +141,17 @@ test "she mixes a green drink, and blows what's left of each color back" {
 test "she's at full strength as soon as her thumb is off, and gentle as soon as it's back" {
   var toy = with_a_thumb_on(:heart, toy: Scene.siphon.lay())
   for _ in 0..2 {
-    expect 9 <= breathe(edit toy, :sip(:heart), 0.5) <= 11
+    expect 9 <= breathe(edit toy, sip(:heart), 0.5) <= 11
     toy.thumbs.heart = false
 
     // The pull is full from the first tick, though a long slug takes time to gather speed.
-    expect breathe(edit toy, :sip(:heart), 0.005) <= 1
+    expect breathe(edit toy, sip(:heart), 0.005) <= 1
     expect flow.pressure_in(toy.lemonade.tube, 1).is_near(-560.0, 5.0)
-    expect breathe(edit toy, :sip(:heart), 0.5) >= 15
+    expect breathe(edit toy, sip(:heart), 0.5) >= 15
     toy.thumbs.heart = true
   }
 
-  _ = breathe(edit toy, :sip(:heart), 0.1)
+  _ = breathe(edit toy, sip(:heart), 0.1)
   held = in_the_straw(toy)
   run(edit toy, 2.0)
   expect (in_the_straw(toy) - held).abs() <= 1
@@ -161,8 +162,8 @@ test "with only air to push, a gentle blow makes bubbles for as long as she hold
   var toy = with_a_thumb_on(lips)
   fill_cup(edit toy, blue: 500 - left)
   carry(edit toy, lips.other(), blue, 0.0)
-  _ = breathe(edit toy, :blow(lips), 1.0)
-  toy.breath = :blow(lips)
+  _ = breathe(edit toy, blow(lips), 1.0)
+  toy.breath = blow(lips)
   for _ in 0..2 * ticks_a_second {
     _ = toy.tick()
     expect sight_in(toy) == :bubbles and amounts(toy)[blue] == left
@@ -187,11 +188,11 @@ test "against a thumb, a gentle blow squeezes the air no faster than its pace, u
   lips = each(End.all)
   var toy = with_a_thumb_on(:star, toy: with_a_thumb_on(:heart, toy: a_quiet_chase()))
   (near, far) = (air_at(toy, lips), air_at(toy, lips.other()))
-  _ = breathe(edit toy, :blow(lips), 0.5)
+  _ = breathe(edit toy, blow(lips), 0.5)
   expect 5.0 < air_at(toy, lips) - near <= 10.0
-  _ = breathe(edit toy, :blow(lips), 3.0)
+  _ = breathe(edit toy, blow(lips), 3.0)
   expect air_at(toy, lips.other()) < far - 2.0
-  _ = breathe(edit toy, :blow(lips), 6.0)
+  _ = breathe(edit toy, blow(lips), 6.0)
   inside = toy.lemonade.tube
   expect inside.slugs.size < 5 and in_the_straw(toy) == 65
   expect flow.pressure_in(inside, inside.pocket_at(lips)).is_near(760.0, 1.0)
@@ -200,15 +201,15 @@ test "against a thumb, a gentle blow squeezes the air no faster than its pace, u
 test "a gentle sip of air leaves no pull for an end that's dipped just as she lets go" {
   var toy = with_a_thumb_on(:heart)
   toy.pull(:joint(joint_of(:star)), point(120.0, 430.0))
-  breathe_until(edit toy, :sip(:heart), it => it.straw.tip(:star).y > 420.0)
+  breathe_until(edit toy, sip(:heart), it => it.straw.tip(:star).y > 420.0)
   expect flow.pressure_in(toy.lemonade.tube, 0).abs() < 2.0
   run(edit toy, 2.0)
   expect in_the_straw(toy) <= 2
 }
 
 test "five slugs keep their air as they're led through the loops, and stay where she leaves them" {
-  breath = each(Breath.blow(:star), :sip(:star), :blow(:heart), :sip(:heart))
-  var toy = with_a_thumb_on(end_of(breath), toy: a_quiet_chase())
+  breath = each(blow(:star), sip(:star), blow(:heart), sip(:heart))
+  var toy = with_a_thumb_on(breath.end, toy: a_quiet_chase())
   before = copy toy.lemonade.tube
   var gaps = Set<Int>()
   for _ in 0..4 {
@@ -225,9 +226,9 @@ test "five slugs keep their air as they're led through the loops, and stay where
 
 test "swinging slugs that are sipped up against her lips don't spring back" {
   var toy = Scene.chase.lay()
-  _ = breathe(edit toy, :sip(:heart), 1.0)
+  _ = breathe(edit toy, sip(:heart), 1.0)
   toy.thumbs.heart = true
-  _ = breathe(edit toy, :sip(:heart), each(0.005, 0.1, 3.0))
+  _ = breathe(edit toy, sip(:heart), each(0.005, 0.1, 3.0))
   left = copy toy.lemonade.tube
   run(edit toy, 2.0)
   expect toy.lemonade.tube.slugs.map(it => it.from) == left.slugs.map(it => it.from)
@@ -236,11 +237,11 @@ test "swinging slugs that are sipped up against her lips don't spring back" {
 test "a gentle sip keeps its pace behind another slug and its air" {
   var toy = with_a_thumb_on(:heart)
   carry(edit toy, :star, yellow, 0.0)
-  _ = breathe(edit toy, :sip(:heart), 2.0)
+  _ = breathe(edit toy, sip(:heart), 2.0)
   drag(edit toy, :joint(joint_of(:star)), 310.0, 380.0)
-  _ = breathe(edit toy, :sip(:heart), 3.0)
+  _ = breathe(edit toy, sip(:heart), 3.0)
   carry(edit toy, :star, blue, 0.0)
-  for _ in 0..3 { expect 19 <= breathe(edit toy, :sip(:heart), 1.0) <= 21 }
+  for _ in 0..3 { expect 19 <= breathe(edit toy, sip(:heart), 1.0) <= 21 }
   expect toy.lemonade.tube.slugs.size == 2
 }
 
@@ -268,11 +269,11 @@ test "after any play, a gentle breath with the other end open leaves nothing to 
   }
 
   toy.leave()
-  toy.thumbs = Both { star: end_of(breath) == :star, heart: end_of(breath) == :heart }
+  toy.thumbs = Both { star: breath.end == :star, heart: breath.end == :heart }
   run(edit toy, 5.0)
 
   // Her lips can't reach an end that's under lemonade.
-  if toy.dipped_in(end_of(breath)) is not none { return }
+  if toy.dipped_in(breath.end) is not none { return }
   _ = breathe(edit toy, breath, 0.1 + F64(ticks) / 100.0)
   (left, held) = (copy toy.lemonade.tube, in_the_straw(toy))
   for _ in 0..20 {
@@ -285,14 +286,14 @@ test "after any play, a gentle breath with the other end open leaves nothing to 
 // the toy, and not worked out, so they notice any change to how a full breath feels.
 test "without a thumb on the end at her lips, Sip and Blow move the slugs to their recorded places" {
   (scene, breath, far_thumb, expected) = each(
-    (Scene.siphon, Breath.sip(:heart), false, "4647"),
-    (Scene.chase, Breath.blow(:star), false, "5261 8548 11649 15031 18065"),
-    (Scene.chase, Breath.blow(:star), true, "4474 7664 10681 13967 16882"),
-    (Scene.snail, Breath.sip(:heart), true, "1394 6403 14220"),
+    (Scene.siphon, sip(:heart), false, "4647"),
+    (Scene.chase, blow(:star), false, "5261 8548 11649 15031 18065"),
+    (Scene.chase, blow(:star), true, "4474 7664 10681 13967 16882"),
+    (Scene.snail, sip(:heart), true, "1394 6403 14220"),
   )
 
   var toy = scene.lay()
-  toy.thumbs.at(end_of(breath).other()) = far_thumb
+  toy.thumbs.at(breath.end.other()) = far_thumb
   _ = breathe(edit toy, breath, 0.5)
   run(edit toy, 0.5)
   expect toy.lemonade.tube.slugs.map(it => "{it.to() / 1000}").join(" ") == expected

@@ -1,8 +1,8 @@
 // Steps and questions that the rules' tests share. The few that need a module's private rights are
 // at the top of kitchen.tests and lemonade.tests.
-import ./kitchen { Breath, Handle, Kitchen, Turn }
+import ./breath { Breath, Cover, Strength }
+import ./kitchen { Handle, Kitchen, Turn }
 import ./lemonade { Lemonade }
-import ./opening { Cover }
 import ./room { Point, point }
 import ./scenes { Scene }
 import ./straw { joint_of }
@@ -68,23 +68,12 @@ pub fn drag<T: Playable>(edit played: T, handle: Handle, x: F64, y: F64, seconds
 
 // Makes this all that she's doing to an end. A breath there ends any at the other.
 pub fn set_cover(edit toy: Kitchen, end: End, cover: Cover) {
-  toy.thumbs.at(end) = cover == :thumb
-  match cover {
-    :blowing => toy.breath = :blow(end)
-    :sipping => toy.breath = :sip(end)
-    else => if toy.lips_at(end) is not none { toy.breath = none }
+  toy.thumbs.at(end) = cover is :thumb | :lips(_, :gentle)
+  if cover is :lips(way, _) {
+    toy.breath = Breath { way, end }
+  } else if toy.lips_at(end) is not none {
+    toy.breath = none
   }
-}
-
-pub fn end_of(breath: Breath) -> End {
-  match breath {
-    :blow(end) | :sip(end) => end
-  }
-}
-
-pub fn breathe_gently(edit toy: Kitchen, breath: Breath) {
-  toy.thumbs.at(end_of(breath)) = true
-  toy.breath = breath
 }
 
 pub fn hold<T: Playable>(edit played: T, end: End, cover: Cover, seconds: F64) {
@@ -98,8 +87,8 @@ pub type Move =
   | end(End, u8, u8)
   | middle(u8, u8, u8)
   | glass(Bool, u8, u8)
-  | cover(End, Cover)
-  | gently(Breath)
+  | thumb(End, Bool)
+  | breathe(Breath, Strength)
   | turn(Turn?)
   | add_loop(u8)
   | remove_loop
@@ -109,8 +98,8 @@ pub fn make(edit toy: Kitchen, move: Move) {
     :end(end, x, y) => toy.pull(:joint(joint_of(end)), somewhere(x, y))
     :middle(joint, x, y) => toy.pull(:joint(Int(joint) % 200), somewhere(x, y))
     :glass(is_first, x, y) => toy.pull(:glass(if is_first { 0 } else { 1 }), somewhere(x, y))
-    :cover(end, cover) => set_cover(edit toy, end, cover)
-    :gently(breath) => breathe_gently(edit toy, breath)
+    :thumb(end, is_on) => set_cover(edit toy, end, if is_on { :thumb } else { :open })
+    :breathe(breath, strength) => set_cover(edit toy, breath.end, :lips(breath.way, strength))
     :turn(way) => toy.turning = way
     :add_loop(joint) => _ = toy.add_loop(joint: Int(joint) % 200)
     :remove_loop => _ = toy.remove_loop()

@@ -1,12 +1,13 @@
 // The whole toy: the straw, the lemonade, and what the child's hands and lips are doing.
 import ./bending { Pull }
+import ./breath { Breath, Cover, Strength, Way }
 import ./bubbles { Bubbles }
 import ./coils
 import ./curve
 import ./day { Day, Refusal, Visit, matches }
 import ./glass { Glass }
 import ./lemonade { Events, Lemonade, Passage, ends_in }
-import ./opening { Cover, Opening }
+import ./opening { Opening }
 import ./room { Point, point }
 import ./stock
 import ./straw { Straw }
@@ -16,9 +17,6 @@ pub type Handle = joint(Int) | glass(Int)
 
 // After she lets go, what she held has `ticks_left` to finish getting to where she took it.
 pub data Grip { handle: Handle, toward: Point, ticks_left: Int? = none }
-
-// She has one mouth.
-pub type Breath = blow(End) | sip(End)
 
 pub table Turn | radians_a_second: F64 {
   left         | -1.5
@@ -33,6 +31,7 @@ pub type Kitchen {
   pub readonly bubbles: Bubbles = Bubbles(),
   pub readonly grip: Grip? = none,
   pub thumbs: Both<Bool> = Both { star: false, heart: false },
+  // She has one mouth.
   pub breath: Breath? = none,
   pub turning: Turn? = none,
   pub is_mopping: Bool = false,
@@ -89,8 +88,7 @@ spec fn Kitchen.is_dipped_in(self, end: End, index: Int, earlier: Lemonade) -> B
 // An end draws only while it's dipped. No drop passes a thumb, or her lips if they can reach.
 spec fn Kitchen.allows(self, passed: Passage, end: End, earlier: Lemonade) -> Bool {
   is_dipped = any index in 0..earlier.glasses.size { @is_dipped_in(end, index, earlier) }
-  is_uncovered =
-    not @thumbs.at(end) and (is_dipped or (@breath != :blow(end) and @breath != :sip(end)))
+  is_uncovered = not @thumbs.at(end) and (is_dipped or @breath?.end != end)
   (not passed.drop_left or is_uncovered)
     and (not passed.drop_entered or (is_uncovered and is_dipped))
 }
@@ -138,7 +136,7 @@ pub fn Kitchen.tick(edit self) -> Events {
   @move_things()
 
   spec standing = @lemonade.glasses
-  openings = Both { star: @opening(:star), heart: @opening(:heart) }
+  openings = @openings()
   events = @lemonade.tick(@straw.joints, openings)
   for end in End.all {
     @bubbles.blow(events.passed.at(end).bubbled, openings.at(end), @lemonade.glasses)
@@ -179,26 +177,25 @@ pub fn Kitchen.opening(self, end: End) -> Opening {
   }
 
   // Nothing but her lips takes the place of a thumb, and they do wherever they can reach.
-  claim if @lips_at(end) is some(lips) and result.dipped_in(@lemonade.glasses) is none {
-    result.cover == lips
+  claim if @lips_at(end) is some(way) and result.dipped_in(@lemonade.glasses) is none {
+    result.cover == :lips(way, if @thumbs.at(end) { Strength.gentle } else { Strength.full })
   } else {
     result.cover == (if @thumbs.at(end) { Cover.thumb } else { Cover.open })
   }
 
-  claim if result.has_breath() { result.is_gentle == @thumbs.at(end) }
-
   plain = @straw.opening(end, if @thumbs.at(end) { :thumb } else { :open }, @lemonade.glasses)
+  way = @lips_at(end) else return plain
   if plain.dipped_in(@lemonade.glasses) is not none { return plain }
-  Opening { ..plain, cover: @lips_at(end) else plain.cover, is_gentle: @thumbs.at(end) }
+  Opening { ..plain, cover: :lips(way, if @thumbs.at(end) { :gentle } else { :full }) }
+}
+
+pub fn Kitchen.openings(self) -> Both<Opening> {
+  Both { star: @opening(:star), heart: @opening(:heart) }
 }
 
 // What her lips are trying to do to an end.
-pub fn Kitchen.lips_at(self, end: End) -> Cover? {
-  match @breath {
-    some(:blow(at)) if at == end => :blowing
-    some(:sip(at)) if at == end => :sipping
-    else => none
-  }
+pub fn Kitchen.lips_at(self, end: End) -> Way? {
+  if @breath is some(it) and it.end == end { it.way } else { none }
 }
 
 pub fn Kitchen.dipped_in(self, end: End) -> Int? { @opening(end).dipped_in(@lemonade.glasses) }

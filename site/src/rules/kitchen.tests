@@ -1,4 +1,5 @@
 import ./bending { expect_a_sound_straw, wavy }
+import ./breath { blow }
 import ./helpers { Move, amounts, drag, hold, make, run, somewhere }
 import ./lemonade { drip, pour }
 import ./straw { joint_of }
@@ -109,7 +110,7 @@ test "a sip starts a siphon that takes the very last drop" {
   drag(edit toy, star, 200.0, 520.0)
   drag(edit toy, :glass(0), 200.0, 300.0)
   drag(edit toy, heart, 900.0, 510.0)
-  hold(edit toy, :heart, :sipping, 5.0)
+  hold(edit toy, :heart, :lips(:sip, :full), 5.0)
   run(edit toy, 25.0)
   expect amounts(toy)[0] == 0 and toy.lemonade.puddles.is_empty()
 }
@@ -117,10 +118,10 @@ test "a sip starts a siphon that takes the very last drop" {
 test "she can't blow into an end that's under lemonade" {
   var toy = two_glasses()
   drag(edit toy, star, 200.0, 480.0)
-  toy.breath = :blow(:star)
+  toy.breath = blow(:star)
   expect toy.opening(:star).cover == :open
-  toy.breath = :blow(:heart)
-  expect toy.opening(:heart).cover == :blowing
+  toy.breath = blow(:heart)
+  expect toy.opening(:heart).cover == :lips(:blow, :full)
 }
 
 test "however it's played with, the straw stays sound and comes to rest" (moves: [Move; 8]) {

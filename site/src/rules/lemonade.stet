@@ -164,11 +164,11 @@ pub fn Lemonade.tick(edit self, joints: [Point], openings: Both<Opening>) -> Eve
 
   // A gentle breath is remembered for a tick, and leaves no slug with any speed once it ends.
   claim match @gentle_end {
-    some(lips) => openings.at(lips).has_gentle_breath()
-    none => every end: End { not openings.at(end).has_gentle_breath() }
+    some(lips) => openings.at(lips).cover.is_gentle_breath()
+    none => every end: End { not openings.at(end).cover.is_gentle_breath() }
   }
 
-  claim if old @gentle_end is some(lips) and not openings.at(lips).has_breath() {
+  claim if old @gentle_end is some(lips) and openings.at(lips).cover is not :lips(_, _) {
     are_still(@tube.slugs)
   }
 
@@ -191,7 +191,7 @@ pub fn Lemonade.tick(edit self, joints: [Point], openings: Both<Opening>) -> Eve
   spec entered = Both { star: star.drop_entered, heart: heart.drop_entered }
   prove middle(unmoved, entered)
     == middle(places(old @tube.slugs), Both { star: star.drop_left, heart: heart.drop_left })
-  has_let_go = @gentle_end is some(lips) and not openings.at(lips).has_breath()
+  has_let_go = @gentle_end is some(lips) and openings.at(lips).cover is not :lips(_, _)
   flow.push_slugs(edit @tube, joints, openings, @glasses, has_let_go)
   @gentle_end = flow.gentle_end(openings)
   proof sliding.the_middle_slides(unmoved, places(@tube.slugs), entered)

@@ -1,5 +1,5 @@
+import ./breath { Cover, Strength }
 import ./helpers { expect_the_same_dyes }
-import ./opening { Cover }
 import ./room { point }
 import ./tint { blue, pink, yellow }
 
@@ -107,7 +107,7 @@ test "an end pours into the glass that's round its tip only if it came in over t
   end: End,
   place: (i8, i8),
   heading: u8,
-  is_gentle: Bool,
+  strength: Strength,
   moves: [(i8, i8); 6],
 ) {
   came_over_rim = each(false, true)
@@ -120,7 +120,7 @@ test "an end pours into the glass that's round its tip only if it came in over t
   // One that's in the glass points down, or it could squirt out over the rim.
   angle = if came_over_rim { 0.2 + F64(heading) / 100.0 } else { F64(heading) / 40.0 }
   var openings = Both { star: tip_at(0.0), heart: tip_at(0.0) }
-  openings.at(end.other()) = Opening { ..tip_at(0.0), glass: none, cover: :blowing, is_gentle }
+  openings.at(end.other()) = Opening { ..tip_at(0.0), glass: none, cover: :lips(:blow, strength) }
   joints = List.filled_by(201, i => point(F64(i), 0.0))
 
   // Drops ride on the floor of an empty glass that's going down, and land once it stops.
@@ -216,14 +216,13 @@ fn three_colors() -> Lemonade {
 
 // The fourth spot is bare table.
 type Spot = Int where 0 <= it <= 3
-data Pose { spot: Spot, is_raised: Bool = false, cover: Cover = :open, is_gentle: Bool = false }
+data Pose { spot: Spot, is_raised: Bool = false, cover: Cover = :open }
 
 fn Pose.opening(self) -> Opening {
   Opening {
     tip: point(200.0 + 200.0 * F64(@spot), if @is_raised { 400.0 } else { 598.0 }),
     outward: point(0.0, 1.0),
     cover: @cover,
-    is_gentle: @is_gentle,
     glass: if @is_raised or @spot == 3 { none } else { @spot },
   }
 }
@@ -237,7 +236,7 @@ fn Lemonade.pose_for_a_second(edit self, star: Pose, heart: Pose) {
 
 test "sipping from the blue glass fills the straw with blue" {
   var lemonade = Lemonade(Tube(), three_colors().glasses)
-  (wet, dry) = (Pose { spot: 1 }, Pose { spot: 3, cover: :sipping })
+  (wet, dry) = (Pose { spot: 1 }, Pose { spot: 3, cover: :lips(:sip, :full) })
   (star, heart) = each((wet, dry), (dry, wet))
   lemonade.pose_for_a_second(star, heart)
   [slug] = lemonade.tube.slugs else panic("a steady sip makes one slug")
@@ -254,7 +253,7 @@ test "each dye is kept, through any sips, pours, spills and mopping" (poses: [(P
 
   // Whatever is left is blown onto the table, so that every run has something to mop.
   for _ in 0..6 {
-    lemonade.pose_for_a_second(Pose { spot: 3, cover: :blowing }, Pose { spot: 3 })
+    lemonade.pose_for_a_second(Pose { spot: 3, cover: :lips(:blow, :full) }, Pose { spot: 3 })
   }
 
   expect_the_same_dyes(three_colors(), lemonade)

@@ -1,22 +1,10 @@
 // One end of the straw, as the lemonade meets it.
+import ./breath { Cover }
 import ./glass { Glass }
 import ./room { Point }
 
-// What the child is doing to an end.
-pub type Cover = open | thumb | blowing | sipping
-
 // `outward` is the way that the end points. `glass` is the one that it has come into over the rim.
-// `is_gentle` is about her breath, and means nothing unless that's the cover.
-pub data Opening {
-  tip: Point,
-  outward: Point,
-  cover: Cover = :open,
-  glass: Int? = none,
-  is_gentle: Bool = false,
-}
-
-pub fn Opening.has_breath(self) -> Bool { @cover is :blowing | :sipping }
-pub fn Opening.has_gentle_breath(self) -> Bool { @has_breath() and @is_gentle }
+pub data Opening { tip: Point, outward: Point, cover: Cover = :open, glass: Int? = none }
 
 // The glass whose surface this end is under.
 pub fn Opening.dipped_in(self, glasses: [Glass]) -> Int? {

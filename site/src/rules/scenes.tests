@@ -1,4 +1,5 @@
 import ./bending { expect_a_sound_straw }
+import ./breath { sip }
 import ./helpers { Move, amounts, drag, hold, make, run, set_cover }
 import ./straw { joint_of }
 
@@ -21,7 +22,7 @@ test "blowing chases five slugs into the empty glass" {
   var toy = chase()
   run(edit toy, 30.0)
   expect toy.lemonade.tube.slugs.map(it => it.drops[0]) == [pink, yellow, blue, pink, yellow]
-  hold(edit toy, :star, :blowing, 4.0)
+  hold(edit toy, :star, :lips(:blow, :full), 4.0)
   expect amounts(toy)[3] == 65
 }
 
@@ -78,7 +79,7 @@ test "the siphon waits for a sip, and then empties its glass" {
   expect_a_sound_straw(toy.straw.joints)
   run(edit toy, 10.0)
   expect amounts(toy)[3] == 0
-  hold(edit toy, :heart, :sipping, 3.0)
+  hold(edit toy, :heart, :lips(:sip, :full), 3.0)
   run(edit toy, 20.0)
   expect amounts(toy) == [0, 240, 240, 420]
 }
@@ -86,7 +87,7 @@ test "the siphon waits for a sip, and then empties its glass" {
 test "moving a glass while a siphon pours into it spills nothing" {
   var toy = siphon()
   drag(edit toy, :joint(joint_of(:heart)), 1020.0, 520.0)
-  hold(edit toy, :heart, :sipping, 4.0)
+  hold(edit toy, :heart, :lips(:sip, :full), 4.0)
   run(edit toy, 2.0)
   drag(edit toy, :glass(3), 1100.0, 600.0)
   expect amounts(toy)[3] > 0 and toy.lemonade.puddles.is_empty()
@@ -180,7 +181,7 @@ fn expect_ends_to_stay(edit toy: Kitchen) {
 
 test "a siphon goes on running while a loop is added" {
   var toy = siphon()
-  hold(edit toy, :heart, :sipping, 4.0)
+  hold(edit toy, :heart, :lips(:sip, :full), 4.0)
   expect toy.add_loop(joint: each(0, 60, 100, 200))
   run(edit toy, 25.0)
   expect amounts(toy)[0] == 0 and toy.lemonade.puddles.is_empty()
@@ -188,7 +189,7 @@ test "a siphon goes on running while a loop is added" {
 
 test "a puff toward the heart merges five close gulps into one" {
   var toy = siphon()
-  toy.breath = :sip(:heart)
+  toy.breath = sip(:heart)
   for _ in 0..5 {
     for (y, seconds) in [(300.0, 0.4), (205.0, 0.1)] {
       toy.pull(:joint(joint_of(:star)), point(140.0, y))
@@ -199,7 +200,7 @@ test "a puff toward the heart merges five close gulps into one" {
   toy.breath = none
   drag(edit toy, :joint(joint_of(:star)), 140.0, 150.0)
   expect toy.lemonade.tube.slugs.size == 5
-  hold(edit toy, :star, :blowing, 2.0)
+  hold(edit toy, :star, :lips(:blow, :full), 2.0)
   expect toy.lemonade.tube.slugs.size == 1 and toy.lemonade.tally().straw > 50
 }
 
@@ -216,7 +217,7 @@ test "after any play in any scene, every drop lands and can be mopped up" (
 
   toy.let_go()
   toy.turning = none
-  hold(edit toy, :star, :blowing, 1.0)
+  hold(edit toy, :star, :lips(:blow, :full), 1.0)
   for end in End.all { set_cover(edit toy, end, :thumb) }
   run(edit toy, 4.0)
   toy.is_mopping = true

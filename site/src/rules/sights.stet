@@ -1,7 +1,7 @@
 // Notices what's going on, so that the page can explain it.
 import ./flow
 import ./kitchen { Kitchen }
-import ./tube { Both, End }
+import ./tube { End }
 
 pub type Sight =
   | drowned_end
@@ -31,14 +31,14 @@ fn sight_at(toy: Kitchen, end: End) -> Sight? {
   (near, far) = (toy.opening(end), toy.opening(end.other()))
   inside = toy.lemonade.tube
   match near.cover {
-    :sipping if inside.gap_at(end) <= 0 => if is_filling(toy, end) {
+    :lips(:sip, _) if inside.gap_at(end) <= 0 => if has_more_on_the_way(toy, end) {
       :still_filling
     } else {
       :at_her_lips
     }
-    :sipping if inside.slugs.is_empty() and far.cover == :open => :only_air
-    :blowing if far.cover == :thumb => :squeeze
-    :blowing if toy.bubbles.are_coming() => :bubbles
+    :lips(:sip, _) if inside.slugs.is_empty() and far.cover == :open => :only_air
+    :lips(:blow, _) if far.cover == :thumb => :squeeze
+    :lips(:blow, _) if toy.bubbles.are_coming() => :bubbles
     :open if siphons_from(toy, end) => :siphon
     :thumb if hangs_at(toy, end.other()) => :held_by_thumb
     else => none
@@ -46,10 +46,9 @@ fn sight_at(toy: Kitchen, end: End) -> Sight? {
 }
 
 // Whether she's sipping from a glass at this end, and there's still air behind what's at her lips.
-fn is_filling(toy: Kitchen, lips: End) -> Bool {
-  openings = Both { star: toy.opening(:star), heart: toy.opening(:heart) }
+fn has_more_on_the_way(toy: Kitchen, lips: End) -> Bool {
   inside = toy.lemonade.tube
-  flow.filling_end(openings, toy.lemonade.glasses) == lips
+  flow.filling_end(toy.openings(), toy.lemonade.glasses) == lips
     and (inside.slugs.size > 1 or inside.gap_at(lips.other()) > 0)
 }
 

@@ -1,4 +1,5 @@
 // Sip fills the straw from any end that's open and under a surface, whatever is already in it.
+import ./breath { sip }
 import ./glass { Glass }
 import ./helpers { drag, hold, run }
 import ./kitchen { Kitchen }
@@ -18,7 +19,7 @@ fn is_full(toy: Kitchen) -> Bool {
 fn expect_to_fill(edit toy: Kitchen, lips: End, is_gentle: Bool) {
   toy.thumbs = Both { star: false, heart: false }
   toy.thumbs.at(lips) = is_gentle
-  toy.breath = :sip(lips)
+  toy.breath = sip(lips)
   before = toy.lemonade.tally().straw
   var ticks = 0
   while not is_full(toy) {
@@ -83,7 +84,7 @@ test "a stray slug of blue is joined by all the pink that's sipped up behind it"
   drag(edit toy, :joint(joint_of(:star)), 120.0, 580.0)
   expect toy.lemonade.tube.slugs.size == 2
   puddles = copy toy.lemonade.puddles
-  hold(edit toy, :heart, :sipping, 8.0)
+  hold(edit toy, :heart, :lips(:sip, :full), 8.0)
   expect is_full(toy) and toy.lemonade.puddles == puddles
 }
 
@@ -92,7 +93,7 @@ test "with the other end in the air or under a thumb, Sip stops at her lips" {
   var toy = Scene.chase.lay()
   if is_dipped { drag(edit toy, :joint(joint_of(:star)), 170.0, 540.0) }
   toy.thumbs = Both { star: is_dipped, heart: is_gentle }
-  toy.breath = :sip(:heart)
+  toy.breath = sip(:heart)
   run(edit toy, 10.0)
   held = toy.lemonade.tally().straw
   run(edit toy, 5.0)

@@ -114,7 +114,7 @@ test "Next day clears the straw, the air, the table, the bucket and a spoiled gl
   drip_pink(edit toy, point(500.0, 400.0), 20)
   drip_pink(edit toy, point(1000.0, 400.0), 20)
   drag(edit toy, :joint(0), 310.0, 560.0)
-  hold(edit toy, :heart, :sipping, 0.5)
+  hold(edit toy, :heart, :lips(:sip, :full), 0.5)
   make(edit toy, last)
   run(edit toy, 0.2)
   drip_pink(edit toy, point(1000.0, 400.0), 5)

@@ -1,9 +1,10 @@
 // The straw's shape, and which glasses its ends are standing in.
 import ./bending { Pull, last_joint, link_length }
+import ./breath { Cover }
 import ./coils { Stretch }
 import ./curve
 import ./glass { Glass }
-import ./opening { Cover, Opening }
+import ./opening { Opening }
 import ./room { Point, point }
 import ./tube { Both, End }
 import ./turning { Turned }

@@ -1,5 +1,6 @@
 // Every scene's table, and which one she's at.
-import ./kitchen { Breath, Kitchen, Turn }
+import ./breath { Breath }
+import ./kitchen { Kitchen, Turn }
 import ./scenes { Scene }
 import ./tricks { Judge, Trick }
 

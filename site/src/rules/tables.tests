@@ -1,3 +1,4 @@
+import ./breath { blow }
 import ./helpers { Move, Show, amounts, drag, hold, make, run, show_at }
 import ./kitchen { fill_cup }
 import ./room { point }
@@ -47,7 +48,7 @@ fn start_a_siphon_from_the_cup(edit show: Show) {
   drag(edit show, :glass(stock.cup), 760.0, 400.0, seconds: 2.0)
   drag(edit show, :joint(joint_of(:star)), 760.0, 400.0, seconds: 2.0)
   drag(edit show, :joint(joint_of(:heart)), 1000.0, 640.0, seconds: 2.0)
-  hold(edit show, :heart, :sipping, 5.0)
+  hold(edit show, :heart, :lips(:sip, :full), 5.0)
   run(edit show, 1.0)
   expect sight_in(show.toy()) == :siphon
 }
@@ -96,7 +97,7 @@ test "tricks can be earned again as soon as she plays on" {
   var show = at_closing_time()
   drag(edit show, :joint(joint_of(:star)), 120.0, 560.0, seconds: 2.0)
   show.tables.next_day()
-  show.play((edit toy) => toy.breath = :blow(:heart))
+  show.play((edit toy) => toy.breath = blow(:heart))
   expect tricks_in_the_next(edit show, 2.0) == Set.of([Trick.bubbles])
 }
 

@@ -1,4 +1,5 @@
 // Each trick is done here in the way that its hint says.
+import ./breath { sip }
 import ./helpers { hold, lead, run, show_at }
 import ./kitchen { Handle }
 import ./scenes { Scene }
@@ -15,7 +16,7 @@ test "no scene does a trick by itself" {
 
 test "bubbles" {
   var show = show_at(:siphon)
-  hold(edit show, :heart, :blowing, 1.0)
+  hold(edit show, :heart, :lips(:blow, :full), 1.0)
   expect show.seen == Set.of([Trick.bubbles])
 }
 
@@ -23,13 +24,13 @@ test "merging" {
   var show = show_at(:chase)
   show.play((edit toy) => toy.thumbs.heart = true)
   run(edit show, 1.0)
-  hold(edit show, :star, :blowing, 6.0)
+  hold(edit show, :star, :lips(:blow, :full), 6.0)
   expect show.seen == Set.of([Trick.merge])
 }
 
 test "a siphon counts only once its glass is dry" {
   var show = show_at(:siphon)
-  hold(edit show, :heart, :sipping, 4.0)
+  hold(edit show, :heart, :lips(:sip, :full), 4.0)
   run(edit show, 3.0)
   expect show.seen.is_empty()
   run(edit show, 20.0)
@@ -49,21 +50,21 @@ test "hanging" {
 test "a fountain" {
   var show = show_at(:lucky_bend)
   lead(edit show, star, 140.0, 250.0, 0.3)
-  hold(edit show, :star, :blowing, 3.0)
+  hold(edit show, :star, :lips(:blow, :full), 3.0)
   expect show.seen == Set.of([Trick.fountain])
 }
 
 test "purple" {
   var show = show_at(:siphon)
   lead(edit show, heart, 760.0, 500.0, 1.0)
-  hold(edit show, :heart, :sipping, 4.0)
+  hold(edit show, :heart, :lips(:sip, :full), 4.0)
   run(edit show, 5.0)
   expect show.seen == Set.of([Trick.purple])
 }
 
 test "a train" {
   var show = show_at(:siphon)
-  show.play((edit toy) => toy.breath = :sip(:heart))
+  show.play((edit toy) => toy.breath = sip(:heart))
   for _ in 0..8 {
     lead(edit show, star, 140.0, 185.0, 0.3)
     lead(edit show, star, 140.0, 260.0, 0.2)

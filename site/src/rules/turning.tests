@@ -1,6 +1,7 @@
 // Turning alone never changes the straw's shape for good.
 import math { tau }
 import ./bending { expect_a_sound_straw, half_an_inch }
+import ./breath { sip }
 import ./curve { furthest_apart }
 import ./helpers { Move, drag, make, run, somewhere }
 import ./kitchen { Handle, Kitchen, Turn }
@@ -218,7 +219,7 @@ test "as the straw turns, every drop from an end that's in front of a glass make
   for scene in Scene.all {
     for way in Turn.all {
       var toy = scene.lay()
-      toy.breath = :sip(:heart)
+      toy.breath = sip(:heart)
       run(edit toy, 4.0)
       toy.breath = none
       toy.turning = way

@@ -4,6 +4,7 @@
 // room's own air does.
 import ./breath { Cover }
 import ./curve
+import ./gentleness { gentle_end }
 import ./glass { Glass }
 import ./opening { Opening }
 import ./room { Point, tick_seconds }
@@ -165,19 +166,6 @@ fn draw_up(edit inside: Tube, lips: End, joints: [Point]) {
   if coming > 0 {
     inside.set_air(ahead, air_for(inside, ahead, min(sipping_pressure, holding - least_pull)))
   }
-}
-
-// The end where she's breathing gently.
-pub fn gentle_end(openings: Both<Opening>) -> End? {
-  End.all.first_where(end => openings.at(end).cover.is_gentle_breath())
-}
-
-// One end is open, and a thumb or a gentle breath has the other.
-pub fn is_held_at_one_end(openings: Both<Opening>) -> Bool {
-  End.all.any(end => {
-    is_held = openings.at(end).cover == :thumb or openings.at(end).cover.is_gentle_breath()
-    is_held and openings.at(end.other()).cover == :open
-  })
 }
 
 // A gentle breath leads any slugs along, if the other end is open. It keeps every pocket at just

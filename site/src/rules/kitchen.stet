@@ -116,15 +116,15 @@ pub fn Kitchen.tick(edit self) -> Events {
   }
 
   // As she lets go of a gentle breath, every slug stops.
-  claim if old @lemonade.gentle_end is some(lips) and @lips_at(lips) is none {
+  claim if old @lemonade.memory.last_gentle_end is some(lips) and @lips_at(lips) is none {
     are_still(@lemonade.tube.slugs)
   }
 
   // Her breath is gentle only at an end whose Thumb is on, and always if she can reach that end.
-  claim if @lemonade.gentle_end is some(lips) { @thumbs.at(lips) and @lips_at(lips) is not none }
+  claim if @lemonade.memory.last_gentle_end is some(lips) { @thumbs.at(lips) and @lips_at(lips) is not none }
   claim every end: End {
     if @thumbs.at(end) and @lips_at(end) is not none {
-      @lemonade.gentle_end == end
+      @lemonade.memory.last_gentle_end == end
         or any index in 0..old @lemonade.glasses.size { @is_dipped_in(end, index, old @lemonade) }
     }
   }

@@ -1,5 +1,6 @@
 // All the lemonade that there is. Only this file can move a drop from one place to another.
 import ./flow
+import ./gentleness
 import ./glass { Glass, stand_alike }
 import ./opening { Opening }
 import ./room { Point }
@@ -18,11 +19,7 @@ pub type Lemonade {
   pub readonly served: Int = 0,
   pub readonly bucket: Drink = Drink {},
   pub readonly total: Int,
-  // Where she was breathing gently in the latest tick. The slugs halt when that breath ends.
-  pub readonly gentle_end: End? = none,
-  // A gentle breath has balanced the slugs on their air, and she has held them ever since. None of
-  // that air fizzes out, or they would creep on after she lets go.
-  pub readonly is_poised: Bool = false,
+  pub readonly memory: gentleness.Memory = gentleness.Memory {},
 }
   // Every drop is somewhere.
   claim @total
@@ -163,17 +160,21 @@ pub fn Lemonade.tick(edit self, joints: [Point], openings: Both<Opening>) -> Eve
   }
 
   // A gentle breath is remembered for a tick, and leaves no slug with any speed once it ends.
-  claim match @gentle_end {
+  claim match @memory.last_gentle_end {
     some(lips) => openings.at(lips).cover.is_gentle_breath()
     none => every end: End { not openings.at(end).cover.is_gentle_breath() }
   }
 
-  claim if old @gentle_end is some(lips) and openings.at(lips).cover is not :lips(_, _) {
+  claim if old @memory.last_gentle_end is some(lips)
+      and openings.at(lips).cover is not :lips(_, _) {
     are_still(@tube.slugs)
   }
 
   // Each end goes by its own opening, so a dipped end can't fill the straw from the other one.
   claim before Lemonade.exchange(_, end, opening) { identical(opening, openings.at(end)) }
+
+  has_let_go = @memory.has_let_go(openings)
+  @memory.note(openings)
 
   flow.blend(edit @tube)
   star = @exchange(:star, openings.star)
@@ -191,13 +192,10 @@ pub fn Lemonade.tick(edit self, joints: [Point], openings: Both<Opening>) -> Eve
   spec entered = Both { star: star.drop_entered, heart: heart.drop_entered }
   prove middle(unmoved, entered)
     == middle(places(old @tube.slugs), Both { star: star.drop_left, heart: heart.drop_left })
-  has_let_go = @gentle_end is some(lips) and openings.at(lips).cover is not :lips(_, _)
   flow.push_slugs(edit @tube, joints, openings, @glasses, has_let_go)
-  @gentle_end = flow.gentle_end(openings)
   proof sliding.the_middle_slides(unmoved, places(@tube.slugs), entered)
   merges = @tube.merge_touching()
-  @is_poised = (@is_poised or @gentle_end is not none) and flow.is_held_at_one_end(openings)
-  if not @is_poised { flow.fizz(edit @tube) }
+  if not @memory.is_poised { flow.fizz(edit @tube) }
   @rain()
   prove identical(lined_up(@tube.slugs), drawn)
   Events { merges, passed: Both { star, heart } }

@@ -1,8 +1,6 @@
-// How slugs move. Nothing here adds or removes a drop.
-//
-// A pressure is given as the height of lemonade that it could hold up, in pixels, beyond what the
-// room's own air does.
-import ./breath { Cover }
+// How slugs move. Nothing here adds or removes a drop. Pressures are in the units of air.stet.
+import ./air { air_for, pressure_in, set_pressure, stretch_for }
+import ./breath { Cover, Way }
 import ./curve
 import ./gentleness { gentle_end }
 import ./glass { Glass }
@@ -14,8 +12,6 @@ import ./tube {
   Both, End, Move, Slug, Tube, are_apart, are_still, in_drops, lined_up, longest_step, places,
 }
 
-// Real air is four times as stiff. This is soft enough to see it bounce.
-const room_pressure = 2600.0
 const blowing_pressure = 760.0
 const sipping_pressure = -560.0
 
@@ -28,13 +24,6 @@ const breath_speed = 90.0
 
 // A gentle breath moves lemonade at this many drops a second, however much that weighs.
 const gentle_pace = 20.0
-
-// Each pocket acts as if it had this much more air, in drops, so a tiny one isn't endlessly stiff.
-const cushion = 1.0
-const air_damping = 12.0
-
-// How readily squeezed air fizzes out from between two slugs. Without this they could never touch.
-const fizz_rate = 0.2
 
 // Each slug is as hard to start or stop as if it had this many more drops.
 const added_mass = 3.0
@@ -164,7 +153,7 @@ fn draw_up(edit inside: Tube, lips: End, joints: [Point]) {
 
   ahead = if lips == :heart { coming } else { inside.slugs.size - coming }
   if coming > 0 {
-    inside.set_air(ahead, air_for(inside, ahead, min(sipping_pressure, holding - least_pull)))
+    set_pressure(edit inside, ahead, min(sipping_pressure, holding - least_pull))
   }
 }
 
@@ -218,7 +207,7 @@ fn hold_up(edit inside: Tube, lips: End, joints: [Point], far_pressure: F64) {
     index = slug_toward(lips, inside, passed)
     pressure += lips.outward * fall_along(inside.slugs[index], joints)
     behind = if lips == :heart { index + 1 } else { index }
-    inside.set_air(behind, air_for(inside, behind, pressure))
+    set_pressure(edit inside, behind, pressure)
   }
 }
 
@@ -274,62 +263,16 @@ fn is_stopped_by_cover(inside: Tube, index: Int, distance: Int, openings: Both<O
   ahead == inside.pocket_at(end) and inside.gap(ahead) <= 0 and openings.at(end).cover != :open
 }
 
-// This is Boyle's law, with some damping for a pocket that has a slug on each side.
-pub fn pressure_in(inside: Tube, pocket: Int) -> F64 {
-  closing_speed = if 0 < pocket < inside.slugs.size {
-    inside.slugs[pocket - 1].speed - inside.slugs[pocket].speed
-  } else {
-    0.0
-  }
-
-  springiness = room_pressure * (inside.air[pocket] + cushion) + air_damping * closing_speed
-  springiness / space_in(inside, pocket) - room_pressure
-}
-
-fn space_in(inside: Tube, pocket: Int) -> F64 { in_drops(max(inside.gap(pocket), 0)) + cushion }
-
-// How much air would give a pocket this pressure.
-fn air_for(inside: Tube, pocket: Int, pressure: F64) -> F64 {
-  space_in(inside, pocket) * (1.0 + pressure / room_pressure) - cushion
-}
-
-// How many drops longer a pocket would have to be, for its air to have this pressure.
-fn stretch_for(inside: Tube, pocket: Int, pressure: F64) -> F64 {
-  (inside.air[pocket] + cushion) / (1.0 + pressure / room_pressure) - space_in(inside, pocket)
-}
-
-// Lets air in or out at one end, and returns how much of it bubbled out under a surface.
-pub fn vent(edit inside: Tube, end: End, opening: Opening, glasses: [Glass]) -> F64 {
+// A full breath keeps the pocket at her lips at her own pressure.
+pub fn breathe_fully(edit inside: Tube, lips: End, way: Way) {
   claim identical(inside.slugs, old inside.slugs)
 
-  depth = opening.depth(glasses)
-  outside = match opening.cover {
-    :thumb => return 0.0
-    :open => depth
-    // A gentle breath's air goes with the slugs' moves, in `push_slugs`.
-    :lips(_, :gentle) => return 0.0
-    :lips(:blow, :full) => blowing_pressure * (1.0 + inside.outflow_at(end) / breath_speed)
-    :lips(:sip, :full) => sipping_pressure
+  pressure = match way {
+    :blow => blowing_pressure * (1.0 + inside.outflow_at(lips) / breath_speed)
+    :sip => sipping_pressure
   }
 
-  pocket = inside.pocket_at(end)
-  balanced = air_for(inside, pocket, outside)
-  escaping = inside.air[pocket] - balanced
-  air_meets_lemonade = depth > 0.0 and inside.gap(pocket) > tube.wetting_distance
-
-  // Under a surface there's no air to be had, and a drop comes in instead.
-  if air_meets_lemonade and escaping <= 0.0 { return 0.0 }
-  inside.set_air(pocket, balanced)
-  if air_meets_lemonade { escaping } else { 0.0 }
-}
-
-pub fn fizz(edit inside: Tube) {
-  claim identical(inside.slugs, old inside.slugs)
-
-  for pocket in 1..inside.slugs.size {
-    squeeze = max(pressure_in(inside, pocket), 0.0)
-    inside.set_air(pocket, inside.air[pocket] - fizz_rate * squeeze.sqrt() * tick_seconds)
-  }
+  set_pressure(edit inside, inside.pocket_at(lips), pressure)
 }
 
 // Every drop in order, once it has blended for a tick with the others in its own slug.

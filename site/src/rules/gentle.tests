@@ -1,7 +1,7 @@
 // A gentle breath, played on the rules. Her thumb and her lips are at the heart, unless a test says
 // otherwise.
+import ./air
 import ./breath { Breath, blow, sip }
-import ./flow
 import ./helpers { Move, amounts, drag, fresh_stand, make, run }
 import ./kitchen { Kitchen, fill_cup }
 import ./room { point, ticks_a_second }
@@ -146,7 +146,7 @@ test "she's at full strength as soon as her thumb is off, and gentle as soon as 
 
     // The pull is full from the first tick, though a long slug takes time to gather speed.
     expect breathe(edit toy, sip(:heart), 0.005) <= 1
-    expect flow.pressure_in(toy.lemonade.tube, 1).is_near(-560.0, 5.0)
+    expect air.pressure_in(toy.lemonade.tube, 1).is_near(-560.0, 5.0)
     expect breathe(edit toy, sip(:heart), 0.5) >= 15
     toy.thumbs.heart = true
   }
@@ -195,14 +195,14 @@ test "against a thumb, a gentle blow squeezes the air no faster than its pace, u
   _ = breathe(edit toy, blow(lips), 6.0)
   inside = toy.lemonade.tube
   expect inside.slugs.size < 5 and in_the_straw(toy) == 65
-  expect flow.pressure_in(inside, inside.pocket_at(lips)).is_near(760.0, 1.0)
+  expect air.pressure_in(inside, inside.pocket_at(lips)).is_near(760.0, 1.0)
 }
 
 test "a gentle sip of air leaves no pull for an end that's dipped just as she lets go" {
   var toy = with_a_thumb_on(:heart)
   toy.pull(:joint(joint_of(:star)), point(120.0, 430.0))
   breathe_until(edit toy, sip(:heart), it => it.straw.tip(:star).y > 420.0)
-  expect flow.pressure_in(toy.lemonade.tube, 0).abs() < 2.0
+  expect air.pressure_in(toy.lemonade.tube, 0).abs() < 2.0
   run(edit toy, 2.0)
   expect in_the_straw(toy) <= 2
 }

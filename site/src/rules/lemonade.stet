@@ -1,4 +1,5 @@
 // All the lemonade that there is. Only this file can move a drop from one place to another.
+import ./air
 import ./flow
 import ./gentleness
 import ./glass { Glass, stand_alike }
@@ -195,7 +196,7 @@ pub fn Lemonade.tick(edit self, joints: [Point], openings: Both<Opening>) -> Eve
   flow.push_slugs(edit @tube, joints, openings, @glasses, has_let_go)
   proof sliding.the_middle_slides(unmoved, places(@tube.slugs), entered)
   merges = @tube.merge_touching()
-  if not @memory.is_poised { flow.fizz(edit @tube) }
+  if not @memory.is_poised { air.fizz(edit @tube) }
   @rain()
   prove identical(lined_up(@tube.slugs), drawn)
   Events { merges, passed: Both { star, heart } }
@@ -226,13 +227,18 @@ fn Lemonade.exchange(edit self, end: End, opening: Opening) -> Passage {
       and (taken == 0 or ends_in(lined_up(@tube.slugs), end, was.tint))
   }
 
+  if opening.cover is :lips(way, :full) { flow.breathe_fully(edit @tube, end, way) }
+  if opening.cover != :open {
+    return Passage { drop_left: false, drop_entered: false, bubbled: 0.0 }
+  }
+
   drop_left = @let_out(end, opening)
-  bubbled = flow.vent(edit @tube, end, opening, @glasses)
+  bubbled = air.vent(edit @tube, end, opening.depth(@glasses))
   if bubbled != 0.0 { return Passage { drop_left, drop_entered: false, bubbled } }
   drop_entered = @draw_in(end, opening)
 
   // A drop that came in has a new pocket behind it, which takes the pressure outside.
-  _ = flow.vent(edit @tube, end, opening, @glasses)
+  _ = air.vent(edit @tube, end, opening.depth(@glasses))
   Passage { drop_left, drop_entered, bubbled }
 }
 

@@ -1,5 +1,6 @@
 // These compare the lemonade's motion with answers from a physics textbook.
 import math { tau }
+import ./breath { Cover }
 import ./lemonade { Lemonade }
 import ./room { point }
 import ./tint { blue, yellow }

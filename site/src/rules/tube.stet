@@ -95,6 +95,17 @@ pub fn Tube.pocket_at(self, end: End) -> Int {
   }
 }
 
+// The index of the slug that's nearest an end, if there's any.
+pub fn Tube.slug_nearest(self, end: End) -> Int? {
+  if @slugs.is_empty() { return none }
+  if end == :star { 0 } else { @slugs.size - 1 }
+}
+
+// The same, but only if that slug has got all the way to the tip.
+pub fn Tube.slug_at(self, end: End) -> Int? {
+  if @gap_at(end) <= 0 { @slug_nearest(end) } else { none }
+}
+
 // A pocket's length in marks. It's negative at an end that a slug bulges out of.
 pub fn Tube.gap(self, pocket: Int) -> Int {
   from = if pocket == 0 { 0 } else { @slugs[pocket - 1].to() }

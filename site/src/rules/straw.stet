@@ -9,6 +9,8 @@ import ./room { Point, point }
 import ./tube { Both, End }
 import ./turning { Turned }
 
+part straw/floors
+
 // An end that's put in a glass stands upright there, and goes wherever the glass goes. `offset` is
 // from the middle of that glass's floor to the tip.
 data Seat { glass: Int, offset: Point }
@@ -36,12 +38,8 @@ const links_above_rim = 2
 // A tip that's dragged this far from its seat slips out of it.
 const slipping_distance = 45.0
 
-// A seated tip keeps this far from a glass's sides, and from its floor.
+// A seated tip keeps this far from a glass's sides.
 const side_clearance = 14.0
-const floor_clearance = glass.film_depth / 2.0
-
-// An end that's pushed this far through a glass's floor is still meant to be in the glass.
-const floor_forgiveness = 50.0
 
 const ticks_to_change = room.ticks_a_second / 2
 
@@ -105,14 +103,6 @@ fn Straw.first_in_front(self, end: End, glasses: [Glass]) -> Int {
   joint_of(end, inset: inset)
 }
 
-// How far an end can follow her hand from one place to the next. A floor stops it, unless she goes
-// round the side. This goes by her hand's path, so that her speed makes no difference.
-pub fn Straw.stopped_by_floor(self, end: End, from: Point, to: Point, glasses: [Glass]) -> Point {
-  start = @seats.at(end)?.tip(glasses) else from
-  cup = glasses.first_where(it => it.floor_lies_between(start, to)) else return to
-  point(to.x, cup.floor.y)
-}
-
 // Bends the straw for a tick, toward its seats and toward the hand that's pulling it.
 pub fn Straw.bend(edit self, glasses: [Glass], hand: Pull?) {
   var free_hand = hand
@@ -143,20 +133,6 @@ pub fn Straw.bend(edit self, glasses: [Glass], hand: Pull?) {
   }
 }
 
-// She may push a loose end into a glass by another part of the straw. For as long as `pulls` would
-// take it through the floor, it stands on that floor, though it can still slide along it.
-fn Straw.floor_pulls(self, glasses: [Glass], pulls: [Pull], held: Int) -> List<Pull> {
-  End.all.flat_map(end => {
-    if held == joint_of(end) or @seats.at(end) is not none { return [] }
-    index = glasses.find_where(it => @enters(end, it)) else return []
-    var unstopped = copy @joints
-    _ = bending.step(edit unstopped, pulls)
-    offset = unstopped[joint_of(end)] - glasses[index].floor
-    if offset.y < -floor_clearance { return [] }
-    Seat { glass: index, offset: point(offset.x, -floor_clearance) }.pulls(end, glasses)
-  })
-}
-
 fn Straw.has_slipped(self, end: End, glasses: [Glass]) -> Bool {
   seat = @seats.at(end) else return false
   (seat.tip(glasses) - @tip(end)).length() > slipping_distance
@@ -173,13 +149,9 @@ fn Straw.seat_pulls(self, glasses: [Glass]) -> List<Pull> {
   for end in End.all {
     seat = @seats.at(end) else continue
 
-    // She may have left it leaning over the rim, and it comes back just so. The floor still bears
-    // a tip that would come to rest under it.
+    // She may have left it leaning over the rim, and it comes back just so.
     if @turned is some(turned) and turned.is_back_in(end, glasses[seat.glass]) {
-      toward = point(@tip(end).x, glasses[seat.glass].floor.y - floor_clearance / 2.0)
-      if @tip(end).y > toward.y {
-        pulls.push(Pull { joint: joint_of(end), toward, strength: tip_strength })
-      }
+      if @lift_onto_floor(end, glasses[seat.glass]) is some(pull) { pulls.push(pull) }
     } else {
       pulls.append(seat.pulls(end, glasses))
     }
@@ -284,18 +256,11 @@ pub fn Straw.seat_ends(edit self, glasses: [Glass]) {
   }
 }
 
-fn is_in_or_under(cup: Glass, place: Point, depth: F64) -> Bool {
-  cup.surrounds(place) or cup.surrounds(place - point(0.0, depth))
-}
-
 fn seat_for(place: Point, glasses: [Glass]) -> Seat? {
-  index = try glasses.find_where(it => is_in_or_under(it, place, floor_forgiveness))
+  index = try glass_meant_by(place, glasses)
   offset = place - glasses[index].floor
   reach = glass.half_width - side_clearance
-  Seat {
-    glass: index,
-    offset: point(offset.x.clamp(-reach, reach), min(offset.y, -floor_clearance)),
-  }
+  Seat { glass: index, offset: above_the_floor(point(offset.x.clamp(-reach, reach), offset.y)) }
 }
 
 pub fn Straw.stands_in(self, index: Int) -> Bool {

@@ -121,7 +121,10 @@ pub fn Kitchen.tick(edit self) -> Events {
   }
 
   // Her breath is gentle only at an end whose Thumb is on, and always if she can reach that end.
-  claim if @lemonade.memory.last_gentle_end is some(lips) { @thumbs.at(lips) and @lips_at(lips) is not none }
+  claim if @lemonade.memory.last_gentle_end is some(lips) {
+    @thumbs.at(lips) and @lips_at(lips) is not none
+  }
+
   claim every end: End {
     if @thumbs.at(end) and @lips_at(end) is not none {
       @lemonade.memory.last_gentle_end == end

@@ -43,6 +43,10 @@ const side_clearance = 14.0
 
 const ticks_to_change = room.ticks_a_second / 2
 
+// Each tick of a change goes this many times an even share of the way that's left. That distance
+// then shrinks as the cube of the time that's left, so the straw starts briskly and stops softly.
+const easing = 3.0
+
 pub fn Straw.new(take joints: List<Point>) -> Straw {
   require joints.size == last_joint + 1
 
@@ -105,33 +109,50 @@ fn Straw.first_in_front(self, end: End, glasses: [Glass]) -> Int {
 
 // Bends the straw for a tick, toward its seats and toward the hand that's pulling it.
 pub fn Straw.bend(edit self, glasses: [Glass], hand: Pull?) {
-  var free_hand = hand
+  @update_seats(glasses, hand)
+  kink_before = bending.worst_kink(@joints)
+  pulls = @all_pulls(glasses, hand)
+  moved = bending.step(edit @joints, pulls, own_shape: @turned?.unsquashed())
+  is_taut = @is_pulled_taut(kink_before)
+  if is_taut { @seats.at(end_to_slip(hand)) = none }
+  @is_resting = moved < bending.stillness and not is_taut and not @is_knotted()
+}
+
+// An end that she holds is seated wherever she takes it. Any other stays until it's dragged out.
+fn Straw.update_seats(edit self, glasses: [Glass], hand: Pull?) {
   for end in End.all {
     if hand is some(pull) and pull.joint == joint_of(end) {
       @seats.at(end) = seat_for(pull.toward, glasses)
-      if @seats.at(end) is not none { free_hand = none }
     } else if @has_slipped(end, glasses) {
       @seats.at(end) = none
     }
   }
-
-  var pulls = @seat_pulls(glasses)
-  if free_hand is some(pull) { pulls.push(pull) }
-  kink_before = bending.worst_kink(@joints)
-  if hand is some(pull) { pulls.append(@floor_pulls(glasses, pulls, pull.joint)) }
-  @is_resting =
-    bending.step(edit @joints, pulls, own_shape: @turned?.unsquashed()) < bending.stillness
-
-  // A loop that's stood up in a glass pulls into a knot, which barely moves before it comes undone.
-  if @is_resting and @turned is none { @is_resting = bending.worst_kink(@joints) == 0.0 }
-
-  // Two glasses can pull hard enough to kink the straw between them, so an end that she isn't
-  // holding slips.
-  if End.all.all(end => @seats.at(end) is not none) and bending.worst_kink(@joints) > kink_before {
-    @seats.at(if hand?.joint == joint_of(:star) { :heart } else { :star }) = none
-    @is_resting = false
-  }
 }
+
+// Once the end that she holds has a seat, that pulls it in place of her hand.
+fn Straw.all_pulls(self, glasses: [Glass], hand: Pull?) -> List<Pull> {
+  var pulls = @seat_pulls(glasses)
+  pull = hand else return pulls
+  holds_a_seated_end =
+    End.all.any(end => pull.joint == joint_of(end) and @seats.at(end) is not none)
+  if not holds_a_seated_end { pulls.push(pull) }
+  pulls.append(@floor_pulls(glasses, pulls, pull.joint))
+  pulls
+}
+
+// Two glasses can pull hard enough to kink the straw between them.
+fn Straw.is_pulled_taut(self, kink_before: F64) -> Bool {
+  End.all.all(end => @seats.at(end) is not none) and bending.worst_kink(@joints) > kink_before
+}
+
+// A taut straw slips out at the star, unless she's holding that.
+fn end_to_slip(hand: Pull?) -> End {
+  if hand?.joint == joint_of(:star) { :heart } else { :star }
+}
+
+// A loop that's stood up in a glass pulls into a knot, which barely moves before it comes undone.
+// A turned straw may keep a kink, since its own shape may have one.
+fn Straw.is_knotted(self) -> Bool { @turned is none and bending.worst_kink(@joints) != 0.0 }
 
 fn Straw.has_slipped(self, end: End, glasses: [Glass]) -> Bool {
   seat = @seats.at(end) else return false
@@ -236,7 +257,7 @@ fn Straw.start_changing(edit self, take goal: List<Point>) {
 // Eases a tick closer to the new shape. Returns false if there's none.
 pub fn Straw.keep_changing(edit self) -> Bool {
   var change = @change.take() else return false
-  share = min(3.0 / F64(change.ticks_left), 1.0)
+  share = min(easing / F64(change.ticks_left), 1.0)
   for i, goal in change.goal { @joints[i] = @joints[i].mix(goal, share) }
   change.ticks_left -= 1
   if share < 1.0 { @change = change }

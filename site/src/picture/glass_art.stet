@@ -1,7 +1,7 @@
 // Draws a glass in two layers, so that an end of the straw can stand between them.
 import ../rules/glass { Glass }
-import ../rules/kitchen { lowest_floor }
 import ../rules/orders { Order }
+import ../rules/placing { lowest_floor }
 import ../rules/room
 import ./paint { color_of, xy }
 

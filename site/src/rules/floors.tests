@@ -3,6 +3,7 @@ import ./bending { expect_a_sound_straw }
 import ./glass { Glass }
 import ./helpers { drag, run }
 import ./kitchen { Handle, Kitchen }
+import ./placing { lowest_floor }
 import ./room { point }
 import ./scenes { Scene }
 import ./straw { joint_of }
@@ -40,7 +41,7 @@ fn push_down(edit toy: Kitchen, end: End, handle: Handle, push: Push) {
 // Raises a glass, and leaves an end hanging over it. Returns the glass's index.
 fn hang_over_a_glass(edit toy: Kitchen, end: End, choice: u8, raised: u8, aside: i8) -> Int {
   index = Int(choice) % toy.lemonade.glasses.size
-  drag(edit toy, :glass(index), toy.place_of(:glass(index)).x, kitchen.lowest_floor - F64(raised))
+  drag(edit toy, :glass(index), toy.place_of(:glass(index)).x, lowest_floor - F64(raised))
   cup = toy.lemonade.glasses[index]
   x = cup.floor.x + F64(aside) / 128.0 * (glass.half_width - 2.0)
   for y in [cup.rim() - 150.0, cup.rim() - 20.0] { drag(edit toy, :joint(joint_of(end)), x, y) }

@@ -1,4 +1,5 @@
-// The whole toy: the straw, the lemonade, and what the child's hands and lips are doing.
+// The whole toy: the straw, the lemonade, and what the child's hands and lips are doing. This file
+// has the tick and the ends. Her grip and the Stand's buttons are in kitchen/.
 import ./bending { Pull }
 import ./breath { Breath, Cover, Strength, Way }
 import ./bubbles { Bubbles }
@@ -8,15 +9,13 @@ import ./day { Day, Refusal, Visit, matches }
 import ./glass { Glass }
 import ./lemonade { Events, Lemonade, Passage, ends_in }
 import ./opening { Opening }
-import ./room { Point, point }
+import ./placing
+import ./room { Point }
 import ./stock
 import ./straw { Straw }
 import ./tube { Both, End, Tube, are_still, lined_up }
 
-pub type Handle = joint(Int) | glass(Int)
-
-// After she lets go, what she held has `ticks_left` to finish getting to where she took it.
-pub data Grip { handle: Handle, toward: Point, ticks_left: Int? = none }
+part kitchen/grip, kitchen/stand
 
 pub table Turn | radians_a_second: F64 {
   left         | -1.5
@@ -56,25 +55,12 @@ pub type Kitchen {
       and @lemonade.bucket.amount >= old @lemonade.bucket.amount
   }
 
-const follow_through = room.ticks_a_second
 const ticks_to_mop_a_drop = 2
-
-// This is in pixels a tick. It's slow enough for a seated end to keep up.
-const glass_speed = 6.0
-
-// Each glass needs this much of the table for the books that it stands on.
-pub const glass_spacing = 170.0
-pub const lowest_floor = room.table_top - glass.base_thickness
-pub const highest_floor = 260.0
 
 pub fn Kitchen.new(take straw: Straw, take lemonade: Lemonade) -> Kitchen {
   require lemonade.served == 0 and lemonade.bucket.amount == 0
 
   Kitchen { straw, lemonade }
-}
-
-pub fn Kitchen.new_stand(take straw: Straw, floors: [Point]) -> Kitchen {
-  Kitchen { straw, lemonade: Lemonade(Tube(), stock.glasses_at(floors)), day: Day(1) }
 }
 
 // This end has come in over a glass's rim, and is under the surface that the glass had `earlier`.
@@ -146,9 +132,7 @@ pub fn Kitchen.tick(edit self) -> Events {
   }
 
   @bubbles.rise(@lemonade.glasses)
-  if @is_mopping and @ticks % ticks_to_mop_a_drop == 0 {
-    @is_mopping = if @day is none { @lemonade.mop() } else { @lemonade.mop_into_bucket() }
-  }
+  @keep_mopping()
 
   // The glasses still stand where the ends met them.
   prove every index, cup in standing {
@@ -167,6 +151,32 @@ pub fn Kitchen.tick(edit self) -> Events {
   }
 
   events
+}
+
+fn Kitchen.move_things(edit self) {
+  claim identical(@lemonade.tube, old @lemonade.tube)
+  claim @thumbs == old @thumbs and @breath == old @breath
+  claim @lemonade.glasses.size == old @lemonade.glasses.size
+  claim every index, was in old @lemonade.glasses { @lemonade.glasses[index].amount == was.amount }
+
+  claim if old @straw.remembered() is not none and (old @grip is none or @turning is not none) {
+    identical(@straw.remembered(), old @straw.remembered())
+  }
+
+  if @straw.keep_changing() { return }
+  match @turning {
+    some(turn) => {
+      @grip = none
+      @straw.turn(turn.radians_a_second * room.tick_seconds, @lemonade.glasses)
+    }
+    none => @follow_grip()
+  }
+}
+
+fn Kitchen.keep_mopping(edit self) {
+  if @is_mopping and @ticks % ticks_to_mop_a_drop == 0 {
+    @is_mopping = if @day is none { @lemonade.mop() } else { @lemonade.mop_into_bucket() }
+  }
 }
 
 // Her lips can't reach an end that's under lemonade, so that one stays as it was. Where they take
@@ -203,120 +213,6 @@ pub fn Kitchen.lips_at(self, end: End) -> Way? {
 
 pub fn Kitchen.dipped_in(self, end: End) -> Int? { @opening(end).dipped_in(@lemonade.glasses) }
 
-pub fn Kitchen.is_the_cup(self, index: Int) -> Bool { @day is not none and index == stock.cup }
-
-// Why the Stand's cup can't be picked up, to serve or to tip out.
-fn Kitchen.cup_refusal(self) -> Refusal? {
-  require @day is not none
-  spec cup = @lemonade.glasses[stock.cup]
-  claim result
-    == (if any end: End { @straw.comes_over_rim(end, cup) } {
-      some(Refusal.end_in_cup)
-    } else if cup.amount == 0 {
-      some(Refusal.empty_cup)
-    } else {
-      none
-    })
-
-  if End.all.any(end => @straw.enters(end, @lemonade.glasses[stock.cup])) { return :end_in_cup }
-  if @lemonade.glasses[stock.cup].amount == 0 { :empty_cup } else { none }
-}
-
-pub fn Kitchen.serve(edit self) -> Refusal? {
-  require @day is not none
-  spec drink = (old @lemonade.glasses)[stock.cup].drink()
-  claim if old @cup_refusal() is some(reason) { result == reason }
-  claim (result is none)
-    == (old @cup_refusal() is none and old @day?.order() is some(order) and matches(drink, order))
-  claim if result is not none { identical(self, old self) }
-
-  // The customer at the counter gets all that was in the cup, and nothing else, and goes.
-  claim if result is none {
-    @lemonade.has_emptied_only(stock.cup, old @lemonade)
-      and identical(@lemonade.bucket, old @lemonade.bucket)
-      and old @day is some(before)
-      and before.order() is some(order)
-      and @day is some(after)
-      and identical(after.visits, before.visits + [Visit { order, drink }])
-  }
-
-  if @cup_refusal() is some(reason) { return reason }
-  edit today = @day else panic("only the Stand has customers")
-  if today.offer(@lemonade.glasses[stock.cup].drink()) is some(reason) { return reason }
-  @lemonade.hand_over(stock.cup)
-  none
-}
-
-pub fn Kitchen.tip_out(edit self) -> Refusal? {
-  require @day is not none
-  claim result == old @cup_refusal()
-  claim if result is none {
-    @lemonade.has_emptied_only(stock.cup, old @lemonade)
-      and @lemonade.served == old @lemonade.served
-  } else {
-    identical(self, old self)
-  }
-
-  if @cup_refusal() is some(reason) { return reason }
-  @lemonade.tip_out(stock.cup)
-  none
-}
-
-pub fn Kitchen.sell_out(edit self) {
-  claim @day?.coins() == old @day?.coins()
-
-  if edit @day is some(today) { today.send_away() }
-}
-
-// Returns false, and does nothing, until the day's last customer has gone.
-pub fn Kitchen.next_day(edit self) -> Bool {
-  claim result == (old @day is some(before) and before.visits.size == 5)
-  claim if not result { identical(self, old self) }
-  claim if result {
-    @lemonade.is_freshly_stocked()
-      and old @day is some(before)
-      and @day is some(after)
-      and after.number == before.number + 1
-      and after.coins() == 0
-  }
-
-  claim identical(@straw, old @straw) and @thumbs == old @thumbs
-  claim glass.stand_alike(@lemonade.glasses, old @lemonade.glasses)
-
-  today = @day else return false
-  if not today.is_over() { return false }
-  @day = Day(today.number + 1)
-  @lemonade.restock()
-  @bubbles = Bubbles()
-  @is_mopping = false
-  true
-}
-
-pub fn Kitchen.place_of(self, handle: Handle) -> Point {
-  match handle {
-    :joint(index) => @straw.joints[index]
-    :glass(index) => @lemonade.glasses[index].floor
-  }
-}
-
-pub fn Kitchen.pull(edit self, handle: Handle, toward: Point) {
-  var aim = room.within_reach(toward)
-  if End.all.first_where(it => handle == :joint(straw.joint_of(it))) is some(end) {
-    aim = @straw.stopped_by_floor(end, @aim_for(handle), aim, @lemonade.glasses)
-  }
-
-  @grip = Grip { handle, toward: aim }
-}
-
-// Where she's taking a thing, or else where it is.
-fn Kitchen.aim_for(self, handle: Handle) -> Point {
-  if @grip is some(grip) and grip.handle == handle { grip.toward } else { @place_of(handle) }
-}
-
-pub fn Kitchen.let_go(edit self) {
-  if edit @grip is some(grip) and grip.ticks_left is none { grip.ticks_left = follow_through }
-}
-
 // She lets go of everything, but leaves her thumbs on.
 pub fn Kitchen.leave(edit self) {
   @let_go()
@@ -331,102 +227,4 @@ pub fn Kitchen.is_left_alone(self) -> Bool {
 // The two are the same in all but what she's holding.
 pub spec fn Kitchen.is_laid_like(self, other: Kitchen) -> Bool {
   identical(self, Kitchen { ..other, grip: @grip, breath: @breath, turning: @turning })
-}
-
-// Nudges add up, even if they come faster than the thing can move. It may be blocked, though, so
-// one that turns back starts from where the thing is.
-pub fn Kitchen.nudge(edit self, handle: Handle, move: Point) {
-  (here, aim) = (@place_of(handle), @aim_for(handle))
-  turns_back = (aim - here).dot(move) < 0.0
-  @pull(handle, (if turns_back { here } else { aim }) + move)
-  @let_go()
-}
-
-// The star end goes where the line starts.
-pub fn Kitchen.bend_along(edit self, line: [Point]) {
-  @grip = none
-  @straw.change_to(coils.wound_along(curve.rounded(line)), @lemonade.glasses)
-}
-
-// Adds a loop at a joint, or else wherever there's room. Returns false if there's no slack for it.
-pub fn Kitchen.add_loop(edit self, joint: Int? = none) -> Bool {
-  shape = @straw.shape()
-  @refit(coils.with_loop(shape, joint else coils.roomiest_joint(shape)))
-}
-
-// Undoes the smallest loop that a joint is in, or else the smallest of all. Returns false if
-// there's no such loop.
-pub fn Kitchen.remove_loop(edit self, joint: Int? = none) -> Bool {
-  shape = @straw.shape()
-  found: coils.Stretch? = if joint is some(at) {
-    coils.loop_at(shape, at)
-  } else {
-    coils.loops_in(shape).first()
-  }
-
-  cut = found else return false
-  @refit(coils.without_loop(shape, cut))
-}
-
-fn Kitchen.refit(edit self, take shape: List<Point>) -> Bool {
-  @grip = none
-  @straw.refit(shape, @lemonade.glasses)
-}
-
-fn Kitchen.move_things(edit self) {
-  claim identical(@lemonade.tube, old @lemonade.tube)
-  claim @thumbs == old @thumbs and @breath == old @breath
-  claim @lemonade.glasses.size == old @lemonade.glasses.size
-  claim every index, was in old @lemonade.glasses { @lemonade.glasses[index].amount == was.amount }
-
-  claim if old @straw.remembered() is not none and (old @grip is none or @turning is not none) {
-    identical(@straw.remembered(), old @straw.remembered())
-  }
-
-  if @straw.keep_changing() { return }
-  match @turning {
-    some(turn) => {
-      @grip = none
-      @straw.turn(turn.radians_a_second * room.tick_seconds, @lemonade.glasses)
-    }
-    none => @follow_grip()
-  }
-}
-
-fn Kitchen.follow_grip(edit self) {
-  grip = @grip else {
-    @straw.undo_any_snag()
-    @straw.seat_ends(@lemonade.glasses)
-    if not @straw.is_resting { @straw.bend(@lemonade.glasses, none) }
-    return
-  }
-
-  match grip.handle {
-    :joint(joint) => {
-      @straw.stop_springing()
-      @straw.bend(@lemonade.glasses, Pull {
-        joint,
-        toward: grip.toward,
-        strength: straw.hand_strength,
-      })
-    }
-    :glass(index) => {
-      floor = next_floor(@lemonade.glasses, index, grip.toward)
-      if floor != @place_of(grip.handle) and @straw.stands_in(index) { @straw.stop_springing() }
-      @lemonade.move_glass(index, floor)
-      @straw.bend(@lemonade.glasses, none)
-    }
-  }
-
-  if grip.ticks_left is some(left) {
-    @grip = if left > 0 { Grip { ..grip, ticks_left: left - 1 } } else { none }
-  }
-}
-
-// The glasses are in order from the left, and can't get past each other.
-fn next_floor(glasses: [Glass], index: Int, toward: Point) -> Point {
-  left = (glasses.get(index - 1)?.floor.x else (-glass_spacing / 2.0)) + glass_spacing
-  right = (glasses.get(index + 1)?.floor.x else (room.width + glass_spacing / 2.0)) - glass_spacing
-  goal = point(min(max(toward.x, left), right), toward.y.clamp(highest_floor, lowest_floor))
-  glasses[index].floor + curve.limited(goal - glasses[index].floor, glass_speed)
 }

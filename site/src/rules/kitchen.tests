@@ -2,6 +2,8 @@ import ./bending { expect_a_sound_straw, wavy }
 import ./breath { blow }
 import ./helpers { Move, amounts, drag, hold, make, run, somewhere }
 import ./lemonade { drip, pour }
+import ./placing { highest_floor, lowest_floor }
+import ./room { point }
 import ./straw { joint_of }
 import ./tube { Tube }
 

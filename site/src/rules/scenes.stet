@@ -2,8 +2,9 @@
 import ./coils
 import ./curve
 import ./glass { Glass }
-import ./kitchen { Kitchen, lowest_floor }
+import ./kitchen { Kitchen }
 import ./lemonade { Lemonade }
+import ./placing { lowest_floor }
 import ./room { Point, point }
 import ./straw { Straw }
 import ./tint { Tint, blue, pink, yellow }

@@ -4,6 +4,7 @@ import ./glass { Glass }
 import ./helpers { drag, hold, run }
 import ./kitchen { Kitchen }
 import ./lemonade { Lemonade }
+import ./placing { lowest_floor }
 import ./room { point }
 import ./scenes { Scene }
 import ./sights { sight_in }
@@ -62,7 +63,7 @@ test "whatever slugs are in the straw, and however high her lips are, Sip fills 
   height: u8,
 ) {
   set_time_limit(5m)
-  floor = point(if lips == :heart { 150.0 } else { 1050.0 }, kitchen.lowest_floor)
+  floor = point(if lips == :heart { 150.0 } else { 1050.0 }, lowest_floor)
   var empty = Kitchen(Straw(scene.lay().straw.joints), Lemonade(Tube(), []))
   drag(edit empty, :joint(joint_of(lips)), 600.0, 2.0 * F64(height))
   drag(edit empty, :joint(joint_of(lips.other())), floor.x, floor.y)

@@ -69,10 +69,10 @@ test "no scene's hint sends her to an end that's under lemonade" {
   set_time_limit(3m)
   (scene, end) = (each(Scene.all), each(End.all))
   toy = scene.lay()
-  cup = toy.lemonade.glasses.last_where(it => it.amount > 200) else panic("they're all too low")
+  glass = toy.lemonade.glasses.last_where(it => it.amount > 200) else panic("they're all too low")
   charm = toy.opening(end).charm()
   tab = open_toy(scene: scene.title)
-  drag(tab, (charm.x, charm.y), (cup.floor.x, cup.floor.y - 5.0))
+  drag(tab, (charm.x, charm.y), (glass.floor.x, glass.floor.y - 5.0))
   expect not says(tab, "at the {end.name} end")
   hold(tab, if end == :star { "a" } else { "j" }, 300ms)
   expect says(tab, "It's under the lemonade!")
@@ -89,5 +89,5 @@ test "the stand's hint stays while she carries lemonade under a thumb" {
   for _ in 0..9 { tab.press("up") }
   wait(4s)
   expect tab.texts(css(".done summary")) == ["Hang it from a thumb"]
-  expect says(tab, "Carry the star to the cup, and Blow at the heart.")
+  expect says(tab, "Carry the star to the glass, and Blow at the heart.")
 }

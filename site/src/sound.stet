@@ -30,9 +30,9 @@ task listen {
     await sleep(Duration.from_ms(50 + Random.below(50)))
 
     // A glass rings higher as it fills.
-    for index, cup in play.toy.lemonade.glasses {
-      if amounts_before.get(index) is some(before) and cup.amount > before {
-        blip(420.0 + F64(cup.amount) * 1.5)
+    for index, glass in play.toy.lemonade.glasses {
+      if amounts_before.get(index) is some(before) and glass.amount > before {
+        blip(420.0 + F64(glass.amount) * 1.5)
       }
     }
 

@@ -38,7 +38,9 @@ pub view Stage() {
       <Stall today={today} bucket={play.toy.lemonade.bucket} is_thanking={play.is_thanking}/>
     }
     <Puddles puddles={play.toy.lemonade.puddles}/>
-    for index, cup in play.toy.lemonade.glasses key index { <GlassBack cup={cup} index={index}/> }
+    for index, glass in play.toy.lemonade.glasses key index {
+      <GlassBack glass={glass} index={index}/>
+    }
     <Falling drops={play.toy.lemonade.falling.filter(it => not it.is_in_front)}/>
     for end in End.all {
       if @ends.at(end).cover is :lips(_, _) { <Child at={@ends.at(end)}/> }
@@ -46,10 +48,10 @@ pub view Stage() {
     <StrawShadow joints={play.toy.straw.joints}/>
     <StrawBetween from={joint_of(:star)} to={@front.from}/>
     <StrawBetween from={@front.to} to={joint_of(:heart)}/>
-    for index, cup in play.toy.lemonade.glasses key index {
-      <Movable handle={:glass(index)} id="glass-{index + 1}" aria-label={describe(cup, index)}>
-        <GlassFront cup={cup}/>
-        if play.toy.is_the_cup(index) { <CupMarks cup={cup} order={play.toy.day?.order()}/> }
+    for index, glass in play.toy.lemonade.glasses key index {
+      <Movable handle={:glass(index)} id="glass-{index + 1}" aria-label={describe(glass, index)}>
+        <GlassFront glass={glass}/>
+        if play.toy.is_the_cup(index) { <CupMarks cup={glass} order={play.toy.day?.order()}/> }
       </Movable>
     }
     <Rising bubbles={play.toy.bubbles.rising} glasses={play.toy.lemonade.glasses}/>
@@ -114,7 +116,7 @@ view Movable(handle: Handle, children: view(), ...g) {
   </g>
 }
 
-fn describe(cup: Glass, index: Int) -> Text {
-  contents = if cup.amount == 0 { "empty" } else { "{cup.tint.hue().name} lemonade" }
+fn describe(glass: Glass, index: Int) -> Text {
+  contents = if glass.amount == 0 { "empty" } else { "{glass.tint.hue().name} lemonade" }
   if play.toy.is_the_cup(index) { "The cup, {contents}" } else { "Glass {index + 1}, {contents}" }
 }

@@ -10,9 +10,9 @@ const left = -glass.half_width
 const right = glass.half_width
 const top = -glass.height
 
-pub view GlassBack(cup: Glass, index: Int) {
-  <Books x={cup.floor.x} height={lowest_floor - cup.floor.y} pile={index}/>
-  <g class="glass" transform="translate({xy(cup.floor)})">
+pub view GlassBack(glass: Glass, index: Int) {
+  <Books x={glass.floor.x} height={lowest_floor - glass.floor.y} pile={index}/>
+  <g class="glass" transform="translate({xy(glass.floor)})">
     <rect
       class="shadow"
       x={left + 5.0}
@@ -22,13 +22,13 @@ pub view GlassBack(cup: Glass, index: Int) {
       rx="8"
     />
     <rect class="inside" x={left} y={top} width={right - left} height={-top}/>
-    <g class="drink"><Drink cup={cup}/></g>
+    <g class="drink"><Drink glass={glass}/></g>
   </g>
 }
 
-pub view GlassFront(cup: Glass) {
-  <g transform="translate({xy(cup.floor)})">
-    <g opacity="0.35"><Drink cup={cup}/></g>
+pub view GlassFront(glass: Glass) {
+  <g transform="translate({xy(glass.floor)})">
+    <g opacity="0.35"><Drink glass={glass}/></g>
     <path
       class="walls"
       d="M{left} {top} V0 H{right} V{top} a2.5 2.5 0 0 1 5 0 V3 q0 9 -9 9 H{left + 4.0} q-9 0 -9 -9 V{top} a2.5 2.5 0 0 1 5 0"
@@ -36,7 +36,7 @@ pub view GlassFront(cup: Glass) {
     <path class="rim" d="M{left} {top} H{right}"/>
     <path class="shine" d="M{left + 11.0} {top + 16.0} v84 m0 14 v8"/>
     <rect class="label" x="-25" y="16" width="50" height="23" rx="11.5"/>
-    <text class="amount" y="33.5">"{cup.amount}"</text>
+    <text class="amount" y="33.5">"{glass.amount}"</text>
   </g>
 }
 
@@ -60,12 +60,12 @@ pub view CupMarks(cup: Glass, order: Order?) {
   </g>
 }
 
-view Drink(cup: Glass) {
-  (r, g, b) = color_of(cup.tint)
-  depth = cup.floor.y - cup.surface()
+view Drink(glass: Glass) {
+  (r, g, b) = color_of(glass.tint)
+  depth = glass.floor.y - glass.surface()
 
   <rect x={left} y={-depth} width={right - left} height={depth} fill="rgb({r} {g} {b})"/>
-  if cup.amount > 0 {
+  if glass.amount > 0 {
     <path class="surface" d="M{left} {2.0 - depth} H{right}"/>
   }
 }

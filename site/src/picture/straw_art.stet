@@ -28,10 +28,10 @@ pub view StrawBacking(joints: [Point], from: Int, to: Int, glasses: [Glass]) {
   live middle = along(joints, F64(from), F64(to))
 
   <clipPath id="over-glasses">
-    for index, cup in glasses key index {
+    for index, it in glasses key index {
       <rect
-        x={cup.left() - glass.wall_thickness}
-        y={cup.rim() - glass.wall_thickness}
+        x={it.left() - glass.wall_thickness}
+        y={it.rim() - glass.wall_thickness}
         width={2.0 * (glass.half_width + glass.wall_thickness)}
         height={glass.height + glass.base_thickness + glass.wall_thickness + 1.0}
       />

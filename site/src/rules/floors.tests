@@ -14,9 +14,9 @@ fn watch(edit toy: Kitchen, end: End, ticks: Int) {
   for _ in 0..ticks {
     was_in = toy.opening(end).glass
     _ = toy.tick()
-    cup = toy.lemonade.glasses[was_in else continue]
+    holder = toy.lemonade.glasses[was_in else continue]
     tip = toy.straw.tip(end)
-    expect tip.y <= cup.floor.y or not (cup.left() <= tip.x <= cup.right())
+    expect tip.y <= holder.floor.y or not (holder.left() <= tip.x <= holder.right())
   }
 }
 
@@ -42,9 +42,12 @@ fn push_down(edit toy: Kitchen, end: End, handle: Handle, push: Push) {
 fn hang_over_a_glass(edit toy: Kitchen, end: End, choice: u8, raised: u8, aside: i8) -> Int {
   index = Int(choice) % toy.lemonade.glasses.size
   drag(edit toy, :glass(index), toy.place_of(:glass(index)).x, lowest_floor - F64(raised))
-  cup = toy.lemonade.glasses[index]
-  x = cup.floor.x + F64(aside) / 128.0 * (glass.half_width - 2.0)
-  for y in [cup.rim() - 150.0, cup.rim() - 20.0] { drag(edit toy, :joint(joint_of(end)), x, y) }
+  chosen = toy.lemonade.glasses[index]
+  x = chosen.floor.x + F64(aside) / 128.0 * (glass.half_width - 2.0)
+  for y in [chosen.rim() - 150.0, chosen.rim() - 20.0] {
+    drag(edit toy, :joint(joint_of(end)), x, y)
+  }
+
   index
 }
 

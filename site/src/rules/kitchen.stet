@@ -65,10 +65,10 @@ pub fn Kitchen.new(take straw: Straw, take lemonade: Lemonade) -> Kitchen {
 
 // This end has come in over a glass's rim, and is under the surface that the glass had `earlier`.
 spec fn Kitchen.is_dipped_in(self, end: End, index: Int, earlier: Lemonade) -> Bool {
-  @lemonade.glasses.get(index) is some(cup)
+  @lemonade.glasses.get(index) is some(glass)
     and earlier.glasses.get(index) is some(was)
-    and @straw.comes_over_rim(end, cup)
-    and Glass { ..cup, amount: was.amount }.submerges(@straw.tip(end))
+    and @straw.comes_over_rim(end, glass)
+    and Glass { ..glass, amount: was.amount }.submerges(@straw.tip(end))
 }
 
 // An end draws only while it's dipped. No drop passes a thumb, or her lips if they can reach.
@@ -135,19 +135,19 @@ pub fn Kitchen.tick(edit self) -> Events {
   @keep_mopping()
 
   // The glasses still stand where the ends met them.
-  prove every index, cup in standing {
-    identical(cup.floor, @lemonade.glasses[index].floor)
-      and cup.amount == (old @lemonade.glasses)[index].amount
+  prove every index, glass in standing {
+    identical(glass.floor, @lemonade.glasses[index].floor)
+      and glass.amount == (old @lemonade.glasses)[index].amount
   }
 
-  prove every index, cup in standing {
+  prove every index, glass in standing {
     @is_dipped_in(:star, index, old @lemonade)
-      == (@straw.comes_over_rim(:star, cup) and cup.submerges(openings.star.tip))
+      == (@straw.comes_over_rim(:star, glass) and glass.submerges(openings.star.tip))
   }
 
-  prove every index, cup in standing {
+  prove every index, glass in standing {
     @is_dipped_in(:heart, index, old @lemonade)
-      == (@straw.comes_over_rim(:heart, cup) and cup.submerges(openings.heart.tip))
+      == (@straw.comes_over_rim(:heart, glass) and glass.submerges(openings.heart.tip))
   }
 
   events

@@ -39,9 +39,9 @@ pub fn handle_at(toy: Kitchen, place: Point, slop: F64) -> Handle? {
 // The glass that's at this place, if it holds an end.
 fn holder_at(toy: Kitchen, place: Point) -> Int? {
   End.all.filter_map(end => toy.opening(end).glass).first_where(index => {
-    cup = toy.lemonade.glasses[index]
-    cup.left() - glass.wall_thickness <= place.x <= cup.right() + glass.wall_thickness
-      and cup.rim() <= place.y <= cup.floor.y + number_depth
+    holder = toy.lemonade.glasses[index]
+    holder.left() - glass.wall_thickness <= place.x <= holder.right() + glass.wall_thickness
+      and holder.rim() <= place.y <= holder.floor.y + number_depth
   })
 }
 

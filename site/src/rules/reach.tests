@@ -32,13 +32,13 @@ test "a press on a glass that holds an end takes the glass, unless it's on or ne
 test "a press on straw that passes in front of a glass takes that straw, even if it holds an end" {
   var toy = Scene.seesaw.lay()
   index = each(0, 1)
-  cup = toy.lemonade.glasses[index]
-  drag(edit toy, :joint(70), cup.floor.x, cup.floor.y - 70.0)
+  glass = toy.lemonade.glasses[index]
+  drag(edit toy, :joint(70), glass.floor.x, glass.floor.y - 70.0)
   for slop in slops {
     for joint in 66..=74 {
       place = toy.straw.joints[joint]
       is_behind_the_star = (place - point(139.0, 517.5)).length() < 17.0
-      expect cup.surrounds(place)
+      expect glass.surrounds(place)
       expect handle_at(toy, place, slop) == :joint(if is_behind_the_star { 0 } else { joint })
     }
   }

@@ -101,9 +101,9 @@ pub fn Straw.in_front_of(self, glasses: [Glass]) -> Stretch {
 }
 
 fn Straw.first_in_front(self, end: End, glasses: [Glass]) -> Int {
-  cup = glasses.first_where(it => @enters(end, it)) else return joint_of(end)
+  holder = glasses.first_where(it => @enters(end, it)) else return joint_of(end)
   var inset = 0
-  while cup.surrounds(@joints[joint_of(end, inset: inset)]) { inset += 1 }
+  while holder.surrounds(@joints[joint_of(end, inset: inset)]) { inset += 1 }
   joint_of(end, inset: inset)
 }
 

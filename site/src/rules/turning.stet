@@ -27,8 +27,8 @@ pub fn Turned.unsquashed(self) -> List<Point> {
 pub fn Turned.is_back(self) -> Bool { @from_start().abs() <= leeway }
 
 // Whether an end and the glass that it was in are both back where they were.
-pub fn Turned.is_back_in(self, end: End, cup: Glass) -> Bool {
-  @is_back() and @floors.at(end) == cup.floor
+pub fn Turned.is_back_in(self, end: End, holder: Glass) -> Bool {
+  @is_back() and @floors.at(end) == holder.floor
 }
 
 fn Turned.from_start(self) -> F64 { @radians - tau * (@radians / tau).round() }

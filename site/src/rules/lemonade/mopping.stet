@@ -1,18 +1,18 @@
 // Mop up takes the puddles away, a drop at a time.
 part of lemonade
 
-spec fn has_room_and_matches(cup: Glass, drop: Tint) -> Bool {
-  0 < cup.amount < glass.capacity and cup.tint.hue() == drop.hue()
+spec fn has_room_and_matches(home: Glass, drop: Tint) -> Bool {
+  0 < home.amount < glass.capacity and home.tint.hue() == drop.hue()
 }
 
 // A glass of the drop's own color comes first, then an empty one, and then any that has room.
-spec fn is_a_best_home(cup: Glass, drop: Tint, among: [Glass]) -> Bool {
+spec fn is_a_best_home(home: Glass, drop: Tint, among: [Glass]) -> Bool {
   if any it in among { has_room_and_matches(it, drop) } {
-    has_room_and_matches(cup, drop)
+    has_room_and_matches(home, drop)
   } else if any it in among { it.amount == 0 } {
-    cup.amount == 0
+    home.amount == 0
   } else {
-    cup.amount < glass.capacity
+    home.amount < glass.capacity
   }
 }
 

@@ -22,16 +22,16 @@ const floor_forgiveness = 50.0
 // round the side. This goes by her hand's path, so that her speed makes no difference.
 pub fn Straw.stopped_by_floor(self, end: End, from: Point, to: Point, glasses: [Glass]) -> Point {
   start = @seats.at(end)?.tip(glasses) else from
-  cup = glasses.first_where(it => it.floor_lies_between(start, to)) else return to
-  point(to.x, cup.floor.y)
+  glass = glasses.first_where(it => it.floor_lies_between(start, to)) else return to
+  point(to.x, glass.floor.y)
 }
 
 fn glass_meant_by(place: Point, glasses: [Glass]) -> Int? {
   glasses.find_where(it => is_in_or_under(it, place, floor_forgiveness))
 }
 
-fn is_in_or_under(cup: Glass, place: Point, depth: F64) -> Bool {
-  cup.surrounds(place) or cup.surrounds(place - point(0.0, depth))
+fn is_in_or_under(glass: Glass, place: Point, depth: F64) -> Bool {
+  glass.surrounds(place) or glass.surrounds(place - point(0.0, depth))
 }
 
 // The nearest that a seated tip can be to this offset from the middle of a floor.

@@ -5,6 +5,7 @@ import ./keys
 import ./pencil
 import ./picture/end_art { Charm }
 import ./play
+import ./press_once { PressOnce }
 import ./rules/breath { blow, sip }
 import ./rules/tube { End }
 
@@ -49,20 +50,19 @@ view EndControls(end: End) {
 }
 
 // A second finger makes no click, so this acts as a pointer goes down. The only clicks that count
-// are those with no pointer, as from a key or a screen reader. A held Enter would repeat them.
+// are those with no pointer, as from a key or a screen reader.
 view ThumbButton(end: End) {
-  <button
+  <PressOnce
     class="any-finger"
     aria-label="Thumb on the {end.name} end"
     aria-pressed={play.toy.thumbs.at(end)}
     aria-keyshortcuts={keys.for_thumb(end)}
     on.pointerdown={if event.button == 0 { play.toggle_thumb(end) }}
     on.contextmenu={event.prevent_default()}
-    on.keydown={if event.repeat and event.key == "Enter" { event.prevent_default() }}
     on.click={if event.click_count == 0 { play.toggle_thumb(end) }}
   >
     <Icon name={icons.thumbs_up}/>"Thumb"<kbd>{keys.for_thumb(end)}</kbd>
-  </button>
+  </PressOnce>
 }
 
 // The empty `on.pointermove` makes the button hear a release even if the pointer has slid off it.

@@ -2,6 +2,7 @@
 import icons { Icon }
 import ./picture/paint { color_of }
 import ./play
+import ./press_once { PressOnce }
 import ./rules/day { Day, Merit, Visit }
 import ./rules/orders { Order }
 import ./rules/tint { Tint }
@@ -82,10 +83,3 @@ view Swatch(color: Tint) {
 }
 
 view Coin() { <span class="coin"></span> }
-
-// A held Enter would otherwise send the whole line away.
-view PressOnce(children: view(), ...button) {
-  <button on.keydown={if event.repeat and event.key == "Enter" { event.prevent_default() }} ...>
-    children()
-  </button>
-}

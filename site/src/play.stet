@@ -16,6 +16,9 @@ const refusal_time = 4s
 const thanking_time = 2s
 const sold_out_pause = 500ms
 
+// The build warns that this is slow to work out, and that's meant. Laying a scene bends its straw
+// until it rests, and as a constant all six are laid by the build, and not each time the page
+// opens.
 const first_tables = Tables()
 
 var all_tables = first_tables

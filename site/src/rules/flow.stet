@@ -10,7 +10,7 @@ import ./room { Point, tick_seconds }
 import ./sliding { has_only_slid }
 import ./tint { Tint }
 import ./tube {
-  Both, End, Move, Slug, Tube, are_apart, are_still, in_drops, lined_up, longest_step, places,
+  Both, End, Move, Slug, Step, Tube, are_apart, are_still, in_drops, lined_up, longest_step, places,
 }
 
 part flow/breathing
@@ -40,9 +40,6 @@ const top_speed = in_drops(longest_step) / tick_seconds
 // How fast the colors of neighboring drops run together.
 const blend_rate = 30.0
 const blend_share = blend_rate * tick_seconds
-
-// How many marks a slug goes toward the heart in a tick.
-type Step = Int where -longest_step <= it <= longest_step
 
 // All that acts on the slugs from outside, in one tick. `joints` is the straw's shape, with a link
 // for each drop.
@@ -99,19 +96,20 @@ pub fn push_slugs(
 // Makes these moves, but for any that's stopped.
 fn slide(edit inside: Tube, take moves: List<Move>, outside: Outside) {
   for index in 0..moves.size {
-    if outside.halts
-        or is_stopped_by_cover(inside, index, moves[index].distance, outside.openings) {
-      moves[index] = standstill
+    invariant every i in 0..index {
+      identical(moves[i], standstill) or not is_stopped(inside, i, moves[i].distance, outside)
     }
+
+    if is_stopped(inside, index, moves[index].distance, outside) { moves[index] = standstill }
   }
 
   inside.slide_all(moves)
 }
 
-// Lemonade gets past neither a thumb nor her lips.
-fn is_stopped_by_cover(inside: Tube, index: Int, distance: Int, openings: Both<Opening>) -> Bool {
+// A halt stops every slug, and lemonade gets past neither a thumb nor her lips.
+fn is_stopped(inside: Tube, index: Int, distance: Step, outside: Outside) -> Bool {
   end = if distance < 0 { End.star } else { End.heart }
-  inside.slug_at(end) == index and openings.at(end).cover != :open
+  outside.halts or (inside.slug_at(end) == index and outside.openings.at(end).cover != :open)
 }
 
 // Where each slug goes by its own weight and speed, and the air on either side of it.

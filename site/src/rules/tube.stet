@@ -131,8 +131,11 @@ pub fn Tube.set_air(edit self, pocket: Int, air: F64) {
   @air[pocket] = air
 }
 
-// How many marks a slug goes toward the heart if nothing's in its way, and its speed after that.
-pub data Move { distance: Int, speed: F64 }
+// How many marks a slug goes toward the heart in a tick.
+pub type Step = Int where -longest_step <= it <= longest_step
+
+// How far a slug goes if nothing's in its way, and its speed after that.
+pub data Move { distance: Step, speed: F64 }
 
 // Moves every slug. Whichever way they're going, the leaders go first, or one that had been caught
 // would slip away again before it could merge.

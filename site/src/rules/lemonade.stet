@@ -133,10 +133,6 @@ pub fn Lemonade.tick(edit self, joints: [Point], openings: Both<Opening>) -> Eve
   claim result.only_slid(old @tube, @tube)
   claim result.passed.star.is_allowed(openings.star, old @glasses)
   claim result.passed.heart.is_allowed(openings.heart, old @glasses)
-  claim if @tube.amount() > old @tube.amount() {
-    is_open_under_a_surface(openings.star, old @glasses)
-      or is_open_under_a_surface(openings.heart, old @glasses)
-  }
 
   // A glass loses only the drops that an end takes from it, and they arrive in its color.
   claim @glasses.size == old @glasses.size

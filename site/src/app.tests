@@ -1,5 +1,5 @@
 import test_tabs { css, wait }
-import ./helpers { amounts, drag, hold, open_toy, picture, place_of_glass }
+import ./helpers { amounts, drag, hold, open_toy, picture, place_of_glass, says, tally }
 import ./rules/scenes { Scene }
 
 with test_tabs
@@ -9,6 +9,20 @@ test "the siphon has four glasses, each drawn as full as it is" {
   expect tab.texts(css(".amount"))[1..] == ["240", "240", "0"]
   expect tab.count(css(`.drink rect[height="77"]`)) == 2
   expect tab.count(css(`.drink rect[height="0"]`)) == 1
+}
+
+test "the README's example starts a siphon, with the counts that it gives" {
+  set_time_limit(3m)
+  tab = open_toy(scene: "Siphon")
+  wait(each(1s, 5s))
+  expect 405 <= amounts(tab)[0] <= 415 and amounts(tab)[1..] == [240, 240, 0]
+  tab.key_down("k")
+  wait(4s)
+  expect tally(tab).straw == 201 and tally(tab).total == 900 and says(tab, "Let go!")
+  tab.key_up("k")
+  wait(20s)
+  expect amounts(tab) == [0, 240, 240, 420] and tally(tab).total == 900
+  expect tab.texts(css(".done summary")) == ["Siphon a glass dry"]
 }
 
 test "Start over lays the same table again, and takes her thumb away" {

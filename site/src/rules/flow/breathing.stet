@@ -45,19 +45,23 @@ fn wait_at(lips: End, inside: Tube, edit moves: [Move]) {
   if inside.slug_at(lips) is some(index) { moves[index] = standstill }
 }
 
-// She pulls on the air ahead of the slugs that are still on their way, and pulls harder if they
-// would otherwise be too heavy to lift.
 fn fill_at_full_strength(edit inside: Tube, lips: End, outside: Outside) {
-  coming = inside.slugs.size - (if inside.slug_at(lips) is none { 0 } else { 1 })
-  if coming > 0 {
-    var load = Load.at_far_end(lips, inside)
-    for _ in 0..coming { load.add_next_slug(inside, outside.joints) }
-    set_pressure(edit inside, load.pocket, min(sipping_pressure, load.pressure - least_pull))
-  }
-
+  draw_up(edit inside, lips, outside.joints)
   var moves = free_moves(inside, outside)
   wait_at(lips, inside, edit moves)
   slide(edit inside, moves, outside)
+}
+
+// She pulls on the air ahead of the slugs that are still on their way, and pulls harder if they
+// would otherwise be too heavy to lift.
+fn draw_up(edit inside: Tube, lips: End, joints: [Point]) {
+  claim identical(inside.slugs, old inside.slugs)
+
+  coming = inside.slugs.size - (if inside.slug_at(lips) is none { 0 } else { 1 })
+  if coming == 0 { return }
+  var load = Load.at_far_end(lips, inside)
+  for _ in 0..coming { load.add_next_slug(inside, joints) }
+  set_pressure(edit inside, load.pocket, min(sipping_pressure, load.pressure - least_pull))
 }
 
 // A gentle breath leads any slugs along, if the other end is open. It keeps every pocket at just

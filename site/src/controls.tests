@@ -1,5 +1,7 @@
 import test_tabs { BrowserTab, becomes_true, css, wait }
-import ./helpers { amounts, drawn_straw, hold, open_toy, picture, star_tip, tally }
+import ./helpers {
+  amounts, drawn_straw, hold, is_pressed, open_toy, picture, sip_button, star_tip, tally,
+}
 import ./rules/bending { half_an_inch }
 import ./rules/curve { furthest_apart }
 
@@ -202,11 +204,6 @@ test "a button is held for just as long as anything is holding it" (changes: [Wa
 }
 
 const thumb_button = "Thumb on the heart end"
-const sip_button = "Sip from the heart end"
-
-fn is_pressed(tab: BrowserTab, button: Str) -> Bool {
-  tab.attribute(button, "aria-pressed") == "true"
-}
 
 test "a second finger puts a thumb on while she sips, and it keeps the lemonade in" {
   tab = open_toy()

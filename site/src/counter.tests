@@ -1,6 +1,8 @@
 // The Stand is played here with nothing but the page's controls.
 import test_tabs { BoundingBox, BrowserTab, becomes_true, css, wait }
-import ./helpers { Counts, amounts, hold, move_star, open_toy, order, star_tip, tally }
+import ./helpers {
+  Counts, amounts, hold, is_pressed, move_star, open_toy, order, sip_button, star_tip, tally,
+}
 
 with test_tabs
 
@@ -212,11 +214,11 @@ test "a press of Sold out that finds no customer starts no pause" {
 
 test "Sold out doesn't answer a second finger, while the first is on Sip" {
   tab = open_toy(scene: "Stand")
-  tab.finger_down("Sip from the heart end", 20.0, 20.0)
+  tab.finger_down(sip_button, 20.0, 20.0)
   tab.finger_down("Sold out", 20.0, 20.0, finger: 2)
   tab.finger_up(finger: 2)
   wait(1s)
-  expect tab.attribute("Sip from the heart end", "aria-pressed") == "true"
+  expect is_pressed(tab, sip_button)
   expect order(tab) == ["100 pink"] and figures(tab)[2] == "4 more waiting"
 }
 

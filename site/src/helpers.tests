@@ -57,6 +57,11 @@ fn figure_if_shown(rows: [Text], label: Str) -> Int? {
 pub fn order(tab: BrowserTab) -> List<Text> { tab.texts(css(".order b")) }
 pub fn says(tab: BrowserTab, words: Str) -> Bool { tab.has_text(css(".caption"), words) }
 
+pub fn is_pressed(tab: BrowserTab, button: Str) -> Bool {
+  tab.attribute(button, "aria-pressed") == "true"
+}
+
+pub const sip_button = "Sip from the heart end"
 pub const picture = css(".stage")
 
 // A place in the picture, across and down.

@@ -1,10 +1,8 @@
 // Sipping from a glass, played on the page at the Stand. She sips at the heart.
 import test_tabs { BrowserTab, wait }
-import ./helpers { amounts, drag, lead, open_toy, says, tally }
+import ./helpers { amounts, drag, is_pressed, lead, open_toy, says, sip_button, tally }
 
 with test_tabs
-
-const sip_button = "Sip from the heart end"
 
 // Her thumb is on the heart, and the star has been pushed to the bottom of the pink.
 fn ready_to_sip_gently() -> BrowserTab {
@@ -30,7 +28,7 @@ test "hiding the tab lets go of Sip, and no count changes" {
   tab = ready_to_sip_gently()
   tab.key_down("k")
   wait(1s)
-  expect tab.attribute(sip_button, "aria-pressed") == "true"
+  expect is_pressed(tab, sip_button)
   tab.hide()
   counts = (amounts(tab), tally(tab))
   wait(10s)

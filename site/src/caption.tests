@@ -89,5 +89,5 @@ test "the stand's hint stays while she carries lemonade under a thumb" {
   for _ in 0..9 { tab.press("up") }
   wait(4s)
   expect tab.texts(css(".done summary")) == ["Hang it from a thumb"]
-  expect says(tab, "Carry the star to the glass, and Blow at the heart.")
+  expect says(tab, "Carry the star to the cup, and Blow at the heart.")
 }

@@ -5,7 +5,6 @@ import ./keys
 import ./pencil
 import ./picture/end_art { Charm }
 import ./play
-import ./press_once { PressOnce }
 import ./rules/breath { blow, sip }
 import ./rules/tube { End }
 
@@ -52,17 +51,18 @@ view EndControls(end: End) {
 // A second finger makes no click, so this acts as a pointer goes down. The only clicks that count
 // are those with no pointer, as from a key or a screen reader.
 view ThumbButton(end: End) {
-  <PressOnce
+  <button
     class="any-finger"
     aria-label="Thumb on the {end.name} end"
     aria-pressed={play.toy.thumbs.at(end)}
     aria-keyshortcuts={keys.for_thumb(end)}
     on.pointerdown={if event.button == 0 { play.toggle_thumb(end) }}
     on.contextmenu={event.prevent_default()}
+    on.keydown={keys.ignore_held_enter(event)}
     on.click={if event.click_count == 0 { play.toggle_thumb(end) }}
   >
     <Icon name={icons.thumbs_up}/>"Thumb"<kbd>{keys.for_thumb(end)}</kbd>
-  </PressOnce>
+  </button>
 }
 
 // The empty `on.pointermove` makes the button hear a release even if the pointer has slid off it.

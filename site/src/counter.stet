@@ -1,8 +1,8 @@
 // The Stand's order, how her day is going, and the buttons that deal with a customer.
 import icons { Icon }
+import ./keys
 import ./picture/paint { color_of }
 import ./play
-import ./press_once { PressOnce }
 import ./rules/day { Day, Merit, Visit }
 import ./rules/orders { Order }
 import ./rules/tint { Tint }
@@ -83,3 +83,8 @@ view Swatch(color: Tint) {
 }
 
 view Coin() { <span class="coin"></span> }
+
+// A held Enter would otherwise send the whole line away.
+view PressOnce(children: view(), ...button) {
+  <button on.keydown={keys.ignore_held_enter(event)} ...>children()</button>
+}

@@ -371,6 +371,14 @@ test "Next day is offered only after the fifth customer, and the keys work on af
   expect tab.count(css(".thumb, .toast")) == 0
 }
 
+test "Serve, Tip out and Sold out are all one size" {
+  tab = open_toy(scene: "Stand")
+  serve = tab.bounding_box("Serve")
+  for other in ["Tip out", "Sold out"].map(it => tab.bounding_box(it)) {
+    expect other.width.is_near(serve.width, 1.0) and other.height.is_near(serve.height, 1.0)
+  }
+}
+
 const screens: List<(Int, Int)> = [
   (390, 800), (360, 740), (800, 390), (768, 1024), (1024, 768), (1366, 650), (1366, 768),
   (1920, 1080),

@@ -47,6 +47,11 @@ pub fn press(event: KeyEvent) {
 
 pub fn release(event: KeyEvent) { hands.release(:key(event.code)) }
 
+// The browser would click a button at every repeat of a held Enter.
+pub fn ignore_held_enter(event: KeyEvent) {
+  if event.repeat and event.key == "Enter" { event.prevent_default() }
+}
+
 pub fn nudge(event: KeyEvent, handle: Handle) {
   direction = match event.key {
     "ArrowLeft" => point(-1.0, 0.0)
